@@ -1,0 +1,63 @@
+import ./design { Rib, Tip }
+import ./presets { Preset }
+
+// A straight wing 4.8 mm wide and 50 mm long, whose last 10 mm are rounded off.
+fn plank(nut: NutWeight) -> Design {
+  Design { ribs: [Rib { front: 24, back: -24 }; 4], tip: Tip { x: 500, y: 0 }, nut }
+}
+
+// By hand, it has 230 mm² of paper, which weighs 9.2 mg at 24.0 mm. Its vein is four cells wide,
+// and adds 12.7 mg at 24.8 mm, about 1.5 mm in front of the middle.
+test "a plank weighs and balances as it does on paper" {
+  point = Body(plank(20)).balance
+  expect point.mg().is_near(41.9, 0.3)
+  expect point.x().is_near((9.2 * 240.0 + 12.7 * 248.0) / 41.9, 2.0)
+  expect point.y().is_near(12.7 * 15.0 / 41.9, 0.2)
+}
+
+test "a plank's strips are 4 mm by 4.8 mm, and are placed from the balance point" {
+  body = Body(plank(20))
+  expect body.strips.size == 13
+  for i, strip in body.strips[..10] {
+    expect strip.area.is_near(19.2e-6, 1e-12) and strip.chord.is_near(4.8e-3, 1e-9)
+    expect strip.center.x.is_near(F64(i) * 4e-3 + 2e-3 - body.balance.x() * 1e-4, 1e-9)
+  }
+}
+
+// The wing is nearly a rod of 21.9 mg and 49 mm, whose middle is 11.7 mm from the balance point.
+test "a plank resists spinning as a rod and a ball would" {
+  mg_mm2 = 21.9 * (49.0 * 49.0 / 12.0 + 11.7 * 11.7) + 20.0 * (12.8 * 12.8 + 0.4 * 2.6 * 2.6)
+  expect (Body(plank(20)).inertia.z.z * 1e12).is_near(mg_mm2, mg_mm2 * 0.02)
+}
+
+test "each kind of edit moves the balance point the way that it should" {
+  maple = Preset.maple.design()
+  before = Body(maple).balance
+  expect Body(Design { ..maple, nut: 200 }).balance.x() < before.x()
+  expect Body(Design { ..maple, holes: [Spot { x: 380, y: -40 }] }).balance.x() < before.x()
+  expect Body(Design { ..maple, tip: Tip { x: 560, y: -42 } }).balance.x() > before.x()
+
+  var broad = copy maple
+  broad.drag(:back(2), Spot { x: 0, y: -180 })
+  expect Body(broad).balance.y() < before.y()
+}
+
+test "a hole takes area from its own strip and no other" {
+  whole = Body(Preset.maple.design())
+  holed = Body(Design { ..whole.design, holes: [Spot { x: 260, y: -40 }] })
+  for i, strip in holed.strips {
+    lost = whole.strips[i].area - strip.area
+    expect if i == 6 { lost.is_near(9.1e-6, 0.9e-6) } else { lost == 0.0 }
+  }
+}
+
+test "any seed would sit level on a pin at its balance point" (seed: Design) {
+  body = Body(seed)
+  var tipping = vec3(0.0, 0.0, 0.0)
+  for part in balance.parts_of(seed, body.blade) {
+    tipping += place(part.at, body.balance) * F64(part.weight)
+  }
+
+  expect tipping.length() < 1e-6
+  expect (body.strips.sum(strip => strip.area) * 1e6).is_near(body.blade.square_mm(), 1e-6)
+}

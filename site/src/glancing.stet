@@ -1,0 +1,51 @@
+// How a seed glances off a twig.
+import ./body { Body }
+import ./geometry { Vector }
+import ./motion { Motion }
+import ./trees { Twig }
+
+// At its true size a seed would be a speck beside the trees. So it's drawn this many times larger,
+// and it touches whatever it's seen to touch.
+pub const magnification = 4.5
+
+// A twig gives way, so it takes only part of the speed that a wing strikes it with. A nut bounces.
+const wing_rebound = 0.55
+const nut_rebound = 1.4
+
+// Where a point of the body appears in the world.
+pub fn seen_at(motion: Motion, point: Vector) -> Vector {
+  motion.position + motion.to_world(point) * magnification
+}
+
+// Knocks the seed away from the first twig that it's moving into, and returns where they met.
+pub fn glance_off(twigs: [Twig], body: Body, edit motion: Motion) -> Vector? {
+  spine = body.far_end() - body.nut_center
+  reach = (spine.length() + body.nut_radius) * magnification
+  for twig in twigs {
+    if not twig.may_be_within(reach, motion.position) { continue }
+    for i in 0..=5 {
+      point = body.nut_center + spine * (F64(i) / 5.0)
+      seen = seen_at(motion, point)
+      gap = seen - twig.nearest_point(seen)
+      if gap.length() > twig.radius + body.nut_radius * magnification { continue }
+      rebound = if i == 0 { nut_rebound } else { wing_rebound }
+      if knock(body, edit motion, point, gap.normalize_or_zero(), rebound) { return seen }
+    }
+  }
+
+  none
+}
+
+// Gives `point` an impulse along `away`, unless it's already moving that way.
+fn knock(body: Body, edit motion: Motion, point: Vector, away: Vector, rebound: F64) -> Bool {
+  arm = motion.to_world(point)
+  closing_speed = -(motion.velocity + motion.spin(body).cross(arm)).dot(away)
+  if closing_speed <= 0.0 { return false }
+
+  leverage = motion.to_body(arm.cross(away))
+  give = 1.0 / body.kg + leverage.dot(body.inverse_inertia.apply(leverage))
+  impulse = away * (rebound * closing_speed / give)
+  motion.velocity += impulse / body.kg
+  motion.angular_momentum += arm.cross(impulse)
+  true
+}

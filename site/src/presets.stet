@@ -15,7 +15,7 @@ pub fn Preset.design(self) -> Design {
     :ash => ash
     :flake => flake
     :dart => dart
-    :lace => Design { ..maple, nut: 70, holes: lace_holes.map(((x, y)) => Spot { x, y }) }
+    :lace => Design { ..maple, holes: lace_holes.map(((x, y)) => Spot { x, y }) }
   }
 }
 

@@ -1,0 +1,80 @@
+// One thrown seed, from the hand to the ground.
+import ./body { Body }
+import ./geometry { Vector }
+import ./glancing
+import ./motion { Motion }
+import ./rotation { Fall, Meter }
+import ./trees
+
+// Each of the page's speeds then takes a whole number of ticks in a frame of a 60 Hz screen.
+pub const tick_seconds = 1.0 / 1080.0
+
+const ticks_per_mark = 4
+pub const ribbon_marks = 300
+
+// A seed has to be watched for this long before its fall is named.
+const watching_ticks = 216
+
+// A twig that's been struck bends out of the way for this long, so a seed can't lodge in a fork.
+pub const bending_ticks = 130
+
+// The two edges of a ribbon at one moment, and what the seed was doing then.
+pub data Mark { inner: Vector, outer: Vector, fall: Fall? }
+
+pub data Knock { at: Vector, tick: Int }
+
+pub data Flight {
+  motion: Motion,
+  meter: Meter = Meter(),
+  ticks: Int = 0,
+  has_landed: Bool = false,
+  last_knock: Knock? = none,
+  ribbon: Deque<Mark> = Deque(),
+}
+
+pub fn Flight.seconds(self) -> F64 { F64(@ticks) * tick_seconds }
+
+// What the seed is doing now, or what it was doing when it landed.
+pub fn Flight.fall(self) -> Fall? {
+  claim if result is some(fall) { fall == @meter.reading().fall() }
+  claim (result is none) == (not @has_landed and @ticks < 216)
+
+  if @has_landed or @ticks >= watching_ticks { @meter.reading().fall() } else { none }
+}
+
+pub fn Flight.is_over(self) -> Bool { @has_landed and @ribbon.is_empty() }
+
+pub fn Flight.fresh_knock(self) -> Knock? {
+  knock = try @last_knock
+  if @has_landed or @ticks - knock.tick >= bending_ticks { none } else { knock }
+}
+
+pub fn Flight.tick(edit self, body: Body, wind: Vector) {
+  if @has_landed {
+    _ = @ribbon.pop_front()
+    return
+  }
+
+  @motion.advance(body, wind, tick_seconds)
+  @meter.measure(@motion.spin(body), @motion.axes.x, tick_seconds)
+  @ticks += 1
+  if @ticks % ticks_per_mark == 0 {
+    @meet_twigs(body)
+    @extend_ribbon(body)
+  }
+
+  @has_landed = @motion.position.y <= 0.0
+}
+
+fn Flight.meet_twigs(edit self, body: Body) {
+  if @fresh_knock() is not none { return }
+  at = glancing.glance_off(trees.twigs, body, edit @motion) else return
+  @last_knock = Knock { at, tick: @ticks }
+}
+
+fn Flight.extend_ribbon(edit self, body: Body) {
+  inner = glancing.seen_at(@motion, body.far_end() * 0.4)
+  outer = glancing.seen_at(@motion, body.far_end() * 0.62)
+  @ribbon.push_back(Mark { inner, outer, fall: @fall() })
+  if @ribbon.size > ribbon_marks { _ = @ribbon.pop_front() }
+}

@@ -1,0 +1,55 @@
+// Everything that has been thrown. The sky is only shown a design at the moment of a toss.
+import ./body { Body }
+import ./design { Design }
+import ./toss { Handful, Throw, Toss }
+
+pub const max_airborne = 48
+pub const tosses_kept = 10
+
+// The oldest toss is first.
+pub type Sky { pub readonly tosses: List<Toss> = [], thrown: Int = 0 }
+
+pub fn Sky.new() -> Sky { Sky {} }
+
+pub fn Sky.airborne_count(self) -> Int { @tosses.sum(toss => toss.airborne_count()) }
+
+pub fn Sky.has_room_for(self, count: Handful) -> Bool { @airborne_count() + count <= max_airborne }
+
+pub fn Sky.is_still(self) -> Bool {
+  @tosses.all(toss => toss.flights.all(flight => flight.is_over()))
+}
+
+// Does nothing if the air is too full.
+pub fn Sky.toss(edit self, seed: Design, throw: Throw) {
+  claim every i, earlier in old @tosses { identical(@tosses[i], earlier) }
+  claim if old @has_room_for(throw.count) {
+    @tosses.size == old @tosses.size + 1 and identical(@tosses[old @tosses.size].body, Body(seed))
+  } else {
+    identical(self, old self)
+  }
+
+  if not @has_room_for(throw.count) { return }
+  @thrown += 1
+  @tosses.push(Toss(@thrown, seed, throw))
+}
+
+pub fn Sky.tick(edit self) {
+  claim @tosses.size == old @tosses.size
+  claim every i, earlier in old @tosses { identical(@tosses[i].body, earlier.body) }
+
+  for edit toss in @tosses { toss.tick() }
+}
+
+// Clears away the old tosses whose seeds have all landed.
+pub fn Sky.rake(edit self) {
+  claim every toss in @tosses {
+    any earlier in old @tosses { identical(toss, earlier) }
+  }
+
+  claim every earlier in old @tosses {
+    earlier.airborne_count() == 0 or any toss in @tosses { identical(toss, earlier) }
+  }
+
+  oldest_kept = @thrown - tosses_kept + 1
+  @tosses.retain(toss => toss.number >= oldest_kept or toss.airborne_count() > 0)
+}

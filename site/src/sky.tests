@@ -1,0 +1,68 @@
+import vectors { vec2 }
+import ./presets { Preset }
+import ./rotation { Fall }
+
+pub fn lob(count: Handful, luck: Int) -> Throw {
+  Throw { from: vec2(0.2, 2.7), velocity: vec2(0.0, 1.6), count, luck }
+}
+
+fn Sky.run(edit self, seconds: Int) {
+  for _ in 0..seconds * 1080 { @tick() }
+}
+
+pub fn landed(seed: Design, count: Handful, luck: Int) -> Toss {
+  var sky = Sky()
+  sky.toss(seed, lob(count, luck))
+  sky.run(15)
+  sky.tosses[0]
+}
+
+test "most maples whirl, most flakes flutter and most darts dive" {
+  (preset, fall) = each(
+    (Preset.maple, Fall.whirl),
+    (Preset.ash, Fall.whirl),
+    (Preset.lace, Fall.whirl),
+    (Preset.flake, Fall.flutter),
+    (Preset.dart, Fall.dive),
+  )
+
+  expect [1, 2, 3].sum(luck => landed(preset.design(), 12, luck).count(fall)) >= 27
+}
+
+test "some of a handful strike twigs, and some get through untouched" {
+  struck =
+    landed(Preset.maple.design(), 12, 1).flights.count(flight => flight.last_knock is not none)
+  expect 0 < struck < 12
+}
+
+test "a seed of any design reaches the ground and has its fall named" (seed: Design, luck: u8) {
+  flight = landed(seed, 1, luck).flights[0]
+  expect flight.is_over() and flight.fall() is not none
+  expect flight.motion.position.length() < 20.0 and flight.motion.velocity.length() < 8.0
+}
+
+test "throwing another design leaves the first seeds' flights just as they'd have been" {
+  var seed = Preset.maple.design(), sky = Sky()
+  sky.toss(seed, lob(3, 7))
+  sky.run(1)
+  seed.nut = 250
+  sky.toss(seed, lob(3, 8))
+  sky.run(14)
+  expect sky.tosses[0] == landed(Preset.maple.design(), 3, 7)
+}
+
+test "the air holds 48 seeds" {
+  var sky = Sky()
+  for luck in 0..5 { sky.toss(Preset.maple.design(), lob(12, luck)) }
+  expect sky.tosses.size == 4 and sky.airborne_count() == 48
+}
+
+test "raking keeps the last ten tosses, and older ones until they land" {
+  var sky = Sky()
+  for luck in 0..12 { sky.toss(Preset.dart.design(), lob(1, luck)) }
+  sky.rake()
+  expect sky.tosses.size == 12
+  sky.run(5)
+  sky.rake()
+  expect sky.tosses.map(toss => toss.number) == [3, 4, 5, 6, 7, 8, 9, 10, 11, 12]
+}

@@ -1,0 +1,67 @@
+// A handful of seeds of one design, thrown together.
+import random { Rng }
+import vectors { vec3 }
+import extra/space { Quat }
+import ./body { Body }
+import ./design { Design }
+import ./flight { Flight }
+import ./geometry { Flat, Matrix, Vector }
+import ./motion { Motion }
+import ./rotation { Fall }
+
+pub type Handful = Int where 1 <= it <= 12
+
+// `luck` decides how the seeds scatter as they leave the hand.
+pub data Throw { from: Flat, velocity: Flat, count: Handful, luck: Int }
+
+// A toss has its own body, with its own copy of the design. No other file can write to it, and
+// nothing here does once the toss has been made.
+pub type Toss {
+  pub readonly number: Int,
+  pub readonly body: Body,
+  pub readonly flights: List<Flight>,
+}
+
+pub fn Toss.new(number: Int, seed: Design, throw: Throw) -> Toss {
+  claim result.number == number and result.flights.size == throw.count
+  claim identical(result.body, Body(seed))
+
+  body = Body(seed)
+  var rng = random.new(throw.luck), flights = List<Flight>()
+  for _ in 0..throw.count {
+    flights.push(Flight { motion: scatter(body, throw, edit rng) })
+  }
+
+  Toss { number, body, flights }
+}
+
+pub fn Toss.tick(edit self) {
+  claim identical(@body, old @body) and @number == old @number
+  claim @flights.size == old @flights.size
+
+  for edit flight in @flights { flight.tick(@body, vec3(0.0, 0.0, 0.0)) }
+}
+
+pub fn Toss.count(self, fall: Fall) -> Size { @flights.count(flight => flight.fall() == fall) }
+
+pub fn Toss.airborne_count(self) -> Size { @flights.count(flight => not flight.has_landed) }
+
+pub fn Toss.longest_seconds(self) -> F64 {
+  @flights.max_by(flight => flight.ticks)?.seconds() else 0.0
+}
+
+// Each seed leaves the hand facing any way, with a slow turn that's too little to count as a spin.
+fn scatter(body: Body, throw: Throw, edit rng: Rng) -> Motion {
+  turn = Quat { parts: [rng.normal(), rng.normal(), rng.normal(), rng.normal()] }
+  axes = Matrix.from_quat(turn.normalize() else Quat.identity())
+  spread = if throw.count == 1 { 0.2 } else { 1.0 }
+  offset = jitter(edit rng) * spread
+  Motion {
+    position: Vector.of(throw.from, 0.0) + offset * 0.1,
+    velocity: Vector.of(throw.velocity, 0.0) + offset * vec3(1.7, 0.7, 0.3),
+    axes,
+    angular_momentum: axes.apply(body.inertia.apply(jitter(edit rng) * 5.0)),
+  }
+}
+
+fn jitter(edit rng: Rng) -> Vector { vec3(rng.float(), rng.float(), rng.float()) * 2.0 - 1.0 }

@@ -28,8 +28,8 @@ pub fn Toss.new(number: Int, seed: Design, throw: Throw) -> Toss {
 
   body = Body(seed)
   var rng = random.new(throw.luck), flights = List<Flight>()
-  for _ in 0..throw.count {
-    flights.push(Flight { motion: scatter(body, throw, edit rng) })
+  for i in 0..throw.count {
+    flights.push(Flight { motion: scatter(body, throw, i, edit rng) })
   }
 
   Toss { number, body, flights }
@@ -51,14 +51,16 @@ pub fn Toss.longest_seconds(self) -> F64 {
 }
 
 // Each seed leaves the hand facing any way, with a slow turn that's too little to count as a spin.
-fn scatter(body: Body, throw: Throw, edit rng: Rng) -> Motion {
+fn scatter(body: Body, throw: Throw, index: Int, edit rng: Rng) -> Motion {
   turn = Quat { parts: [rng.normal(), rng.normal(), rng.normal(), rng.normal()] }
   axes = Matrix.from_quat(turn.normalize() else Quat.identity())
-  spread = if throw.count == 1 { 0.2 } else { 1.0 }
-  offset = jitter(edit rng) * spread
+
+  // A handful fans out evenly from left to right.
+  across = F64(2 * index + 1) / F64(throw.count) - 1.0
+  offset = vec3(across, 0.0, 0.0) + jitter(edit rng) * vec3(0.08, 1.0, 1.0)
   Motion {
-    position: Vector.of(throw.from, 0.0) + offset * 0.1,
-    velocity: Vector.of(throw.velocity, 0.0) + offset * vec3(1.7, 0.7, 0.3),
+    position: Vector.of(throw.from, 0.0) + offset * vec3(0.26, 0.06, 0.08),
+    velocity: Vector.of(throw.velocity, 0.0) + offset * vec3(1.8, 0.7, 0.25),
     axes,
     angular_momentum: axes.apply(body.inertia.apply(jitter(edit rng) * 5.0)),
   }

@@ -14,12 +14,12 @@ const piece_length = 0.16
 const thinnest = 0.004
 
 const trunks = [
-  Limb { root: vec3(-1.5, -0.1, 0.0), heading: vec3(0.05, 1.0, 0.0), length: 6.0, radius: 0.13 },
-  Limb { root: vec3(1.95, -0.1, 0.0), heading: vec3(-0.03, 1.0, 0.0), length: 5.0, radius: 0.085 },
+  Limb { root: vec3(-1.495, 0.02, 0.0), heading: vec3(0.05, 1.0, 0.0), length: 6.0, radius: 0.13 },
+  Limb { root: vec3(1.945, 0.02, 0.0), heading: vec3(-0.03, 1.0, 0.0), length: 5.0, radius: 0.085 },
 ]
 
 const limbs = [
-  Limb { root: vec3(-1.36, 2.75, 0.0), heading: vec3(1.0, 0.62, -0.2), length: 2.1, radius: 0.045 },
+  Limb { root: vec3(-1.36, 2.75, 0.0), heading: vec3(1.0, 0.8, -0.3), length: 2.1, radius: 0.045 },
   Limb { root: vec3(-1.41, 1.8, 0.0), heading: vec3(1.0, 0.42, 0.0), length: 1.5, radius: 0.04 },
   Limb { root: vec3(-1.44, 1.05, 0.0), heading: vec3(1.0, 0.35, 0.05), length: 1.0, radius: 0.028 },
   Limb { root: vec3(-1.39, 2.2, 0.0), heading: vec3(-1.0, 0.8, 0.0), length: 1.5, radius: 0.04 },
@@ -66,7 +66,7 @@ fn grow(limb: Limb, edit grown: List<Twig>, edit rng: Rng) {
     along = F64(i) / F64(count)
     to = from + heading * piece_length
     grown.push(Twig { from, to, radius: limb.radius_at(along) })
-    if 0 < i < count - 1 and rng.chance(0.7) {
+    if 0 < i < count - 1 and rng.chance(0.92) {
       side = -side
       outward = vec3(-heading.y * side, heading.x * side, rng.normal() * 0.4) * 0.85
       length = max(limb.length * (1.0 - along) * 0.4, 0.2)

@@ -1,0 +1,90 @@
+// Draws the thrown seeds, with their ribbons and labels.
+import browser
+import math { tau }
+import vectors { vec3 }
+import extra/space
+import ../camera { Camera }
+import ../flight { Flight, bending_ticks, ribbon_marks }
+import ../geometry { Flat, Matrix }
+import ../glancing { magnification }
+import ../rotation { Fall }
+import ../toss { Toss }
+import ./pen { Pen, line, path }
+import ./seed
+
+// A ribbon is filled in short pieces, each of one color.
+const marks_per_piece = 6
+
+// style.css has the same three colors.
+table color_of(fall: Fall?) -> Str {
+  some(:whirl)   => "#ffcf5c"
+  some(:flutter) => "#ff8fc0"
+  some(:dive)    => "#6fdcff"
+  none           => "#e8e2f5"
+}
+
+pub fn draw_ribbon(pen: Pen, camera: Camera, flight: Flight) {
+  marks = flight.ribbon
+  for start in 0..marks.size - 1 by marks_per_piece {
+    end = min(start + marks_per_piece, marks.size - 1)
+    var edges = List<Flat>()
+    for i in start..=end { edges.push(camera.project(marks[i].outer)) }
+    for i in reverse start..=end { edges.push(camera.project(marks[i].inner)) }
+    path(pen, edges)
+    pen.global_alpha =
+      0.7 * F64(end) / F64(if flight.has_landed { ribbon_marks } else { marks.size })
+    pen.fill_style = color_of(marks[end].fall)
+    pen.fill()
+  }
+
+  pen.global_alpha = 1
+}
+
+pub fn draw_seeds(pen: Pen, camera: Camera, toss: Toss, sprite: HTMLCanvasElement) {
+  for flight in toss.flights {
+    at = camera.project(flight.motion.position)
+    axes = if flight.has_landed { laid_flat(flight.motion.axes) } else { flight.motion.axes }
+    seed.draw_turned(pen, toss.body, sprite, axes, at, camera.scale * magnification)
+    draw_knock(pen, camera, flight)
+  }
+}
+
+// A label is left out if it would cover one that's already drawn.
+pub fn draw_labels(pen: Pen, camera: Camera, toss: Toss) {
+  pen.font = "italic 600 13px Georgia, serif"
+  pen.text_align = :center
+  pen.stroke_style = "#141a2bcc"
+  pen.line_width = 3
+  var taken = List<Flat>()
+  for flight in toss.flights {
+    fall = flight.fall() else continue
+    at = camera.project(flight.motion.position)
+    if taken.any(other => (other.x - at.x).abs() < 42.0 and (other.y - at.y).abs() < 14.0) {
+      continue
+    }
+
+    taken.push(at)
+    pen.fill_style = color_of(fall)
+    pen.stroke_text(fall.name, at.x, at.y + 24.0)
+    pen.fill_text(fall.name, at.x, at.y + 24.0)
+  }
+}
+
+fn laid_flat(axes: Matrix) -> Matrix {
+  x = vec3(axes.x.x, 0.0, axes.x.z * 0.5).normalize() else vec3(1.0, 0.0, 0.0)
+
+  // It leans on the grass, which shows more of its face.
+  z = vec3(0.0, 0.87, 0.5)
+  Matrix { x, y: z.cross(x), z }
+}
+
+fn draw_knock(pen: Pen, camera: Camera, flight: Flight) {
+  knock = flight.fresh_knock() else return
+  age = F64(flight.ticks - knock.tick) / F64(bending_ticks)
+  at = camera.project(knock.at)
+  for i in 0..7 {
+    ray = space.direction(F64(i) * tau / 7.0)
+    ends = [at + ray * (3.0 + age * 14.0), at + ray * (8.0 + age * 12.0)]
+    line(pen, ends, "rgb(255 240 210 / {1.0 - age})", 1.5)
+  }
+}

@@ -1,0 +1,147 @@
+// The parts of the scene that never move: an autumn dusk, a meadow and the two maples. These are
+// drawn in meters, with y up.
+import browser
+import random { Rng }
+import vectors { vec2 }
+import ../camera { Camera }
+import ../geometry { Flat, Vector }
+import ../trees
+import ./pen { Pen, blend, disc, line, path, size_of, wipe }
+
+const horizon = 0.36
+const sun = vec2(0.85, 0.72)
+const leaf_colors: List<Text> = ["#8c2431", "#b3352f", "#cf4f2c", "#e2762f", "#6d1f35"]
+
+// The right half of a maple leaf, from its stalk to its point.
+const half_leaf = [
+  (0.04, 0.0), (0.5, -0.08), (0.42, 0.12), (0.92, 0.5), (0.72, 0.56), (0.82, 0.9), (0.52, 0.82),
+  (0.24, 0.62), (0.34, 1.16), (0.16, 1.1), (0.0, 1.45),
+]
+
+// The edges of what's in view.
+data Frame { left: F64, right: F64, bottom: F64, top: F64 }
+
+pub fn draw(pen: Pen) {
+  camera = Camera(size_of(pen))
+  (start, end) = (camera.place_at(vec2(0.0, 0.0)), camera.place_at(camera.size))
+  frame = Frame { left: start.x, right: end.x, bottom: end.y, top: start.y }
+  wipe(pen)
+  pen.transform(camera.scale, 0, 0, -camera.scale, camera.origin().x, camera.origin().y)
+
+  draw_sky(pen, frame)
+  draw_hills(pen, frame, 0.66, "#9c5a62")
+  draw_hills(pen, frame, 0.52, "#6a4359")
+  draw_far_woods(pen, frame)
+  draw_meadow(pen, frame)
+  draw_wood(pen, camera)
+  draw_foliage(pen, camera)
+  draw_grass(pen, frame)
+}
+
+fn draw_sky(pen: Pen, frame: Frame) {
+  colors = ["#ee9a5e", "#95566a", "#4a3d68", "#27305a", "#172246", "#0f1834"]
+  blend(pen, pen.create_linear_gradient(0, horizon, 0, 3.6), colors)
+  pen.fill_rect(frame.left, frame.bottom, frame.right - frame.left, frame.top - frame.bottom)
+
+  var rng = random.new(3)
+  for _ in 0..260 {
+    star = vec2(rng.float() * 10.0 - 5.0, 1.7 + rng.float() * 3.5)
+    pen.fill_style = "rgb(255 244 224 / {min(star.y - 1.6, 1.0) * rng.float() * 0.7})"
+    disc(pen, star, 0.003 + rng.float() * 0.003)
+  }
+
+  glow = ["#ffc27880", "#ffa86a2e", "#ff9a6a0e", "#ff9a6a00"]
+  blend(pen, pen.create_radial_gradient(sun.x, sun.y, 0.1, sun.x, sun.y, 1.3), glow)
+  disc(pen, sun, 1.3)
+  pen.fill_style = "#ffdfa8"
+  disc(pen, sun, 0.13)
+}
+
+fn draw_hills(pen: Pen, frame: Frame, height: F64, color: Str) {
+  var ridge = List.filled_by(101, i => {
+    x = frame.across(F64(i) / 100.0)
+    vec2(
+      x,
+      height + (x * 1.3 + height * 24.0).sin() * 0.07 + (x * 3.1 + height * 9.0).sin() * 0.025,
+    )
+  })
+
+  ridge.extend([vec2(frame.right, 0.0), vec2(frame.left, 0.0)])
+  path(pen, ridge)
+  pen.fill_style = color
+  pen.fill()
+}
+
+fn draw_far_woods(pen: Pen, frame: Frame) {
+  var rng = random.new(5)
+  pen.fill_style = "#43324c"
+  for _ in 0..260 {
+    x = frame.across(rng.float())
+    swell = 0.5 + 0.5 * (x * 2.3 + 2.4).sin()
+    disc(pen, vec2(x, horizon + rng.float() * swell * 0.09), 0.02 + rng.float() * 0.04)
+  }
+}
+
+fn draw_meadow(pen: Pen, frame: Frame) {
+  blend(pen, pen.create_linear_gradient(0, horizon, 0, frame.bottom), [
+    "#3c3345", "#23263a", "#141a2b",
+  ])
+  pen.fill_rect(frame.left, frame.bottom, frame.right - frame.left, horizon - frame.bottom)
+}
+
+fn draw_grass(pen: Pen, frame: Frame) {
+  var rng = random.new(8)
+  for _ in 0..900 {
+    root = vec2(frame.across(rng.float()), horizon - rng.float() * (horizon - frame.bottom))
+    height = (0.5 - root.y) * 0.07 * (0.4 + rng.float())
+    color = if root.y < 0.0 and rng.chance(0.7) { "#1a2032" } else { "#6b566033" }
+    line(pen, [root, root + vec2(rng.normal() * 0.25, 1.0) * height], color, 0.005)
+  }
+}
+
+// The wood is drawn twice, so that a rim of sunset shows along each piece's lower side.
+fn draw_wood(pen: Pen, camera: Camera) {
+  for (color, lift) in [("#a8624f", 0.0), ("#1c1524", 0.004)] {
+    for twig in trees.twigs {
+      shift = vec2((twig.from.x - sun.x).sign(), 1.0) * lift
+      ends = [seen(camera, twig.from) + shift, seen(camera, twig.to) + shift]
+      line(pen, ends, color, twig.radius * 2.0)
+    }
+  }
+}
+
+// The leaves are thick at the top and the sides, and leave the seeds' way clear.
+fn draw_foliage(pen: Pen, camera: Camera) {
+  var rng = random.new(21)
+  for twig in trees.twigs {
+    if twig.radius > 0.022 { continue }
+    lushness = (twig.to.x - 0.2).abs() * 0.3 + max(twig.to.y - 2.7, 0.0) * 0.7 - 0.1
+    for _ in 0..7 {
+      if not rng.chance(lushness.clamp(0.06, 0.9)) { continue }
+      stalk = seen(camera, twig.from.mix(twig.to, rng.float()))
+      draw_leaf(pen, stalk + vec2(rng.normal(), rng.normal()) * lushness * 0.06, edit rng)
+    }
+  }
+}
+
+fn draw_leaf(pen: Pen, stalk: Flat, edit rng: Rng) {
+  size = 0.035 + rng.float() * 0.03
+  color = leaf_colors[rng.below(leaf_colors.size)]
+  pen.save()
+  pen.translate(stalk.x, stalk.y)
+  pen.rotate(3.1 + rng.normal() * 1.1)
+  pen.scale(size, size)
+  pen.translate(0, 0.6)
+  line(pen, [vec2(0.0, -0.6), vec2(0.0, 0.1)], color, 0.07)
+  path(
+    pen,
+    half_leaf.map(((x, y)) => vec2(x, y)) + half_leaf.reversed().map(((x, y)) => vec2(-x, y)),
+  )
+  pen.fill_style = color
+  pen.fill()
+  pen.restore()
+}
+
+fn Frame.across(self, share: F64) -> F64 { @left + (@right - @left) * share }
+
+fn seen(camera: Camera, point: Vector) -> Flat { camera.place_at(camera.project(point)) }

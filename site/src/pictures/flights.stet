@@ -32,7 +32,7 @@ pub fn draw_ribbon(pen: Pen, camera: Camera, flight: Flight) {
     for i in reverse start..=end { edges.push(camera.project(marks[i].inner)) }
     path(pen, edges)
     pen.global_alpha =
-      0.7 * F64(end) / F64(if flight.has_landed { ribbon_marks } else { marks.size })
+      0.8 * F64(end) / F64(if flight.has_landed { ribbon_marks } else { marks.size })
     pen.fill_style = color_of(marks[end].fall)
     pen.fill()
   }

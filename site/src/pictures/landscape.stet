@@ -9,6 +9,7 @@ import ../trees
 import ./pen { Pen, blend, disc, line, path, size_of, wipe }
 
 const horizon = 0.36
+const bark = "#1c1524"
 const sun = vec2(0.85, 0.72)
 const leaf_colors: List<Text> = ["#8c2431", "#b3352f", "#cf4f2c", "#e2762f", "#6d1f35"]
 
@@ -33,7 +34,9 @@ pub fn draw(pen: Pen) {
   draw_hills(pen, frame, 0.52, "#6a4359")
   draw_far_woods(pen, frame)
   draw_meadow(pen, frame)
+  draw_canopy(pen, frame)
   draw_wood(pen, camera)
+  draw_roots(pen)
   draw_foliage(pen, camera)
   draw_grass(pen, frame)
 }
@@ -101,11 +104,37 @@ fn draw_grass(pen: Pen, frame: Frame) {
 
 // The wood is drawn twice, so that a rim of sunset shows along each piece's lower side.
 fn draw_wood(pen: Pen, camera: Camera) {
-  for (color, lift) in [("#a8624f", 0.0), ("#1c1524", 0.004)] {
+  for (color, lift) in [("#a8624f", 0.0), (bark, 0.004)] {
     for twig in trees.twigs {
       shift = vec2((twig.from.x - sun.x).sign(), 1.0) * lift
       ends = [seen(camera, twig.from) + shift, seen(camera, twig.to) + shift]
       line(pen, ends, color, twig.radius * 2.0)
+    }
+  }
+}
+
+fn draw_roots(pen: Pen) {
+  pen.fill_style = bark
+  for trunk in trees.twigs.filter(twig => twig.from.y < 0.1) {
+    (x, radius) = (trunk.to.x, trunk.radius)
+    pen.begin_path()
+    pen.move_to(x - radius * 0.85, 0.4)
+    pen.quadratic_curve_to(x - radius, -0.03, x - radius * 2.6, -0.09)
+    pen.quadratic_curve_to(x, -0.18, x + radius * 2.6, -0.09)
+    pen.quadratic_curve_to(x + radius, -0.03, x + radius * 0.85, 0.4)
+    pen.fill()
+  }
+}
+
+// The far side of the trees' crowns, which arches over the scene in shadow.
+fn draw_canopy(pen: Pen, frame: Frame) {
+  var rng = random.new(34)
+  for color in ["#2a1c3a", "#46203c", "#6d1f35"] {
+    for _ in 0..900 {
+      x = rng.float() * 7.4 - 3.5
+      from_trunk = min((x + 1.5).abs(), (x - 2.0).abs())
+      y = 2.95 + from_trunk * from_trunk * 0.16 + (x * 6.0).sin() * 0.08 + rng.float() * 1.1
+      if y < frame.top + 0.15 { draw_leaf(pen, vec2(x, y), color, edit rng) }
     }
   }
 }
@@ -116,17 +145,17 @@ fn draw_foliage(pen: Pen, camera: Camera) {
   for twig in trees.twigs {
     if twig.radius > 0.022 { continue }
     lushness = (twig.to.x - 0.2).abs() * 0.3 + max(twig.to.y - 2.7, 0.0) * 0.7 - 0.1
-    for _ in 0..7 {
+    for _ in 0..6 {
       if not rng.chance(lushness.clamp(0.06, 0.9)) { continue }
       stalk = seen(camera, twig.from.mix(twig.to, rng.float()))
-      draw_leaf(pen, stalk + vec2(rng.normal(), rng.normal()) * lushness * 0.06, edit rng)
+      color = leaf_colors[rng.below(leaf_colors.size)]
+      draw_leaf(pen, stalk + vec2(rng.normal(), rng.normal()) * lushness * 0.1, color, edit rng)
     }
   }
 }
 
-fn draw_leaf(pen: Pen, stalk: Flat, edit rng: Rng) {
+fn draw_leaf(pen: Pen, stalk: Flat, color: Str, edit rng: Rng) {
   size = 0.035 + rng.float() * 0.03
-  color = leaf_colors[rng.below(leaf_colors.size)]
   pen.save()
   pen.translate(stalk.x, stalk.y)
   pen.rotate(3.1 + rng.normal() * 1.1)

@@ -5,16 +5,118 @@
 :root {
   --font-heading: "Iowan Old Style", "Palatino Linotype", Palatino, Georgia, serif;
   --night: #141a2b;
+  --paper: #f6efe0;
+  --ink: #33241a;
+  --faded-ink: #6f5b49;
+  --rule: #dccfb6;
 }
 
 main {
   display: grid;
+  grid-template: "title stage" auto "notebook stage" minmax(0, 1fr) / clamp(24rem, 32vw, 34rem) minmax(0, 1fr);
   height: 100dvh;
+  background: var(--paper);
+  color: var(--ink);
 }
+
+main > header { grid-area: title; padding: 1rem 1.25rem 0.6rem; }
+main > header p { margin: 0.1rem 0 0; color: var(--faded-ink); }
+h1 { margin: 0; font-size: 1.75rem; font-style: italic; line-height: 1.15; }
+
+.notebook {
+  grid-area: notebook;
+  position: relative;
+  display: flex;
+  flex-direction: column;
+  gap: 0.9rem;
+  padding: 0.2rem 1.25rem 1.25rem;
+  overflow-y: auto;
+}
+.notebook > * { flex: none; }
+
+/* The workbench */
+
+.bench { display: grid; gap: 0.55rem; }
+.toolbar { display: flex; align-items: center; }
+.toolbar .end { margin-inline-start: auto; }
+
+.presets { display: grid; grid-template-columns: repeat(5, minmax(0, 1fr)); gap: 0.25rem; }
+.presets button {
+  display: grid;
+  justify-items: center;
+  justify-content: center;
+  gap: 0;
+  padding: 0.15rem 0 0.25rem;
+  border-radius: 0.5rem;
+  font-size: 0.8rem;
+}
+.presets button:hover { background: #7a3b1210; }
+.presets button[aria-pressed="true"] { background: #7a3b121c; font-weight: 600; }
+.thumbnail { display: block; width: 3.6rem; height: auto; }
+
+#sheet {
+  position: relative;
+  aspect-ratio: 700 / 380;
+  border-radius: 0.6rem;
+  box-shadow: 0 0 0 1px var(--rule);
+  /* Each square of the graph paper is 5 mm. */
+  background:
+    linear-gradient(90deg, #7a5b3216 1px, transparent 0) 0 0 / calc(100% / 14) 100%,
+    linear-gradient(#7a5b3216 1px, transparent 0) 0 0 / 100% calc(100% / 7.6),
+    #fffcf4;
+  cursor: grab;
+  touch-action: none;
+  user-select: none;
+}
+#sheet canvas { position: absolute; width: 100%; height: 100%; filter: drop-shadow(0 1px 1.5px #4a2a1080); }
+.pin { position: absolute; display: grid; translate: -50% -50%; pointer-events: none; }
+
+.ruler {
+  position: absolute;
+  right: calc(100% / 14);
+  bottom: 0.5rem;
+  width: calc(100% / 7);
+  border-bottom: 2px solid;
+  color: var(--faded-ink);
+  font-size: 0.7rem;
+  text-align: center;
+}
+
+.handle {
+  width: 13px;
+  height: 13px;
+  min-height: 0;
+  padding: 0;
+  border: 2px solid var(--primary);
+  border-radius: 50%;
+  background: white;
+  transition: scale 0.1s;
+}
+.handle.held, .handle:focus-visible { background: var(--primary); scale: 1.3; }
+
+.balance-mark {
+  display: inline-block;
+  width: 14px;
+  height: 14px;
+  border: 1.5px solid var(--ink);
+  border-radius: 50%;
+  background: repeating-conic-gradient(var(--ink) 0 25%, white 0 50%);
+}
+
+.nut { display: grid; grid-template-columns: auto 1fr 3.4rem; align-items: center; gap: 0.75rem; }
+.nut input { width: 100%; }
+.nut output { text-align: end; font-variant-numeric: tabular-nums; white-space: nowrap; }
+
+.figures { display: grid; grid-template-columns: 3fr 4fr 5.4fr; gap: 0.5rem; margin: 0; }
+.figures > div { display: block; }
+.figures dt { display: flex; align-items: center; gap: 0.3rem; color: var(--faded-ink); font-size: 0.75rem; }
+.figures dd { margin: 0; font: 600 1.15rem var(--font-heading); }
+.figures small { color: var(--faded-ink); font: 0.72rem var(--font-sans); }
 
 /* The scene */
 
 .stage {
+  grid-area: stage;
   display: grid;
   grid-template-rows: minmax(0, 1fr) auto;
   min-width: 0;

@@ -1,13 +1,23 @@
+import widgets/tooltips
+import ./bench { Bench }
 import ./outdoors
 import ./scene { Scene }
 
 view Page() {
-  <main>
+  <main class="light">
+    <header>
+      <h1>"Spinning Seed Wings"</h1>
+      <p>"Trim a maple seed and toss it. Will it whirl, flutter or dive?"</p>
+    </header>
     <section class="stage dark" aria-label="Outdoors">
       <Scene/>
       <div class="controls">
         <button class="primary" on.click={outdoors.toss()}>"Toss"</button>
       </div>
     </section>
+    <div class="notebook">
+      <Bench/>
+    </div>
+    <tooltips.Tooltips/>
   </main>
 }

@@ -1,11 +1,10 @@
-import test_tabs { open_tab, wait }
-import ./helpers { gold, shows_ribbon }
+import test_tabs { wait }
+import ./helpers { gold, open_page, shows_ribbon }
 
 with test_tabs
 
 test "tossed maples trail gold ribbons, which are gone once they've landed" {
-  tab = open_tab("/")
-  tab.set_frame_rate(10)
+  tab = open_page()
   tab.click("Toss")
   wait(6s)
   expect shows_ribbon(tab, gold, 0.45)

@@ -62,3 +62,7 @@ pub fn Balance.mg(self) -> F64 { F64(@weight) / F64(units_per_mg) }
 // The balance point, in the design's tenths of a millimeter.
 pub fn Balance.x(self) -> F64 { F64(@moment_x) / F64(@weight) }
 pub fn Balance.y(self) -> F64 { F64(@moment_y) / F64(@weight) }
+
+pub fn Balance.nearest_spot(self) -> Spot {
+  Spot { x: @x().round().to_int_clamped(), y: @y().round().to_int_clamped() }
+}

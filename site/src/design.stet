@@ -45,9 +45,13 @@ pub Design is Json
 // A point of the outline that can be dragged.
 pub type Handle = front(RibNumber) | back(RibNumber) | tip
 
-pub fn Spot.is_within(self, distance: Coordinate, other: Spot) -> Bool {
+pub fn Spot.squared_distance(self, other: Spot) -> Int {
   (across, up) = (@x - other.x, @y - other.y)
-  across * across + up * up < distance * distance
+  across * across + up * up
+}
+
+pub fn Spot.is_within(self, distance: Coordinate, other: Spot) -> Bool {
+  @squared_distance(other) < distance * distance
 }
 
 pub fn Design.place_of(self, handle: Handle) -> Spot {

@@ -1,5 +1,5 @@
 // Steps and questions that the page's tests share.
-import test_tabs { BrowserTab, TestColor, css }
+import test_tabs { BrowserTab, TestColor, css, open_tab, wait }
 
 pub const gold = TestColor { r: 255, g: 207, b: 92 }
 
@@ -14,3 +14,36 @@ pub fn shows_ribbon(tab: BrowserTab, color: TestColor, down: F64) -> Bool {
 
   false
 }
+
+pub fn open_page() -> BrowserTab {
+  tab = open_tab("/")
+  tab.set_frame_rate(10)
+  tab
+}
+
+// The sheet is 70 mm wide, and the nut is 8 mm from its left edge and 16 mm from its top.
+pub fn sheet_pixel(tab: BrowserTab, x_mm: F64, y_mm: F64) -> (F64, F64) {
+  scale = tab.bounding_box(css("#sheet")).width / 70.0
+  ((8.0 + x_mm) * scale, (16.0 - y_mm) * scale)
+}
+
+pub fn point_on_sheet(tab: BrowserTab, x_mm: F64, y_mm: F64) {
+  (x, y) = sheet_pixel(tab, x_mm, y_mm)
+  tab.point_at(css("#sheet"), x, y)
+}
+
+pub fn drag_on_sheet(tab: BrowserTab, from: (F64, F64), to: (F64, F64)) {
+  point_on_sheet(tab, from.0, from.1)
+  tab.pointer_down()
+  point_on_sheet(tab, (from.0 + to.0) / 2.0, (from.1 + to.1) / 2.0)
+  point_on_sheet(tab, to.0, to.1)
+  tab.pointer_up()
+}
+
+pub fn shows_wing_at(tab: BrowserTab, x_mm: F64, y_mm: F64) -> Bool {
+  wait(200ms)
+  (x, y) = sheet_pixel(tab, x_mm, y_mm)
+  tab.color_at(css("#sheet canvas"), x, y).a > 200
+}
+
+pub fn figures(tab: BrowserTab) -> List<Text> { tab.texts(css(".figures dd")) }

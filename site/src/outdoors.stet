@@ -1,7 +1,7 @@
 // The state of the scene: what has been thrown, and how time passes there.
 import vectors { vec2 }
+import ./workbench
 import ./flight { tick_seconds }
-import ./presets { Preset }
 import ./sky { Sky }
 import ./toss { Throw }
 
@@ -18,7 +18,7 @@ pub fn toss() {
     luck: Random.below(1_000_000_000),
   }
 
-  @sky.toss(Preset.maple.design(), throw)
+  @sky.toss(workbench.seed, throw)
   @sky.rake()
 }
 

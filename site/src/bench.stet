@@ -1,0 +1,87 @@
+// The view of the workbench: the presets, the sheet, the nut and the figures that follow from them.
+import icons { Icon }
+import ./design { heaviest_nut, lightest_nut }
+import ./editor { Editor }
+import ./presets { Preset }
+import ./thumbnail { Thumbnail }
+import ./workbench
+
+pub view Bench() {
+  <section class="bench" aria-label="Workbench">
+    <div class="presets" role="group" aria-label="Seeds to start from">
+      for preset in Preset.all {
+        <button
+          class="plain"
+          aria-pressed={workbench.seed == preset.design()}
+          on.click={workbench.load(preset.design())}
+        >
+          <Thumbnail seed={preset.design()}/>
+          {preset.label}
+        </button>
+      }
+    </div>
+    <Toolbar/>
+    <Editor/>
+    <NutSlider/>
+    <Figures/>
+  </section>
+}
+
+view Toolbar() {
+  <div class="toolbar">
+    <button
+      class="ghost icon end"
+      aria-label="Undo"
+      data-tip="Undo"
+      disabled={not workbench.can_undo}
+      on.click={workbench.step_back()}
+    >
+      <Icon name={icons.undo_2}/>
+    </button>
+    <button
+      class="ghost icon"
+      aria-label="Redo"
+      data-tip="Redo"
+      disabled={not workbench.can_redo}
+      on.click={workbench.step_forward()}
+    >
+      <Icon name={icons.redo_2}/>
+    </button>
+  </div>
+}
+
+view NutSlider() {
+  <div class="nut">
+    <label for="nut">"Nut"</label>
+    <input
+      id="nut"
+      type="range"
+      min={lightest_nut}
+      max={heaviest_nut}
+      value={workbench.seed.nut}
+      on.input={workbench.weigh(value)}
+      on.change={workbench.settle()}
+    />
+    <output for="nut">"{workbench.seed.nut} mg"</output>
+  </div>
+}
+
+view Figures() {
+  live balance = workbench.body.balance
+  live balance_mm = @balance.x().hypot(@balance.y()) / 10.0
+
+  <dl class="figures">
+    <div>
+      <dt>"Whole seed"</dt>
+      <dd>"{@balance.mg().to_fixed(0)} mg"</dd>
+    </div>
+    <div>
+      <dt>"Wing, in {workbench.body.strips.size.with_noun("strip", "strips")}"</dt>
+      <dd>"{workbench.body.blade.square_mm().to_fixed(0)} mm²"</dd>
+    </div>
+    <div>
+      <dt><span class="balance-mark"></span>"Balance point"</dt>
+      <dd>"{@balance_mm.to_fixed(1)} mm " <small>"from mid-nut"</small></dd>
+    </div>
+  </dl>
+}

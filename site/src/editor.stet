@@ -1,0 +1,117 @@
+// The sheet on which the wing is edited, by the pointer or the keyboard.
+import browser
+import vectors { vec2 }
+import ./design { Design, Handle, Spot }
+import ./pictures/pen { fit, size_of, wipe }
+import ./pictures/specimen
+import ./sheet
+import ./workbench
+
+// A handle keeps its distance from the pointer, so that it doesn't jump when it's grabbed.
+data Grip { handle: Handle, right: Int, up: Int }
+
+// One pointer edits at a time.
+data Stroke { pointer: Int, grip: Grip? }
+
+var stroke: Stroke? = none
+
+pub view Editor() {
+  live balance = workbench.body.balance
+
+  <div
+    id="sheet"
+    on.pointerdown={begin_stroke(event)}
+    on.pointermove={continue_stroke(event)}
+    on.pointerup={end_stroke(event)}
+    on.pointercancel={end_stroke(event)}
+  >
+    <canvas role="img" aria-label="Your seed" on.mount={await keep_drawn(element)}></canvas>
+    <span class="ruler">"1 cm"</span>
+    <Pin at={@balance.nearest_spot()}><span class="balance-mark"></span></Pin>
+    for i, handle in sheet.handles key i {
+      <Pin at={workbench.seed.place_of(handle)}>
+        <button
+          class="plain handle"
+          class.held={@stroke?.grip?.handle == handle}
+          aria-label={name_of(handle)}
+          on.keydown={nudge(handle, event)}
+        ></button>
+      </Pin>
+    }
+  </div>
+}
+
+// Centers its children on a spot of the sheet.
+view Pin(at: Spot, children: view()) {
+  live percent = sheet.share_of(at) * 100.0
+
+  <span class="pin" style.left="{@percent.x}%" style.top="{@percent.y}%">children()</span>
+}
+
+fn name_of(handle: Handle) -> Text {
+  match handle {
+    :front(rib) => "Front edge {rib + 1}"
+    :back(rib) => "Back edge {rib + 1}"
+    :tip => "Wing tip"
+  }
+}
+
+fn keep_drawn(canvas: HTMLCanvasElement) {
+  pen = canvas.get_context("2d") else return
+  var drawn: Design? = none
+  loop {
+    if fit(pen) or drawn != workbench.seed {
+      wipe(pen)
+      specimen.draw(pen, workbench.body, size_of(pen).x)
+      drawn = workbench.seed
+    }
+
+    _ = await Window.next_frame()
+  }
+}
+
+fn spot_of(event: PointerEvent) -> Spot {
+  sheet.spot_at(vec2(event.x / event.width, event.y / event.height))
+}
+
+fn begin_stroke(event: PointerEvent) {
+  if event.button != 0 or (@stroke is some(stroke) and stroke.pointer != event.id) { return }
+  @stroke = Stroke { pointer: event.id, grip: grip_at(spot_of(event)) }
+  continue_stroke(event)
+}
+
+fn grip_at(spot: Spot) -> Grip? {
+  handle = try sheet.handle_near(workbench.seed, spot)
+  place = workbench.seed.place_of(handle)
+  Grip { handle, right: place.x - spot.x, up: place.y - spot.y }
+}
+
+fn continue_stroke(event: PointerEvent) {
+  if @stroke?.pointer != event.id { return }
+  grip = @stroke?.grip else return
+  workbench.drag(grip.handle, sheet.moved(spot_of(event), grip.right, grip.up))
+}
+
+fn end_stroke(event: PointerEvent) {
+  if @stroke?.pointer == event.id { let_go() }
+}
+
+pub fn let_go() {
+  @stroke = none
+  workbench.settle()
+}
+
+// A button that's released in another window is never reported.
+task let_go_on_leaving {
+  loop {
+    await Window.wait_for(["blur"])
+    let_go()
+  }
+}
+
+fn nudge(handle: Handle, event: KeyEvent) {
+  to = sheet.nudged(workbench.seed.place_of(handle), event.key) else return
+  event.prevent_default()
+  workbench.drag(handle, to)
+  workbench.settle()
+}

@@ -1,0 +1,73 @@
+import test_tabs { BrowserTab, css }
+import ./helpers { drag_on_sheet, figures, open_page, point_on_sheet, sheet_pixel, shows_wing_at }
+
+with test_tabs
+
+fn is_centered_at(tab: BrowserTab, target: Str, x_mm: F64, y_mm: F64) -> Bool {
+  (paper, box) = (tab.bounding_box(css("#sheet")), tab.bounding_box(target))
+  (x, y) = sheet_pixel(tab, x_mm, y_mm)
+  (box.x + box.width / 2.0 - paper.x - x).hypot(box.y + box.height / 2.0 - paper.y - y) < 2.0
+}
+
+// These figures come from integrating the smooth outline separately, without any cells.
+test "the figures and the balance mark follow the nut's weight" {
+  tab = open_page()
+  expect figures(tab) == ["127 mg", "525 mm²", "5.7 mm from mid-nut"]
+  expect tab.is_visible("Wing, in 11 strips")
+  tab.type("Nut", "10")
+  expect figures(tab) == ["42 mg", "525 mm²", "17.4 mm from mid-nut"]
+  expect is_centered_at(tab, css("#sheet .balance-mark"), 17.4, -1.2)
+}
+
+test "dragging the outline reshapes the wing, as one step to undo and redo" {
+  tab = open_page()
+  expect not shows_wing_at(tab, 26.4, -15.0) and tab.is_disabled("Undo")
+  drag_on_sheet(tab, (28.0, -12.0), (28.0, -16.0))
+  expect shows_wing_at(tab, 26.4, -15.0) and is_centered_at(tab, "Back edge 3", 26.4, -16.2)
+  tab.click("Undo")
+  expect not shows_wing_at(tab, 26.4, -15.0) and tab.is_disabled("Undo")
+  tab.click("Redo")
+  expect shows_wing_at(tab, 26.4, -15.0) and tab.is_disabled("Redo")
+}
+
+test "a drag that leaves the sheet stops at the longest wing, and ends when it's let go" {
+  tab = open_page()
+  drag_on_sheet(tab, (44.0, -4.2), (100.0, -4.2))
+  point_on_sheet(tab, 30.0, 0.0)
+  expect is_centered_at(tab, "Wing tip", 58.0, -4.2)
+}
+
+test "a drag on bare paper changes nothing" {
+  tab = open_page()
+  drag_on_sheet(tab, (56.0, 12.0), (30.0, 0.0))
+  expect tab.is_disabled("Undo")
+}
+
+test "a second finger is ignored, and a touch that's interrupted lets go" {
+  tab = open_page()
+  (x, y) = sheet_pixel(tab, 44.0, -4.2)
+  tab.finger_down(css("#sheet"), x, y)
+  tab.finger_down(css("#sheet"), x - 100.0, y, finger: 2)
+  tab.finger_move(css("#sheet"), x - 100.0, y + 40.0, finger: 2)
+  expect tab.is_disabled("Undo")
+  tab.cancel_touch()
+  drag_on_sheet(tab, (44.0, -4.2), (50.0, 0.0))
+  expect is_centered_at(tab, "Wing tip", 50.0, 0.0)
+}
+
+test "the arrow keys move a handle a millimeter" {
+  tab = open_page()
+  tab.press_in("Wing tip", "right")
+  tab.press_in("Wing tip", "up")
+  expect is_centered_at(tab, "Wing tip", 45.0, -3.2)
+}
+
+test "a preset replaces the design, and Undo brings the design back" {
+  tab = open_page()
+  tab.type("Nut", "33")
+  expect tab.texts(css(".presets [aria-pressed=true]")).is_empty()
+  tab.click("Dart")
+  expect tab.is_visible("240 mg") and tab.texts(css(".presets [aria-pressed=true]")) == ["Dart"]
+  tab.click("Undo")
+  expect tab.value("Nut") == "33"
+}

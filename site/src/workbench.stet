@@ -1,0 +1,44 @@
+// The state of the design that's being edited. This file knows nothing of thrown seeds.
+import extra/undo { History }
+import ./body { Body }
+import ./design { Design, Handle, NutWeight, Spot }
+import ./presets { Preset }
+
+pub var seed = Preset.maple.design()
+pub live body = Body(@seed)
+
+// The design as it was after the last whole step. It lags behind `seed` during a drag.
+var settled = Preset.maple.design()
+var history = History<Design>.new(100)
+
+pub live can_undo = @history.can_undo() or @seed != @settled
+pub live can_redo = @history.can_redo() and @seed == @settled
+
+pub fn drag(handle: Handle, to: Spot) { @seed.drag(handle, to) }
+
+pub fn weigh(nut: NutWeight) { @seed.nut = nut }
+
+// Makes one step for Undo of all the edits since the last.
+pub fn settle() {
+  if @seed == @settled { return }
+  @history.record(@settled)
+  @settled = @seed
+}
+
+pub fn load(other: Design) {
+  settle()
+  @seed = other
+  settle()
+}
+
+pub fn step_back() {
+  settle()
+  @history.undo(edit @settled)
+  @seed = @settled
+}
+
+pub fn step_forward() {
+  settle()
+  @history.redo(edit @settled)
+  @seed = @settled
+}

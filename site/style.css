@@ -94,6 +94,15 @@ h1 { margin: 0; font-size: 1.75rem; font-style: italic; line-height: 1.15; }
 }
 .handle.held, .handle:focus-visible { background: var(--primary); scale: 1.3; }
 
+#sheet.punching { cursor: crosshair; }
+.pin.hole-sized { width: calc(100% * 34 / 700); aspect-ratio: 1; }
+.punch, .scar { width: 100%; height: 100%; min-height: 0; padding: 0; border-radius: 50%; }
+.scar { border: 1px dashed var(--faded-ink); }
+.punch { border: 2px solid var(--primary); opacity: 0; }
+#sheet:hover .punch, .punch:focus-visible { opacity: 1; }
+
+.hint { margin: 0; color: var(--faded-ink); font-size: 0.8rem; text-align: center; }
+
 .balance-mark {
   display: inline-block;
   width: 14px;

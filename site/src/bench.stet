@@ -1,7 +1,7 @@
 // The view of the workbench: the presets, the sheet, the nut and the figures that follow from them.
 import icons { Icon }
-import ./design { heaviest_nut, lightest_nut }
-import ./editor { Editor }
+import ./design { heaviest_nut, lightest_nut, max_holes }
+import ./editor { Editor, Tool }
 import ./presets { Preset }
 import ./thumbnail { Thumbnail }
 import ./workbench
@@ -22,6 +22,13 @@ pub view Bench() {
     </div>
     <Toolbar/>
     <Editor/>
+    <p class="hint" role="status">
+      if editor.tool == :nibble and workbench.seed.holes.size == max_holes {
+        "A wing can take only {max_holes} bites. Mend some to make more."
+      } else {
+        {editor.tool.hint}
+      }
+    </p>
     <NutSlider/>
     <Figures/>
   </section>
@@ -29,6 +36,14 @@ pub view Bench() {
 
 view Toolbar() {
   <div class="toolbar">
+    <div class="segmented" role="group" aria-label="Tool">
+      for tool in Tool.all {
+        <button aria-pressed={editor.tool == tool} on.click={editor.pick_up(tool)}>
+          <Icon name={icon_of(tool)}/>
+          {tool.label}
+        </button>
+      }
+    </div>
     <button
       class="ghost icon end"
       aria-label="Undo"
@@ -48,6 +63,12 @@ view Toolbar() {
       <Icon name={icons.redo_2}/>
     </button>
   </div>
+}
+
+table icon_of(tool: Tool) -> icons.Drawing {
+  :shape  => icons.spline
+  :nibble => icons.bug
+  :mend   => icons.bandage
 }
 
 view NutSlider() {

@@ -7,19 +7,33 @@ import ./pictures/specimen
 import ./sheet
 import ./workbench
 
+pub table Tool | label: Str | hint: Str {
+  shape        | "Shape"    | "Drag the dots to trim or stretch the wing."
+  nibble       | "Nibble"   | "Press or drag to bite. Whatever you cut loose drops off."
+  mend         | "Mend"     | "Press a hole to fill it in again."
+}
+
 // A handle keeps its distance from the pointer, so that it doesn't jump when it's grabbed.
 data Grip { handle: Handle, right: Int, up: Int }
 
 // One pointer edits at a time.
 data Stroke { pointer: Int, grip: Grip? }
 
+pub var tool = Tool.shape
 var stroke: Stroke? = none
+var cursor = Spot { x: 250, y: -40 }
+
+pub fn pick_up(chosen: Tool) {
+  let_go()
+  @tool = chosen
+}
 
 pub view Editor() {
   live balance = workbench.body.balance
 
   <div
     id="sheet"
+    class.punching={@tool != :shape}
     on.pointerdown={begin_stroke(event)}
     on.pointermove={continue_stroke(event)}
     on.pointerup={end_stroke(event)}
@@ -28,24 +42,59 @@ pub view Editor() {
     <canvas role="img" aria-label="Your seed" on.mount={await keep_drawn(element)}></canvas>
     <span class="ruler">"1 cm"</span>
     <Pin at={@balance.nearest_spot()}><span class="balance-mark"></span></Pin>
-    for i, handle in sheet.handles key i {
-      <Pin at={workbench.seed.place_of(handle)}>
-        <button
-          class="plain handle"
-          class.held={@stroke?.grip?.handle == handle}
-          aria-label={name_of(handle)}
-          on.keydown={nudge(handle, event)}
-        ></button>
-      </Pin>
-    }
+    if @tool == :shape { <Handles/> } else { <Punch/> }
   </div>
 }
 
+view Handles() {
+  for i, handle in sheet.handles key i {
+    <Pin at={workbench.seed.place_of(handle)}>
+      <button
+        class="plain handle"
+        class.held={@stroke?.grip?.handle == handle}
+        aria-label={name_of(handle)}
+        on.keydown={nudge(handle, event)}
+      ></button>
+    </Pin>
+  }
+}
+
+// The ring that shows where a hole would be made or mended. The keyboard can move and press it.
+view Punch() {
+  // A hole may be out of sight, on a part of the wing that has been trimmed or has dropped off.
+  if @tool == :mend {
+    for i, hole in workbench.seed.holes key i {
+      <Pin at={hole} is_hole_sized={true}><span class="scar"></span></Pin>
+    }
+  }
+  <Pin at={@cursor} is_hole_sized={true}>
+    <button
+      class="plain punch"
+      aria-label="{@tool.label} here"
+      on.keydown={
+        @cursor = sheet.nudged(@cursor, event.key) else return
+        event.prevent_default()
+      }
+      on.click={
+        use_tool(@cursor)
+        workbench.settle()
+      }
+    ></button>
+  </Pin>
+}
+
 // Centers its children on a spot of the sheet.
-view Pin(at: Spot, children: view()) {
+view Pin(at: Spot, is_hole_sized: Bool = false, children: view()) {
   live percent = sheet.share_of(at) * 100.0
 
-  <span class="pin" style.left="{@percent.x}%" style.top="{@percent.y}%">children()</span>
+  <span
+    class="pin"
+    class.hole-sized={is_hole_sized}
+    style.left="{@percent.x}%"
+    style.top="{@percent.y}%"
+  >
+    children()
+  </span>
 }
 
 fn name_of(handle: Handle) -> Text {
@@ -76,8 +125,9 @@ fn spot_of(event: PointerEvent) -> Spot {
 
 fn begin_stroke(event: PointerEvent) {
   if event.button != 0 or (@stroke is some(stroke) and stroke.pointer != event.id) { return }
-  @stroke = Stroke { pointer: event.id, grip: grip_at(spot_of(event)) }
-  continue_stroke(event)
+  @cursor = spot_of(event)
+  @stroke = Stroke { pointer: event.id, grip: grip_at(@cursor) }
+  use_tool(@cursor)
 }
 
 fn grip_at(spot: Spot) -> Grip? {
@@ -87,9 +137,24 @@ fn grip_at(spot: Spot) -> Grip? {
 }
 
 fn continue_stroke(event: PointerEvent) {
-  if @stroke?.pointer != event.id { return }
-  grip = @stroke?.grip else return
-  workbench.drag(grip.handle, sheet.moved(spot_of(event), grip.right, grip.up))
+  if @stroke is some(stroke) {
+    if stroke.pointer != event.id { return }
+    use_tool(spot_of(event))
+  }
+
+  @cursor = spot_of(event)
+}
+
+// Uses the tool all the way from the cursor to `to`.
+fn use_tool(to: Spot) {
+  match @tool {
+    :shape => {
+      grip = @stroke?.grip else return
+      workbench.drag(grip.handle, sheet.moved(to, grip.right, grip.up))
+    }
+    :nibble => workbench.nibble(sheet.spots_between(@cursor, to))
+    :mend => workbench.mend(sheet.spots_between(@cursor, to))
+  }
 }
 
 fn end_stroke(event: PointerEvent) {

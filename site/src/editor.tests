@@ -71,3 +71,40 @@ test "a preset replaces the design, and Undo brings the design back" {
   tab.click("Undo")
   expect tab.value("Nut") == "33"
 }
+
+test "a nibble makes a hole of 9 mm², and mending fills it" {
+  tab = open_page()
+  tab.click("Nibble")
+  drag_on_sheet(tab, (30.0, -5.0), (30.0, -5.0))
+  expect not shows_wing_at(tab, 30.0, -5.0) and shows_wing_at(tab, 33.0, -5.0)
+  expect figures(tab)[1] == "516 mm²"
+  tab.click("Mend")
+  drag_on_sheet(tab, (30.5, -5.0), (30.5, -5.0))
+  expect shows_wing_at(tab, 30.0, -5.0) and figures(tab)[1] == "525 mm²"
+}
+
+test "a quick stroke across the wing cuts its end off, and one Undo restores it" {
+  tab = open_page()
+  tab.click("Nibble")
+  drag_on_sheet(tab, (21.0, 10.0), (21.0, -20.0))
+  expect shows_wing_at(tab, 15.0, -3.0) and not shows_wing_at(tab, 35.0, -3.0)
+  expect tab.is_visible("Wing, in 5 strips")
+  tab.click("Undo")
+  expect shows_wing_at(tab, 35.0, -3.0) and tab.is_disabled("Undo")
+}
+
+test "hovering, or nibbling beside the wing, changes nothing" {
+  tab = open_page()
+  tab.click("Nibble")
+  point_on_sheet(tab, 30.0, -5.0)
+  drag_on_sheet(tab, (52.0, 10.0), (52.0, -15.0))
+  expect tab.is_disabled("Undo")
+}
+
+test "the keyboard can nibble too" {
+  tab = open_page()
+  tab.click("Nibble")
+  for _ in 0..5 { tab.press_in("Nibble here", "right") }
+  tab.press("enter")
+  expect not shows_wing_at(tab, 30.0, -4.0) and shows_wing_at(tab, 25.0, -4.0)
+}

@@ -43,6 +43,13 @@ pub fn nudged(spot: Spot, key: Str) -> Spot? {
   }
 }
 
+// Spots about a millimeter apart on the way to `to`, so that a quick stroke leaves no gaps.
+pub fn spots_between(from: Spot, to: Spot) -> List<Spot> {
+  (right, up) = (to.x - from.x, to.y - from.y)
+  count = max(right.abs(), up.abs()) / 8 + 1
+  List.filled_by(count, i => moved(from, right * (i + 1) / count, up * (i + 1) / count))
+}
+
 pub fn handle_near(seed: Design, spot: Spot) -> Handle? {
   near = handles.filter(handle => seed.place_of(handle).is_within(grab_reach, spot))
   near.min_by(handle => seed.place_of(handle).squared_distance(spot))

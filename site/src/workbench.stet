@@ -16,6 +16,17 @@ pub live can_redo = @history.can_redo() and @seed == @settled
 
 pub fn drag(handle: Handle, to: Spot) { @seed.drag(handle, to) }
 
+// A bite that would miss the wing isn't taken, so it can't turn up later when the wing grows.
+pub fn nibble(spots: [Spot]) {
+  bites =
+    spots.filter(spot => @body.blade.cells.any(cell => cell.is_within(design.hole_radius, spot)))
+  for bite in bites { @seed.nibble(bite) }
+}
+
+pub fn mend(spots: [Spot]) {
+  for spot in spots { @seed.mend(spot) }
+}
+
 pub fn weigh(nut: NutWeight) { @seed.nut = nut }
 
 // Makes one step for Undo of all the edits since the last.

@@ -122,6 +122,28 @@ h1 { margin: 0; font-size: 1.75rem; font-style: italic; line-height: 1.15; }
 .figures dd { margin: 0; font: 600 1.15rem var(--font-heading); }
 .figures small { color: var(--faded-ink); font: 0.72rem var(--font-sans); }
 
+/* The field notes */
+
+/* pictures/flights.stet has the same three colors. */
+.whirl { --fall: #ffcf5c; }
+.flutter { --fall: #ff8fc0; }
+.dive { --fall: #6fdcff; }
+
+.notes { --background: var(--paper); --card: var(--paper); --border: var(--rule); font-size: 0.85rem; }
+.notes :is(th, td) { height: 2.3rem; padding: 0.1rem 0.4rem; }
+.recall { display: flex; align-items: center; gap: 0.3rem; padding: 0; white-space: nowrap; }
+.recall small { color: var(--faded-ink); }
+
+.count {
+  display: inline-block;
+  min-width: 1.8rem;
+  border-radius: 1rem;
+  background: var(--fall);
+  font-weight: 600;
+  text-align: center;
+}
+.count.zero { background: none; color: var(--faded-ink); font-weight: 400; }
+
 /* The scene */
 
 .stage {

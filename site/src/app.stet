@@ -1,5 +1,6 @@
 import widgets/tooltips
 import ./bench { Bench }
+import ./notes { Notes }
 import ./outdoors
 import ./scene { Scene }
 
@@ -12,11 +13,12 @@ view Page() {
     <section class="stage dark" aria-label="Outdoors">
       <Scene/>
       <div class="controls">
-        <button class="primary" on.click={outdoors.toss()}>"Toss"</button>
+        <button class="primary" on.click={outdoors.toss()}>"Toss seeds"</button>
       </div>
     </section>
     <div class="notebook">
       <Bench/>
+      <Notes/>
     </div>
     <tooltips.Tooltips/>
   </main>

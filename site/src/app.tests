@@ -5,7 +5,7 @@ with test_tabs
 
 test "tossed maples trail gold ribbons, which are gone once they've landed" {
   tab = open_page()
-  tab.click("Toss")
+  tab.click("Toss seeds")
   wait(6s)
   expect shows_ribbon(tab, gold, 0.45)
   wait(14s)

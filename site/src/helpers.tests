@@ -47,3 +47,12 @@ pub fn shows_wing_at(tab: BrowserTab, x_mm: F64, y_mm: F64) -> Bool {
 }
 
 pub fn figures(tab: BrowserTab) -> List<Text> { tab.texts(css(".figures dd")) }
+
+// The whirls, flutters, dives and longest flight in a row of the notes. The first row is 1.
+pub fn noted(tab: BrowserTab, row: Int) -> List<Text> {
+  tab.texts(css(".notes tbody tr:nth-child({row}) > :not(:first-child)"))
+}
+
+pub fn noted_seconds(tab: BrowserTab) -> F64 {
+  noted(tab, 1)[3].cut(' ').0.to_float() else panic("the time isn't a number")
+}

@@ -11,12 +11,7 @@ pub var sky = Sky()
 var ticks_owed = 0.0
 
 pub fn toss() {
-  throw = Throw {
-    from: vec2(0.2, 2.7),
-    velocity: vec2(0.0, 1.6),
-    count: 6,
-    luck: Random.below(1_000_000_000),
-  }
+  throw = Throw { from: vec2(0.2, 2.7), velocity: vec2(0.0, 1.6), count: 6, luck: @sky.thrown + 1 }
 
   @sky.toss(workbench.seed, throw)
   @sky.rake()

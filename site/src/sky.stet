@@ -7,13 +7,17 @@ pub const max_airborne = 48
 pub const tosses_kept = 10
 
 // The oldest toss is first.
-pub type Sky { pub readonly tosses: List<Toss> = [], thrown: Int = 0 }
+pub type Sky { pub readonly tosses: List<Toss> = [], pub readonly thrown: Int = 0 }
 
 pub fn Sky.new() -> Sky { Sky {} }
 
 pub fn Sky.airborne_count(self) -> Int { @tosses.sum(toss => toss.airborne_count()) }
 
 pub fn Sky.has_room_for(self, count: Handful) -> Bool { @airborne_count() + count <= max_airborne }
+
+pub fn Sky.design_of(self, number: Int) -> Design? {
+  @tosses.first_where(toss => toss.number == number)?.body.design
+}
 
 pub fn Sky.is_still(self) -> Bool {
   @tosses.all(toss => toss.flights.all(flight => flight.is_over()))

@@ -1,0 +1,58 @@
+import test_tabs { css, wait }
+import ./presets { Preset }
+import ./sky
+import ./helpers { drag_on_sheet, noted, noted_seconds, open_page }
+
+with test_tabs
+
+// The row for a toss of six, from flying it alone and away from the page.
+fn worked_out(preset: Preset, number: Int) -> List<Text> {
+  flights = sky.landed(preset.design(), 6, number).flights
+  names = flights.map(flight => flight.meter.reading().fall().name)
+  ticks = flights.map(flight => flight.ticks).max() else 0
+  counts = ["whirl", "flutter", "dive"].map(wanted => "{names.count(name => name == wanted)}")
+  counts + ["{(F64(ticks) / 1080.0).to_fixed(1)} s"]
+}
+
+test "the notes count each toss's falls, with the newest first" {
+  tab = open_page()
+  expect tab.is_visible("Toss some seeds, and their falls will be noted here.")
+  for preset in ["Maple", "Flake", "Dart"] {
+    tab.click(preset)
+    tab.click("Toss seeds")
+  }
+
+  // Time passes at a third of its speed.
+  wait(2400ms)
+  expect noted_seconds(tab) == 0.8
+  wait(14s)
+  expect noted(tab, 1) == worked_out(:dart, 3)
+  expect noted(tab, 2) == worked_out(:flake, 2)
+  expect noted(tab, 3) == worked_out(:maple, 1)
+}
+
+test "a toss falls the same way whether or not the design is edited while it's in the air" {
+  tab = open_page()
+  tab.click("Toss seeds")
+  wait(500ms)
+  if each(false, true) {
+    tab.type("Nut", "250")
+    drag_on_sheet(tab, (44.0, -4.2), (25.0, 0.0))
+    tab.click("Nibble")
+    drag_on_sheet(tab, (10.0, 10.0), (10.0, -20.0))
+  }
+
+  wait(14s)
+  expect tab.texts(css(".recall small")) == ["95 mg"]
+  expect noted(tab, 1) == worked_out(:maple, 1)
+}
+
+test "a toss's design can be brought back to the workbench" {
+  tab = open_page()
+  tab.click("Lace")
+  tab.click("Toss seeds")
+  tab.click("Dart")
+  tab.click("Toss seeds")
+  tab.click("Edit a copy of toss 1")
+  expect tab.texts(css(".presets [aria-pressed=true]")) == ["Lace"]
+}

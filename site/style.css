@@ -147,7 +147,12 @@ h1 { margin: 0; font-size: 1.75rem; font-style: italic; line-height: 1.15; }
 /* The scene */
 
 .stage {
+  --muted: #222a42;
+  --accent: #343e5e;
+  --background: #343e5e;
+  --muted-foreground: #b8bdd2;
   grid-area: stage;
+  user-select: none;
   display: grid;
   grid-template-rows: minmax(0, 1fr) auto;
   min-width: 0;
@@ -158,6 +163,9 @@ h1 { margin: 0; font-size: 1.75rem; font-style: italic; line-height: 1.15; }
 .scene { position: relative; overflow: hidden; }
 .scene > canvas { position: absolute; inset: 0; width: 100%; height: 100%; }
 
+#air { cursor: pointer; touch-action: none; }
+#air.grabbing { cursor: grab; }
+
 .controls {
   display: flex;
   flex-wrap: wrap;
@@ -166,3 +174,7 @@ h1 { margin: 0; font-size: 1.75rem; font-style: italic; line-height: 1.15; }
   gap: 0.6rem 1.5rem;
   padding: 0.5rem 1rem 0.9rem;
 }
+.controls .row { --gap: 0.5rem; flex-wrap: nowrap; }
+.controls .segmented button { min-width: 2.3rem; }
+.toss { padding-inline: 1.4rem; border: 0; background: #ffcf5c; color: #2a1a08; font-weight: 700; }
+.toss:hover { background: #ffdd8a; }

@@ -1,7 +1,8 @@
+import widgets/toasts
 import widgets/tooltips
 import ./bench { Bench }
 import ./notes { Notes }
-import ./outdoors
+import ./controls { Controls }
 import ./scene { Scene }
 
 view Page() {
@@ -12,14 +13,13 @@ view Page() {
     </header>
     <section class="stage dark" aria-label="Outdoors">
       <Scene/>
-      <div class="controls">
-        <button class="primary" on.click={outdoors.toss()}>"Toss seeds"</button>
-      </div>
+      <Controls/>
     </section>
     <div class="notebook">
       <Bench/>
       <Notes/>
     </div>
+    <toasts.ToastList/>
     <tooltips.Tooltips/>
   </main>
 }

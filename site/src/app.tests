@@ -8,6 +8,7 @@ test "tossed maples trail gold ribbons, which are gone once they've landed" {
   tab.click("Toss seeds")
   wait(6s)
   expect shows_ribbon(tab, gold, 0.45)
-  wait(14s)
+  tab.click("Real time")
+  wait(4s)
   expect not shows_ribbon(tab, gold, 0.45) and not shows_ribbon(tab, gold, 0.75)
 }

@@ -1,5 +1,5 @@
 // Steps and questions that the page's tests share.
-import test_tabs { BrowserTab, TestColor, css, open_tab, wait }
+import test_tabs { BrowserTab, TestColor, css, open_blank_tab, wait }
 
 pub const gold = TestColor { r: 255, g: 207, b: 92 }
 
@@ -15,8 +15,11 @@ pub fn shows_ribbon(tab: BrowserTab, color: TestColor, down: F64) -> Bool {
   false
 }
 
+// Asking for less motion leaves out the opening toss.
 pub fn open_page() -> BrowserTab {
-  tab = open_tab("/")
+  tab = open_blank_tab()
+  tab.set_reduced_motion(true)
+  tab.visit("/")
   tab.set_frame_rate(10)
   tab
 }
@@ -56,3 +59,18 @@ pub fn noted(tab: BrowserTab, row: Int) -> List<Text> {
 pub fn noted_seconds(tab: BrowserTab) -> F64 {
   noted(tab, 1)[3].cut(' ').0.to_float() else panic("the time isn't a number")
 }
+
+// The pixel for a place in meters. A scene that's wider than it's tall shows 3.75 m from top to
+// bottom, of which 0.4 m is below the trees' roots.
+pub fn air_pixel(tab: BrowserTab, x: F64, y: F64) -> (F64, F64) {
+  air = tab.bounding_box(css("#air"))
+  scale = air.height / 3.75
+  (air.width / 2.0 + x * scale, air.height - (y + 0.4) * scale)
+}
+
+pub fn point_in_air(tab: BrowserTab, x: F64, y: F64) {
+  (across, down) = air_pixel(tab, x, y)
+  tab.point_at(css("#air"), across, down)
+}
+
+pub fn toss_count(tab: BrowserTab) -> Int { tab.count(css(".recall")) }

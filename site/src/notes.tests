@@ -25,7 +25,8 @@ test "the notes count each toss's falls, with the newest first" {
   // Time passes at a third of its speed.
   wait(2400ms)
   expect noted_seconds(tab) == 0.8
-  wait(14s)
+  tab.click("Real time")
+  wait(5s)
   expect noted(tab, 1) == worked_out(:dart, 3)
   expect noted(tab, 2) == worked_out(:flake, 2)
   expect noted(tab, 3) == worked_out(:maple, 1)
@@ -42,7 +43,8 @@ test "a toss falls the same way whether or not the design is edited while it's i
     drag_on_sheet(tab, (10.0, 10.0), (10.0, -20.0))
   }
 
-  wait(14s)
+  tab.click("Real time")
+  wait(5s)
   expect tab.texts(css(".recall small")) == ["95 mg"]
   expect noted(tab, 1) == worked_out(:maple, 1)
 }

@@ -5,13 +5,14 @@ import ./outdoors
 import ./pictures/flights
 import ./pictures/landscape
 import ./pictures/pen { Pen, fit, size_of, wipe }
-import ./pictures/seed
+import ./pictures/seed { Sprites }
+import ./pictures/tools
+import ./gesture
+import ./hand
+import ./workbench
 
 // A hidden tab gets no frames, so a longer gap than this counts as this many milliseconds.
 const longest_frame = 100.0
-
-// Each toss's picture of its wing, by the toss's number.
-type Sprites = Map<Int, HTMLCanvasElement>
 
 pub view Scene() {
   <div class="scene">
@@ -20,6 +21,11 @@ pub view Scene() {
       id="air"
       role="img"
       aria-label="The air between two maples"
+      class.grabbing={gesture.is_over_hand or gesture.carried is not none}
+      on.pointerdown={gesture.press(event)}
+      on.pointermove={gesture.move(event)}
+      on.pointerup={gesture.release(event)}
+      on.pointercancel={gesture.cancel()}
       on.mount={await animate(element)}
     ></canvas>
   </div>
@@ -35,32 +41,31 @@ fn keep_landscape_drawn(canvas: HTMLCanvasElement) {
 
 fn animate(canvas: HTMLCanvasElement) {
   pen = canvas.get_context("2d") else return
-  var sprites: Sprites = Map()
+  var sprites = Sprites()
   var last_frame = await Window.next_frame()
   loop {
     now = await Window.next_frame()
     outdoors.pass_time(min(now - last_frame, longest_frame) / 1000.0)
     last_frame = now
-    refresh(edit sprites)
-    draw(pen, sprites)
+    draw(pen, edit sprites)
   }
 }
 
-fn refresh(edit sprites: Sprites) {
-  sprites.retain((number, _) => outdoors.sky.tosses.any(toss => toss.number == number))
-  for toss in outdoors.sky.tosses {
-    if not sprites.has(toss.number) { sprites[toss.number] = seed.sprite_of(toss.body) }
-  }
-}
-
-fn draw(pen: Pen, sprites: Sprites) {
+fn draw(pen: Pen, edit sprites: Sprites) {
   wipe(pen)
   camera = Camera(size_of(pen))
+  draw_hand(pen, camera, sprites.of(workbench.body))
   tosses = outdoors.sky.tosses
   for toss in tosses {
     for flight in toss.flights { flights.draw_ribbon(pen, camera, flight) }
   }
 
-  for toss in tosses { flights.draw_seeds(pen, camera, toss, sprites[toss.number]) }
+  for toss in tosses { flights.draw_seeds(pen, camera, toss, sprites.of(toss.body)) }
   if tosses.last() is some(latest) { flights.draw_labels(pen, camera, latest) }
+}
+
+fn draw_hand(pen: Pen, camera: Camera, sprite: HTMLCanvasElement) {
+  at = gesture.carried?.at else hand.home
+  tools.draw_hand_ring(pen, camera, gesture.is_over_hand)
+  tools.draw_handful(pen, camera, at, outdoors.handful, workbench.body, sprite)
 }

@@ -16,9 +16,28 @@ const sprite_height = 440.0
 const sprite_back = -250.0
 const sprite_scale = 0.4
 
+// This is more than the designs that can be on show at once.
+const max_sprites = 80
+
 const vein_count = 46
 
-pub fn sprite_of(body: Body) -> HTMLCanvasElement {
+// The sprites of the designs that have been drawn lately.
+pub type Sprites { made: List<(Design, HTMLCanvasElement)> = [] }
+
+pub fn Sprites.new() -> Sprites { Sprites {} }
+
+pub fn Sprites.of(edit self, body: Body) -> HTMLCanvasElement {
+  for (seed, sprite) in @made {
+    if seed == body.design { return sprite }
+  }
+
+  if @made.size == max_sprites { _ = @made.remove(0) }
+  sprite = sprite_of(body)
+  @made.push((body.design, sprite))
+  sprite
+}
+
+fn sprite_of(body: Body) -> HTMLCanvasElement {
   canvas = document.create_element("canvas")
   canvas.width = (sprite_width * sprite_scale).to_int_clamped(1, 1000)
   canvas.height = (sprite_height * sprite_scale).to_int_clamped(1, 1000)

@@ -1,0 +1,48 @@
+// The buttons below the scene.
+import icons { Icon }
+import ./outdoors { Pace }
+import ./toss { Handful }
+
+const handfuls: [Handful; 3] = [1, 6, 12]
+
+pub view Controls() {
+  <div class="controls">
+    <div class="row">
+      <button class="primary toss" on.click={outdoors.toss()}>"Toss seeds"</button>
+      <div class="segmented" role="group" aria-label="Seeds in a toss">
+        for count in handfuls {
+          <button
+            aria-label={count.with_noun("seed", "seeds")}
+            aria-pressed={outdoors.handful == count}
+            on.click={outdoors.set_handful(count)}
+          >
+            "{count}"
+          </button>
+        }
+      </div>
+    </div>
+    <Speeds/>
+  </div>
+}
+
+view Speeds() {
+  live verb = if outdoors.is_paused { "Play" } else { "Pause" }
+
+  <div class="row">
+    <div class="segmented" role="group" aria-label="Speed">
+      for pace in Pace.all {
+        <button aria-pressed={outdoors.pace == pace} on.click={outdoors.set_pace(pace)}>
+          {pace.label}
+        </button>
+      }
+    </div>
+    <button
+      class="ghost icon"
+      aria-label={@verb}
+      data-tip={@verb}
+      on.click={outdoors.toggle_pause()}
+    >
+      <Icon name={if outdoors.is_paused { icons.play } else { icons.pause }}/>
+    </button>
+  </div>
+}

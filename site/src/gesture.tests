@@ -1,0 +1,38 @@
+import test_tabs { css, wait }
+import ./helpers { noted_seconds, open_page, point_in_air, toss_count }
+
+with test_tabs
+
+test "a click on the handful tosses it, and a click elsewhere doesn't" {
+  tab = open_page()
+  for (x, expected) in [(-0.6, 0), (0.2, 1)] {
+    point_in_air(tab, x, 2.7)
+    tab.pointer_down()
+    tab.pointer_up()
+    expect toss_count(tab) == expected
+  }
+}
+
+test "seeds that are carried down and let go have only a short way to fall" {
+  tab = open_page()
+  point_in_air(tab, 0.2, 2.7)
+  tab.pointer_down()
+  point_in_air(tab, 0.2, 0.7)
+  wait(1s)
+  expect toss_count(tab) == 0
+  tab.pointer_up()
+  wait(5s)
+  expect 0.4 <= noted_seconds(tab) <= 1.0
+}
+
+test "a touch that's interrupted throws nothing" {
+  tab = open_page()
+  (x, y) = helpers.air_pixel(tab, 0.2, 2.7)
+  tab.finger_down(css("#air"), x, y)
+  tab.finger_move(css("#air"), x + 90.0, y)
+  tab.cancel_touch()
+  expect toss_count(tab) == 0
+  tab.finger_down(css("#air"), x, y)
+  tab.finger_up()
+  expect toss_count(tab) == 1
+}

@@ -172,8 +172,9 @@ h1 { margin: 0; font-size: 1.75rem; font-style: italic; line-height: 1.15; }
   align-items: center;
   justify-content: center;
   gap: 0.6rem 1.5rem;
-  padding: 0.5rem 1rem 0.9rem;
+  padding: 0 1rem 0.8rem;
 }
+.controls > p { flex-basis: 100%; margin: 0; color: #c9c5d6; font: italic 0.95rem var(--font-heading); text-align: center; }
 .controls .row { --gap: 0.5rem; flex-wrap: nowrap; }
 .controls .segmented button { min-width: 2.3rem; }
 .toss { padding-inline: 1.4rem; border: 0; background: #ffcf5c; color: #2a1a08; font-weight: 700; }

@@ -7,6 +7,7 @@ const handfuls: [Handful; 3] = [1, 6, 12]
 
 pub view Controls() {
   <div class="controls">
+    <p>"Press and hold beneath the seeds to fan them back up."</p>
     <div class="row">
       <button class="primary toss" on.click={outdoors.toss()}>"Toss seeds"</button>
       <div class="segmented" role="group" aria-label="Seeds in a toss">
@@ -21,6 +22,7 @@ pub view Controls() {
         }
       </div>
     </div>
+    <button class="ghost" on.click={outdoors.gust()}><Icon name={icons.wind}/>"Gust"</button>
     <Speeds/>
   </div>
 }

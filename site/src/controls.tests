@@ -40,3 +40,13 @@ test "a toss into full air is refused, with a reason" {
   for _ in 0..6 { tab.click("Toss seeds") }
   expect toss_count(tab) == 4 and tab.is_visible("The air is full. Let some seeds land first.")
 }
+
+test "a gust keeps the seeds up for longer than their 4.1 s" {
+  tab = open_page()
+  tab.click("Real time")
+  tab.click("Toss seeds")
+  wait(2s)
+  tab.click("Gust")
+  wait(4s)
+  expect noted_seconds(tab) > 5.0
+}

@@ -5,6 +5,7 @@ import ./glancing
 import ./motion { Motion }
 import ./rotation { Fall, Meter }
 import ./trees
+import ./wind { Wind }
 
 // Each of the page's speeds then takes a whole number of ticks in a frame of a 60 Hz screen.
 pub const tick_seconds = 1.0 / 1080.0
@@ -49,13 +50,14 @@ pub fn Flight.fresh_knock(self) -> Knock? {
   if @has_landed or @ticks - knock.tick >= bending_ticks { none } else { knock }
 }
 
-pub fn Flight.tick(edit self, body: Body, wind: Vector) {
+pub fn Flight.tick(edit self, body: Body, air: Wind) {
   if @has_landed {
     _ = @ribbon.pop_front()
     return
   }
 
-  @motion.advance(body, wind, tick_seconds)
+  draft = air.velocity_at(@motion.position.xy())
+  @motion.advance(body, Vector.of(draft, 0.0), tick_seconds)
   @meter.measure(@motion.spin(body), @motion.axes.x, tick_seconds)
   @ticks += 1
   if @ticks % ticks_per_mark == 0 {

@@ -1,14 +1,17 @@
-// What the pointer is doing in the scene.
+// What the pointer is doing in the scene. It carries the handful if it was pressed on that, and
+// otherwise holds a fan.
 import vectors { vec2 }
 import ./camera { Camera }
 import ./geometry { Flat }
 import ./hand { Hand, is_in_reach }
 import ./outdoors
+import ./wind { Fan }
 
 // Only the first pointer to go down is followed, until it's lifted.
 var pointer: Int? = none
 
 pub var carried: Hand? = none
+pub var fan: Fan? = none
 pub var is_over_hand = false
 
 pub fn press(event: PointerEvent) {
@@ -16,13 +19,14 @@ pub fn press(event: PointerEvent) {
   cancel()
   @pointer = event.id
   at = place_of(event)
-  if is_in_reach(at) { @carried = Hand(at, event.time_stamp / 1000.0) }
+  if is_in_reach(at) { @carried = Hand(at, event.time_stamp / 1000.0) } else { @fan = Fan { at } }
 }
 
 pub fn move(event: PointerEvent) {
   at = place_of(event)
   @is_over_hand = is_in_reach(at)
   if @pointer != event.id { return }
+  if edit @fan is some(held) { held.move_to(at) }
   if edit @carried is some(held) { held.follow(at, event.time_stamp / 1000.0) }
 }
 
@@ -36,9 +40,14 @@ pub fn release(event: PointerEvent) {
   cancel()
 }
 
+pub fn pass_time(seconds: F64) {
+  if edit @fan is some(held) { held.straighten(seconds) }
+}
+
 pub fn cancel() {
   @pointer = none
   @carried = none
+  @fan = none
 }
 
 // A button that's released in another window is never reported.

@@ -36,3 +36,17 @@ test "a touch that's interrupted throws nothing" {
   tab.finger_up()
   expect toss_count(tab) == 1
 }
+
+test "holding the pointer under the seeds keeps them up, until it's let go" {
+  tab = open_page()
+  tab.click("Real time")
+  tab.click("Toss seeds")
+  point_in_air(tab, 0.2, 1.0)
+  tab.pointer_down()
+  wait(5s)
+  tab.pointer_up()
+  wait(4s)
+
+  // Left alone, the last of these would land after 4.1 s.
+  expect 5.5 < noted_seconds(tab) < 8.5
+}

@@ -5,6 +5,7 @@ import ./geometry { Flat }
 import ./hand
 import ./sky { Sky }
 import ./toss { Handful, Throw }
+import ./wind { Fan }
 import ./workbench
 
 // A real seed spins too fast to follow, so the page starts in slow motion.
@@ -38,6 +39,11 @@ pub fn toss(from: Flat = hand.home, velocity: Flat = hand.lob) {
   @is_paused = false
 }
 
+pub fn gust() {
+  @sky.gust()
+  @is_paused = false
+}
+
 action say_air_is_full() {
   skip if running
 
@@ -49,10 +55,10 @@ task greet_with_a_toss {
   if not Window.matches_media("(prefers-reduced-motion: reduce)") { toss() }
 }
 
-pub fn pass_time(seconds: F64) {
-  if @is_paused or @sky.is_still() { return }
+pub fn pass_time(seconds: F64, fan: Fan?) {
+  if @is_paused or (fan is none and @sky.is_still()) { return }
   @ticks_owed += seconds * @pace.speed / tick_seconds
   ticks = @ticks_owed.round()
   @ticks_owed -= ticks
-  for _ in 0..ticks.to_int_clamped() { @sky.tick() }
+  for _ in 0..ticks.to_int_clamped() { @sky.tick(fan) }
 }

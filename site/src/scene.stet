@@ -45,13 +45,15 @@ fn animate(canvas: HTMLCanvasElement) {
   var last_frame = await Window.next_frame()
   loop {
     now = await Window.next_frame()
-    outdoors.pass_time(min(now - last_frame, longest_frame) / 1000.0)
+    seconds = min(now - last_frame, longest_frame) / 1000.0
     last_frame = now
-    draw(pen, edit sprites)
+    gesture.pass_time(seconds)
+    outdoors.pass_time(seconds, gesture.fan)
+    draw(pen, edit sprites, now)
   }
 }
 
-fn draw(pen: Pen, edit sprites: Sprites) {
+fn draw(pen: Pen, edit sprites: Sprites, time: F64) {
   wipe(pen)
   camera = Camera(size_of(pen))
   draw_hand(pen, camera, sprites.of(workbench.body))
@@ -62,6 +64,8 @@ fn draw(pen: Pen, edit sprites: Sprites) {
 
   for toss in tosses { flights.draw_seeds(pen, camera, toss, sprites.of(toss.body)) }
   if tosses.last() is some(latest) { flights.draw_labels(pen, camera, latest) }
+  tools.draw_wind(pen, camera, outdoors.sky.wind)
+  if gesture.fan is some(fan) { tools.draw_fan(pen, camera, fan, time) }
 }
 
 fn draw_hand(pen: Pen, camera: Camera, sprite: HTMLCanvasElement) {

@@ -1,13 +1,19 @@
 // Everything that has been thrown. The sky is only shown a design at the moment of a toss.
 import ./body { Body }
 import ./design { Design }
+import ./flight { tick_seconds }
+import ./wind { Fan, Wind }
 import ./toss { Handful, Throw, Toss }
 
 pub const max_airborne = 48
 pub const tosses_kept = 10
 
 // The oldest toss is first.
-pub type Sky { pub readonly tosses: List<Toss> = [], pub readonly thrown: Int = 0 }
+pub type Sky {
+  pub readonly tosses: List<Toss> = [],
+  pub readonly thrown: Int = 0,
+  pub readonly wind: Wind = Wind(),
+}
 
 pub fn Sky.new() -> Sky { Sky {} }
 
@@ -20,7 +26,7 @@ pub fn Sky.design_of(self, number: Int) -> Design? {
 }
 
 pub fn Sky.is_still(self) -> Bool {
-  @tosses.all(toss => toss.flights.all(flight => flight.is_over()))
+  @wind.is_calm() and @tosses.all(toss => toss.flights.all(flight => flight.is_over()))
 }
 
 // Does nothing if the air is too full.
@@ -37,11 +43,18 @@ pub fn Sky.toss(edit self, seed: Design, throw: Throw) {
   @tosses.push(Toss(@thrown, seed, throw))
 }
 
-pub fn Sky.tick(edit self) {
+pub fn Sky.gust(edit self) {
+  claim identical(@tosses, old @tosses)
+
+  @wind.gust()
+}
+
+pub fn Sky.tick(edit self, fan: Fan?) {
   claim @tosses.size == old @tosses.size
   claim every i, earlier in old @tosses { identical(@tosses[i].body, earlier.body) }
 
-  for edit toss in @tosses { toss.tick() }
+  @wind.advance(fan, tick_seconds)
+  for edit toss in @tosses { toss.tick(@wind) }
 }
 
 // Clears away the old tosses whose seeds have all landed.

@@ -1,4 +1,5 @@
 import vectors { vec2 }
+import ./geometry { Flat }
 import ./presets { Preset }
 import ./rotation { Fall }
 
@@ -7,7 +8,7 @@ pub fn lob(count: Handful, luck: Int) -> Throw {
 }
 
 fn Sky.run(edit self, seconds: Int) {
-  for _ in 0..seconds * 1080 { @tick() }
+  for _ in 0..seconds * 1080 { @tick(none) }
 }
 
 pub fn landed(seed: Design, count: Handful, luck: Int) -> Toss {
@@ -65,4 +66,39 @@ test "raking keeps the last ten tosses, and older ones until they land" {
   sky.run(5)
   sky.rake()
   expect sky.tosses.map(toss => toss.number) == [3, 4, 5, 6, 7, 8, 9, 10, 11, 12]
+}
+
+// How far a whirling seed moves in a third of a second, with a fan held at `offset` from it.
+fn fanned_from(offset: Flat, lean: F64 = 0.0) -> Flat {
+  var sky = Sky()
+  sky.toss(Preset.maple.design(), lob(1, 1))
+  sky.run(2)
+  start = sky.tosses[0].flights[0].motion.position.xy()
+  for _ in 0..360 { sky.tick(Fan { at: start + offset, lean }) }
+  sky.tosses[0].flights[0].motion.position.xy() - start
+}
+
+test "a fan lifts a seed from below, and not from above or far away" {
+  expect fanned_from(vec2(0.0, -0.3)).y > 0.3
+  expect fanned_from(each(vec2(0.0, 0.6), vec2(1.0, -0.3))).y < -0.2
+}
+
+test "a fan that's swept to one side blows seeds that way" {
+  side = each(-1.0, 1.0)
+  var fan = Fan { at: vec2(0.0, 1.0) }
+  fan.move_to(vec2(side * 0.2, 1.0))
+  expect fanned_from(vec2(0.0, -0.2), lean: fan.lean).x * side > 0.05
+}
+
+test "a gust lifts seeds and then dies down, and leaves those on the ground alone" {
+  var sky = Sky()
+  sky.toss(Preset.dart.design(), lob(1, 2))
+  sky.run(4)
+  sky.toss(Preset.maple.design(), lob(1, 1))
+  sky.run(2)
+  before = copy sky.tosses
+  sky.gust()
+  sky.run(1)
+  expect sky.wind.is_calm() and sky.tosses[0] == before[0]
+  expect sky.tosses[1].flights[0].motion.position.y > before[1].flights[0].motion.position.y + 0.5
 }

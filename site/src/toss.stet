@@ -8,6 +8,7 @@ import ./flight { Flight }
 import ./geometry { Flat, Matrix, Vector }
 import ./motion { Motion }
 import ./rotation { Fall }
+import ./wind { Wind }
 
 pub type Handful = Int where 1 <= it <= 12
 
@@ -35,11 +36,11 @@ pub fn Toss.new(number: Int, seed: Design, throw: Throw) -> Toss {
   Toss { number, body, flights }
 }
 
-pub fn Toss.tick(edit self) {
+pub fn Toss.tick(edit self, air: Wind) {
   claim identical(@body, old @body) and @number == old @number
   claim @flights.size == old @flights.size
 
-  for edit flight in @flights { flight.tick(@body, vec3(0.0, 0.0, 0.0)) }
+  for edit flight in @flights { flight.tick(@body, air) }
 }
 
 pub fn Toss.count(self, fall: Fall) -> Size { @flights.count(flight => flight.fall() == fall) }

@@ -129,8 +129,9 @@ h1 { margin: 0; font-size: 1.75rem; font-style: italic; line-height: 1.15; }
 .flutter { --fall: #ff8fc0; }
 .dive { --fall: #6fdcff; }
 
-.notes { --background: var(--paper); --card: var(--paper); --border: var(--rule); font-size: 0.85rem; }
+.notes { --row-background: var(--paper); --border: var(--rule); font-size: 0.85rem; }
 .notes :is(th, td) { height: 2.3rem; padding: 0.1rem 0.4rem; }
+.notes th:first-child { text-align: start; }
 .recall { display: flex; align-items: center; gap: 0.3rem; padding: 0; white-space: nowrap; }
 .recall small { color: var(--faded-ink); }
 
@@ -154,19 +155,20 @@ h1 { margin: 0; font-size: 1.75rem; font-style: italic; line-height: 1.15; }
   grid-area: stage;
   user-select: none;
   display: grid;
-  grid-template-rows: minmax(0, 1fr) auto;
+  grid-template: "scene" minmax(0, 1fr) "controls" auto / minmax(0, 1fr);
   min-width: 0;
   background: var(--night);
   color: #f4ecdf;
 }
 
-.scene { position: relative; overflow: hidden; }
+.scene { grid-area: scene; position: relative; overflow: hidden; }
 .scene > canvas { position: absolute; inset: 0; width: 100%; height: 100%; }
 
 #air { cursor: pointer; touch-action: none; }
 #air.grabbing { cursor: grab; }
 
 .controls {
+  grid-area: controls;
   display: flex;
   flex-wrap: wrap;
   align-items: center;
@@ -176,6 +178,26 @@ h1 { margin: 0; font-size: 1.75rem; font-style: italic; line-height: 1.15; }
 }
 .controls > p { flex-basis: 100%; margin: 0; color: #c9c5d6; font: italic 0.95rem var(--font-heading); text-align: center; }
 .controls .row { --gap: 0.5rem; flex-wrap: nowrap; }
-.controls .segmented button { min-width: 2.3rem; }
+.controls .segmented { background: #222a42; }
+.controls .segmented button { flex: none; padding-inline: 0.75rem; }
 .toss { padding-inline: 1.4rem; border: 0; background: #ffcf5c; color: #2a1a08; font-weight: 700; }
 .toss:hover { background: #ffdd8a; }
+
+.close-up {
+  grid-area: scene;
+  place-self: start end;
+  z-index: 1;
+  width: 13.5rem;
+  margin: 0.75rem;
+  padding: 0.55rem 0.75rem;
+  border: 1px solid #ffffff1f;
+  border-radius: 0.75rem;
+  background: #111730e6;
+  font-size: 0.75rem;
+  pointer-events: none;
+}
+.close-up canvas { display: block; width: 100%; height: 8.5rem; }
+.close-up header, .close-up dl > div { display: flex; justify-content: space-between; gap: 0.5rem; }
+.close-up strong { color: var(--fall); }
+.close-up dl { display: block; margin: 0; font-variant-numeric: tabular-nums; }
+.close-up :is(dt, dd) { margin: 0; font-size: inherit; }

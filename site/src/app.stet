@@ -2,6 +2,7 @@ import widgets/toasts
 import widgets/tooltips
 import ./bench { Bench }
 import ./notes { Notes }
+import ./close_up { CloseUp }
 import ./controls { Controls }
 import ./scene { Scene }
 
@@ -14,6 +15,7 @@ view Page() {
     <section class="stage dark" aria-label="Outdoors">
       <Scene/>
       <Controls/>
+      <CloseUp/>
     </section>
     <div class="notebook">
       <Bench/>

@@ -1,4 +1,5 @@
 // One thrown seed, from the hand to the ground.
+import ./air { Push }
 import ./body { Body }
 import ./geometry { Vector }
 import ./glancing
@@ -50,14 +51,13 @@ pub fn Flight.fresh_knock(self) -> Knock? {
   if @has_landed or @ticks - knock.tick >= bending_ticks { none } else { knock }
 }
 
-pub fn Flight.tick(edit self, body: Body, air: Wind) {
+pub fn Flight.tick(edit self, body: Body, wind: Wind) {
   if @has_landed {
     _ = @ribbon.pop_front()
     return
   }
 
-  draft = air.velocity_at(@motion.position.xy())
-  @motion.advance(body, Vector.of(draft, 0.0), tick_seconds)
+  @motion.advance(body, @draft(wind), tick_seconds)
   @meter.measure(@motion.spin(body), @motion.axes.x, tick_seconds)
   @ticks += 1
   if @ticks % ticks_per_mark == 0 {
@@ -67,6 +67,15 @@ pub fn Flight.tick(edit self, body: Body, air: Wind) {
 
   @has_landed = @motion.position.y <= 0.0
 }
+
+// The air's push on each strip at this moment.
+pub fn Flight.pushes(self, body: Body, wind: Wind) -> List<Push> {
+  if @has_landed { return [] }
+  flow = @motion.airflow(body, @draft(wind))
+  body.strips.map(strip => air.push_on(strip, flow))
+}
+
+fn Flight.draft(self, wind: Wind) -> Vector { Vector.of(wind.velocity_at(@motion.position.xy()), 0.0) }
 
 fn Flight.meet_twigs(edit self, body: Body) {
   if @fresh_knock() is not none { return }

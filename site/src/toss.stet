@@ -36,19 +36,24 @@ pub fn Toss.new(number: Int, seed: Design, throw: Throw) -> Toss {
   Toss { number, body, flights }
 }
 
-pub fn Toss.tick(edit self, air: Wind) {
+pub fn Toss.tick(edit self, wind: Wind) {
   claim identical(@body, old @body) and @number == old @number
   claim @flights.size == old @flights.size
 
-  for edit flight in @flights { flight.tick(@body, air) }
+  for edit flight in @flights { flight.tick(@body, wind) }
 }
 
 pub fn Toss.count(self, fall: Fall) -> Size { @flights.count(flight => flight.fall() == fall) }
 
 pub fn Toss.airborne_count(self) -> Size { @flights.count(flight => not flight.has_landed) }
 
+// The seed to show up close, which is one that's in the air, or else the last to land.
+pub fn Toss.featured(self) -> read Flight {
+  @flights.max_by(flight => flight.ticks) else panic("a toss has at least one seed")
+}
+
 pub fn Toss.longest_seconds(self) -> F64 {
-  @flights.max_by(flight => flight.ticks)?.seconds() else 0.0
+  @featured().seconds()
 }
 
 // Each seed leaves the hand facing any way, with a slow turn that's too little to count as a spin.

@@ -1,0 +1,56 @@
+import test_tabs { BrowserTab, css, wait }
+import ./presets { Preset }
+import ./sky
+import ./helpers { open_page }
+
+with test_tabs
+
+// The spin, the tumble, the tilt and the speed.
+fn numbers(tab: BrowserTab) -> List<F64> {
+  tab.texts(css(".close-up dd")).filter_map(text => text.replace("°", "").cut(' ').0.to_float())
+}
+
+// Whether a green arrow crosses the picture, at a share of the way down it.
+fn shows_arrow(tab: BrowserTab, down: F64) -> Bool {
+  canvas = css(".close-up canvas")
+  box = tab.bounding_box(canvas)
+  for i in 0..100 {
+    color = tab.color_at(canvas, box.width * F64(i) / 100.0, box.height * down)
+    if color.a > 60 and color.g > color.r + 40 { return true }
+  }
+
+  false
+}
+
+fn toss_one(preset: Str) -> BrowserTab {
+  tab = open_page()
+  for button in [preset, "1 seed", "Real time", "Toss seeds"] { tab.click(button) }
+  tab
+}
+
+test "the air pushes up on a whirling maple until it lands" {
+  tab = toss_one("Maple")
+  wait(2500ms)
+  expect tab.texts(css(".close-up strong")) == ["Whirl"] and tab.is_visible("Sinking")
+  expect shows_arrow(tab, 0.35) and not shows_arrow(tab, 0.8)
+  tab.click("Gust")
+  wait(400ms)
+  expect tab.is_visible("Rising")
+  wait(4s)
+  expect tab.is_visible("As it landed") and not shows_arrow(tab, 0.35)
+}
+
+test "the readings are those of the same seed, flown away from the page" {
+  (preset, label) = each((Preset.maple, "Whirl"), (Preset.flake, "Flutter"), (Preset.dart, "Dive"))
+  tab = toss_one(preset.label)
+  wait(5s)
+  flight = sky.landed(preset.design(), 1, 1).flights[0]
+  rotation = flight.meter.reading()
+  expect tab.texts(css(".close-up strong")) == [label]
+  expect numbers(tab) == [
+    rotation.spin.abs().round_to(1),
+    rotation.tumble.round_to(1),
+    (rotation.tilt.asin() * 57.296).round(),
+    -flight.motion.velocity.y.round_to(1),
+  ]
+}

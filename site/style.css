@@ -145,6 +145,14 @@ h1 { margin: 0; font-size: 1.75rem; font-style: italic; line-height: 1.15; }
 }
 .count.zero { background: none; color: var(--faded-ink); font-weight: 400; }
 
+.journal [role="tabpanel"] { margin: 0; padding: 0.2rem 0 0; }
+
+.trophies { display: grid; gap: 0.35rem; margin: 0.4rem 0 0; padding: 0; line-height: 1.25; }
+.trophies li { display: flex; align-items: center; gap: 0.7rem; margin: 0; }
+.trophies svg { flex: none; width: 1.25rem; height: 1.25rem; color: #a8977e; }
+.trophies .met svg { color: #2f7d46; }
+.trophies small { display: block; color: var(--faded-ink); }
+
 /* The scene */
 
 .stage {

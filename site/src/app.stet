@@ -1,5 +1,8 @@
+import widgets/tabs
 import widgets/toasts
 import widgets/tooltips
+import ./challenges { Challenge }
+import ./trophies { Trophies }
 import ./bench { Bench }
 import ./notes { Notes }
 import ./close_up { CloseUp }
@@ -19,9 +22,38 @@ view Page() {
     </section>
     <div class="notebook">
       <Bench/>
-      <Notes/>
+      <Journal/>
     </div>
     <toasts.ToastList/>
     <tooltips.Tooltips/>
   </main>
+}
+
+type Chapter = notes | challenges
+
+view Journal() {
+  var open = Chapter.notes
+
+  <div class="journal">
+    <tabs.Tabs
+      id="journal"
+      aria-label="Journal"
+      items={Chapter.all}
+      selected={@open}
+      on.select={@open = value}
+    >
+      view label(chapter) {
+        match chapter {
+          :notes => "Field notes"
+          :challenges => "Challenges {trophies.count}/{Challenge.all.size}"
+        }
+      }
+    </tabs.Tabs>
+    <tabs.Panel id="journal">
+      match @open {
+        :notes => <Notes/>
+        :challenges => <Trophies/>
+      }
+    </tabs.Panel>
+  </div>
 }

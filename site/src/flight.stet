@@ -30,11 +30,13 @@ pub data Flight {
   meter: Meter = Meter(),
   ticks: Int = 0,
   has_landed: Bool = false,
+  has_felt_wind: Bool = false,
   last_knock: Knock? = none,
   ribbon: Deque<Mark> = Deque(),
 }
 
-pub fn Flight.seconds(self) -> F64 { F64(@ticks) * tick_seconds }
+// The time in the air, to the tenth of a second that the page shows and challenges are judged by.
+pub fn Flight.seconds(self) -> F64 { (F64(@ticks) * tick_seconds * 10.0).round() / 10.0 }
 
 // What the seed is doing now, or what it was doing when it landed.
 pub fn Flight.fall(self) -> Fall? {
@@ -57,7 +59,9 @@ pub fn Flight.tick(edit self, body: Body, wind: Wind) {
     return
   }
 
-  @motion.advance(body, @draft(wind), tick_seconds)
+  draft = @draft(wind)
+  if draft.length_squared() > 0.0 { @has_felt_wind = true }
+  @motion.advance(body, draft, tick_seconds)
   @meter.measure(@motion.spin(body), @motion.axes.x, tick_seconds)
   @ticks += 1
   if @ticks % ticks_per_mark == 0 {
@@ -75,7 +79,9 @@ pub fn Flight.pushes(self, body: Body, wind: Wind) -> List<Push> {
   body.strips.map(strip => air.push_on(strip, flow))
 }
 
-fn Flight.draft(self, wind: Wind) -> Vector { Vector.of(wind.velocity_at(@motion.position.xy()), 0.0) }
+fn Flight.draft(self, wind: Wind) -> Vector {
+  Vector.of(wind.velocity_at(@motion.position.xy()), 0.0)
+}
 
 fn Flight.meet_twigs(edit self, body: Body) {
   if @fresh_knock() is not none { return }

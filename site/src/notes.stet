@@ -16,7 +16,7 @@ fn Note.new(toss: Toss) -> Note {
     whirl: toss.count(:whirl),
     flutter: toss.count(:flutter),
     dive: toss.count(:dive),
-    seconds: toss.longest_seconds().round_to(1),
+    seconds: toss.longest_seconds(),
   }
 }
 

@@ -49,7 +49,9 @@ pub fn Rotation.fall(self) -> Fall {
   :dive
 }
 
-pub fn Rotation.tilt_degrees(self) -> Int { @tilt.clamp(-1.0, 1.0).asin().to_degrees().round().to_int_clamped() }
+pub fn Rotation.tilt_degrees(self) -> Int {
+  @tilt.clamp(-1.0, 1.0).asin().to_degrees().round().to_int_clamped()
+}
 
 // `weight` is how much of the average has been filled, so that a short flight isn't diluted.
 pub type Meter { total: Rotation = Rotation {}, weight: F64 = 0.0 }

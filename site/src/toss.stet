@@ -19,6 +19,7 @@ pub data Throw { from: Flat, velocity: Flat, count: Handful, luck: Int }
 // nothing here does once the toss has been made.
 pub type Toss {
   pub readonly number: Int,
+  pub readonly throw: Throw,
   pub readonly body: Body,
   pub readonly flights: List<Flight>,
 }
@@ -33,7 +34,7 @@ pub fn Toss.new(number: Int, seed: Design, throw: Throw) -> Toss {
     flights.push(Flight { motion: scatter(body, throw, i, edit rng) })
   }
 
-  Toss { number, body, flights }
+  Toss { number, throw, body, flights }
 }
 
 pub fn Toss.tick(edit self, wind: Wind) {
@@ -52,9 +53,7 @@ pub fn Toss.featured(self) -> read Flight {
   @flights.max_by(flight => flight.ticks) else panic("a toss has at least one seed")
 }
 
-pub fn Toss.longest_seconds(self) -> F64 {
-  @featured().seconds()
-}
+pub fn Toss.longest_seconds(self) -> F64 { @featured().seconds() }
 
 // Each seed leaves the hand facing any way, with a slow turn that's too little to count as a spin.
 fn scatter(body: Body, throw: Throw, index: Int, edit rng: Rng) -> Motion {

@@ -1,4 +1,6 @@
 // Draws one seed up close, with an arrow for the air's push on each of its strips.
+import browser
+import vectors { vec2 }
 import ../air { Push }
 import ../body { Body }
 import ../camera { flatten }
@@ -6,8 +8,6 @@ import ../geometry { Flat }
 import ../motion { Motion, gravity }
 import ./pen { Pen, line, size_of }
 import ./seed
-import browser
-import vectors { vec2 }
 
 const arrow_color = "#9ff0c8"
 

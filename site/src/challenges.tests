@@ -1,0 +1,46 @@
+import vectors { vec2 }
+import ./design { Design, Spot, Tip }
+import ./presets { Preset }
+import ./sky { Sky, landed, lob }
+import ./toss { Throw }
+
+const stubby = Design { ..Preset.maple.design(), tip: Tip { x: 200, y: -42 }, nut: 40 }
+
+fn met_by(toss: Toss) -> List<Challenge> { Challenge.all.filter(it => it.is_met_by(toss)) }
+
+test "the page's opening toss meets no challenge" {
+  expect met_by(landed(Preset.maple.design(), 6, 1)).is_empty()
+}
+
+test "each challenge of design can be met" {
+  maple = Preset.maple.design()
+  cut = List.filled_by(10, i => Spot { x: 240, y: i * 20 - 135 })
+  (challenge, seed) = each(
+    (Challenge.mixed_bag, Design { ..Preset.dart.design(), nut: 40 }),
+    (Challenge.moth_eaten, Design { ..maple, holes: cut }),
+    (Challenge.dizzy, Design { ..stubby, nut: 120 }),
+    (Challenge.butterfly, Design { ..Preset.flake.design(), nut: 60 }),
+    (Challenge.thistledown, stubby),
+  )
+
+  expect [1, 2, 3, 4].any(luck => challenge.is_met_by(landed(seed, 6, luck)))
+}
+
+test "a seed that's kept up by wind makes a juggler once it lands, and isn't thistledown" {
+  var sky = Sky()
+  sky.toss(Preset.maple.design(), lob(1, 1))
+  for second in 0..20 {
+    if 1 <= second <= 4 { sky.gust() }
+    if second == 9 { expect met_by(sky.tosses[0]).is_empty() }
+    for _ in 0..1080 { sky.tick(none) }
+  }
+
+  expect met_by(sky.tosses[0]) == [:juggler]
+}
+
+test "a seed that was carried higher isn't thistledown" {
+  var sky = Sky()
+  sky.toss(stubby, Throw { ..lob(6, 1), from: vec2(0.2, 4.0) })
+  for _ in 0..12 * 1080 { sky.tick(none) }
+  expect sky.tosses[0].longest_seconds() > 5.0 and not met_by(sky.tosses[0]).has(:thistledown)
+}

@@ -1,14 +1,18 @@
 // The state of the design that's being edited. This file knows nothing of thrown seeds.
+import storage
 import extra/undo { History }
 import ./body { Body }
 import ./design { Design, Handle, NutWeight, Spot }
 import ./presets { Preset }
 
-pub var seed = Preset.maple.design()
+// This is only read as the page opens, so that each tab can work on a design of its own.
+live saved = storage.slot("design", Preset.maple.design())
+
+pub var seed = @saved.value
 pub live body = Body(@seed)
 
 // The design as it was after the last whole step. It lags behind `seed` during a drag.
-var settled = Preset.maple.design()
+var settled = @saved.value
 var history = History<Design>.new(100)
 
 pub live can_undo = @history.can_undo() or @seed != @settled
@@ -34,6 +38,7 @@ pub fn settle() {
   if @seed == @settled { return }
   @history.record(@settled)
   @settled = @seed
+  @saved.set(@seed)
 }
 
 pub fn load(other: Design) {
@@ -46,10 +51,12 @@ pub fn step_back() {
   settle()
   @history.undo(edit @settled)
   @seed = @settled
+  @saved.set(@seed)
 }
 
 pub fn step_forward() {
   settle()
   @history.redo(edit @settled)
   @seed = @settled
+  @saved.set(@seed)
 }

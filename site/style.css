@@ -19,8 +19,14 @@ main {
   color: var(--ink);
 }
 
-main > header { grid-area: title; padding: 1rem 1.25rem 0.6rem; }
-main > header p { margin: 0.1rem 0 0; color: var(--faded-ink); }
+main > header {
+  grid-area: title;
+  display: grid;
+  grid-template-columns: 1fr auto;
+  align-items: center;
+  padding: 0.9rem 1.25rem 0.5rem;
+}
+main > header > p { grid-column: 1 / -1; margin: 0; color: var(--faded-ink); }
 h1 { margin: 0; font-size: 1.75rem; font-style: italic; line-height: 1.15; }
 
 .notebook {
@@ -152,6 +158,13 @@ h1 { margin: 0; font-size: 1.75rem; font-style: italic; line-height: 1.15; }
 .trophies svg { flex: none; width: 1.25rem; height: 1.25rem; color: #a8977e; }
 .trophies .met svg { color: #2f7d46; }
 .trophies small { display: block; color: var(--faded-ink); }
+
+/* The help */
+
+.help { width: min(36rem, 100vw - 2rem); }
+.help .shortcuts { display: grid; grid-template-columns: repeat(auto-fit, minmax(13rem, 1fr)); gap: 0 2rem; }
+.falls { display: grid; grid-template-columns: 4.5rem 1fr; align-items: baseline; gap: 0.5rem 0.75rem; }
+.falls dt { color: var(--ink); }
 
 /* The scene */
 

@@ -4,15 +4,18 @@ import widgets/tooltips
 import ./challenges { Challenge }
 import ./trophies { Trophies }
 import ./bench { Bench }
+import ./help { Help }
+import ./keys
 import ./notes { Notes }
 import ./close_up { CloseUp }
 import ./controls { Controls }
 import ./scene { Scene }
 
 view Page() {
-  <main class="light">
+  <main class="light" on.keydown={keys.press(event)}>
     <header>
       <h1>"Spinning Seed Wings"</h1>
+      <Help/>
       <p>"Trim a maple seed and toss it. Will it whirl, flutter or dive?"</p>
     </header>
     <section class="stage dark" aria-label="Outdoors">

@@ -1,0 +1,37 @@
+// The keyboard's shortcuts.
+import widgets/shortcuts { Command, Listener }
+import ./editor
+import ./outdoors
+import ./workbench
+
+pub type Shortcut = toss | gust | pause | shape | nibble | mend | undo | redo
+
+pub const commands: List<Command<Shortcut>> = [
+  Command { id: :toss, label: "Toss seeds", keys: "t" },
+  Command { id: :gust, label: "Send a gust", keys: "g" },
+  Command { id: :pause, label: "Pause or play", keys: "p" },
+  Command { id: :shape, label: "Shape the wing", keys: "s" },
+  Command { id: :nibble, label: "Nibble holes", keys: "n" },
+  Command { id: :mend, label: "Mend holes", keys: "m" },
+  Command { id: :undo, label: "Undo", keys: "mod+z" },
+  Command { id: :redo, label: "Redo", keys: "mod+shift+z" },
+]
+
+var listener = Listener()
+
+pub fn press(event: KeyEvent) {
+  shortcut = @listener.press(event, commands) else return
+
+  // A drag that carried on would make the edit again.
+  if shortcut is :undo | :redo { editor.let_go() }
+  match shortcut {
+    :toss => outdoors.toss()
+    :gust => outdoors.gust()
+    :pause => outdoors.toggle_pause()
+    :shape => editor.pick_up(:shape)
+    :nibble => editor.pick_up(:nibble)
+    :mend => editor.pick_up(:mend)
+    :undo => workbench.step_back()
+    :redo => workbench.step_forward()
+  }
+}

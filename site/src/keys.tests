@@ -1,0 +1,41 @@
+import test_tabs { css, role }
+import ./helpers { figures, open_page, point_on_sheet, toss_count }
+
+with test_tabs
+
+test "the keys toss, pause and choose tools" {
+  tab = open_page()
+  tab.press("t")
+  tab.press("p")
+  expect toss_count(tab) == 1 and tab.is_visible("Play")
+  tab.press("g")
+  expect tab.is_visible("Pause")
+  for (letter, tool) in [("n", "Nibble"), ("m", "Mend"), ("s", "Shape")] {
+    tab.press(letter)
+    expect tab.texts(css(".toolbar [aria-pressed=true]")) == [tool]
+  }
+}
+
+test "Undo in the middle of a drag takes the drag back and ends it" {
+  tab = open_page()
+  before = figures(tab)
+  point_on_sheet(tab, 44.0, -4.2)
+  tab.pointer_down()
+  point_on_sheet(tab, 54.0, -4.2)
+  stretched = figures(tab)
+  tab.press("ctrl+z")
+  point_on_sheet(tab, 30.0, -4.2)
+  tab.pointer_up()
+  expect figures(tab) == before and stretched != before
+  tab.press("ctrl+shift+z")
+  expect figures(tab) == stretched
+}
+
+test "the help opens and closes, and no seeds are tossed behind it" {
+  tab = open_page()
+  tab.click("How it works")
+  expect tab.is_visible(role(:dialog))
+  tab.press("t")
+  tab.click("Close")
+  expect not tab.is_visible(role(:dialog)) and toss_count(tab) == 0
+}

@@ -222,3 +222,30 @@ h1 { margin: 0; font-size: 1.75rem; font-style: italic; line-height: 1.15; }
 .close-up strong { color: var(--fall); }
 .close-up dl { display: block; margin: 0; font-variant-numeric: tabular-nums; }
 .close-up :is(dt, dd) { margin: 0; font-size: inherit; }
+
+.from-bench { display: none; }
+.toasts { --toasts-inset: auto 1rem 6rem auto; }
+
+/* On a narrow screen the close-up lies below the scene, and on a phone the whole page scrolls. */
+
+@media (max-width: 74rem) {
+  .stage { grid-template: "scene" minmax(0, 1fr) "controls" auto "close-up" auto / minmax(0, 1fr); }
+  .close-up {
+    grid-area: close-up;
+    place-self: center;
+    display: grid;
+    grid-template-columns: 8.5rem 1fr;
+    gap: 0 0.75rem;
+    width: min(24rem, 100% - 1.5rem);
+    margin-top: 0;
+  }
+  .toasts { --toasts-inset: 1rem 1rem auto auto; }
+  .close-up canvas { grid-area: 1 / 1 / 3; height: 5.75rem; }
+}
+
+@media (max-width: 54rem), (max-height: 30rem) {
+  main { grid-template: "title" "stage" "notebook" / minmax(0, 1fr); height: auto; }
+  .from-bench { display: block; }
+  .scene { height: min(118vw, 72svh); }
+  .notebook { width: min(36rem, 100%); margin-inline: auto; padding-top: 0.75rem; }
+}

@@ -9,6 +9,7 @@ import ./keys
 import ./notes { Notes }
 import ./close_up { CloseUp }
 import ./controls { Controls }
+import ./outdoors
 import ./scene { Scene }
 
 view Page() {
@@ -18,18 +19,25 @@ view Page() {
       <Help/>
       <p>"Trim a maple seed and toss it. Will it whirl, flutter or dive?"</p>
     </header>
-    <section class="stage dark" aria-label="Outdoors">
+    <section id="stage" class="stage dark" aria-label="Outdoors">
       <Scene/>
       <Controls/>
       <CloseUp/>
     </section>
     <div class="notebook">
       <Bench/>
+      <button class="toss from-bench" on.click={toss_and_watch()}>"Toss and watch"</button>
       <Journal/>
     </div>
     <toasts.ToastList/>
     <tooltips.Tooltips/>
   </main>
+}
+
+// On a phone, the scene has been scrolled out of sight by the time that a wing is edited.
+fn toss_and_watch() {
+  outdoors.toss()
+  Window.scroll_to("stage")
 }
 
 type Chapter = notes | challenges

@@ -31,6 +31,7 @@ h1 { margin: 0; font-size: 1.75rem; font-style: italic; line-height: 1.15; }
 
 .notebook {
   grid-area: notebook;
+  container-type: inline-size;
   position: relative;
   display: flex;
   flex-direction: column;
@@ -42,7 +43,7 @@ h1 { margin: 0; font-size: 1.75rem; font-style: italic; line-height: 1.15; }
 
 /* The workbench */
 
-.bench { display: grid; gap: 0.55rem; }
+.bench { display: grid; grid-template-columns: minmax(0, 1fr); gap: 0.55rem; }
 .toolbar { display: flex; align-items: center; }
 .toolbar .end { margin-inline-start: auto; }
 
@@ -248,4 +249,11 @@ h1 { margin: 0; font-size: 1.75rem; font-style: italic; line-height: 1.15; }
   .from-bench { display: block; }
   .scene { height: min(118vw, 72svh); }
   .notebook { width: min(36rem, 100%); margin-inline: auto; padding-top: 0.75rem; }
+}
+
+/* A touch screen's controls are larger, so these make room for them. */
+@media (pointer: coarse) {
+  @container (max-width: 25rem) {
+    .toolbar .segmented svg, .recall small { display: none; }
+  }
 }

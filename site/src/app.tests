@@ -1,4 +1,4 @@
-import test_tabs { css, wait }
+import test_tabs { css, open_blank_tab, wait }
 import ./helpers { gold, open_page, shows_ribbon, toss_count }
 
 with test_tabs
@@ -14,8 +14,11 @@ test "tossed maples trail gold ribbons, which are gone once they've landed" {
 }
 
 test "the page fits a phone" {
-  tab = open_page()
+  tab = open_blank_tab()
+  if each(false, true) { tab.add_touch_screen() }
   tab.resize(360, 740)
+  tab.set_reduced_motion(true)
+  tab.visit("/")
   tab.click("Toss and watch")
   wait(500ms)
   expect toss_count(tab) == 1 and tab.bounding_box(css("#air")).y >= -1.0

@@ -1,13 +1,18 @@
 // The button that explains the page, and its dialog.
-import ./keys
 import icons { Icon }
 import widgets/dialog
 import widgets/shortcuts
+import ./keys
 
 pub view Help() {
   var is_open = false
 
-  <button class="ghost icon" aria-label="How it works" data-tip="How it works" on.click={@is_open = true}>
+  <button
+    class="ghost icon"
+    aria-label="How it works"
+    data-tip="How it works"
+    on.click={@is_open = true}
+  >
     <Icon name={icons.info}/>
   </button>
   if @is_open {

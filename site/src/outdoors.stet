@@ -55,10 +55,12 @@ task greet_with_a_toss {
   if not Window.matches_media("(prefers-reduced-motion: reduce)") { toss() }
 }
 
-pub fn pass_time(seconds: F64, fan: Fan?) {
-  if @is_paused or (fan is none and @sky.is_still()) { return }
+// Returns false if nothing is moving.
+pub fn pass_time(seconds: F64, fan: Fan?) -> Bool {
+  if @is_paused or (fan is none and @sky.is_still()) { return false }
   @ticks_owed += seconds * @pace.speed / tick_seconds
   ticks = @ticks_owed.round()
   @ticks_owed -= ticks
   for _ in 0..ticks.to_int_clamped() { @sky.tick(fan) }
+  true
 }

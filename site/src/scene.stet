@@ -14,6 +14,16 @@ import ./workbench
 // A hidden tab gets no frames, so a longer gap than this counts as this many milliseconds.
 const longest_frame = 100.0
 
+// All that can change the picture while time stands still.
+live looks = (
+  workbench.seed,
+  outdoors.handful,
+  outdoors.sky.thrown,
+  gesture.is_over_hand,
+  gesture.carried,
+  gesture.fan,
+)
+
 pub view Scene() {
   <div class="scene">
     <canvas aria-hidden="true" on.mount={await keep_landscape_drawn(element)}></canvas>
@@ -41,15 +51,16 @@ fn keep_landscape_drawn(canvas: HTMLCanvasElement) {
 
 fn animate(canvas: HTMLCanvasElement) {
   pen = canvas.get_context("2d") else return
-  var sprites = Sprites()
+  var sprites = Sprites(), drawn = @looks
   var last_frame = await Window.next_frame()
   loop {
     now = await Window.next_frame()
     seconds = min(now - last_frame, longest_frame) / 1000.0
     last_frame = now
     gesture.pass_time(seconds)
-    outdoors.pass_time(seconds, gesture.fan)
-    draw(pen, edit sprites, now)
+    is_moving = outdoors.pass_time(seconds, gesture.fan)
+    if fit(pen) or is_moving or drawn != @looks { draw(pen, edit sprites, now) }
+    drawn = @looks
   }
 }
 
@@ -58,8 +69,9 @@ fn draw(pen: Pen, edit sprites: Sprites, time: F64) {
   camera = Camera(size_of(pen))
   draw_hand(pen, camera, sprites.of(workbench.body))
   tosses = outdoors.sky.tosses
+  crowd = outdoors.sky.airborne_count()
   for toss in tosses {
-    for flight in toss.flights { flights.draw_ribbon(pen, camera, flight) }
+    for flight in toss.flights { flights.draw_ribbon(pen, camera, flight, crowd) }
   }
 
   for toss in tosses { flights.draw_seeds(pen, camera, toss, sprites.of(toss.body)) }

@@ -13,7 +13,7 @@ import ./pen { Pen, line, path }
 import ./seed
 
 // A ribbon is filled in short pieces, each of one color.
-const marks_per_piece = 6
+const marks_per_piece = 8
 
 // style.css has the same three colors.
 table color_of(fall: Fall?) -> Str {
@@ -23,16 +23,21 @@ table color_of(fall: Fall?) -> Str {
   none           => "#e8e2f5"
 }
 
-pub fn draw_ribbon(pen: Pen, camera: Camera, flight: Flight) {
+// `crowd` is how many seeds are in the air. Past two dozen, their ribbons are drawn shorter.
+pub fn draw_ribbon(pen: Pen, camera: Camera, flight: Flight, crowd: Int) {
   marks = flight.ribbon
-  for start in 0..marks.size - 1 by marks_per_piece {
+  length = ribbon_marks * 24 / max(crowd, 24)
+  first = max(marks.size - length, 0)
+
+  // A ribbon fades toward its tail, and fades away altogether as it shortens after landing.
+  fade_length = if flight.has_landed { length } else { marks.size - first }
+  for start in first..marks.size - 1 by marks_per_piece {
     end = min(start + marks_per_piece, marks.size - 1)
     var edges = List<Flat>()
     for i in start..=end { edges.push(camera.project(marks[i].outer)) }
     for i in reverse start..=end { edges.push(camera.project(marks[i].inner)) }
     path(pen, edges)
-    pen.global_alpha =
-      0.8 * F64(end) / F64(if flight.has_landed { ribbon_marks } else { marks.size })
+    pen.global_alpha = 0.8 * F64(end - first) / F64(fade_length)
     pen.fill_style = color_of(marks[end].fall)
     pen.fill()
   }

@@ -2,6 +2,7 @@ import widgets/tabs
 import widgets/toasts
 import widgets/tooltips
 import ./challenges { Challenge }
+import ./sky { Sky }
 import ./trophies { Trophies }
 import ./bench { Bench }
 import ./help { Help }
@@ -11,6 +12,9 @@ import ./close_up { CloseUp }
 import ./controls { Controls }
 import ./outdoors
 import ./scene { Scene }
+
+// Only the scene moves a seed once it has been thrown, so no edit can.
+claim never uses Sky.tick except [scene.Scene]
 
 view Page() {
   <main class="light" on.keydown={keys.press(event)}>

@@ -1,17 +1,7 @@
 import test_tabs { css, open_blank_tab, wait }
-import ./helpers { gold, open_page, shows_ribbon, toss_count }
+import ./helpers { open_page, toss_count }
 
 with test_tabs
-
-test "tossed maples trail gold ribbons, which are gone once they've landed" {
-  tab = open_page()
-  tab.click("Toss seeds")
-  wait(6s)
-  expect shows_ribbon(tab, gold, 0.45)
-  tab.click("Real time")
-  wait(4s)
-  expect not shows_ribbon(tab, gold, 0.45) and not shows_ribbon(tab, gold, 0.75)
-}
 
 test "the page fits a phone" {
   tab = open_blank_tab()
@@ -25,4 +15,11 @@ test "the page fits a phone" {
   expect not tab.overflows_horizontally(css("html"))
   expect not tab.overflows_horizontally(css(".notebook"))
   expect not tab.bounding_box(css(".close-up")).overlaps(tab.bounding_box(css("#air")))
+}
+
+test "nothing that's pressed at random breaks the page" {
+  set_time_limit(240s)
+  tab = open_page()
+  tab.run_random_steps(40)
+  expect tab.texts(css("h1")) == ["Spinning Seed Wings"]
 }

@@ -35,6 +35,7 @@ pub fn Body.new(seed: Design) -> Body {
   claim result.design == seed
   claim identical(result.blade, Blade(seed))
   claim result.balance == Balance(balance.parts_of(seed, result.blade))
+  claim identical(result.strips, strips_of(result.blade.cells, result.balance))
 
   wing = Blade(seed)
   parts = balance.parts_of(seed, wing)

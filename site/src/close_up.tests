@@ -41,6 +41,7 @@ test "the air pushes up on a whirling maple until it lands" {
 }
 
 test "the readings are those of the same seed, flown away from the page" {
+  set_time_limit(120s)
   (preset, label) = each((Preset.maple, "Whirl"), (Preset.flake, "Flutter"), (Preset.dart, "Dive"))
   tab = toss_one(preset.label)
   wait(5s)

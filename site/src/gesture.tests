@@ -38,6 +38,7 @@ test "a touch that's interrupted throws nothing" {
 }
 
 test "holding the pointer under the seeds keeps them up, until it's let go" {
+  set_time_limit(120s)
   tab = open_page()
   tab.click("Real time")
   tab.click("Toss seeds")

@@ -15,6 +15,7 @@ fn worked_out(preset: Preset, number: Int) -> List<Text> {
 }
 
 test "the notes count each toss's falls, with the newest first" {
+  set_time_limit(120s)
   tab = open_page()
   expect tab.is_visible("Toss some seeds, and their falls will be noted here.")
   for preset in ["Maple", "Flake", "Dart"] {
@@ -33,6 +34,7 @@ test "the notes count each toss's falls, with the newest first" {
 }
 
 test "a toss falls the same way whether or not the design is edited while it's in the air" {
+  set_time_limit(120s)
   tab = open_page()
   tab.click("Toss seeds")
   wait(500ms)

@@ -1,5 +1,5 @@
 import json
-import test_tabs
+import test_tabs { css }
 import ./helpers { figures, open_page }
 
 with test_tabs
@@ -23,4 +23,17 @@ test "a saved design that breaks the limits is replaced by the maple" {
     tab.reload()
     expect tab.value("Nut") == nut
   }
+}
+
+test "a wing that can take no more bites says so, until some are mended" {
+  tab = open_page()
+  holes = List.filled(200, Spot { x: 250, y: -40 })
+  tab.store(:local, "design", json.encode(Design { ..Preset.maple.design(), holes }))
+  tab.reload()
+  tab.click("Nibble")
+  expect tab.texts(css(".hint")) == ["A wing can take only 200 bites. Mend some to make more."]
+  tab.click("Mend")
+  tab.press_in("Mend here", "enter")
+  tab.click("Nibble")
+  expect tab.texts(css(".hint")) == ["Press or drag to bite. Whatever you cut loose drops off."]
 }

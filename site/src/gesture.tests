@@ -25,6 +25,17 @@ test "seeds that are carried down and let go have only a short way to fall" {
   expect 0.4 <= noted_seconds(tab) <= 1.0
 }
 
+test "a flick sends a seed the way that the pointer was going" {
+  (step, motion) = each((0.1, "Rising"), (-0.1, "Sinking"))
+  tab = open_page()
+  tab.click("1 seed")
+  point_in_air(tab, 0.2, 2.7)
+  tab.pointer_down()
+  for i in 1..=4 { point_in_air(tab, 0.2, 2.7 + step * F64(i)) }
+  tab.pointer_up()
+  expect tab.is_visible(motion)
+}
+
 test "a touch that's interrupted throws nothing" {
   tab = open_page()
   (x, y) = helpers.air_pixel(tab, 0.2, 2.7)
@@ -42,8 +53,9 @@ test "holding the pointer under the seeds keeps them up, until it's let go" {
   tab = open_page()
   tab.click("Real time")
   tab.click("Toss seeds")
-  point_in_air(tab, 0.2, 1.0)
+  point_in_air(tab, 0.2, 3.2)
   tab.pointer_down()
+  point_in_air(tab, 0.2, 1.0)
   wait(5s)
   tab.pointer_up()
   wait(4s)

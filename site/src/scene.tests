@@ -53,7 +53,9 @@ test "editing redraws the seeds in the hand, and not those in the air" {
   for button in ["12 seeds", "Real time", "Toss seeds"] { tab.click(button) }
   wait(1500ms)
   tab.click("Pause")
-  (in_hand, in_air) = (colors_across(tab, 2.76), colors_across(tab, 1.85))
+  heights = [1.6, 1.7, 1.8, 1.9, 2.0]
+  in_hand = colors_across(tab, 2.76)
+  in_air = heights.flat_map(height => colors_across(tab, height))
   expect in_air.any(color => color.a == 255)
 
   tab.type("Nut", "250")
@@ -61,5 +63,5 @@ test "editing redraws the seeds in the hand, and not those in the air" {
   drag_on_sheet(tab, (10.0, 10.0), (10.0, -20.0))
   wait(300ms)
   expect colors_across(tab, 2.76) != in_hand
-  expect colors_across(tab, 1.85) == in_air
+  expect heights.flat_map(height => colors_across(tab, height)) == in_air
 }

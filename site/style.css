@@ -170,8 +170,6 @@ h1 { margin: 0; font-size: 1.75rem; font-style: italic; line-height: 1.15; }
 /* The scene */
 
 .stage {
-  --muted: #222a42;
-  --accent: #343e5e;
   --background: #343e5e;
   --muted-foreground: #b8bdd2;
   grid-area: stage;
@@ -202,6 +200,7 @@ h1 { margin: 0; font-size: 1.75rem; font-style: italic; line-height: 1.15; }
 .controls .row { --gap: 0.5rem; flex-wrap: nowrap; }
 .controls .segmented { background: #222a42; }
 .controls .segmented button { flex: none; padding-inline: 0.75rem; }
+.controls .ghost:hover { background: #343e5e; }
 .toss { padding-inline: 1.4rem; border: 0; background: #ffcf5c; color: #2a1a08; font-weight: 700; }
 .toss:hover { background: #ffdd8a; }
 

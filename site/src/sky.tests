@@ -1,4 +1,5 @@
 import vectors { vec2 }
+import ./design { Rib, Tip }
 import ./geometry { Flat }
 import ./presets { Preset }
 import ./rotation { Fall }
@@ -101,4 +102,30 @@ test "a gust lifts seeds and then dies down, and leaves those on the ground alon
   sky.run(1)
   expect sky.wind.is_calm() and sky.tosses[0] == before[0]
   expect sky.tosses[1].flights[0].motion.position.y > before[1].flights[0].motion.position.y + 0.5
+}
+
+test "the lightest seeds survive the hardest throw into the strongest wind" {
+  rib = each(
+    Rib { front: 120, back: -180 },
+    Rib { front: 10, back: -10 },
+    Rib { front: 40, back: -40 },
+  )
+  tip = Tip { x: each(200, 580), y: each(0, -180) }
+  fan = Fan { at: vec2(0.2, 2.4) }
+  var sky = Sky()
+  for tick in 0..2000 {
+    if tick == 500 {
+      sky.toss(
+        Design { ribs: [rib; 4], tip, nut: 5 },
+        Throw { ..lob(12, 1), velocity: vec2(0.0, -6.0) },
+      )
+    }
+
+    sky.gust()
+    sky.tick(fan)
+  }
+
+  sky.run(30)
+  expect sky.is_still()
+  expect sky.tosses[0].flights.all(flight => flight.motion.velocity.length() < 8.0)
 }

@@ -36,7 +36,7 @@ Three things are averaged, favoring the last 0.4 s: how fast the wing sweeps aro
 3. A tumble of at least 1.5 turns a second is a **flutter**.
 4. Anything else is a **dive**.
 
-So a label can change on the way down, and a seed keeps the one that it lands with. Speed plays no part, so a heavy seed that tumbles as it drops is a flutter.
+A wing that's steeper than 45° counts for less in the spin, so a seed that drills down nut first has none. A label can change on the way down, and a seed keeps the one that it lands with. Speed plays no part, so a heavy seed that tumbles as it drops is a flutter.
 
 - **Proved:** the label follows from those three readings as listed, and every seed has one after 0.2 s or on landing.
 - **Only tested:** the measuring, and that the ribbons, the notes and the close-up show the label.

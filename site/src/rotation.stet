@@ -61,7 +61,11 @@ pub fn Meter.new() -> Meter { Meter {} }
 // `spin` is an angular velocity, and `wing` is the unit vector from the nut along the wing.
 pub fn Meter.measure(edit self, spin: Vector, wing: Vector, seconds: F64) {
   // Rolling about its own length, as a drill does, doesn't carry a wing around.
-  sweep = spin.y - spin.dot(wing) * wing.y
+  swing = spin - wing * spin.dot(wing)
+
+  // This is how fast the wing's shadow turns. A wing that's nearly upright could whip that around
+  // with the least wobble, so past 45° it counts for less and less.
+  sweep = swing.y / max(wing.xz().length_squared(), 0.5)
   now = Rotation { spin: sweep / tau, tumble: spin.xz().length() / tau, tilt: wing.y }
   share = seconds / memory
   @total += (now - @total) * share

@@ -85,3 +85,13 @@ test "a whirl becomes a dive once the wing is over 44° above the nut, and not b
   rotation = coning(degrees, 12.0)
   expect rotation.tilt_degrees() == degrees and rotation.fall() == fall
 }
+
+test "a raised wing is counted once for each time that it goes around" {
+  turns = each(1.6, -12.0)
+  rotation = coning(each(22, 44, -30), turns)
+  expect rotation.spin.is_near(turns, 1e-9) and rotation.fall() == :whirl
+}
+
+test "a wing that's steeper than 45° counts for less" {
+  expect coning(60, 12.0).spin.is_near(6.0, 1e-9)
+}

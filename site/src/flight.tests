@@ -1,0 +1,53 @@
+import math { tau }
+import ./design { Design }
+import ./geometry { Matrix }
+import ./presets { Preset }
+import ./rotation { Rotation }
+import ./sky { lob }
+import ./toss { Toss }
+
+// What someone would make of two frames of a film, taken a tick apart. It uses only which way the
+// seed faces in each, and none of the meter's sums.
+fn seen_between(before: Matrix, after: Matrix) -> Rotation {
+  turn = (before.x.cross(after.x) + before.y.cross(after.y) + before.z.cross(after.z)) / 2.0
+  shadow_turn = before.x.cross(after.x).y.atan2(before.x.xz().dot(after.x.xz()))
+  counted_share = min(2.0 * after.x.xz().length_squared(), 1.0)
+  Rotation {
+    spin: counted_share * shadow_turn * 1080.0 / tau,
+    tumble: turn.x.hypot(turn.z) * 1080.0 / tau,
+    tilt: after.x.y,
+  }
+}
+
+fn recent_average(film: [Rotation]) -> Rotation {
+  var total = Rotation {}, weights = 0.0
+  for age, frame in film.reversed() {
+    weight = (-F64(age) / 1080.0 / 0.4).exp()
+    total.spin += frame.spin * weight
+    total.tumble += frame.tumble * weight
+    total.tilt += frame.tilt * weight
+    weights += weight
+  }
+
+  Rotation {
+    spin: total.spin / weights,
+    tumble: total.tumble / weights,
+    tilt: total.tilt / weights,
+  }
+}
+
+test "a seed's readings are those that a film of its flight would give" {
+  thrown = Toss(1, Preset.all[each(0..5)].design(), lob(1, each(1, 2)))
+  var flight = copy thrown.flights[0], film = List<Rotation>()
+  while not flight.has_landed {
+    before = flight.motion.axes
+    flight.tick(thrown.body, Wind())
+    film.push(seen_between(before, flight.motion.axes))
+    if film.size % 216 != 0 and not flight.has_landed { continue }
+
+    (reading, seen) = (flight.meter.reading(), recent_average(film))
+    expect reading.spin.is_near(seen.spin, 0.1)
+    expect reading.tumble.is_near(seen.tumble, 0.1)
+    expect reading.tilt.is_near(seen.tilt, 0.001)
+  }
+}

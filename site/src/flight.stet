@@ -25,15 +25,30 @@ pub data Mark { inner: Vector, outer: Vector, fall: Fall? }
 
 pub data Knock { at: Vector, tick: Int }
 
-pub data Flight {
-  motion: Motion,
-  meter: Meter = Meter(),
-  ticks: Int = 0,
-  has_landed: Bool = false,
-  has_felt_wind: Bool = false,
-  last_knock: Knock? = none,
-  ribbon: Deque<Mark> = Deque(),
+pub type Flight {
+  pub readonly motion: Motion,
+  pub readonly meter: Meter = Meter(),
+  pub readonly ticks: Int = 0,
+  pub readonly has_landed: Bool = false,
+  pub readonly has_felt_wind: Bool = false,
+  pub readonly last_knock: Knock? = none,
+  pub readonly ribbon: Deque<Mark> = Deque(),
 }
+  claim every pub method { stays_as_landed(old self, self) }
+
+// A seed that has landed keeps its label, its readings, its time and its place.
+pub spec fn stays_as_landed(earlier: Flight, later: Flight) -> Bool {
+  not earlier.has_landed
+    or (later.has_landed
+      and later.fall() == earlier.fall()
+      and identical(later.meter, earlier.meter)
+      and later.ticks == earlier.ticks
+      and identical(later.seconds(), earlier.seconds())
+      and identical(later.motion, earlier.motion)
+      and later.has_felt_wind == earlier.has_felt_wind)
+}
+
+pub fn Flight.new(motion: Motion) -> Flight { Flight { motion } }
 
 // The time in the air, to the tenth of a second that the page shows and challenges are judged by.
 pub fn Flight.seconds(self) -> F64 { (F64(@ticks) * tick_seconds * 10.0).round() / 10.0 }

@@ -1,5 +1,4 @@
 import math { tau }
-import ./design { Design }
 import ./geometry { Matrix }
 import ./presets { Preset }
 import ./rotation { Rotation }

@@ -3,7 +3,7 @@ import ./body { Body }
 import ./design { Design }
 import ./flight { tick_seconds }
 import ./wind { Fan, Wind }
-import ./toss { Handful, Throw, Toss }
+import ./toss { Handful, Throw, Toss, is_same_toss }
 
 pub const max_airborne = 48
 pub const tosses_kept = 10
@@ -14,6 +14,11 @@ pub type Sky {
   pub readonly thrown: Int = 0,
   pub readonly wind: Wind = Wind(),
 }
+  // Raking may remove a toss, and has claims of its own.
+  claim every method except [rake] {
+    @tosses.size >= old @tosses.size
+      and every i, earlier in old @tosses { is_same_toss(earlier, @tosses[i]) }
+  }
 
 pub fn Sky.new() -> Sky { Sky {} }
 

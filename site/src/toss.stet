@@ -4,7 +4,7 @@ import vectors { vec3 }
 import extra/space { Quat }
 import ./body { Body }
 import ./design { Design }
-import ./flight { Flight }
+import ./flight { Flight, stays_as_landed }
 import ./geometry { Flat, Matrix, Vector }
 import ./motion { Motion }
 import ./rotation { Fall }
@@ -23,6 +23,16 @@ pub type Toss {
   pub readonly body: Body,
   pub readonly flights: List<Flight>,
 }
+  claim every method { is_same_toss(old self, self) }
+
+// It has the same seeds, of the same shape and weight, and those that had landed lie as they did.
+pub spec fn is_same_toss(earlier: Toss, later: Toss) -> Bool {
+  later.number == earlier.number
+    and identical(later.throw, earlier.throw)
+    and identical(later.body, earlier.body)
+    and later.flights.size == earlier.flights.size
+    and every i, flight in earlier.flights { stays_as_landed(flight, later.flights[i]) }
+}
 
 pub fn Toss.new(number: Int, seed: Design, throw: Throw) -> Toss {
   claim result.number == number and result.flights.size == throw.count
@@ -30,9 +40,7 @@ pub fn Toss.new(number: Int, seed: Design, throw: Throw) -> Toss {
 
   body = Body(seed)
   var rng = random.new(throw.luck), flights = List<Flight>()
-  for i in 0..throw.count {
-    flights.push(Flight { motion: scatter(body, throw, i, edit rng) })
-  }
+  for i in 0..throw.count { flights.push(Flight(scatter(body, throw, i, edit rng))) }
 
   Toss { number, throw, body, flights }
 }

@@ -27,9 +27,21 @@ pub data Load { force: Vector, torque: Vector }
 Load is vector
 
 pub fn load_on(body: Body, flow: Airflow) -> Load {
+  claim identical(result, sum_of_pushes(push_on_nut(body, flow), body.strips, flow))
+
   var total = push_on_nut(body, flow).load()
   for strip in body.strips { total += push_on(strip, flow).load() }
   total
+}
+
+// The nut's push and each strip's, once each.
+spec fn sum_of_pushes(on_nut: Push, strips: [Strip], flow: Airflow) -> Load {
+  last = strips.last() else return about_balance_point(on_nut)
+  sum_of_pushes(on_nut, strips[..strips.size - 1], flow) + about_balance_point(push_on(last, flow))
+}
+
+spec fn about_balance_point(push: Push) -> Load {
+  Load { force: push.force, torque: push.at.cross(push.force) + vec3(push.twist, 0.0, 0.0) }
 }
 
 pub fn push_on(strip: Strip, flow: Airflow) -> Push {

@@ -3,7 +3,7 @@ import ./air { Push }
 import ./body { Body }
 import ./geometry { Vector }
 import ./glancing
-import ./motion { Motion }
+import ./motion { Motion, carried }
 import ./rotation { Fall, Meter }
 import ./trees
 import ./wind { Wind }
@@ -69,6 +69,8 @@ pub fn Flight.fresh_knock(self) -> Knock? {
 }
 
 pub fn Flight.tick(edit self, body: Body, wind: Wind) {
+  claim flies_a_tick(old self, self, body, wind)
+
   if @has_landed {
     _ = @ribbon.pop_front()
     return
@@ -87,8 +89,34 @@ pub fn Flight.tick(edit self, body: Body, wind: Wind) {
   @has_landed = @motion.position.y <= 0.0
 }
 
+// A seed in the air goes where the forces on `body` carry it, and that movement is what's measured.
+// Only a twig can change its speed or spin besides, and only the ground ends its flight.
+pub spec fn flies_a_tick(earlier: Flight, later: Flight, body: Body, wind: Wind) -> Bool {
+  if earlier.has_landed { return true }
+  moved = carried(earlier.motion, body, earlier.draft(wind), tick_seconds)
+  has_struck_twig = later.last_knock?.tick == later.ticks
+
+  later.ticks == earlier.ticks + 1
+    and identical(later.motion.position, moved.position)
+    and identical(later.motion.axes, moved.axes)
+    and (has_struck_twig or identical(later.motion, moved))
+    and identical(later.meter, after_measuring(earlier.meter, moved, body))
+    and later.has_landed == (moved.position.y <= 0.0)
+}
+
+// This is for claims, which can't call a function that edits.
+fn after_measuring(take meter: Meter, moved: Motion, body: Body) -> Meter {
+  meter.measure(moved.spin(body), moved.axes.x, tick_seconds)
+  meter
+}
+
 // The air's push on each strip at this moment.
 pub fn Flight.pushes(self, body: Body, wind: Wind) -> List<Push> {
+  claim result.size == if @has_landed { 0 } else { body.strips.size }
+  claim every i, push in result {
+    identical(push, air.push_on(body.strips[i], @motion.airflow(body, @draft(wind))))
+  }
+
   if @has_landed { return [] }
   flow = @motion.airflow(body, @draft(wind))
   body.strips.map(strip => air.push_on(strip, flow))

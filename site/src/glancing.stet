@@ -19,6 +19,9 @@ pub fn seen_at(motion: Motion, point: Vector) -> Vector {
 
 // Knocks the seed away from the first twig that it's moving into, and returns where they met.
 pub fn glance_off(twigs: [Twig], body: Body, edit motion: Motion) -> Vector? {
+  claim if result is none { identical(motion, old motion) }
+  claim identical(motion.position, old motion.position) and identical(motion.axes, old motion.axes)
+
   spine = body.far_end() - body.nut_center
   reach = (spine.length() + body.nut_radius) * magnification
   for twig in twigs {

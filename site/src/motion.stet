@@ -32,12 +32,35 @@ pub fn Motion.airflow(self, body: Body, wind: Vector) -> Airflow {
 // Takes one Runge-Kutta step, which should be about a millisecond. A simpler method would make a
 // narrow wing wobble by itself.
 pub fn Motion.advance(edit self, body: Body, wind: Vector, seconds: F64) {
+  claim identical(self, carried(old self, body, wind, seconds))
+
   first = @rate(body, wind)
   second = (self + first * (seconds / 2.0)).rate(body, wind)
   third = (self + second * (seconds / 2.0)).rate(body, wind)
   fourth = (self + third * seconds).rate(body, wind)
   self += (first + (second + third) * 2.0 + fourth) * (seconds / 6.0)
   @axes = squared_up(@axes)
+}
+
+// Where gravity and the air's load on `body` take a seed in one step, with no other force.
+pub spec fn carried(start: Motion, body: Body, wind: Vector, seconds: F64) -> Motion {
+  first = newtons_laws(start, body, wind)
+  second = newtons_laws(start + first * (seconds / 2.0), body, wind)
+  third = newtons_laws(start + second * (seconds / 2.0), body, wind)
+  fourth = newtons_laws(start + third * seconds, body, wind)
+  end = start + (first + (second + third) * 2.0 + fourth) * (seconds / 6.0)
+  Motion { ..end, axes: squared_up(end.axes) }
+}
+
+spec fn newtons_laws(now: Motion, body: Body, wind: Vector) -> Motion {
+  load = air.load_on(body, now.airflow(body, wind))
+  (spin, axes) = (now.spin(body), now.axes)
+  Motion {
+    position: now.velocity,
+    velocity: axes.apply(load.force) / body.kg - vec3(0.0, 9.81, 0.0),
+    axes: Matrix { x: spin.cross(axes.x), y: spin.cross(axes.y), z: spin.cross(axes.z) },
+    angular_momentum: axes.apply(load.torque),
+  }
 }
 
 // How fast each field is changing.

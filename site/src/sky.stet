@@ -3,7 +3,7 @@ import ./body { Body }
 import ./design { Design }
 import ./flight { tick_seconds }
 import ./wind { Fan, Wind }
-import ./toss { Handful, Throw, Toss, is_same_toss }
+import ./toss { Handful, Throw, Toss, flies_by_own_body, is_same_toss }
 
 pub const max_airborne = 48
 pub const tosses_kept = 10
@@ -57,6 +57,7 @@ pub fn Sky.gust(edit self) {
 pub fn Sky.tick(edit self, fan: Fan?) {
   claim @tosses.size == old @tosses.size
   claim every i, earlier in old @tosses { identical(@tosses[i].body, earlier.body) }
+  claim every i, earlier in old @tosses { flies_by_own_body(earlier, @tosses[i], @wind) }
 
   @wind.advance(fan, tick_seconds)
   for edit toss in @tosses { toss.tick(@wind) }

@@ -4,7 +4,7 @@ import vectors { vec3 }
 import extra/space { Quat }
 import ./body { Body }
 import ./design { Design }
-import ./flight { Flight, stays_as_landed }
+import ./flight { Flight, flies_a_tick, stays_as_landed }
 import ./geometry { Flat, Matrix, Vector }
 import ./motion { Motion }
 import ./rotation { Fall }
@@ -48,8 +48,15 @@ pub fn Toss.new(number: Int, seed: Design, throw: Throw) -> Toss {
 pub fn Toss.tick(edit self, wind: Wind) {
   claim identical(@body, old @body) and @number == old @number
   claim @flights.size == old @flights.size
+  claim flies_by_own_body(old self, self, wind)
 
   for edit flight in @flights { flight.tick(@body, wind) }
+}
+
+pub spec fn flies_by_own_body(earlier: Toss, later: Toss, wind: Wind) -> Bool {
+  later.flights.size == earlier.flights.size and every i, flight in earlier.flights {
+    flies_a_tick(flight, later.flights[i], earlier.body, wind)
+  }
 }
 
 pub fn Toss.count(self, fall: Fall) -> Size { @flights.count(flight => flight.fall() == fall) }

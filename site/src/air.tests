@@ -41,3 +41,49 @@ test "still air never gives a seed energy" (seed: Design, velocity: [i8; 3], spi
   load = load_on(Body(seed), flow)
   expect load.force.dot(flow.velocity) + load.torque.dot(flow.spin) <= 0.0
 }
+
+// The widest wing that can be drawn has a chord of 30 mm.
+const chords = [0.002, 0.01, 0.03]
+
+test "a strip that slices through the air feels only friction, a quarter chord toward that edge" {
+  (chord, side) = (chords[each(0..3)], each(1.0, -1.0))
+  flow = Airflow { velocity: vec3(0.0, 2.0 * side, 0.0), spin: still }
+  push = push_on(Strip { ..plate, center: vec3(0.02, -0.004, 0.0), chord }, flow)
+  expect (push.force - vec3(0.0, -240e-6 * 0.08 * side, 0.0)).length() < 1e-12
+  expect (push.at - vec3(0.02, -0.004 + side * chord / 4.0, 0.0)).length() < 1e-12
+}
+
+test "a slow backspin lifts a strip, in proportion to its chord" {
+  (chord, lift) = each((0.01, 0.72e-9), (0.03, 2.16e-9))
+  side = each(1.0, -1.0)
+
+  // The push acts on the axis of the roll here, so that the strip meets the air edge on.
+  strip = Strip { ..plate, center: vec3(0.02, -chord / 4.0, 0.0), chord }
+  flow = Airflow { velocity: vec3(0.0, 2.0, 0.0), spin: vec3(0.001 * side, 0.0, 0.0) }
+  expect push_on(strip, flow).force.z.is_near(lift * side, 1e-13)
+}
+
+test "the air resists a strip's roll by the cube of its chord" {
+  (chord, twist) = each((0.01, 3.75e-8), (0.03, 1.0125e-6))
+  side = each(1.0, -1.0)
+  flow = Airflow { velocity: still, spin: vec3(100.0 * side, 0.0, 0.0) }
+  expect push_on(Strip { ..plate, chord }, flow).twist.is_near(-twist * side, 1e-15)
+}
+
+// Half the density times the area is 60e-6 kg/m, and the speed is 5 m/s.
+test "air that runs along a strip adds to the push on its face" {
+  push = push_on(plate, Airflow { velocity: vec3(each(4.0, -4.0), 0.0, -3.0), spin: still })
+  expect push.force.z.is_near(60e-6 * (2.1 * 9.0 + 0.08 * 15.0 + 0.3 * 12.0), 1e-12)
+  expect push.force.x.abs().is_near(60e-6 * 0.08 * 20.0, 1e-12)
+}
+
+// Nuts of 8 mg and 216 mg are 1.9 mm and 5.7 mm in radius.
+test "a nut drags as a ball of its size does" {
+  (nut, drag) = each((8, 13.61e-6), (216, 122.48e-6))
+  body = Body(Design { ..Preset.maple.design(), nut })
+  push = push_on_nut(body, Airflow { velocity: vec3(0.0, 0.0, -2.0), spin: still })
+  expect (push.force - vec3(0.0, 0.0, drag)).length() < 1e-8 and push.at == body.nut_center
+
+  swung = Airflow { velocity: still, spin: vec3(0.0, 2.0 / body.nut_center.x, 0.0) }
+  expect (push_on_nut(body, swung).force - push.force).length() < 1e-12
+}

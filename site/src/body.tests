@@ -61,3 +61,16 @@ test "any seed would sit level on a pin at its balance point" (seed: Design) {
   expect tipping.length() < 1e-6
   expect (body.strips.sum(strip => strip.area) * 1e6).is_near(body.blade.square_mm(), 1e-6)
 }
+
+test "a strip's chord is the wing's width, from the narrowest wing to the widest" {
+  for width in 20..=300 by 20 {
+    body = Body(Design { ..plank(20), ribs: [Rib { front: 120, back: 120 - width }; 4] })
+    meters = F64(width) * 1e-4
+
+    // These lie between the first rib and the last, where the edges are straight.
+    for strip in body.strips[3..9] {
+      expect strip.chord.is_near(meters, 1e-9) and strip.area.is_near(meters * 4e-3, 1e-12)
+      expect (strip.center.y - body.nut_center.y).is_near(0.012 - meters / 2.0, 1e-9)
+    }
+  }
+}

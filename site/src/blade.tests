@@ -49,3 +49,76 @@ test "even the most crooked wing fits the cells, and is in one piece until it's 
   expect blade.scraps.size == 0
   expect blade.cells.all(cell => 0 < index_of(cell) % row_count < row_count - 1)
 }
+
+// Generated holes seldom meet, so these are bitten in lines that cross the wing's part of the
+// sheet.
+pub data Bite { x: u8, slant: i8, from: u8, length: u8 }
+pub type Bites = List<Bite> where it.size <= 4
+
+pub fn gnawed(seed: Design, bites: Bites) -> Design {
+  var bitten = Design { ..seed, holes: seed.holes.first_items(8) }
+  for bite in bites {
+    for step in 0..Int(bite.length) % 24 {
+      x = Int(bite.x) * 37 % seed.tip.x + step * bite.slant / 8
+      bitten.nibble(Spot { x, y: 140 - Int(bite.from) - step * 20 })
+    }
+  }
+
+  bitten
+}
+
+// Searches outward from the nut, by the cells' own places.
+fn joined_to_nut(cells: [Spot]) -> Set<(Int, Int)> {
+  places = Set.of(cells.map(cell => (Int(cell.x), Int(cell.y))))
+  var joined = Set<(Int, Int)>()
+  var frontier = cells.filter(cell => cell.x == 2).map(cell => (Int(cell.x), Int(cell.y)))
+  while frontier.pop() is some((x, y)) {
+    if joined.has((x, y)) or not places.has((x, y)) { continue }
+    joined.add((x, y))
+    frontier.extend([(x - 4, y), (x + 4, y), (x, y - 4), (x, y + 4)])
+  }
+
+  joined
+}
+
+test "a wing keeps just the cells that have a path to the nut, once each" (
+  seed: Design,
+  bites: Bites,
+) {
+  blade = Blade(gnawed(seed, bites))
+  joined = joined_to_nut(blade.cells + blade.scraps)
+  expect blade.cells.size == joined.size
+  expect blade.cells.all(cell => joined.has((cell.x, cell.y)))
+  for scrap in blade.scraps { expect not joined.has((scrap.x, scrap.y)) }
+}
+
+test "an island inside a ring of bites drops out" {
+  var seed = Preset.flake.design()
+  for i in 0..16 {
+    angle = F64(i) * 0.3927
+    (across, up) = (angle.cos() * 50.0, angle.sin() * 50.0)
+    seed.nibble(Spot { x: (180.0 + across).to_int_clamped(), y: up.to_int_clamped() })
+  }
+
+  (blade, middle) = (Blade(seed), Spot { x: 182, y: 2 })
+  expect blade.scraps.has(middle) and blade.scraps.all(cell => cell.is_within(50, middle))
+  expect not blade.cells.any(cell => cell.is_within(50, middle))
+}
+
+test "the cells fill any outline, and leave it only to follow a steep bend" (seed: Design) {
+  cells = Set.of(cells_inside_outline(seed))
+  for x in 2..seed.tip.x by 4 {
+    edges = outline.edges_at(seed, F64(x))
+    bend =
+      [-2, 2].sum(step => (outline.edges_at(seed, F64(x + step)).middle() - edges.middle()).abs())
+
+    // This goes well past the rows that a blade has.
+    for y in -302..302 by 4 {
+      if edges.back <= F64(y) <= edges.front {
+        expect cells.has(Spot { x, y })
+      } else if cells.has(Spot { x, y }) {
+        expect (F64(y) - edges.middle()).abs() <= bend + 2.0
+      }
+    }
+  }
+}

@@ -84,6 +84,11 @@ pub fn Design.drag(edit self, handle: Handle, to: Spot) {
 }
 
 pub fn Design.has_hole_at(self, spot: Spot) -> Bool {
+  // A hole is a circle, 1.7 mm in radius.
+  claim result == any hole in @holes {
+    (hole.x - spot.x) * (hole.x - spot.x) + (hole.y - spot.y) * (hole.y - spot.y) < 17 * 17
+  }
+
   @holes.any(hole => hole.is_within(hole_radius, spot))
 }
 

@@ -24,6 +24,7 @@ pub data Balance { weight: Int, moment_x: Int, moment_y: Int }
 pub fn parts_of(seed: Design, wing: Blade) -> List<Part> {
   claim result.size == wing.cells.size + 1
   claim every i, cell in wing.cells { result[i].at == cell }
+  claim every i in 0..wing.cells.size { result[i].weight is 64 | 320 }
   claim result[wing.cells.size].at == Spot { x: 0, y: 0 }
   claim result[wing.cells.size].weight == seed.nut * 10_000
 

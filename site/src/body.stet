@@ -36,6 +36,18 @@ pub fn Body.new(seed: Design) -> Body {
   claim identical(result.blade, Blade(seed))
   claim result.balance == Balance(balance.parts_of(seed, result.blade))
   claim identical(result.strips, strips_of(result.blade.cells, result.balance))
+  claim identical(result.kg, F64(result.balance.weight) * kg_per_unit)
+  claim identical(
+    result.inertia,
+    inertia_of(balance.parts_of(seed, result.blade), result.balance, seed.nut),
+  )
+  claim identical(some(result.inverse_inertia), result.inertia.inverse())
+  claim identical(result.nut_center, place(Spot { x: 0, y: 0 }, result.balance))
+  claim identical(result.nut_radius, radius_of(seed.nut))
+
+  // No seed balances behind its nut or beyond its tip, or weighs less than its nut alone.
+  claim 0 <= result.balance.moment_x <= result.balance.weight * seed.tip.x
+  claim result.balance.weight >= seed.nut * 10_000
 
   wing = Blade(seed)
   parts = balance.parts_of(seed, wing)

@@ -1,4 +1,6 @@
+import ./blade { Bites, gnawed }
 import ./design { Rib, Tip }
+import ./outline
 import ./presets { Preset }
 
 // A straight wing 4.8 mm wide and 50 mm long, whose last 10 mm are rounded off.
@@ -73,4 +75,78 @@ test "a strip's chord is the wing's width, from the narrowest wing to the widest
       expect (strip.center.y - body.nut_center.y).is_near(0.012 - meters / 2.0, 1e-9)
     }
   }
+}
+
+// A cell or the nut, in the units of a person with a ruler and a scale.
+data Speck { x: F64, y: F64, mg: F64 }
+
+// A cell is 0.16 mm² of paper at 0.04 mg each, or five times that within 1.5 mm of the front edge.
+fn specks_of(seed: Design) -> List<Speck> {
+  nut = Speck { x: 0.0, y: 0.0, mg: F64(seed.nut) }
+  wing = Blade(seed).cells.map(cell => {
+    is_vein = F64(cell.y) > outline.edges_at(seed, F64(cell.x)).front - 15.0
+    Speck { x: F64(cell.x) / 10.0, y: F64(cell.y) / 10.0, mg: if is_vein { 0.032 } else { 0.0064 } }
+  })
+
+  wing + [nut]
+}
+
+fn expect_weight_from_shape(seed: Design) {
+  (body, specks) = (Body(seed), specks_of(seed))
+  mg = specks.sum(speck => speck.mg)
+  x = specks.sum(speck => speck.mg * speck.x) / mg
+  y = specks.sum(speck => speck.mg * speck.y) / mg
+  expect (body.kg * 1e6).is_near(mg, 1e-6)
+  expect (body.nut_center * 1e3 + vec3(x, y, 0.0)).length() < 1e-6
+
+  // Turning about each axis, a body has the angular momentum of its specks and of a solid ball.
+  ball = 0.4 * F64(seed.nut) * (0.95 * F64(seed.nut).cbrt()).powi(2)
+  for axis in [vec3(1.0, 0.0, 0.0), vec3(0.0, 1.0, 0.0), vec3(0.0, 0.0, 1.0)] {
+    var momentum = axis * ball
+    for speck in specks {
+      arm = vec3(speck.x - x, speck.y - y, 0.0)
+      momentum += arm.cross(axis.cross(arm)) * speck.mg
+    }
+
+    expect (body.inertia.apply(axis) * 1e12 - momentum).length() < 1e-4
+    expect (body.inverse_inertia.apply(momentum * 1e-12) - axis).length() < 1e-6
+  }
+}
+
+fn expect_strips_from_shape(seed: Design) {
+  body = Body(seed)
+  bands = List.filled_by(15, i => body.blade.cells.filter(cell => 40 * i <= cell.x < 40 * i + 40))
+  expect body.strips.size == bands.count(band => not band.is_empty())
+  for i, strip in body.strips {
+    count = F64(bands[i].size)
+    x = F64(bands[i].sum(cell => cell.x)) / 10.0 / count
+    y = F64(bands[i].sum(cell => cell.y)) / 10.0 / count
+    expect (strip.area * 1e6).is_near(count * 0.16, 1e-6)
+    expect ((strip.center - body.nut_center) * 1e3 - vec3(x, y, 0.0)).length() < 1e-6
+
+    // A rectangle's variance is a twelfth of its side squared, and so is each cell's own.
+    variance = F64(bands[i].sum(cell => cell.y * cell.y)) / 100.0 / count - y * y + 0.16 / 12.0
+    expect ((strip.chord * 1e3).powi(2) / 12.0).is_near(variance, 1e-6)
+  }
+}
+
+test "any seed's weight, inertia and strips are those of its cells" (seed: Design, bites: Bites) {
+  expect_weight_from_shape(gnawed(seed, bites))
+  expect_strips_from_shape(gnawed(seed, bites))
+}
+
+test "so are those of the largest and smallest seeds" {
+  rib = each(
+    Rib { front: 120, back: -180 },
+    Rib { front: 120, back: 100 },
+    Rib { front: -160, back: -180 },
+  )
+  seed = Design {
+    ribs: [rib; 4],
+    tip: Tip { x: each(200, 580), y: each(-180, 120) },
+    nut: each(5, 250),
+  }
+
+  expect_weight_from_shape(seed)
+  expect_strips_from_shape(seed)
 }

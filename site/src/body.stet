@@ -95,16 +95,25 @@ fn inertia_of(parts: [Part], point: Balance, nut: NutWeight) -> Matrix {
 }
 
 fn strips_of(cells: [Spot], point: Balance) -> List<Strip> {
-  var groups = Map<Int, List<Vector>>()
-  for cell in cells {
-    groups.get_or_insert(cell.x / strip_width, []).push(place(cell, point))
+  // Every cell is in a strip, and every strip has just the cells in its 4 mm of the wing.
+  claim every cell in cells {
+    any strip in result { is_strip_at(cell, strip, cells, point) }
   }
 
-  groups.map((_, places) => Strip(places))
+  claim every strip in result {
+    any cell in cells { is_strip_at(cell, strip, cells, point) }
+  }
+
+  cells.group_by(cell => cell.x / strip_width).map((_, band) => Strip(band, point))
+}
+
+spec fn is_strip_at(cell: Spot, strip: Strip, cells: [Spot], point: Balance) -> Bool {
+  identical(strip, Strip(cells.filter(other => other.x / 40 == cell.x / 40), point))
 }
 
 // The chord is that of a plain rectangle whose area is spread out as far as these cells are.
-fn Strip.new(cells: [Vector]) -> Strip {
+fn Strip.new(band: [Spot], point: Balance) -> Strip {
+  cells = band.map(cell => place(cell, point))
   count = F64(cells.size)
   center = vec3(cells.sum(cell => cell.x), cells.sum(cell => cell.y), 0.0) / count
   spread = cells.sum(cell => (cell.y - center.y).powi(2)) / count

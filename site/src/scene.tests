@@ -1,5 +1,6 @@
 import test_tabs { BrowserTab, TestColor, css, wait }
-import ./helpers { air_pixel, drag_on_sheet, open_page }
+import ./flight { Flight }
+import ./helpers { air_pixel, drag_on_sheet, noted_seconds, open_page, seed_pixel }
 import ./presets { Preset }
 import ./sky
 
@@ -20,11 +21,12 @@ fn colors_across(tab: BrowserTab, height: F64) -> List<TestColor> {
   List.filled_by(100, i => tab.color_at(css("#air"), left + F64(i) * 4.0, down))
 }
 
+fn difference(one: TestColor, other: TestColor) -> Int {
+  (one.r - other.r).abs() + (one.g - other.g).abs() + (one.b - other.b).abs()
+}
+
 fn shows_ribbon(tab: BrowserTab, color: TestColor, height: F64) -> Bool {
-  colors_across(tab, height).any(found => {
-    difference = (found.r - color.r).abs() + (found.g - color.g).abs() + (found.b - color.b).abs()
-    found.a > 30 and difference < 20
-  })
+  colors_across(tab, height).any(found => found.a > 30 and difference(found, color) < 20)
 }
 
 test "a ribbon has its fall's color, and is gone once the seeds have landed" {
@@ -64,4 +66,49 @@ test "editing redraws the seeds in the hand, and not those in the air" {
   wait(300ms)
   expect colors_across(tab, 2.76) != in_hand
   expect heights.flat_map(height => colors_across(tab, height)) == in_air
+}
+
+// The widths are in pixels, of the bright letters and of the dark rim around them.
+data Word { color: TestColor?, letters_width: Int, rim_width: Int }
+
+fn width_where(row: [TestColor], is_ink: fn(TestColor) -> Bool) -> Int {
+  (some(first), some(last)) = (row.find_where(is_ink), row.find_last_where(is_ink)) else return 0
+  last - first + 1
+}
+
+// Reads a line of pixels through the middle of the small letters.
+fn word_beneath(tab: BrowserTab, flight: Flight) -> Word {
+  (x, y) = seed_pixel(tab, flight)
+  row = List.filled_by(61, i => tab.color_at(css("#air"), x + F64(i - 30), y + 21.0))
+  Word {
+    color: [gold, pink, blue].first_where(color => row.any(found => difference(found, color) < 60)),
+    letters_width: width_where(row, found => found.a > 150 and found.r + found.g + found.b > 250),
+    rim_width: width_where(row, found => found.a > 150),
+  }
+}
+
+// A test can't read a canvas's text, and fonts differ. But in any of them, "dive" is shorter than
+// "whirl", which is shorter than "flutter".
+fn expect_three_words(whirl: Word, flutter: Word, dive: Word) {
+  expect whirl.color == gold and flutter.color == pink and dive.color == blue
+  expect 15 < dive.letters_width < whirl.letters_width < flutter.letters_width
+  for word in [whirl, flutter, dive] { expect 1 <= word.rim_width - word.letters_width <= 7 }
+}
+
+test "the word beneath a seed names its fall, in the air and on the ground" {
+  set_time_limit(120s)
+  tab = open_page()
+  for button in ["1 seed", "Real time"] { tab.click(button) }
+  var in_air = List<Word>(), on_ground = List<Word>()
+  for i, (preset, time) in [(Preset.maple, 2s), (Preset.flake, 2s), (Preset.dart, 900ms)] {
+    for button in [preset.label, "Toss seeds"] { tab.click(button) }
+    wait(time)
+    flying = sky.flown_for(noted_seconds(tab), preset.design(), 1, i + 1).flights[0]
+    expect not flying.has_landed
+    in_air.push(word_beneath(tab, flying))
+    wait(4s)
+    on_ground.push(word_beneath(tab, sky.landed(preset.design(), 1, i + 1).flights[0]))
+  }
+
+  for words in [in_air, on_ground] { expect_three_words(words[0], words[1], words[2]) }
 }

@@ -19,6 +19,13 @@ pub fn landed(seed: Design, count: Handful, luck: Int) -> Toss {
   sky.tosses[0]
 }
 
+pub fn flown_for(seconds: F64, seed: Design, count: Handful, luck: Int) -> Toss {
+  var sky = Sky()
+  sky.toss(seed, lob(count, luck))
+  for _ in 0..(seconds * 1080.0).round().to_int_clamped() { sky.tick(none) }
+  sky.tosses[0]
+}
+
 test "most maples whirl, most flakes flutter and most darts dive" {
   (preset, fall) = each(
     (Preset.maple, Fall.whirl),

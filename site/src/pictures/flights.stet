@@ -7,6 +7,7 @@ import ../camera { Camera }
 import ../flight { Flight, bending_ticks, ribbon_marks }
 import ../geometry { Flat, Matrix }
 import ../glancing { magnification }
+import ../labels { labels_of }
 import ../rotation { Fall }
 import ../toss { Toss }
 import ./pen { Pen, line, path }
@@ -54,24 +55,15 @@ pub fn draw_seeds(pen: Pen, camera: Camera, toss: Toss, sprite: HTMLCanvasElemen
   }
 }
 
-// A label is left out if it would cover one that's already drawn.
 pub fn draw_labels(pen: Pen, camera: Camera, toss: Toss) {
   pen.font = "italic 600 13px Georgia, serif"
   pen.text_align = :center
   pen.stroke_style = "#141a2bcc"
   pen.line_width = 3
-  var taken = List<Flat>()
-  for flight in toss.flights {
-    fall = flight.fall() else continue
-    at = camera.project(flight.motion.position)
-    if taken.any(other => (other.x - at.x).abs() < 42.0 and (other.y - at.y).abs() < 14.0) {
-      continue
-    }
-
-    taken.push(at)
-    pen.fill_style = color_of(fall)
-    pen.stroke_text(fall.name, at.x, at.y + 24.0)
-    pen.fill_text(fall.name, at.x, at.y + 24.0)
+  for label in labels_of(toss.flights, camera) {
+    pen.fill_style = color_of(label.fall)
+    pen.stroke_text(label.fall.name, label.at.x, label.at.y + 24.0)
+    pen.fill_text(label.fall.name, label.at.x, label.at.y + 24.0)
   }
 }
 

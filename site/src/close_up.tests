@@ -1,4 +1,4 @@
-import test_tabs { BrowserTab, css, wait }
+import test_tabs { BrowserTab, TestColor, css, wait }
 import ./presets { Preset }
 import ./sky
 import ./helpers { open_page }
@@ -10,13 +10,25 @@ fn numbers(tab: BrowserTab) -> List<F64> {
   tab.texts(css(".close-up dd")).filter_map(text => text.replace("°", "").cut(' ').0.to_float())
 }
 
+pub fn expect_readings_of(flight: Flight, tab: BrowserTab) {
+  rotation = flight.meter.reading()
+  expect numbers(tab) == [
+    rotation.spin.abs().round_to(1),
+    rotation.tumble.round_to(1),
+    (rotation.tilt.asin() * 57.296).round(),
+    -flight.motion.velocity.y.round_to(1),
+  ]
+}
+
+pub fn is_arrow(color: TestColor) -> Bool { color.a > 60 and color.g > color.r + 40 }
+
 // Whether a green arrow crosses the picture, at a share of the way down it.
 fn shows_arrow(tab: BrowserTab, down: F64) -> Bool {
   canvas = css(".close-up canvas")
   box = tab.bounding_box(canvas)
   for i in 0..100 {
     color = tab.color_at(canvas, box.width * F64(i) / 100.0, box.height * down)
-    if color.a > 60 and color.g > color.r + 40 { return true }
+    if is_arrow(color) { return true }
   }
 
   false
@@ -45,13 +57,6 @@ test "the readings are those of the same seed, flown away from the page" {
   (preset, label) = each((Preset.maple, "Whirl"), (Preset.flake, "Flutter"), (Preset.dart, "Dive"))
   tab = toss_one(preset.label)
   wait(5s)
-  flight = sky.landed(preset.design(), 1, 1).flights[0]
-  rotation = flight.meter.reading()
   expect tab.texts(css(".close-up strong")) == [label]
-  expect numbers(tab) == [
-    rotation.spin.abs().round_to(1),
-    rotation.tumble.round_to(1),
-    (rotation.tilt.asin() * 57.296).round(),
-    -flight.motion.velocity.y.round_to(1),
-  ]
+  expect_readings_of(sky.landed(preset.design(), 1, 1).flights[0], tab)
 }

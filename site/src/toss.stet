@@ -65,7 +65,13 @@ pub fn Toss.airborne_count(self) -> Size { @flights.count(flight => not flight.h
 
 // The seed to show up close, which is one that's in the air, or else the last to land.
 pub fn Toss.featured(self) -> read Flight {
-  @flights.max_by(flight => flight.ticks) else panic("a toss has at least one seed")
+  claim any flight in @flights { identical(result, flight) }
+  claim if result.has_landed {
+    every flight in @flights { flight.has_landed and flight.ticks <= result.ticks }
+  }
+
+  @flights.max_by(flight => (not flight.has_landed, flight.ticks))
+    else panic("a toss has at least one seed")
 }
 
 pub fn Toss.longest_seconds(self) -> F64 { @featured().seconds() }

@@ -1,7 +1,10 @@
 import test_tabs { BrowserTab, TestColor, css, wait }
+import vectors { vec2 }
 import ./presets { Preset }
 import ./sky
-import ./helpers { open_page }
+import ./geometry { Flat, Vector }
+import ./helpers { noted_seconds, open_page }
+import ./wind { Wind }
 
 with test_tabs
 
@@ -59,4 +62,33 @@ test "the readings are those of the same seed, flown away from the page" {
   wait(5s)
   expect tab.texts(css(".close-up strong")) == [label]
   expect_readings_of(sky.landed(preset.design(), 1, 1).flights[0], tab)
+}
+
+fn shows_arrow_near(tab: BrowserTab, at: Flat) -> Bool {
+  [-1.0, 0.0, 1.0].any(aside => is_arrow(tab.color_at(css(".close-up canvas"), at.x + aside, at.y)))
+}
+
+fn as_seen(flight: Flight, along_body: Vector) -> Flat {
+  step = flight.motion.to_world(along_body)
+  vec2(step.x, 0.33 * step.z - step.y)
+}
+
+test "each strip of the latest seed has an arrow along its own push" {
+  tab = toss_one("Dart")
+  for button in ["Ash", "Toss seeds", "Flake"] { tab.click(button) }
+  wait(1500ms)
+  thrown = sky.flown_for(noted_seconds(tab), Preset.ash.design(), 1, 2)
+  (body, flight) = (thrown.body, thrown.flights[0])
+  expect_readings_of(flight, tab)
+
+  box = tab.bounding_box(css(".close-up canvas"))
+  (center, room) = (vec2(box.width * 0.5, box.height * 0.66), box.height * 0.56)
+  pushes = flight.pushes(body, Wind())
+  expect pushes.size == 12
+  for push in pushes {
+    foot = center + as_seen(flight, push.at) * room / (body.far_end().length() + 0.002)
+    length = room * 1.1 * (push.force.length() / body.kg / 9.81).sqrt()
+    shaft = as_seen(flight, push.force.normalize_or_zero()) * length
+    expect shows_arrow_near(tab, foot + shaft * 0.9)
+  }
 }

@@ -1,4 +1,6 @@
 import test_tabs { BrowserTab, css }
+import ./body { Body }
+import ./presets { Preset }
 import ./helpers { drag_on_sheet, figures, open_page, point_on_sheet, sheet_pixel, shows_wing_at }
 
 with test_tabs
@@ -17,6 +19,28 @@ test "the figures and the balance mark follow the nut's weight" {
   tab.type("Nut", "10")
   expect figures(tab) == ["42 mg", "525 mm²", "17.4 mm from mid-nut"]
   expect is_centered_at(tab, css("#sheet .balance-mark"), 17.4, -1.2)
+}
+
+test "the balance mark follows the outline and the holes" {
+  tab = open_page()
+  var seed = Design { ..Preset.maple.design(), nut: 10 }
+  tab.type("Nut", "10")
+  for _ in 0..8 { tab.press_in("Wing tip", "right") }
+  seed.drag(:tip, Spot { x: 520, y: -42 })
+  expect marks_balance_of(seed, tab)
+
+  tab.click("Nibble")
+  for y in -140..=40 by 20 {
+    drag_on_sheet(tab, (30.0, F64(y) / 10.0), (30.0, F64(y) / 10.0))
+    seed.nibble(Spot { x: 300, y })
+  }
+
+  expect marks_balance_of(seed, tab) and not marks_balance_of(Design { ..seed, holes: [] }, tab)
+}
+
+fn marks_balance_of(seed: Design, tab: BrowserTab) -> Bool {
+  point = Body(seed).balance
+  is_centered_at(tab, css("#sheet .balance-mark"), point.x() / 10.0, point.y() / 10.0)
 }
 
 test "dragging the outline reshapes the wing, as one step to undo and redo" {

@@ -133,6 +133,8 @@ fn Flight.meet_twigs(edit self, body: Body) {
 }
 
 fn Flight.extend_ribbon(edit self, body: Body) {
+  claim @ribbon.size > 0 and @ribbon[@ribbon.size - 1].fall == @fall()
+
   inner = glancing.seen_at(@motion, body.far_end() * 0.4)
   outer = glancing.seen_at(@motion, body.far_end() * 0.62)
   @ribbon.push_back(Mark { inner, outer, fall: @fall() })

@@ -87,3 +87,17 @@ test "a nut drags as a ball of its size does" {
   swung = Airflow { velocity: still, spin: vec3(0.0, 2.0 / body.nut_center.x, 0.0) }
   expect (push_on_nut(body, swung).force - push.force).length() < 1e-12
 }
+
+test "a push grows with the strip's area and the square of the speed" (
+  velocity: [i8; 3],
+  spin: [i8; 3],
+) {
+  flow = Airflow { velocity: vector_of(velocity) / 64.0, spin: vector_of(spin) }
+  faster = Airflow { velocity: flow.velocity * 5.0, spin: flow.spin * 5.0 }
+
+  // The smallest strip is one cell, and the largest has 750.
+  small = push_on(Strip { ..plate, area: 0.16e-6 }, flow)
+  large = push_on(Strip { ..plate, area: 120e-6 }, faster)
+  expect (large.force - small.force * 750.0 * 25.0).length() < 1e-9
+  expect large.twist.is_near(small.twist * 750.0 * 25.0, 1e-12)
+}

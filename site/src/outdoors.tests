@@ -1,5 +1,5 @@
 // Editing the design never changes a seed that has been thrown, and always changes the next.
-import test_tabs { BrowserTab, TestColor, css, wait }
+import test_tabs { BrowserTab, TestColor, css, role, wait }
 import ./close_up { expect_readings_of, is_arrow }
 import ./design { Design, Spot, Tip }
 import ./flight { Flight }
@@ -106,6 +106,10 @@ fn expect_no_edit_to_show(seeds: [Flight], tab: BrowserTab) {
       expect (change, i, picture == pictures[i]) == (change, i, true)
     }
   }
+
+  // A thumbnail is only drawn when it appears.
+  for chapter in ["Challenges 0/6", "Field notes"] { tab.click(role(:tab, chapter)) }
+  expect pictures_of(seeds, tab) == pictures
 }
 
 test "no edit changes how a seed in the air is drawn or reported" {

@@ -67,8 +67,10 @@ test "each reading fades to 37% in 0.4 s" {
 test "a flight's first moment is read at its full strength" {
   var meter = Meter()
   expect meter.reading() == Rotation { spin: 0.0, tumble: 0.0, tilt: 0.0 }
-  meter.hold(vec3(3.0, 7.0, -4.0) * tau, level, 1)
-  expect meter.reading().spin.is_near(7.0, 1e-9) and meter.reading().tumble.is_near(5.0, 1e-9)
+  scale = each(0.01, 1.0, 30.0)
+  meter.hold(vec3(3.0, 7.0, -4.0) * tau * scale, level, 1)
+  expect meter.reading().spin.is_near(7.0 * scale, 1e-9)
+  expect meter.reading().tumble.is_near(5.0 * scale, 1e-9)
 }
 
 // Measures a wing that's raised above its nut, and goes around the vertical as a maple's does.

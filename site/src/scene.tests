@@ -1,7 +1,9 @@
 import test_tabs { BrowserTab, TestColor, css, wait }
+import ./design { Design }
 import ./flight { Flight }
 import ./helpers { air_pixel, drag_on_sheet, noted_seconds, open_page, seed_pixel }
 import ./presets { Preset }
+import ./rotation { Fall }
 import ./sky
 
 with test_tabs
@@ -111,4 +113,22 @@ test "the word beneath a seed names its fall, in the air and on the ground" {
   }
 
   for words in [in_air, on_ground] { expect_three_words(words[0], words[1], words[2]) }
+}
+
+test "the seeds of one handful each have their own word" {
+  set_time_limit(120s)
+  tab = open_page()
+  tab.click("Dart")
+  tab.type("Nut", "35")
+  for button in ["Real time", "Toss seeds"] { tab.click(button) }
+  wait(5s)
+  seeds = sky.landed(Design { ..Preset.dart.design(), nut: 35 }, 6, 1).flights
+  words = [Fall.whirl, Fall.flutter, Fall.dive].map(fall => {
+    word_beneath(
+      tab,
+      seeds.first_where(seed => seed.fall() == fall) else panic("this toss has all three falls"),
+    )
+  })
+
+  expect_three_words(words[0], words[1], words[2])
 }

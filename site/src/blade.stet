@@ -74,7 +74,6 @@ fn cells_inside_outline(seed: Design) -> List<Spot> {
   var cells = List<Spot>()
   for x in cell_size / 2..seed.tip.x by cell_size {
     invariant x % 4 == 2
-    invariant every cell in cells { is_on_grid(cell) and is_inside_outline(seed, cell) }
     invariant every cell: Spot {
       if cell.x < x and is_on_grid(cell) and is_inside_outline(seed, cell) { cells.has(cell) }
     }

@@ -20,16 +20,31 @@ The ⓘ button lists the keys. The browser keeps your design and your challenges
 
 ## Its rules
 
+The proofs are about calls that return, and not about what's drawn. Indexes, overflow and a design's limits are checked at run time where they aren't proved, and so is that a body's inertia has an inverse.
+
 ### A seed's balance point and air forces come from its edited shape
 
-The wing is cut into cells of 0.4 mm, which are weighed, and grouped into strips of 4 mm.
+The wing is cut into cells of 0.4 mm, which are weighed, and grouped into strips of 4 mm. A strip's chord is the wing's width there or, if it has holes, that of a plain strip whose area is spread as widely.
 
-- **Proved:** a toss's seeds are built from the design that it was given. No cell under a hole is counted. The weight and the moments that give the balance point are exact sums over the nut and the counted cells, and the strips are made from those same cells.
-- **Only tested:** that the cells fill the outline, that a piece that's cut loose drops off, the division that turns moments into a point, each strip's size and place, and all of the forces and motion. Tests compare these with figures worked out by hand, and check that still air never gives a seed energy.
+**Proved:**
+
+- A toss's seeds are built from the design that it was given.
+- No cell under a hole is counted. Every other cell between its column's edges is either counted or has dropped off, and none drops off that's in the nut's column or beside a counted cell.
+- The weight and the moments that give the balance point are exact sums over the nut and the counted cells. They never put it behind the nut's middle or beyond the tip.
+- Every counted cell is in a strip, and each strip is made from just the cells in its 4 mm.
+- The air's force and torque on a seed are the sum of the pushes on its nut and on all of its own strips, once each.
+- Each tick moves every seed in the air by one Runge-Kutta step under that sum and gravity. Nothing else changes its speed or spin, except on a tick when it strikes a twig.
+
+**Only tested:**
+
+- That the columns' edges follow the outline, that no cell or strip is listed twice, and that a piece that's cut loose does drop off.
+- Which cells are vein, and the formulas for the balance point, the inertia and each strip's area, place and chord. These are compared with a plain model on generated designs, and with figures worked out by hand, for chords from 2 mm to 30 mm.
+- The wind that each part feels, and the push that it gets. Each term is compared with a figure worked out by hand, and still air never gives a seed energy.
+- That the page tosses the design on the workbench, and draws the balance mark and the close-up's arrows where they belong.
 
 ### Its fall is labeled from its measured rotation
 
-Three things are averaged, favoring the last 0.4 s: how fast the wing sweeps around the vertical (spin), how fast the seed turns about level axes (tumble), and how far the wing stands above the nut (tilt). The first of these that fits is the label.
+Three things are averaged, favoring the last 0.4 s, in which time a reading fades to 37%: how fast the wing sweeps around the vertical (spin), how fast the seed turns about level axes (tumble), and how far the wing stands above the nut (tilt). The first of these that fits is the label.
 
 1. A tilt over about 44° is a **dive**.
 2. A spin of at least 1.5 turns a second, and at least 1.5 times the tumble, is a **whirl**.
@@ -38,15 +53,31 @@ Three things are averaged, favoring the last 0.4 s: how fast the wing sweeps aro
 
 A wing that's steeper than 45° counts for less in the spin, so a seed that drills down nut first has none. A label can change on the way down, and a seed keeps the one that it lands with. Speed plays no part, so a heavy seed that tumbles as it drops is a flutter.
 
-- **Proved:** the label follows from those three readings as listed, and every seed has one after 0.2 s or on landing.
-- **Only tested:** the measuring, and that the ribbons, the notes and the close-up show the label.
+**Proved:**
+
+- At each tick in the air, a seed's meter is given that seed's own rotation, once.
+- The label follows from the three readings as listed, and every seed has one after 0.2 s or on landing.
+- A seed lands just when it reaches the ground. From then on it keeps its label, readings, time and place, whatever wind or tosses follow, until its toss is cleared away.
+- Each word that's chosen for the scene is a seed's own label, at that seed's place. A labeled seed of that toss goes without only if another word is in the way.
+
+**Only tested:**
+
+- The measuring and its 0.4 s, on made-up movements and against a film of real flights.
+- That the ribbons, the notes and the close-up show the label, and that the scene draws the latest toss's words. A test can't read a canvas's text, so it tells the three words apart by their colors and widths.
 
 ### Editing the design never changes a seed that has been thrown
 
 Each toss has its own copy of the design, which only toss.stet could write to.
 
-- **Proved:** a later toss or a gust leaves each earlier toss's record as it was, the passing of time never changes a seed's shape or weight, and clearing old tosses removes none that's still in the air. The compiler checks that only the scene makes time pass.
-- **Only tested:** that the page draws a thrown seed, and reports its flight, the same way after an edit.
+**Proved:**
+
+- A later toss or a gust leaves each earlier toss's record as it was.
+- No method of a toss or of the sky changes a thrown seed's shape or weight, including any that's added later. The compiler checks that only the scene makes time pass.
+- Clearing old tosses removes none that's still in the air, and changes none that it keeps.
+
+**Only tested:**
+
+- That the page draws and reports a thrown seed in the same way after an edit, and lands it in the same place. The tests try the nut, a drag, the arrow keys, Nibble, Mend, Undo, Redo, a preset and "Edit a copy", on seeds that are flying, paused and landed. For the last two, they compare a grid of pixels from the scene, the close-up and the thumbnails after each edit.
 
 Twigs, the fan, flicking, challenges, Undo and saving are only tested.
 
@@ -62,7 +93,7 @@ It's all in site/src.
 |-|-|
 | From a design to a body | design, presets, outline, blade, balance, body |
 | Flight | geometry, air, motion, rotation, trees, glancing, wind, flight, toss, sky |
-| Other rules | hand, challenges, camera, sheet |
+| Other rules | hand, challenges, camera, labels, sheet |
 | State | workbench, outdoors, gesture, keys |
 | Views | app, bench, editor, thumbnail, scene, controls, close_up, notes, trophies, help |
 | Drawing on the canvases | pictures/ |

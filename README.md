@@ -58,7 +58,7 @@ A wing that's steeper than 45° counts for less in the spin, so a seed that dril
 - At each tick in the air, a seed's meter is given that seed's own rotation, once.
 - The label follows from the three readings as listed, and every seed has one after 0.2 s or on landing.
 - A seed lands just when it reaches the ground. From then on it keeps its label, readings, time and place, whatever wind or tosses follow, until its toss is cleared away.
-- Each word that's chosen for the scene is a seed's own label, at that seed's place. A labeled seed of that toss goes without only if another word is in the way.
+- Each word that's chosen for a toss is one of its seeds' own label, at that seed's place. A labeled seed goes without only if another word is in the way.
 
 **Only tested:**
 

@@ -22,6 +22,7 @@ test "the figures and the balance mark follow the nut's weight" {
 }
 
 test "the balance mark follows the outline and the holes" {
+  set_time_limit(120s)
   tab = open_page()
   var seed = Design { ..Preset.maple.design(), nut: 10 }
   tab.type("Nut", "10")

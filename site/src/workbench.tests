@@ -1,5 +1,5 @@
 import json
-import test_tabs { css }
+import test_tabs { BrowserTab, css }
 import ./helpers { figures, open_page }
 
 with test_tabs
@@ -36,4 +36,22 @@ test "a wing that can take no more bites says so, until some are mended" {
   tab.press_in("Mend here", "enter")
   tab.click("Nibble")
   expect tab.texts(css(".hint")) == ["Press or drag to bite. Whatever you cut loose drops off."]
+}
+
+fn chosen_preset(tab: BrowserTab) -> List<Text> { tab.texts(css(".presets [aria-pressed=true]")) }
+
+test "a tab's design outlasts an edit in another tab" {
+  (mine, other) = (open_page(), open_page())
+  mine.click("Lace")
+  other.click("Dart")
+  mine.reload()
+  expect chosen_preset(mine) == ["Lace"]
+}
+
+test "an Undo or a Redo with nothing to do doesn't save over another tab's design" {
+  (mine, idle) = (open_page(), open_page())
+  mine.click("Lace")
+  mine.close()
+  idle.press(each("ctrl+z", "ctrl+shift+z"))
+  expect chosen_preset(open_page()) == ["Lace"]
 }

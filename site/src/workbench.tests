@@ -1,4 +1,5 @@
 import json
+import random
 import test_tabs { BrowserTab, css }
 import ./helpers { figures, open_page }
 
@@ -54,4 +55,33 @@ test "an Undo or a Redo with nothing to do doesn't save over another tab's desig
   mine.close()
   idle.press(each("ctrl+z", "ctrl+shift+z"))
   expect chosen_preset(open_page()) == ["Lace"]
+}
+
+type Step = choose | undo | redo | reload | reopen
+
+test "each tab keeps its own design, and a new one starts with the last that was edited" {
+  set_time_limit(240s)
+  var rng = random.new(1), latest: List<Text> = ["Maple"]
+  var tabs = [open_page(), open_page()]
+  for _ in 0..50 {
+    (i, step) = (rng.below(2), Step.all[rng.below(Step.all.size)])
+    before = chosen_preset(tabs[i])
+    match step {
+      :choose => tabs[i].click(Preset.all[rng.below(Preset.all.size)].label)
+      :undo => tabs[i].press("ctrl+z")
+      :redo => tabs[i].press("ctrl+shift+z")
+      :reload => tabs[i].reload()
+      :reopen => {
+        tabs[i].close()
+        tabs[i] = open_page()
+      }
+    }
+
+    after = chosen_preset(tabs[i])
+    match step {
+      :reload => expect after == before
+      :reopen => expect after == latest
+      else => if after != before { latest = after }
+    }
+  }
 }

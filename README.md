@@ -16,7 +16,7 @@ The page is written in Stet, whose pages are experimental. It has been tried onl
 - **Watch** each ribbon turn gold for a whirl, pink for a flutter and blue for a dive. The close-up shows the push on each strip, which is easiest to follow at Slower.
 - **Compare** the last ten tosses in the field notes, and try the six challenges.
 
-The ⓘ button lists the keys. The browser keeps your design and your challenges, but not your tosses.
+The ⓘ button lists the keys. The browser keeps your design and your challenges, but not your tosses or the steps to undo. Each tab keeps its own design through a reload, and a new tab starts with the one that was edited last.
 
 ## Its rules
 

@@ -5,18 +5,25 @@ import ./body { Body }
 import ./design { Design, Handle, NutWeight, Spot }
 import ./presets { Preset }
 
-// This is only read as the page opens, so that each tab can work on a design of its own.
-live saved = storage.slot("design", Preset.maple.design())
+// Each tab keeps a design of its own. A new one starts with the last that was edited in any tab.
+live last_edited = storage.slot("design", Preset.maple.design())
+live in_this_tab = storage.slot("tab-design", Preset.maple.design(), area: :session)
 
-pub var seed = @saved.value
+pub var seed = @in_this_tab.found else @last_edited.value
 pub live body = Body(@seed)
 
 // The design as it was after the last whole step. It lags behind `seed` during a drag.
-var settled = @saved.value
+var settled = @seed
 var history = History<Design>.new(100)
 
 pub live can_undo = @history.can_undo() or @seed != @settled
 pub live can_redo = @history.can_redo() and @seed == @settled
+
+task keep_for_reload {
+  restart on @seed
+
+  @in_this_tab.set(@seed)
+}
 
 pub fn drag(handle: Handle, to: Spot) { @seed.drag(handle, to) }
 
@@ -38,7 +45,7 @@ pub fn settle() {
   if @seed == @settled { return }
   @history.record(@settled)
   @settled = @seed
-  @saved.set(@seed)
+  @last_edited.set(@seed)
 }
 
 pub fn load(other: Design) {
@@ -49,14 +56,14 @@ pub fn load(other: Design) {
 
 pub fn step_back() {
   settle()
-  @history.undo(edit @settled)
+  if not @history.undo(edit @settled) { return }
   @seed = @settled
-  @saved.set(@seed)
+  @last_edited.set(@seed)
 }
 
 pub fn step_forward() {
   settle()
-  @history.redo(edit @settled)
+  if not @history.redo(edit @settled) { return }
   @seed = @settled
-  @saved.set(@seed)
+  @last_edited.set(@seed)
 }

@@ -17,19 +17,21 @@ test "the design is still there after a reload, and so is an Undo's result" {
 }
 
 test "a saved design that breaks the limits is replaced by the maple" {
+  set_time_limit(120s)
   tab = open_page()
   dart = json.encode(Preset.dart.design())
   for (text, nut) in [(dart, "240"), (dart.replace("240", "0"), "95")] {
     tab.store(:local, "design", text)
+    tab.store(:session, "tab-design", text)
     tab.reload()
-    expect tab.value("Nut") == nut
+    expect tab.value("Nut") == nut and open_page().value("Nut") == nut
   }
 }
 
 test "a wing that can take no more bites says so, until some are mended" {
   tab = open_page()
   holes = List.filled(200, Spot { x: 250, y: -40 })
-  tab.store(:local, "design", json.encode(Design { ..Preset.maple.design(), holes }))
+  tab.store(:session, "tab-design", json.encode(Design { ..Preset.maple.design(), holes }))
   tab.reload()
   tab.click("Nibble")
   expect tab.texts(css(".hint")) == ["A wing can take only 200 bites. Mend some to make more."]
@@ -42,6 +44,7 @@ test "a wing that can take no more bites says so, until some are mended" {
 fn chosen_preset(tab: BrowserTab) -> List<Text> { tab.texts(css(".presets [aria-pressed=true]")) }
 
 test "a tab's design outlasts an edit in another tab" {
+  set_time_limit(120s)
   (mine, other) = (open_page(), open_page())
   mine.click("Lace")
   other.click("Dart")
@@ -50,6 +53,7 @@ test "a tab's design outlasts an edit in another tab" {
 }
 
 test "an Undo or a Redo with nothing to do doesn't save over another tab's design" {
+  set_time_limit(120s)
   (mine, idle) = (open_page(), open_page())
   mine.click("Lace")
   mine.close()

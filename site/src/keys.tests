@@ -1,4 +1,4 @@
-import test_tabs { css, role }
+import test_tabs { BrowserTab, css, role }
 import ./helpers { figures, open_page, point_on_sheet, toss_count }
 
 with test_tabs
@@ -38,4 +38,27 @@ test "the help opens and closes, and no seeds are tossed behind it" {
   tab.press("t")
   tab.click("Close")
   expect not tab.is_visible(role(:dialog)) and toss_count(tab) == 0
+}
+
+fn hold(tab: BrowserTab, key: Str, repeats: Int) {
+  tab.key_down(key)
+  for _ in 0..repeats { tab.key_repeat(key) }
+  tab.key_up(key)
+}
+
+test "sliding the nut by a held key doesn't push earlier designs out of Undo" {
+  set_time_limit(180s)
+  tab = open_page()
+  for preset in ["Lace", "Flake"] { tab.click(preset) }
+  tab.focus("Nut")
+  hold(tab, "right", 104)
+  expect tab.value("Nut") == "120"
+  for _ in 0..2 { tab.click("Undo") }
+  expect tab.texts(css(".presets [aria-pressed=true]")) == ["Lace"]
+}
+
+test "holding P pauses once" {
+  tab = open_page()
+  hold(tab, "p", each(1, 2))
+  expect tab.is_visible("Play")
 }

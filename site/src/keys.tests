@@ -62,3 +62,27 @@ test "holding P pauses once" {
   hold(tab, "p", each(1, 2))
   expect tab.is_visible("Play")
 }
+
+test "a key that's held on any control is one step to undo, and is saved when it ends" {
+  set_time_limit(180s)
+  tab = open_page()
+  edges = [1, 2, 3, 4].flat_map(rib => ["Front edge {rib}", "Back edge {rib}"])
+  var designs = List<List<Text>>()
+  for control in edges + ["Wing tip", "Nut"] {
+    for is_interrupted in [false, true] {
+      designs.push(figures(tab))
+      saved = tab.stored(:local, "design")
+      tab.focus(control)
+      tab.key_down("down")
+      tab.key_repeat("down")
+      if is_interrupted { tab.focus("Gust") }
+      tab.key_up("down")
+      expect tab.stored(:local, "design") != saved
+    }
+  }
+
+  for earlier in reverse designs {
+    tab.press("ctrl+z")
+    expect figures(tab) == earlier
+  }
+}

@@ -72,6 +72,14 @@ table icon_of(tool: Tool) -> icons.Drawing {
 }
 
 view NutSlider() {
+  // A slider reports a change at each repeat of a held key, and those make one step together.
+  var is_key_down = false
+
+  fn release_key() {
+    @is_key_down = false
+    workbench.settle()
+  }
+
   <div class="nut">
     <label for="nut">"Nut"</label>
     <input
@@ -81,7 +89,10 @@ view NutSlider() {
       max={heaviest_nut}
       value={workbench.seed.nut}
       on.input={workbench.weigh(value)}
-      on.change={workbench.settle()}
+      on.change={if not @is_key_down { workbench.settle() }}
+      on.keydown={@is_key_down = true}
+      on.keyup={release_key()}
+      on.blur={release_key()}
     />
     <output for="nut">"{workbench.seed.nut} mg"</output>
   </div>

@@ -54,6 +54,8 @@ view Handles() {
         class.held={@stroke?.grip?.handle == handle}
         aria-label={name_of(handle)}
         on.keydown={nudge(handle, event)}
+        on.keyup={workbench.settle()}
+        on.blur={workbench.settle()}
       ></button>
     </Pin>
   }
@@ -178,5 +180,4 @@ fn nudge(handle: Handle, event: KeyEvent) {
   to = sheet.nudged(workbench.seed.place_of(handle), event.key) else return
   event.prevent_default()
   workbench.drag(handle, to)
-  workbench.settle()
 }

@@ -27,7 +27,7 @@ pub fn press(event: KeyEvent) {
   match shortcut {
     :toss => outdoors.toss()
     :gust => outdoors.gust()
-    :pause => outdoors.toggle_pause()
+    :pause => if not event.repeat { outdoors.toggle_pause() }
     :shape => editor.pick_up(:shape)
     :nibble => editor.pick_up(:nibble)
     :mend => editor.pick_up(:mend)

@@ -86,3 +86,14 @@ test "a key that's held on any control is one step to undo, and is saved when it
     expect figures(tab) == earlier
   }
 }
+
+test "the Undo button ends a drag too, so that Redo can bring it back" {
+  tab = open_page()
+  point_on_sheet(tab, 44.0, -4.2)
+  tab.pointer_down()
+  point_on_sheet(tab, 54.0, -4.2)
+  tab.press_in("Undo", "enter")
+  point_on_sheet(tab, 30.0, -4.2)
+  tab.pointer_up()
+  expect tab.is_disabled("Undo") and tab.is_enabled("Redo")
+}

@@ -13,7 +13,7 @@ pub view Bench() {
         <button
           class="plain"
           aria-pressed={workbench.seed == preset.design()}
-          on.click={workbench.load(preset.design())}
+          on.click={editor.load(preset.design())}
         >
           <Thumbnail seed={preset.design()}/>
           {preset.label}
@@ -49,7 +49,7 @@ view Toolbar() {
       aria-label="Undo"
       data-tip="Undo"
       disabled={not workbench.can_undo}
-      on.click={workbench.step_back()}
+      on.click={editor.undo()}
     >
       <Icon name={icons.undo_2}/>
     </button>
@@ -58,7 +58,7 @@ view Toolbar() {
       aria-label="Redo"
       data-tip="Redo"
       disabled={not workbench.can_redo}
-      on.click={workbench.step_forward()}
+      on.click={editor.redo()}
     >
       <Icon name={icons.redo_2}/>
     </button>

@@ -28,6 +28,21 @@ pub fn pick_up(chosen: Tool) {
   @tool = chosen
 }
 
+pub fn load(other: Design) {
+  let_go()
+  workbench.load(other)
+}
+
+pub fn undo() {
+  let_go()
+  workbench.step_back()
+}
+
+pub fn redo() {
+  let_go()
+  workbench.step_forward()
+}
+
 pub view Editor() {
   live balance = workbench.body.balance
 
@@ -163,7 +178,7 @@ fn end_stroke(event: PointerEvent) {
   if @stroke?.pointer == event.id { let_go() }
 }
 
-pub fn let_go() {
+fn let_go() {
   @stroke = none
   workbench.settle()
 }

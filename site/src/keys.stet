@@ -2,7 +2,6 @@
 import widgets/shortcuts { Command, Listener }
 import ./editor
 import ./outdoors
-import ./workbench
 
 pub type Shortcut = toss | gust | pause | shape | nibble | mend | undo | redo
 
@@ -21,9 +20,6 @@ var listener = Listener()
 
 pub fn press(event: KeyEvent) {
   shortcut = @listener.press(event, commands) else return
-
-  // A drag that carried on would make the edit again.
-  if shortcut is :undo | :redo { editor.let_go() }
   match shortcut {
     :toss => outdoors.toss()
     :gust => outdoors.gust()
@@ -31,7 +27,7 @@ pub fn press(event: KeyEvent) {
     :shape => editor.pick_up(:shape)
     :nibble => editor.pick_up(:nibble)
     :mend => editor.pick_up(:mend)
-    :undo => workbench.step_back()
-    :redo => workbench.step_forward()
+    :undo => editor.undo()
+    :redo => editor.redo()
   }
 }

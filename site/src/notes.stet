@@ -1,11 +1,11 @@
 // The field notes, which are a table of how each toss fell.
 import fields
 import extra/data_table { column }
+import ./editor
 import ./outdoors
 import ./rotation { Fall }
 import ./thumbnail { Thumbnail }
 import ./toss { Toss }
-import ./workbench
 
 data Note { number: Int, whirl: Int, flutter: Int, dive: Int, seconds: F64 }
 Note is fields.Fields
@@ -63,7 +63,7 @@ view Recall(number: Int) {
       class="plain recall"
       aria-label="Edit a copy of toss {number}"
       data-tip="Edit a copy"
-      on.click={workbench.load(seed)}
+      on.click={editor.load(seed)}
     >
       <span>"{number}"</span>
       <Thumbnail key={number} seed={seed}/>

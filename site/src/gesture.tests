@@ -63,3 +63,14 @@ test "holding the pointer under the seeds keeps them up, until it's let go" {
   // Left alone, the last of these would land after 4.1 s.
   expect 5.5 < noted_seconds(tab) < 8.5
 }
+
+test "a stray touch that's interrupted doesn't knock the handful from the mouse" {
+  tab = open_page()
+  point_in_air(tab, 0.2, 2.7)
+  tab.pointer_down()
+  (x, y) = helpers.air_pixel(tab, 1.0, 1.0)
+  tab.finger_down(css("#air"), x, y)
+  tab.cancel_touch()
+  tab.pointer_up()
+  expect toss_count(tab) == 1
+}

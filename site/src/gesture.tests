@@ -74,3 +74,35 @@ test "a stray touch that's interrupted doesn't knock the handful from the mouse"
   tab.pointer_up()
   expect toss_count(tab) == 1
 }
+
+type Stray = absent | lifted | interrupted
+
+// The mouse carries the handful down or holds a fan there, while a finger comes and goes.
+fn fall_despite(stray: Stray, pressed_at: F64) -> List<Text> {
+  tab = open_page()
+  for button in ["1 seed", "Real time", "Toss seeds", "Pause"] { tab.click(button) }
+  point_in_air(tab, 0.2, pressed_at)
+  tab.pointer_down()
+  point_in_air(tab, 0.2, 1.5)
+  if stray != :absent {
+    (x, y) = helpers.air_pixel(tab, 0.2, 2.7)
+    tab.finger_down(css("#air"), x, y)
+    tab.finger_move(css("#air"), x + 200.0, y)
+    if stray == :lifted { tab.finger_up() } else { tab.cancel_touch() }
+  }
+
+  wait(1s)
+  tab.press("p")
+  wait(2s)
+  tab.pointer_up()
+  wait(4s)
+  tab.texts(css(".notes tbody tr, .close-up dd"))
+}
+
+test "nothing that a second pointer does disturbs what the first one holds" {
+  set_time_limit(180s)
+  pressed_at = each(2.7, 1.4)
+  undisturbed = fall_despite(:absent, pressed_at)
+  expect fall_despite(:lifted, pressed_at) == undisturbed
+  expect fall_despite(:interrupted, pressed_at) == undisturbed
+}

@@ -44,7 +44,11 @@ pub fn pass_time(seconds: F64) {
   if edit @fan is some(held) { held.straighten(seconds) }
 }
 
-pub fn cancel() {
+pub fn interrupt(event: PointerEvent) {
+  if @pointer == event.id { cancel() }
+}
+
+fn cancel() {
   @pointer = none
   @carried = none
   @fan = none

@@ -35,7 +35,7 @@ pub view Scene() {
       on.pointerdown={gesture.press(event)}
       on.pointermove={gesture.move(event)}
       on.pointerup={gesture.release(event)}
-      on.pointercancel={gesture.cancel()}
+      on.pointercancel={gesture.interrupt(event)}
       on.mount={await animate(element)}
     ></canvas>
   </div>

@@ -133,3 +133,10 @@ test "the keyboard can nibble too" {
   tab.press("enter")
   expect not shows_wing_at(tab, 30.0, -4.0) and shows_wing_at(tab, 25.0, -4.0)
 }
+
+test "nibbling at the nut doesn't drop the wing that's joined to it" {
+  tab = open_page()
+  tab.click("Nibble")
+  drag_on_sheet(tab, (0.0, 3.0), (0.0, -3.0))
+  expect figures(tab)[1] == "525 mm²" and tab.is_disabled("Undo")
+}

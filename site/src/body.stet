@@ -69,6 +69,11 @@ pub fn Body.new(seed: Design) -> Body {
 // The middle of the farthest strip, or the nut if the whole wing has been bitten off.
 pub fn Body.far_end(self) -> Vector { @strips.last()?.center else @nut_center }
 
+// A bite that would miss the wing isn't taken, so it can't turn up later when the wing grows.
+pub fn Body.can_be_bitten_at(self, spot: Spot) -> Bool {
+  @blade.cells.any(cell => cell.is_within(design.hole_radius, spot))
+}
+
 fn place(spot: Spot, point: Balance) -> Vector {
   vec3(F64(spot.x) - point.x(), F64(spot.y) - point.y(), 0.0) * meters_per_unit
 }

@@ -150,3 +150,18 @@ test "so are those of the largest and smallest seeds" {
   expect_weight_from_shape(seed)
   expect_strips_from_shape(seed)
 }
+
+// A nut is drawn as an oval, which reaches between 0.9 and 1.2 times its radius.
+test "any wing can be bitten wherever it shows, but not on its nut or on bare paper" (
+  seed: Design,
+) {
+  body = Body(seed)
+  radius = 9.5 * F64(seed.nut).cbrt()
+  for i, cell in body.blade.cells {
+    distance = F64(cell.x).hypot(F64(cell.y))
+    if distance < 0.9 * radius { expect not body.can_be_bitten_at(cell) }
+    if distance > 1.2 * radius and i % 31 == 0 { expect body.can_be_bitten_at(cell) }
+  }
+
+  expect not body.can_be_bitten_at(Spot { x: seed.tip.x + 17, y: seed.tip.y })
+}

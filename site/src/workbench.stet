@@ -27,10 +27,8 @@ task keep_for_reload {
 
 pub fn drag(handle: Handle, to: Spot) { @seed.drag(handle, to) }
 
-// A bite that would miss the wing isn't taken, so it can't turn up later when the wing grows.
 pub fn nibble(spots: [Spot]) {
-  bites =
-    spots.filter(spot => @body.blade.cells.any(cell => cell.is_within(design.hole_radius, spot)))
+  bites = spots.filter(spot => @body.can_be_bitten_at(spot))
   for bite in bites { @seed.nibble(bite) }
 }
 

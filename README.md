@@ -10,7 +10,7 @@ The page is written in Stet, whose pages are experimental. It has been tried onl
 
 ## How to use it
 
-- **Design** a seed by dragging the dots on its outline, nibbling or mending holes, and sliding the nut's weight. Bite right across the wing and the loose end drops off. Holes stay where they are when the outline moves. Undo goes back 100 steps, and a drag or a held key is one.
+- **Design** a seed by dragging the dots on its outline, nibbling or mending holes, and sliding the nut's weight. Bite right across the wing and the loose end drops off. The nut can't be bitten. Holes stay where they are when the outline moves. Undo goes back 100 steps, and a drag or a held key is one.
 - **Toss** with the button, or grab the handful in the sky and flick it. The air holds 48 seeds.
 - **Fan** the seeds by pressing beneath them, and sweep sideways to steer. Gust lifts them all.
 - **Watch** each ribbon turn gold for a whirl, pink for a flutter and blue for a dive. The close-up shows the push on each strip, which is easiest to follow at Slower.

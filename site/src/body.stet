@@ -15,6 +15,10 @@ pub const meters_per_unit = 1e-4
 const kg_per_unit = 1e-6 / F64(balance.units_per_mg)
 const cell_side = F64(blade.cell_size) * meters_per_unit
 
+// A nut is seen as an oval, which is this many times as long and as broad as its ball.
+pub const nut_length = 1.15
+pub const nut_breadth = 0.92
+
 // A strip runs from the wing's front edge to its back, and its chord is its length that way.
 pub data Strip { center: Vector, area: F64, chord: F64 }
 
@@ -69,9 +73,15 @@ pub fn Body.new(seed: Design) -> Body {
 // The middle of the farthest strip, or the nut if the whole wing has been bitten off.
 pub fn Body.far_end(self) -> Vector { @strips.last()?.center else @nut_center }
 
-// A bite that would miss the wing isn't taken, so it can't turn up later when the wing grows.
+// A bite that would miss the wing isn't taken, so it can't turn up later when the wing grows. Nor
+// is one on the nut, which would hide the hole.
 pub fn Body.can_be_bitten_at(self, spot: Spot) -> Bool {
-  @blade.cells.any(cell => cell.is_within(design.hole_radius, spot))
+  not @nut_covers(spot)
+    and @blade.cells.any(cell => cell.is_within(design.hole_radius, spot) and not @nut_covers(cell))
+}
+
+fn Body.nut_covers(self, spot: Spot) -> Bool {
+  (F64(spot.x) / nut_length).hypot(F64(spot.y) / nut_breadth) * meters_per_unit < @nut_radius
 }
 
 fn place(spot: Spot, point: Balance) -> Vector {

@@ -3,7 +3,7 @@ import browser
 import math { tau }
 import vectors { vec2 }
 import ../blade
-import ../body { Body }
+import ../body { Body, nut_breadth, nut_length }
 import ../camera { flatten }
 import ../design { Design }
 import ../geometry { Flat, Matrix }
@@ -72,10 +72,10 @@ pub fn draw_turned(
 
 pub fn draw_nut(pen: Pen, at: Flat, radius: F64, angle: F64) {
   shine = at - radius * 0.35
-  shading = pen.create_radial_gradient(shine.x, shine.y, 0, at.x, at.y, radius * 1.15)
+  shading = pen.create_radial_gradient(shine.x, shine.y, 0, at.x, at.y, radius * nut_length)
   blend(pen, shading, ["#dba562", "#a9652f", "#683519"])
   pen.begin_path()
-  pen.ellipse(at.x, at.y, radius * 1.15, radius * 0.92, angle, 0, tau)
+  pen.ellipse(at.x, at.y, radius * nut_length, radius * nut_breadth, angle, 0, tau)
   pen.fill()
 }
 

@@ -122,3 +122,10 @@ test "the cells fill any outline, and leave it only to follow a steep bend" (see
     }
   }
 }
+
+// Its smooth outline, integrated without any cells, has 43.4 mm².
+test "a thin wing that zigzags has just the area inside its outline" {
+  (ahead, behind) = (extreme_ribs[0], extreme_ribs[1])
+  zigzag = Design { ribs: [behind, ahead, behind, ahead], tip: Tip { x: 200, y: -180 }, nut: 50 }
+  expect Blade(zigzag).square_mm().is_near(43.4, 1.0)
+}

@@ -52,7 +52,7 @@ pub fn Blade.square_mm(self) -> F64 { F64(@cells.size) * F64(cell_size * cell_si
 pub fn Blade.share_eaten(self) -> F64 { 1.0 - F64(@cells.size) / F64(@whole_count) }
 
 pub spec fn is_inside_outline(seed: Design, cell: Spot) -> Bool {
-  0 < cell.x < seed.tip.x and column_edges(seed, cell.x).surround(F64(cell.y))
+  0 < cell.x < seed.tip.x and outline.edges_at(seed, F64(cell.x)).surround(F64(cell.y))
 }
 
 // The middles of the cells are 0.4 mm apart, from 24.6 mm behind the nut to 19 mm in front of it.

@@ -24,12 +24,12 @@ The proofs are about calls that return, and not about what's drawn. Indexes, ove
 
 ### A seed's balance point and air forces come from its edited shape
 
-The wing is cut into cells of 0.4 mm, which are weighed, and grouped into strips of 4 mm. A strip's chord is the wing's width there or, if it has holes, that of a plain strip whose area is spread as widely.
+The wing is cut into cells of 0.4 mm, which are weighed, and grouped into strips of 4 mm. A cell counts if its middle is on the wing, so a width can be out by 0.4 mm. A strip's chord is the wing's width there or, if it slants or has holes, that of a plain strip whose area is spread as widely.
 
 **Proved:**
 
 - A toss's seeds are built from the design that it was given.
-- No cell under a hole is counted. Every other cell between its column's edges is either counted or has dropped off, and none drops off that's in the nut's column or beside a counted cell.
+- No cell is counted that's under a hole or outside the outline. Every other cell of the grid is either counted or has dropped off, and none drops off that's in the column at the nut's middle or beside a counted cell.
 - The weight and the moments that give the balance point are exact sums over the nut and the counted cells. They never put it behind the nut's middle or beyond the tip.
 - Every counted cell is in a strip, and each strip is made from just the cells in its 4 mm.
 - The air's force and torque on a seed are the sum of the pushes on its nut and on all of its own strips, once each.
@@ -37,7 +37,7 @@ The wing is cut into cells of 0.4 mm, which are weighed, and grouped into strips
 
 **Only tested:**
 
-- That the columns' edges follow the outline, that no cell or strip is listed twice, and that a piece that's cut loose does drop off.
+- That the outline passes through its dots and fits the grid, that no cell or strip is listed twice, that a steep bend holds together, and that a piece that's cut loose does drop off.
 - Which cells are vein, and the formulas for the balance point, the inertia and each strip's area, place and chord. These are compared with a plain model on generated designs, and with figures worked out by hand, for chords from 2 mm to 30 mm.
 - The wind that each part feels, and the push that it gets. Each term is compared with a figure worked out by hand, and still air never gives a seed energy.
 - That the page tosses the design on the workbench, and draws the balance mark and the close-up's arrows where they belong.

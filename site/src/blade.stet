@@ -38,7 +38,7 @@ pub fn Blade.new(seed: Design) -> Blade {
 
   whole = cells_inside_outline(seed)
   uneaten = whole.filter(cell => not seed.has_hole_at(cell))
-  is_cut_off = find_cut_off(uneaten)
+  is_cut_off = find_cut_off(uneaten + links_of(seed))
   Blade {
     cells: uneaten.filter(cell => not is_cut_off[index_of(cell)]),
     scraps: uneaten.filter(cell => is_cut_off[index_of(cell)]),
@@ -78,7 +78,7 @@ fn cells_inside_outline(seed: Design) -> List<Spot> {
       if cell.x < x and is_on_grid(cell) and is_inside_outline(seed, cell) { cells.has(cell) }
     }
 
-    cells.append(cells_between(column_edges(seed, x), x))
+    cells.append(cells_between(outline.edges_at(seed, F64(x)), x))
   }
 
   cells
@@ -107,17 +107,19 @@ fn cells_between(edges: outline.Edges, x: design.Coordinate) -> List<Spot> {
   cells
 }
 
-// A thin wing that bends steeply could slip between two columns and seem to be broken. So a column
-// always has the cells where the wing's middle line enters and leaves it.
-fn column_edges(seed: Design, x: Int) -> outline.Edges {
+// A thin wing that bends steeply could slip between two columns and seem to be broken. So the cells
+// along its middle line hold it together, though they count for nothing outside the outline.
+fn links_of(seed: Design) -> List<Spot> {
   half = F64(cell_size) / 2.0
-  edges = outline.edges_at(seed, F64(x))
-  entry = outline.edges_at(seed, F64(x) - half).middle()
-  exit = outline.edges_at(seed, F64(x) + half).middle()
-  outline.Edges {
-    front: max(edges.front, max(entry, exit) + half),
-    back: min(edges.back, min(entry, exit) - half),
+  var links = List<Spot>()
+  for x in cell_size / 2..seed.tip.x by cell_size {
+    entry = outline.edges_at(seed, F64(x) - half).middle()
+    exit = outline.edges_at(seed, F64(x) + half).middle()
+    crossed = outline.Edges { front: max(entry, exit) + half, back: min(entry, exit) - half }
+    links.append(cells_between(crossed, x))
   }
+
+  links.filter(link => not seed.has_hole_at(link))
 }
 
 fn index_of(cell: Spot) -> Int {

@@ -85,9 +85,10 @@ test "a wing keeps just the cells that have a path to the nut, once each" (
   seed: Design,
   bites: Bites,
 ) {
-  blade = Blade(gnawed(seed, bites))
-  joined = joined_to_nut(blade.cells + blade.scraps)
-  expect blade.cells.size == joined.size
+  bitten = gnawed(seed, bites)
+  blade = Blade(bitten)
+  joined = joined_to_nut(blade.cells + blade.scraps + links_of(bitten))
+  expect blade.cells.size == Set.of(blade.cells).size
   expect blade.cells.all(cell => joined.has((cell.x, cell.y)))
   for scrap in blade.scraps { expect not joined.has((scrap.x, scrap.y)) }
 }
@@ -105,21 +106,27 @@ test "an island inside a ring of bites drops out" {
   expect not blade.cells.any(cell => cell.is_within(50, middle))
 }
 
-test "the cells fill any outline, and leave it only to follow a steep bend" (seed: Design) {
+test "the cells fill any outline, and never leave it" (seed: Design) {
   cells = Set.of(cells_inside_outline(seed))
   for x in 2..seed.tip.x by 4 {
     edges = outline.edges_at(seed, F64(x))
-    bend =
-      [-2, 2].sum(step => (outline.edges_at(seed, F64(x + step)).middle() - edges.middle()).abs())
 
     // This goes well past the rows that a blade has.
     for y in -302..302 by 4 {
-      if edges.back <= F64(y) <= edges.front {
-        expect cells.has(Spot { x, y })
-      } else if cells.has(Spot { x, y }) {
-        expect (F64(y) - edges.middle()).abs() <= bend + 2.0
-      }
+      expect cells.has(Spot { x, y }) == (edges.back <= F64(y) <= edges.front)
     }
+  }
+}
+
+test "the links keep to the wing's middle line, and can be bitten through" (
+  seed: Design,
+  bites: Bites,
+) {
+  bitten = gnawed(seed, bites)
+  for link in links_of(bitten) {
+    middles = [-2, 0, 2].map(step => outline.edges_at(seed, F64(link.x + step)).middle())
+    bend = middles.sum(middle => (middle - middles[1]).abs())
+    expect (F64(link.y) - middles[1]).abs() <= bend + 2.0 and not bitten.has_hole_at(link)
   }
 }
 

@@ -1,9 +1,10 @@
 import math { tau }
+import vectors { vec2 }
 import ./geometry { Matrix }
 import ./presets { Preset }
 import ./rotation { Rotation }
 import ./sky { lob }
-import ./toss { Toss }
+import ./toss { Throw, Toss }
 
 // What someone would make of two frames of a film, taken a tick apart. It uses only which way the
 // seed faces in each, and none of the meter's sums.
@@ -48,5 +49,16 @@ test "a seed's readings are those that a film of its flight would give" {
     expect reading.spin.is_near(seen.spin, 0.1)
     expect reading.tumble.is_near(seen.tumble, 0.1)
     expect reading.tilt.is_near(seen.tilt, 0.001)
+  }
+}
+
+test "a dart that's flicked straight at a trunk doesn't come out of the other side" {
+  throw = Throw { from: vec2(-1.0, 0.8), velocity: vec2(-6.0, 0.0), count: 1, luck: 2 }
+  var thrown = Toss(1, Preset.dart.design(), throw)
+  while thrown.airborne_count() > 0 {
+    thrown.tick(Wind())
+
+    // Near the ground, the left trunk is 24 cm thick.
+    expect (thrown.flights[0].motion.position.xz() - vec2(-1.46, 0.0)).length() > 0.08
   }
 }

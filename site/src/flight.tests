@@ -1,10 +1,15 @@
 import math { tau }
+import random
 import vectors { vec2 }
+import extra/space
+import ./blade { Bites, gnawed }
+import ./design { Design }
 import ./geometry { Matrix }
 import ./presets { Preset }
 import ./rotation { Rotation }
 import ./sky { lob }
 import ./toss { Throw, Toss }
+import ./trees { Twig }
 
 // What someone would make of two frames of a film, taken a tick apart. It uses only which way the
 // seed faces in each, and none of the meter's sums.
@@ -60,5 +65,39 @@ test "a dart that's flicked straight at a trunk doesn't come out of the other si
 
     // Near the ground, the left trunk is 24 cm thick.
     expect (thrown.flights[0].motion.position.xz() - vec2(-1.46, 0.0)).length() > 0.08
+  }
+}
+
+// How far a seed's balance point is from the bark of the nearest piece, which is negative inside
+// it.
+fn Flight.clearance(self, wood: [Twig]) -> F64 {
+  at = @motion.position
+  wood.map(piece => (at - piece.nearest_point(at)).length() - piece.radius).min()
+    else panic("there's some wood")
+}
+
+test "any seed that's flicked at wood 5 cm thick stays out of it, and still comes down" (
+  seed: Design,
+  bites: Bites,
+  luck: u16,
+) {
+  var rng = random.new(luck)
+  thick = trees.twigs.filter(piece => piece.radius >= 0.025)
+  targets = thick.filter(piece => 1.0 < piece.to.y < 3.0)
+  for _ in 0..6 {
+    target = targets[rng.below(targets.size)].to
+    near = thick.filter(piece => (piece.to - target).length() < 0.5)
+    heading = space.direction(rng.float() * tau)
+    throw = Throw { from: target.xy() - heading * 0.3, velocity: heading * 6.0, count: 1, luck }
+    thrown = Toss(1, gnawed(seed, bites), throw)
+
+    // The hand can let go of a seed inside a tree.
+    var flight = copy thrown.flights[0], has_been_clear = false
+    while not flight.has_landed {
+      flight.tick(thrown.body, Wind())
+      clearance = flight.clearance(near)
+      has_been_clear = has_been_clear or clearance > 0.02
+      expect (clearance > -0.005 or not has_been_clear) and flight.seconds() < 15.0
+    }
   }
 }

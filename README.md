@@ -83,7 +83,7 @@ Twigs, the fan, flicking, challenges, Undo and saving are only tested.
 
 ## What's simplified
 
-Each strip is a flat plate that feels no other's wake. The coefficients were chosen so that the maple sinks and spins about as a real one does, so this is a toy and not a wind tunnel. Seeds are drawn, and strike twigs, at 4½ times their size. They pass through leaves and each other.
+Each strip is a flat plate that feels no other's wake. The coefficients were chosen so that the maple sinks and spins about as a real one does, so this is a toy and not a wind tunnel. Seeds are drawn, and strike twigs, at 4½ times their size. They pass through leaves and each other. A wing strikes only along its middle, and for 0.12 s after a knock, a seed passes through any wood that's under 5 cm thick, so that it can't lodge in a fork.
 
 ## The code
 

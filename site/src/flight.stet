@@ -17,7 +17,7 @@ pub const ribbon_marks = 300
 // A seed has to be watched for this long before its fall is named.
 const watching_ticks = 216
 
-// A twig that's been struck bends out of the way for this long, so a seed can't lodge in a fork.
+// After a knock, all but the boughs bend aside for this long, so a seed can't lodge in a fork.
 pub const bending_ticks = 130
 
 // The two edges of a ribbon at one moment, and what the seed was doing then.
@@ -86,6 +86,7 @@ pub fn Flight.tick(edit self, body: Body, wind: Wind) {
     @extend_ribbon(body)
   }
 
+  @meet_boughs(body)
   @has_landed = @motion.position.y <= 0.0
 }
 
@@ -129,6 +130,11 @@ fn Flight.draft(self, wind: Wind) -> Vector {
 fn Flight.meet_twigs(edit self, body: Body) {
   if @fresh_knock() is not none { return }
   at = glancing.glance_off(trees.twigs, body, edit @motion) else return
+  @last_knock = Knock { at, tick: @ticks }
+}
+
+fn Flight.meet_boughs(edit self, body: Body) {
+  at = glancing.bounce_off(trees.boughs, body, edit @motion) else return
   @last_knock = Knock { at, tick: @ticks }
 }
 

@@ -1,4 +1,5 @@
 // How a seed glances off a twig.
+import vectors { vec3 }
 import ./body { Body }
 import ./geometry { Vector }
 import ./motion { Motion }
@@ -37,6 +38,19 @@ pub fn glance_off(twigs: [Twig], body: Body, edit motion: Motion) -> Vector? {
   }
 
   none
+}
+
+// Keeps the seed's balance point out of the nearest bough, and returns where they met.
+pub fn bounce_off(boughs: [Twig], body: Body, edit motion: Motion) -> Vector? {
+  claim if result is none { identical(motion, old motion) }
+  claim identical(motion.position, old motion.position) and identical(motion.axes, old motion.axes)
+
+  (at, reach) = (motion.position, body.nut_radius * magnification)
+  near = boughs.filter(bough => bough.may_be_within(reach, at))
+  nearest = try near.min_by(bough => bough.distance_to(at))
+  if nearest.distance_to(at) > reach { return none }
+  away = (at - nearest.nearest_point(at)).normalize_or_zero()
+  if knock(body, edit motion, vec3(0.0, 0.0, 0.0), away, nut_rebound) { at } else { none }
 }
 
 // Gives `point` an impulse along `away`, unless it's already moving that way.

@@ -32,8 +32,16 @@ const limbs = [
 
 pub const twigs: List<Twig> = grow_trees()
 
+// The trunks, and the limbs that are too thick to bend out of a seed's way.
+pub const boughs: List<Twig> = twigs.filter(twig => twig.radius >= 0.025)
+
 pub fn Twig.nearest_point(self, to: Vector) -> Vector {
   shapes.closest_point_on_segment(to, @from, @to)
+}
+
+// How far `point` is from the bark, which is negative inside it.
+pub fn Twig.distance_to(self, point: Vector) -> F64 {
+  (point - @nearest_point(point)).length() - @radius
 }
 
 // A quick test that's true of at least every twig that comes within `distance` of `point`.

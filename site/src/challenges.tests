@@ -44,3 +44,17 @@ test "a seed that was carried higher isn't thistledown" {
   for _ in 0..12 * 1080 { sky.tick(none) }
   expect sky.tosses[0].longest_seconds() > 5.0 and not met_by(sky.tosses[0]).has(:thistledown)
 }
+
+test "a whirl is dizzy just when the close-up shows 30.0 turns a second or more" {
+  var shown = Set<Text>()
+  for nut in 47..=49 {
+    for y in -46..=-38 {
+      toss = landed(Design { ..stubby, nut, tip: Tip { x: 200, y } }, 1, 1)
+      spin = toss.flights[0].meter.reading().spin.abs().to_fixed(1)
+      expect (spin, met_by(toss).has(:dizzy)) == (spin, spin >= "30.0")
+      shown.add(spin)
+    }
+  }
+
+  expect shown.has("29.9") and shown.has("30.0")
+}

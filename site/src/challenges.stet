@@ -20,8 +20,7 @@ pub fn Challenge.is_met_by(self, toss: Toss) -> Bool {
   match self {
     :mixed_bag => Fall.all.all(fall => any_landed(toss, flight => flight.fall() == fall))
     :moth_eaten => toss.body.blade.share_eaten() >= 0.5 and any_landed(toss, is_whirl)
-    :dizzy =>
-      any_landed(toss, flight => is_whirl(flight) and flight.meter.reading().spin.abs() >= 30.0)
+    :dizzy => any_landed(toss, flight => is_whirl(flight) and flight.shown_spin() >= 30.0)
     :butterfly => toss.body.design.nut >= 60 and has_whole_handful_fluttered(toss)
     :juggler => any_landed(toss, flight => flight.has_felt_wind and flight.seconds() >= 8.0)
     :thistledown => is_plain(toss)

@@ -33,7 +33,7 @@ fn readings(flight: Flight) -> List<(Text, Text)> {
   rotation = flight.meter.reading()
   climb = flight.motion.velocity.y
   [
-    ("Spin", "{rotation.spin.abs().to_fixed(1)} turns/s"),
+    ("Spin", "{flight.shown_spin().to_fixed(1)} turns/s"),
     ("Tumble", "{rotation.tumble.to_fixed(1)} turns/s"),
     ("Wing tilt", "{rotation.tilt_degrees()}°"),
     (if climb > 0.0 { "Rising" } else { "Sinking" }, "{climb.abs().to_fixed(1)} m/s"),

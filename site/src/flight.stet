@@ -53,6 +53,9 @@ pub fn Flight.new(motion: Motion) -> Flight { Flight { motion } }
 // The time in the air, to the tenth of a second that the page shows and challenges are judged by.
 pub fn Flight.seconds(self) -> F64 { (F64(@ticks) * tick_seconds * 10.0).round() / 10.0 }
 
+// The turns a second, likewise to a tenth.
+pub fn Flight.shown_spin(self) -> F64 { @meter.reading().spin.abs().round_to(1) }
+
 // What the seed is doing now, or what it was doing when it landed.
 pub fn Flight.fall(self) -> Fall? {
   claim if result is some(fall) { fall == @meter.reading().fall() }

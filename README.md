@@ -14,7 +14,7 @@ The page is written in Stet, whose pages are experimental. It has been tried onl
 - **Toss** with the button, or grab the handful in the sky and flick it. The air holds 48 seeds.
 - **Fan** the seeds by pressing beneath them, and sweep sideways to steer. Gust lifts them all.
 - **Watch** each ribbon turn gold for a whirl, pink for a flutter and blue for a dive. The close-up shows the push on each strip, which is easiest to follow at Slower.
-- **Compare** the last ten tosses in the field notes, and try the six challenges.
+- **Compare** the last ten tosses in the field notes, and try the six challenges. Older ones go at the first toss after they've landed.
 
 The ⓘ button lists the keys. The browser keeps your design and your challenges, but not your tosses or the steps to undo. Each tab keeps its own design through a reload, and a new tab starts with the one that was edited last.
 
@@ -28,7 +28,8 @@ The wing is cut into cells of 0.4 mm, which are weighed, and grouped into strips
 
 **Proved:**
 
-- A toss's seeds are built from the design that it was given.
+- A toss is refused only if it would put over 48 seeds in the air, and its seeds are built from the design that it was given.
+- A drag changes only the dot that's held, though the ribs spread out with the tip. Mending fills just the holes that cover the spot.
 - No cell is counted that's under a hole or outside the outline. Every other cell of the grid is either counted or has dropped off, and none drops off that's in the column at the nut's middle or beside a counted cell.
 - The weight and the moments that give the balance point are exact sums over the nut and the counted cells. They never put it behind the nut's middle or beyond the tip.
 - Every counted cell is in a strip, and each strip is made from just the cells in its 4 mm.
@@ -73,7 +74,7 @@ Each toss has its own copy of the design, which only toss.stet could write to.
 
 - A later toss or a gust leaves each earlier toss's record as it was.
 - No method of a toss or of the sky changes a thrown seed's shape or weight, including any that's added later. The compiler checks that only the scene makes time pass.
-- Clearing old tosses removes none that's still in the air, and changes none that it keeps.
+- Clearing old tosses removes none of the last ten and none that's still in the air, and changes none that it keeps.
 
 **Only tested:**
 

@@ -67,6 +67,11 @@ fn Design.rib_x(self, rib: RibNumber) -> Coordinate { @tip.x * (rib + 1) / (rib_
 // Moves a handle as near to `to` as it can go. An edge stops short of the edge opposite.
 pub fn Design.drag(edit self, handle: Handle, to: Spot) {
   claim @nut == old @nut and @holes == old @holes
+  claim handle == :tip or @tip == old @tip
+  claim every rib: RibNumber {
+    (handle == :front(rib) or @ribs[rib].front == old @ribs[rib].front)
+      and (handle == :back(rib) or @ribs[rib].back == old @ribs[rib].back)
+  }
 
   match handle {
     :front(rib) => {
@@ -106,6 +111,10 @@ pub fn Design.nibble(edit self, at: Spot) {
 pub fn Design.mend(edit self, at: Spot) {
   claim identical(self, Design { ..old self, holes: @holes })
   claim not @has_hole_at(at)
+
+  // No other hole is lost, and none is added.
+  claim every hole in old @holes { @holes.has(hole) or hole.squared_distance(at) < 17 * 17 }
+  claim every hole in @holes { (old @holes).has(hole) }
 
   @holes = @holes.filter(hole => not hole.is_within(hole_radius, at))
 }

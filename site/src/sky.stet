@@ -24,7 +24,12 @@ pub fn Sky.new() -> Sky { Sky {} }
 
 pub fn Sky.airborne_count(self) -> Int { @tosses.sum(toss => toss.airborne_count()) }
 
-pub fn Sky.has_room_for(self, count: Handful) -> Bool { @airborne_count() + count <= max_airborne }
+pub fn Sky.has_room_for(self, count: Handful) -> Bool {
+  spec in_the_air = @tosses.sum(toss => toss.flights.count(flight => not flight.has_landed))
+  claim result == (in_the_air + count <= 48)
+
+  @airborne_count() + count <= max_airborne
+}
 
 pub fn Sky.design_of(self, number: Int) -> Design? {
   @tosses.first_where(toss => toss.number == number)?.body.design
@@ -41,6 +46,10 @@ pub fn Sky.toss(edit self, seed: Design, throw: Throw) {
     @tosses.size == old @tosses.size + 1 and identical(@tosses[old @tosses.size].body, Body(seed))
   } else {
     identical(self, old self)
+  }
+
+  claim if old @has_room_for(throw.count) {
+    @thrown == old @thrown + 1 and @tosses[old @tosses.size].number == @thrown
   }
 
   if not @has_room_for(throw.count) { return }
@@ -70,7 +79,9 @@ pub fn Sky.rake(edit self) {
   }
 
   claim every earlier in old @tosses {
-    earlier.airborne_count() == 0 or any toss in @tosses { identical(toss, earlier) }
+    has_landed = every flight in earlier.flights { flight.has_landed }
+    may_go = has_landed and earlier.number <= @thrown - 10
+    may_go or any toss in @tosses { identical(toss, earlier) }
   }
 
   oldest_kept = @thrown - tosses_kept + 1

@@ -34,7 +34,7 @@ The wing is cut into cells of 0.4 mm, which are weighed, and grouped into strips
 - The weight and the moments that give the balance point are exact sums over the nut and the counted cells. They never put it behind the nut's middle or beyond the tip.
 - Every counted cell is in a strip, and each strip is made from just the cells in its 4 mm.
 - The air's force and torque on a seed are the sum of the pushes on its nut and on all of its own strips, once each.
-- Each tick moves every seed in the air by one Runge-Kutta step under that sum and gravity. Nothing else changes its speed or spin, except on a tick when it strikes a twig.
+- Each tick moves every seed in the air by one Runge-Kutta step under that sum and gravity. Nothing else changes its speed or spin, except on a tick when it strikes wood, which it can't do in open air.
 
 **Only tested:**
 
@@ -80,7 +80,7 @@ Each toss has its own copy of the design, which only toss.stet could write to.
 
 - That the page draws and reports a thrown seed in the same way after an edit, and lands it in the same place. The tests try the nut, a drag, the arrow keys, Nibble, Mend, Undo, Redo, a preset and "Edit a copy", on seeds that are flying, paused and landed. For the last two, they compare a grid of pixels from the scene, the close-up and the thumbnails after each edit.
 
-Twigs, the fan, flicking, challenges, Undo and saving are only tested.
+The fan, flicking, challenges, Undo and saving are only tested. So is that seeds do glance off twigs, stay out of thick wood and come down in the end.
 
 ## What's simplified
 

@@ -94,16 +94,18 @@ pub fn Flight.tick(edit self, body: Body, wind: Wind) {
 }
 
 // A seed in the air goes where the forces on `body` carry it, and that movement is what's measured.
-// Only a twig can change its speed or spin besides, and only the ground ends its flight.
+// Only wood that it touches can change its speed or spin besides, and only the ground stops it.
 pub spec fn flies_a_tick(earlier: Flight, later: Flight, body: Body, wind: Wind) -> Bool {
   if earlier.has_landed { return true }
   moved = carried(earlier.motion, body, earlier.draft(wind), tick_seconds)
   has_struck_twig = later.last_knock?.tick == later.ticks
+  is_in_the_open = glancing.is_spine_clear_of(trees.twigs, body, moved)
+    and glancing.is_clear_of(trees.boughs, body, moved.position)
 
   later.ticks == earlier.ticks + 1
     and identical(later.motion.position, moved.position)
     and identical(later.motion.axes, moved.axes)
-    and (has_struck_twig or identical(later.motion, moved))
+    and ((has_struck_twig and not is_in_the_open) or identical(later.motion, moved))
     and identical(later.meter, after_measuring(earlier.meter, moved, body))
     and later.has_landed == (moved.position.y <= 0.0)
 }

@@ -18,10 +18,26 @@ pub fn seen_at(motion: Motion, point: Vector) -> Vector {
   motion.position + motion.to_world(point) * magnification
 }
 
+// Whether `point` is farther from all of `wood` than the nut's radius, as that's seen.
+pub spec fn is_clear_of(wood: [Twig], body: Body, point: Vector) -> Bool {
+  every twig in wood {
+    (point - twig.nearest_point(point)).length() > twig.radius + body.nut_radius * 4.5
+  }
+}
+
+// A seed feels twigs at six points, from its nut to the far end of its wing.
+pub spec fn is_spine_clear_of(wood: [Twig], body: Body, motion: Motion) -> Bool {
+  every i in 0..=5 {
+    point = body.nut_center + (body.far_end() - body.nut_center) * (F64(i) / 5.0)
+    is_clear_of(wood, body, seen_at(motion, point))
+  }
+}
+
 // Knocks the seed away from the first twig that it's moving into, and returns where they met.
 pub fn glance_off(twigs: [Twig], body: Body, edit motion: Motion) -> Vector? {
   claim if result is none { identical(motion, old motion) }
   claim identical(motion.position, old motion.position) and identical(motion.axes, old motion.axes)
+  claim if is_spine_clear_of(twigs, body, old motion) { result is none }
 
   spine = body.far_end() - body.nut_center
   reach = (spine.length() + body.nut_radius) * magnification
@@ -44,12 +60,14 @@ pub fn glance_off(twigs: [Twig], body: Body, edit motion: Motion) -> Vector? {
 pub fn bounce_off(boughs: [Twig], body: Body, edit motion: Motion) -> Vector? {
   claim if result is none { identical(motion, old motion) }
   claim identical(motion.position, old motion.position) and identical(motion.axes, old motion.axes)
+  claim if is_clear_of(boughs, body, old motion.position) { result is none }
 
   (at, reach) = (motion.position, body.nut_radius * magnification)
   near = boughs.filter(bough => bough.may_be_within(reach, at))
   nearest = try near.min_by(bough => bough.distance_to(at))
-  if nearest.distance_to(at) > reach { return none }
-  away = (at - nearest.nearest_point(at)).normalize_or_zero()
+  gap = at - nearest.nearest_point(at)
+  if gap.length() > nearest.radius + reach { return none }
+  away = gap.normalize_or_zero()
   if knock(body, edit motion, vec3(0.0, 0.0, 0.0), away, nut_rebound) { at } else { none }
 }
 

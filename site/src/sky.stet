@@ -14,6 +14,7 @@ pub type Sky {
   pub readonly thrown: Int = 0,
   pub readonly wind: Wind = Wind(),
 }
+  claim every method except [toss] { @thrown == old @thrown }
   // Raking may remove a toss, and has claims of its own.
   claim every method except [rake] {
     @tosses.size >= old @tosses.size

@@ -125,8 +125,9 @@ test "the links keep to the wing's middle line, and can be bitten through" (
   bitten = gnawed(seed, bites)
   for link in links_of(bitten) {
     middles = [-2, 0, 2].map(step => outline.edges_at(seed, F64(link.x + step)).middle())
-    bend = middles.sum(middle => (middle - middles[1]).abs())
-    expect (F64(link.y) - middles[1]).abs() <= bend + 2.0 and not bitten.has_hole_at(link)
+    expect middles.any(middle => middle - 2.0 <= F64(link.y))
+    expect middles.any(middle => F64(link.y) <= middle + 2.0)
+    expect not bitten.has_hole_at(link)
   }
 }
 

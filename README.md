@@ -8,6 +8,16 @@ The page is written in Stet, whose pages are experimental. It has been tried onl
     stet prove
     stet test           # most of the page's tests need Chromium
 
+## Questions for the owner
+
+The spec doesn't settle these. Each says what the page does today.
+
+- **Should a fall's speed count toward its label?** Only rotation does, so a stump that spins as it drops at 6 m/s is a whirl, and can earn Moth-eaten. Any fast fall could be called a dive.
+- **Should the page keep several designs?** It keeps one for each open tab, and the last one edited. So a design is gone if you choose a preset and then reload, or close its tab after editing in another. A shelf of saved designs would prevent that.
+- **Should the keyboard be able to aim?** It can toss and send a gust, but can't carry or flick the handful, or place or steer the fan. It edits in steps of 1 mm, where the pointer's are as fine as 0.1 mm.
+- **Should every twig be solid?** Of the seeds that touch wood in a plain toss, about one in 30 is never knocked (see What's simplified). Catching them all would need another way to keep seeds from lodging.
+- **Should seeds stay in view?** A hard flick can carry them off the scene, as a plain toss of darts sometimes does on a phone. They're still counted in the notes, but can't be fanned there.
+
 ## How to use it
 
 - **Design** a seed by dragging the dots on its outline, nibbling or mending holes, and sliding the nut's weight. Bite right across the wing and the loose end drops off. The nut can't be bitten. Holes stay where they are when the outline moves. Undo goes back 100 steps, and a drag or a held key is one.

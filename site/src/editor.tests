@@ -140,3 +140,16 @@ test "nibbling at the nut doesn't drop the wing that's joined to it" {
   drag_on_sheet(tab, (0.0, 3.0), (0.0, -3.0))
   expect figures(tab)[1] == "525 mm²" and tab.is_disabled("Undo")
 }
+
+test "a stroke is one step to undo, whichever control had the focus" {
+  set_time_limit(120s)
+  (button, focused) =
+    each(("Nibble", "Nut"), ("Nibble", "Nibble here"), ("Shape", "Nut"), ("Shape", "Wing tip"))
+
+  tab = open_page()
+  tab.click(button)
+  tab.focus(focused)
+  drag_on_sheet(tab, (26.0, -11.0), (26.0, -5.0))
+  tab.click("Undo")
+  expect figures(tab)[1] == "525 mm²" and tab.is_disabled("Undo")
+}

@@ -76,8 +76,8 @@ view NutSlider() {
   var is_key_down = false
 
   fn release_key() {
+    if @is_key_down { workbench.settle() }
     @is_key_down = false
-    workbench.settle()
   }
 
   <div class="nut">

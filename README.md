@@ -8,25 +8,18 @@ The page is written in Stet, whose pages are experimental. It has been tried onl
     stet prove
     stet test           # most of the page's tests need Chromium
 
-## Questions for the owner
-
-The spec doesn't settle these. Each says what the page does today.
-
-- **Should a fall's speed count toward its label?** Only rotation does, so a stump that spins as it drops at 6 m/s is a whirl, and can earn Moth-eaten. Any fast fall could be called a dive.
-- **Should the page keep several designs?** It keeps one for each open tab, and the last one edited. So a design is gone if you choose a preset and then reload, or close its tab after editing in another. A shelf of saved designs would prevent that.
-- **Should the keyboard be able to aim?** It can toss and send a gust, but can't carry or flick the handful, or place or steer the fan. It edits in steps of 1 mm, where the pointer's are as fine as 0.1 mm.
-- **Should every twig be solid?** Of the seeds that touch wood in a plain toss, about one in 30 is never knocked (see What's simplified). Catching them all would need another way to keep seeds from lodging.
-- **Should seeds stay in view?** A hard flick can carry them off the scene, as a plain toss of darts sometimes does on a phone. They're still counted in the notes, but can't be fanned there.
-
 ## How to use it
 
 - **Design** a seed by dragging the dots on its outline, nibbling or mending holes, and sliding the nut's weight. Bite right across the wing and the loose end drops off. The nut can't be bitten. Holes stay where they are when the outline moves. Undo goes back 100 steps, and a drag or a held key is one.
+- **Keep** a design on the shelf, which holds 12. Choose one there to edit a copy, or press its × to remove it.
 - **Toss** with the button, or grab the handful in the sky and flick it. The air holds 48 seeds.
-- **Fan** the seeds by pressing beneath them, and sweep sideways to steer. Gust lifts them all.
-- **Watch** each ribbon turn gold for a whirl, pink for a flutter and blue for a dive. The close-up shows the push on each strip, which is easiest to follow at Slower.
+- **Fan** the seeds by pressing beneath them, and sweep sideways to steer. Gust lifts them all. Seeds may leave the scene, where an arrowhead points to them. They're still counted in the notes, but the fan can't follow.
+- **Watch** each ribbon turn gold for a whirl, pink for a flutter and blue for a dive. The close-up shows the push on each strip, which is easiest to follow at Slower. Once its seed has landed, it shows that face on and as large as fits, with the readings that it landed with.
 - **Compare** the last ten tosses in the field notes, and try the six challenges. Older ones go at the first toss after they've landed.
 
-The ⓘ button lists the keys. The browser keeps your design and your challenges, but not your tosses or the steps to undo. Each tab keeps its own design through a reload, and a new tab starts with the one that was edited last.
+The ⓘ button lists the keys. The keyboard can toss and send a gust, but can't carry or flick the handful, or place or steer the fan. It edits in steps of 1 mm, where the pointer's are as fine as 0.1 mm.
+
+The browser keeps your shelf, your design and your challenges, but not your tosses or the steps to undo. Each tab keeps its own design through a reload, and a new tab starts with the one that was edited last. **A design that was never kept can still be lost,** as when you choose a preset and then reload, or close its tab after editing in another.
 
 ## Its rules
 
@@ -62,7 +55,9 @@ Three things are averaged, favoring the last 0.4 s, in which time a reading fade
 3. A tumble of at least 1.5 turns a second is a **flutter**.
 4. Anything else is a **dive**.
 
-A wing that's steeper than 45° counts for less in the spin, so a seed that drills down nut first has none. A label can change on the way down, and a seed keeps the one that it lands with. Speed plays no part, so a heavy seed that tumbles as it drops is a flutter.
+A wing that's steeper than 45° counts for less in the spin, so a seed that drills down nut first has none. A label can change on the way down, and a seed keeps the one that it lands with. Speed plays no part, so a heavy seed that tumbles as it drops is a flutter, and a stump that spins as it drops at 6 m/s is a whirl.
+
+Each part of a ribbon keeps the color that the fall had when that part was traced. It's filled in pieces of 0.03 s, so a change of color can show that much early.
 
 **Proved:**
 
@@ -90,11 +85,24 @@ Each toss has its own copy of the design, which only toss.stet could write to.
 
 - That the page draws and reports a thrown seed in the same way after an edit, and lands it in the same place. The tests try the nut, a drag, the arrow keys, Nibble, Mend, Undo, Redo, a preset and "Edit a copy", on seeds that are flying, paused and landed. For the last two, they compare a grid of pixels from the scene, the close-up and the thumbnails after each edit.
 
+### A kept design stays as it was kept, until it's removed
+
+- Keep puts a copy of the outline, the nut and the holes on the shelf, newest first. It adds nothing while an identical design is there, in whatever order its holes were bitten, and the button then reads "Kept".
+- A full shelf refuses another design, and says to remove one. Nothing is pushed off. If the browser won't store a design, the shelf says so and doesn't show it.
+- Choosing a kept design is one step to undo. Removing one asks first. Keeping and removing leave the workbench's design and its Undo steps alone, and nothing on the shelf changes a thrown seed or how it's shown.
+- All tabs share one shelf, and none loses what another has kept. So if two tabs keep within a few milliseconds of each other, both designs stay, even if they're twins or make a thirteenth.
+
+### A seed that's out of view is marked
+
+A seed gets an arrowhead while its balance point is to the left of the scene, to the right or above, if it's in the air or belongs to the latest toss. The arrowhead is at the nearest point of the edge, which may be a corner, and points outward. It has the ribbon's color for the seed's present label, and the close-up never hides it.
+
+### The rest
+
 The fan, flicking, challenges, Undo and saving are only tested. So is that seeds do glance off twigs, stay out of thick wood and come down in the end.
 
 ## What's simplified
 
-Each strip is a flat plate that feels no other's wake. The coefficients were chosen so that the maple sinks and spins about as a real one does, so this is a toy and not a wind tunnel. Seeds are drawn, and strike twigs, at 4½ times their size. They pass through leaves and each other. A wing strikes only along its middle, and for 0.12 s after a knock, a seed passes through any wood that's under 5 cm thick, so that it can't lodge in a fork.
+Each strip is a flat plate that feels no other's wake. The coefficients were chosen so that the maple sinks and spins about as a real one does, so this is a toy and not a wind tunnel. Seeds are drawn, and strike twigs, at 4½ times their size. They pass through leaves and each other. A wing strikes only along its middle, and for 0.12 s after a knock, a seed passes through any wood that's under 5 cm thick, so that it can't lodge in a fork. So of the seeds that touch wood in a plain toss, about one in 30 is never knocked.
 
 ## The code
 

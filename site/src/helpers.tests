@@ -1,6 +1,7 @@
 // Steps and questions that the page's tests share.
 import test_tabs { BrowserTab, css, open_blank_tab, wait }
 import ./flight { Flight }
+import ./geometry { Vector }
 
 // Asking for less motion leaves out the opening toss.
 pub fn open_page() -> BrowserTab {
@@ -55,10 +56,13 @@ pub fn air_pixel(tab: BrowserTab, x: F64, y: F64) -> (F64, F64) {
   (air.width / 2.0 + x * scale, air.height - (y + 0.4) * scale)
 }
 
-// The view is from a little above, so a seed that's nearer appears lower.
-pub fn seed_pixel(tab: BrowserTab, flight: Flight) -> (F64, F64) {
-  at = flight.motion.position
+// The view is from a little above, so a point that's nearer appears lower.
+pub fn world_pixel(tab: BrowserTab, at: Vector) -> (F64, F64) {
   air_pixel(tab, at.x, at.y - 0.33 * at.z / at.z.hypot(1.0))
+}
+
+pub fn seed_pixel(tab: BrowserTab, flight: Flight) -> (F64, F64) {
+  world_pixel(tab, flight.motion.position)
 }
 
 pub fn point_in_air(tab: BrowserTab, x: F64, y: F64) {

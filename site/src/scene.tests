@@ -1,7 +1,7 @@
 import test_tabs { BrowserTab, TestColor, css, wait }
 import ./design { Design }
-import ./flight { Flight }
-import ./helpers { air_pixel, drag_on_sheet, noted_seconds, open_page, seed_pixel }
+import ./flight { Flight, Mark }
+import ./helpers { air_pixel, drag_on_sheet, noted_seconds, open_page, seed_pixel, world_pixel }
 import ./presets { Preset }
 import ./rotation { Fall }
 import ./sky
@@ -40,6 +40,31 @@ test "a ribbon has its fall's color, and is gone once the seeds have landed" {
   expect shows_ribbon(tab, color, 1.8)
   wait(4s)
   expect not shows_ribbon(tab, color, 0.4)
+}
+
+// Whether a stretch of ribbon is all one color, wherever it's wide enough to tell.
+fn is_colored(tab: BrowserTab, stretch: [Mark], color: TestColor) -> Bool {
+  found = stretch.map(mark => {
+    (x, y) = world_pixel(tab, (mark.inner + mark.outer) / 2.0)
+    tab.color_at(css("#air"), x, y)
+  })
+
+  clear = found.filter(pixel => pixel.a > 60)
+  clear.size >= 10 and clear.all(pixel => difference(pixel, color) < 20)
+}
+
+test "each part of a ribbon keeps the color that the fall had when it was traced" {
+  set_time_limit(120s)
+  tab = open_page()
+  for button in ["Dart", "Real time", "Toss seeds"] { tab.click(button) }
+  wait(900ms)
+  leftmost = sky.flown_for(0.9, Preset.dart.design(), 6, 1).flights[0]
+  expect noted_seconds(tab) == 0.9 and leftmost.fall() == :dive
+
+  // The seed itself covers the last ten marks. It turned from a flutter to a dive some 60 ago.
+  newest_first = List.filled_by(200, age => leftmost.ribbon[leftmost.ribbon.size - 1 - age])
+  expect is_colored(tab, newest_first[10..55], blue)
+  expect is_colored(tab, newest_first[75..180], pink)
 }
 
 test "a seed is drawn where it landed" {

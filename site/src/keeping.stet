@@ -1,0 +1,35 @@
+// Which designs a shelf takes, and the order that they stand in.
+import json { Json }
+import ./design { Design }
+
+pub const shelf_size = 12
+
+// A newer design has a higher `number`. No two share an `id`, though two tabs that keep at the same
+// moment may choose the same number.
+pub data Kept { key id: Text, number: Int, design: Design }
+pub Kept is Json { is_saved = true }
+
+pub type Refusal = already_kept | full
+
+// The order in which the holes were bitten makes no difference to a seed.
+pub fn are_alike(one: Design, other: Design) -> Bool {
+  one.nut == other.nut
+    and one.tip == other.tip
+    and one.ribs == other.ribs
+    and one.holes.all(hole => other.holes.has(hole))
+    and other.holes.all(hole => one.holes.has(hole))
+}
+
+pub fn has_design(shelf: [Kept], seed: Design) -> Bool {
+  shelf.any(kept => are_alike(kept.design, seed))
+}
+
+// What to add to the shelf in order to keep `seed`.
+pub fn admit(shelf: [Kept], seed: Design, id: Str) -> Kept {
+  if has_design(shelf, seed) { fail Refusal.already_kept }
+  if shelf.size >= shelf_size { fail Refusal.full }
+  newest = shelf.map(kept => kept.number).max() else 0
+  Kept { id, number: newest + 1, design: seed }
+}
+
+pub fn newest_first(shelf: [Kept]) -> List<Kept> { shelf.sorted_by(kept => -kept.number) }

@@ -57,8 +57,8 @@ h1 { margin: 0; font-size: 1.75rem; font-style: italic; line-height: 1.15; }
   border-radius: 0.5rem;
   font-size: 0.8rem;
 }
-.presets button:hover { background: #7a3b1210; }
-.presets button[aria-pressed="true"] { background: #7a3b121c; font-weight: 600; }
+.presets button:hover, .choose:hover { background: #7a3b1210; }
+:is(.presets button, .choose)[aria-pressed="true"] { background: #7a3b121c; font-weight: 600; }
 .thumbnail { display: block; width: 3.6rem; height: auto; }
 
 #sheet {
@@ -128,6 +128,31 @@ h1 { margin: 0; font-size: 1.75rem; font-style: italic; line-height: 1.15; }
 .figures dt { display: flex; align-items: center; gap: 0.3rem; color: var(--faded-ink); font-size: 0.75rem; }
 .figures dd { margin: 0; font: 600 1.15rem var(--font-heading); }
 .figures small { color: var(--faded-ink); font: 0.72rem var(--font-sans); }
+
+/* The shelf */
+
+.shelf { display: grid; grid-template-columns: minmax(0, 1fr); gap: 0.15rem; }
+.shelf header { display: grid; grid-template-columns: auto 1fr auto; align-items: center; gap: 0.6rem; }
+.shelf h2 { margin: 0; font: 600 1rem var(--font-heading); }
+.shelf p { margin: 0; color: var(--faded-ink); font-size: 0.8rem; }
+.shelf h2 small { color: var(--faded-ink); font: 0.72rem var(--font-sans); }
+.shelf [role="status"] { color: var(--primary); font-size: 0.75rem; line-height: 1.1; text-align: end; }
+.keep { min-width: 4.75rem; }
+
+.shelf ul { display: grid; grid-template-columns: repeat(6, minmax(0, 1fr)); gap: 2px; margin: 0; padding: 0; }
+.shelf li { position: relative; display: grid; margin: 0; }
+.choose {
+  display: grid;
+  justify-content: start;
+  gap: 0;
+  padding: 0 0.15rem 0.15rem;
+  border-radius: 0.5rem;
+  font-size: 0.68rem;
+  line-height: 1.3;
+  text-align: start;
+  white-space: nowrap;
+}
+.choose .thumbnail { width: 3.2rem; }
 
 /* The field notes */
 

@@ -12,6 +12,7 @@ import ./close_up { CloseUp }
 import ./controls { Controls }
 import ./outdoors
 import ./scene { Scene }
+import ./shelf { Shelf }
 
 // Only the scene moves a seed once it has been thrown, so no edit can.
 claim never uses Sky.tick except [scene.Scene]
@@ -31,6 +32,7 @@ view Page() {
     <div class="notebook">
       <Bench/>
       <button class="toss from-bench" on.click={toss_and_watch()}>"Toss and watch"</button>
+      <Shelf/>
       <Journal/>
     </div>
     <toasts.ToastList/>

@@ -1,0 +1,48 @@
+// The designs on the shelf, which all tabs share. This file knows nothing of the workbench.
+//
+// Each is stored under a key of its own and never rewritten, so one tab can't save over another's.
+// The shelf is always read back from storage, so it never shows a design that wasn't stored.
+import json
+import page
+import storage
+import ./design { Design }
+import ./keeping { Kept }
+
+const prefix = "shelf/"
+
+// Unlike :local, this area also outlasts a crash of the browser.
+const area: page.StorageArea = :unsent
+
+pub table Trouble | message: Str {
+  full            | "The shelf is full. Remove one to keep another."
+  not_stored      | "This browser wouldn’t store that design."
+}
+
+pub var all = read_shelf()
+
+// Why the last press did nothing.
+pub var trouble: Trouble? = none
+
+live other_tabs = storage.watch(prefix, on.outside_change: refresh())
+
+fn read_shelf() -> List<Kept> {
+  keys = Storage.keys(area).filter(key => key.starts_with(prefix))
+  keeping.newest_first(keys.filter_map(key => json.try_decode<Kept>(try Storage.get(area, key))))
+}
+
+fn refresh() {
+  @all = read_shelf()
+  @trouble = none
+}
+
+pub fn keep(seed: Design) {
+  // A tab that has been asleep may have missed another's changes.
+  refresh()
+  kept = keeping.admit(@all, seed, page.uuid()) catch refusal {
+    if refusal == :full { @trouble = :full }
+    return
+  }
+
+  is_stored = Storage.set_if_unchanged(area, prefix + kept.id, none, json.encode(kept))
+  if is_stored { refresh() } else { @trouble = :not_stored }
+}

@@ -1,0 +1,48 @@
+// The view of the shelf, and its Keep button.
+import icons { Icon }
+import ./design { Design }
+import ./editor
+import ./keeping { are_alike, has_design, shelf_size }
+import ./kept
+import ./thumbnail { Thumbnail }
+import ./workbench
+
+pub view Shelf() {
+  live is_kept = has_design(kept.all, workbench.seed)
+
+  <section class="shelf" aria-label="Shelf">
+    <header>
+      <h2>"Shelf " <small>"{kept.all.size}/{shelf_size}"</small></h2>
+      <p role="status">
+        if kept.trouble is some(trouble) { {trouble.message} }
+      </p>
+      <button class="small keep" on.click={kept.keep(workbench.seed)}>
+        <Icon name={if @is_kept { icons.check } else { icons.bookmark }}/>
+        if @is_kept { "Kept" } else { "Keep" }
+      </button>
+    </header>
+    if kept.all.is_empty() {
+      <p>"Keep puts a copy of your design here, so that you can come back to it."</p>
+    } else {
+      <ul>
+        for i, item in kept.all {
+          <Item place={i + 1} seed={item.design}/>
+        }
+      </ul>
+    }
+  </section>
+}
+
+view Item(place: Int, seed: Design) {
+  <li>
+    <button
+      class="plain choose"
+      aria-label="Kept design {place}, {seed.nut} mg"
+      aria-pressed={are_alike(seed, workbench.seed)}
+      on.click={editor.load(seed)}
+    >
+      <Thumbnail seed={seed}/>
+      "{seed.nut} mg"
+    </button>
+  </li>
+}

@@ -153,6 +153,8 @@ h1 { margin: 0; font-size: 1.75rem; font-style: italic; line-height: 1.15; }
   white-space: nowrap;
 }
 .choose .thumbnail { width: 3.2rem; }
+.remove { position: absolute; right: 0; bottom: 0; width: 1.5rem; min-width: 0; height: 1.5rem; min-height: 0; padding: 0; }
+.remove svg { width: 0.8rem; height: 0.8rem; }
 
 /* The field notes */
 

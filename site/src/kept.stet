@@ -5,6 +5,7 @@
 import json
 import page
 import storage
+import widgets/dialog
 import ./design { Design }
 import ./keeping { Kept }
 
@@ -16,6 +17,7 @@ const area: page.StorageArea = :unsent
 pub table Trouble | message: Str {
   full            | "The shelf is full. Remove one to keep another."
   not_stored      | "This browser wouldn’t store that design."
+  not_removed     | "This browser wouldn’t remove that design."
 }
 
 pub var all = read_shelf()
@@ -45,4 +47,21 @@ pub fn keep(seed: Design) {
 
   is_stored = Storage.set_if_unchanged(area, prefix + kept.id, none, json.encode(kept))
   if is_stored { refresh() } else { @trouble = :not_stored }
+}
+
+pub action ask_to_remove(kept: Kept) {
+  skip if running
+
+  is_sure = await dialog.confirm(
+    "Remove this {kept.design.nut} mg design from the shelf?",
+    detail: "Undo won’t put it back.",
+    accept: "Remove",
+    is_destructive: true,
+  )
+
+  if is_sure { remove(kept.id) }
+}
+
+fn remove(id: Str) {
+  if Storage.set(area, prefix + id, none) { refresh() } else { @trouble = :not_removed }
 }

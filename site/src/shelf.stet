@@ -10,7 +10,8 @@ import ./workbench
 pub view Shelf() {
   live is_kept = has_design(kept.all, workbench.seed)
 
-  <section class="shelf" aria-label="Shelf">
+  // The section takes the focus from a design that's removed.
+  <section class="shelf" aria-label="Shelf" tabindex="-1">
     <header>
       <h2>"Shelf " <small>"{kept.all.size}/{shelf_size}"</small></h2>
       <p role="status">
@@ -26,14 +27,14 @@ pub view Shelf() {
     } else {
       <ul>
         for i, item in kept.all {
-          <Item place={i + 1} seed={item.design}/>
+          <Item place={i + 1} seed={item.design} on.remove={kept.ask_to_remove(item)}/>
         }
       </ul>
     }
   </section>
 }
 
-view Item(place: Int, seed: Design) {
+view Item(place: Int, seed: Design, on.remove) {
   <li>
     <button
       class="plain choose"
@@ -43,6 +44,14 @@ view Item(place: Int, seed: Design) {
     >
       <Thumbnail seed={seed}/>
       "{seed.nut} mg"
+    </button>
+    <button
+      class="ghost icon remove"
+      aria-label="Remove kept design {place}, {seed.nut} mg"
+      data-tip="Remove"
+      on.click={on.remove()}
+    >
+      <Icon name={icons.x}/>
     </button>
   </li>
 }

@@ -1,18 +1,23 @@
-import test_tabs { BrowserTab, css, wait }
+import json
+import random
+import test_tabs { BrowserTab, css, in_row, wait }
 import ./helpers { drag_on_sheet, figures, open_page, shows_wing_at }
+import ./design { Design, NutWeight }
+import ./keeping { Kept }
+import ./presets { Preset }
 
 with test_tabs
 
 const purpose = "Keep puts a copy of your design here, so that you can come back to it."
 
 // The nuts' weights, as the shelf shows them.
-pub fn shelved(tab: BrowserTab) -> List<Int> {
+fn shelved(tab: BrowserTab) -> List<Int> {
   tab.texts(css(".shelf li")).map(text => {
     text.strip_suffix(" mg")?.to_int() else panic("{text} isn't a weight")
   })
 }
 
-pub fn keep_nuts(tab: BrowserTab, nuts: [Int]) {
+fn keep_nuts(tab: BrowserTab, nuts: [Int]) {
   for nut in nuts {
     tab.type("Nut", "{nut}")
     tab.click("Keep")
@@ -21,7 +26,14 @@ pub fn keep_nuts(tab: BrowserTab, nuts: [Int]) {
 
 fn keep_button(tab: BrowserTab) -> Text { tab.texts(css(".keep")).join("") }
 
-pub fn notice(tab: BrowserTab) -> Text { tab.texts(css(".shelf [role=status]")).join("") }
+fn notice(tab: BrowserTab) -> Text { tab.texts(css(".shelf [role=status]")).join("") }
+
+fn press_remove(tab: BrowserTab, nut: Int) { tab.click(in_row("{nut} mg", css(".remove"))) }
+
+fn remove(tab: BrowserTab, nut: Int) {
+  press_remove(tab, nut)
+  tab.click("Remove")
+}
 
 test "a kept design outlasts a reload, and choosing it is one step to undo" {
   set_time_limit(120s)
@@ -90,4 +102,121 @@ test "the shelf outlasts closing the tab, and an open tab sees what another keep
   expect shelved(second) == [95] and keep_button(second) == "Kept"
   second.close()
   expect shelved(open_page()) == [95]
+}
+
+const tens = [10, 20, 30, 40, 50, 60, 70, 80, 90, 100, 110, 120]
+
+test "a full shelf takes nothing until a design is removed" {
+  set_time_limit(120s)
+  tab = open_page()
+  keep_nuts(tab, tens + [130])
+  expect notice(tab) == "The shelf is full. Remove one to keep another."
+  expect shelved(tab) == tens.reversed() and keep_button(tab) == "Keep"
+  remove(tab, 50)
+  expect notice(tab) == ""
+  tab.click("Keep")
+  expect shelved(tab) == [130, 120, 110, 100, 90, 80, 70, 60, 40, 30, 20, 10]
+}
+
+test "a slip on the remove button loses nothing" {
+  tab = open_page()
+  keep_nuts(tab, [40])
+  press_remove(tab, 40)
+  expect tab.is_visible("Remove this 40 mg design from the shelf?")
+  if each(false, true) { tab.click("Cancel") } else { tab.press(each("escape", "enter")) }
+  expect shelved(tab) == [40] and tab.count(css("dialog")) == 0
+}
+
+test "keeping and removing leave the design and its steps alone" {
+  tab = open_page()
+  for button in ["Ash", "Dart", "Undo", "Keep"] { tab.click(button) }
+  remove(tab, 100)
+  expect tab.is_visible(purpose) and tab.value("Nut") == "100"
+  for (button, nut) in [("Redo", "240"), ("Undo", "100"), ("Undo", "95")] {
+    tab.click(button)
+    expect tab.value("Nut") == nut
+  }
+
+  expect tab.is_disabled("Undo")
+}
+
+test "the keyboard can keep, choose and remove" {
+  tab = open_page()
+  tab.press_in("Keep", "enter")
+  expect tab.is_focused("Kept")
+  tab.press_in("Dart", "enter")
+  tab.press_in("Keep", "space")
+  for key in ["tab", "tab", "tab", "enter"] { tab.press(key) }
+  expect tab.value("Nut") == "95"
+  for key in ["tab", "enter"] { tab.press(key) }
+  tab.press_in("Remove", "enter")
+  expect shelved(tab) == [240] and tab.is_focused(css(".shelf"))
+}
+
+test "removing in one tab doesn't lose what another has kept" {
+  set_time_limit(120s)
+  (first, second) = (open_page(), open_page())
+  keep_nuts(first, [40])
+  keep_nuts(second, [80])
+  remove(first, 40)
+  expect shelved(open_page()) == [80]
+}
+
+test "the design that was asked about is removed, though another tab has moved it along" {
+  set_time_limit(120s)
+  (first, second) = (open_page(), open_page())
+  keep_nuts(first, [40])
+  press_remove(first, 40)
+  keep_nuts(second, [80])
+  first.click("Remove")
+  expect shelved(first) == [80]
+}
+
+// Stores a design as another tab would, before this one has heard of it.
+fn keep_unheard(tab: BrowserTab, nut: NutWeight) {
+  kept = Kept { id: "{nut}", number: nut, design: Design { ..Preset.maple.design(), nut } }
+  tab.store(:unsent, "shelf/{nut}", json.encode(kept), is_heard: false)
+}
+
+test "a tab that has missed another's designs counts them, and loses none" {
+  tab = open_page()
+  keep_nuts(tab, [5])
+  for nut in 11..=21 { keep_unheard(tab, nut) }
+  remove(tab, 5)
+
+  // Two tabs that keep at the same moment can make it thirteen.
+  count = each(12, 13)
+  for nut in 22..=10 + count { keep_unheard(tab, nut) }
+  keep_nuts(tab, [30])
+  expect shelved(tab) == List.filled_by(count, i => 10 + count - i) and notice(tab) != ""
+}
+
+test "a stored design that can't be read is left alone, and spoils no other" {
+  tab = open_page()
+  keep_nuts(tab, [40])
+  tab.store(:unsent, "shelf/torn", "\{")
+  keep_nuts(tab, [80])
+  expect shelved(tab) == [80, 40] and tab.stored(:unsent, "shelf/torn") == "\{"
+}
+
+test "whatever two tabs keep and remove, both show the shelf that a plain list would give" {
+  set_time_limit(240s)
+  var rng = random.new(1), model = tens[..10].reversed()
+  tabs = [open_page(), open_page()]
+  keep_nuts(tabs[0], tens[..10])
+  for _ in 0..40 {
+    (tab, nut) = (tabs[rng.below(2)], 10 + 10 * rng.below(16))
+    if model.has(nut) and rng.below(3) == 0 {
+      remove(tab, nut)
+      model.retain(other => other != nut)
+    } else {
+      tab.type("Nut", "{nut}")
+      tab.click(if model.has(nut) { "Kept" } else { "Keep" })
+      if not model.has(nut) and model.size < 12 { model.insert(0, nut) }
+    }
+
+    if rng.below(10) == 0 { tab.reload() }
+    wait(100ms)
+    expect shelved(tabs[0]) == model and shelved(tabs[1]) == model
+  }
 }

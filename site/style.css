@@ -131,7 +131,7 @@ h1 { margin: 0; font-size: 1.75rem; font-style: italic; line-height: 1.15; }
 
 /* The shelf */
 
-.shelf { display: grid; grid-template-columns: minmax(0, 1fr); gap: 0.15rem; }
+.shelf { display: grid; grid-template-columns: minmax(0, 1fr); gap: 0.25rem; }
 .shelf header { display: grid; grid-template-columns: auto 1fr auto; align-items: center; gap: 0.6rem; }
 .shelf h2 { margin: 0; font: 600 1rem var(--font-heading); }
 .shelf p { margin: 0; color: var(--faded-ink); font-size: 0.8rem; }
@@ -139,13 +139,13 @@ h1 { margin: 0; font-size: 1.75rem; font-style: italic; line-height: 1.15; }
 .shelf [role="status"] { color: var(--primary); font-size: 0.75rem; line-height: 1.1; text-align: end; }
 .keep { min-width: 4.75rem; }
 
-.shelf ul { display: grid; grid-template-columns: repeat(6, minmax(0, 1fr)); gap: 2px; margin: 0; padding: 0; }
-.shelf li { position: relative; display: grid; margin: 0; }
+.shelf ul { display: grid; grid-template-columns: repeat(auto-fill, minmax(3.6rem, 1fr)); gap: 3px; margin: 0; padding: 0; }
+.shelf li { position: relative; display: grid; margin: 0; border-radius: 0.5rem; background: #fffcf4; }
 .choose {
   display: grid;
   justify-content: start;
   gap: 0;
-  padding: 0 0.15rem 0.15rem;
+  padding: 0 0.25rem 0.15rem;
   border-radius: 0.5rem;
   font-size: 0.68rem;
   line-height: 1.3;
@@ -153,7 +153,7 @@ h1 { margin: 0; font-size: 1.75rem; font-style: italic; line-height: 1.15; }
   white-space: nowrap;
 }
 .choose .thumbnail { width: 3.2rem; }
-.remove { position: absolute; right: 0; bottom: 0; width: 1.5rem; min-width: 0; height: 1.5rem; min-height: 0; padding: 0; }
+.remove { position: absolute; right: 0; bottom: 0; width: 1.3rem; min-width: 0; height: 1.3rem; min-height: 0; padding: 0; }
 .remove svg { width: 0.8rem; height: 0.8rem; }
 
 /* The field notes */
@@ -278,6 +278,18 @@ h1 { margin: 0; font-size: 1.75rem; font-style: italic; line-height: 1.15; }
 }
 
 /* A touch screen's controls are larger, so these make room for them. */
+@media (pointer: coarse), (max-width: 54rem) {
+  .shelf ul { grid-template-columns: repeat(auto-fill, minmax(6.25rem, 1fr)); }
+  .shelf li { grid-template-columns: 1fr auto; }
+  .remove { position: static; width: 2.5rem; height: auto; }
+}
+
+/* Beside the scene, a finger's shelf is one row that slides, so the newest note stays in view. */
+@media (pointer: coarse) and (width > 54rem) and (height > 30rem) {
+  .notebook { gap: 0.5rem; }
+  .shelf ul { grid-template-columns: none; grid-auto-flow: column; grid-auto-columns: 6.75rem; overflow-x: auto; }
+}
+
 @media (pointer: coarse) {
   @container (max-width: 25rem) {
     .toolbar .segmented svg, .recall small { display: none; }

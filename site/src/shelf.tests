@@ -1,6 +1,6 @@
 import json
 import random
-import test_tabs { BrowserTab, css, in_row, wait }
+import test_tabs { BrowserTab, css, in_row, open_blank_tab, wait }
 import ./helpers { drag_on_sheet, figures, open_page, shows_wing_at }
 import ./design { Design, NutWeight }
 import ./keeping { Kept }
@@ -219,4 +219,55 @@ test "whatever two tabs keep and remove, both show the shelf that a plain list w
     wait(100ms)
     expect shelved(tabs[0]) == model and shelved(tabs[1]) == model
   }
+}
+
+// Its shelf is full and has just refused a design, and there's a toss in the notes.
+fn crowded_page(width: Int, height: Int, has_touch_screen: Bool) -> BrowserTab {
+  tab = open_blank_tab()
+  if has_touch_screen { tab.add_touch_screen() }
+  tab.resize(width, height)
+  tab.visit("/")
+  for nut in 239..=250 { keep_unheard(tab, nut) }
+  tab.click("Keep")
+  expect shelved(tab).size == 12 and notice(tab) != ""
+
+  // The next press could otherwise be dropped, as the rest of a double click.
+  wait(1s)
+  tab
+}
+
+test "at 1366 by 800, a full shelf leaves the sheet, the nut and the newest note in view" {
+  tab = crowded_page(1366, 800, each(false, true))
+  for part in ["h1", "#sheet", "#nut", ".notes tbody tr"] {
+    box = tab.bounding_box(css(part))
+    expect box.y >= 0.0 and box.y + box.height <= 800.0
+  }
+
+  expect not tab.overflows_horizontally(css(".notebook"))
+}
+
+test "a full shelf fits a phone, and a finger can keep, choose and remove" {
+  tab = crowded_page(360, 740, true)
+  expect not tab.overflows_horizontally(css("html, .notebook, .shelf ul"))
+  expect tab.bounding_boxes(css(".shelf li button")).all(box => min(box.width, box.height) >= 40.0)
+  for button in ["Remove kept design 1, 250 mg", "Remove", "Keep", "Kept design 12, 239 mg"] {
+    tab.tap(button)
+  }
+
+  expect shelved(tab)[..2] == [95, 249] and tab.value("Nut") == "239"
+}
+
+test "a double tap on the remove button doesn't answer the question that comes up beneath it" {
+  tab = crowded_page(360, 600, true)
+  cross = "Remove kept design 3, 248 mg"
+  tab.tap(cross)
+  wait(1s)
+  answer = tab.bounding_box("Remove")
+  tab.tap("Cancel")
+  tab.scroll_by(css(".shelf"), 0.0, tab.bounding_box(cross).y - answer.y)
+  wait(1s)
+  expect tab.bounding_box(cross).overlaps(answer)
+  tab.point_at(cross, 5.0, 20.0)
+  tab.double_click(cross)
+  expect shelved(tab).size == 12 and tab.is_visible("Remove")
 }

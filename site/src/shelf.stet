@@ -23,7 +23,7 @@ pub view Shelf() {
       </button>
     </header>
     if kept.all.is_empty() {
-      <p>"Keep puts a copy of your design here, so that you can come back to it."</p>
+      <p>"Keep puts a copy of your design here, to come back to."</p>
     } else {
       <ul>
         for i, item in kept.all {

@@ -8,7 +8,7 @@ import ./presets { Preset }
 
 with test_tabs
 
-const purpose = "Keep puts a copy of your design here, so that you can come back to it."
+const purpose = "Keep puts a copy of your design here, to come back to."
 
 // The nuts' weights, as the shelf shows them.
 fn shelved(tab: BrowserTab) -> List<Int> {

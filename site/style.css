@@ -236,7 +236,8 @@ h1 { margin: 0; font-size: 1.75rem; font-style: italic; line-height: 1.15; }
   place-self: start end;
   z-index: 1;
   width: 13.5rem;
-  margin: 0.75rem;
+  /* This leaves room for the arrowheads of pictures/flights.stet. */
+  margin: max(0.75rem, 12px);
   padding: 0.55rem 0.75rem;
   border: 1px solid #ffffff1f;
   border-radius: 0.75rem;

@@ -48,11 +48,11 @@ pub fn noted_seconds(tab: BrowserTab) -> F64 {
   noted(tab, 1)[3].cut(' ').0.to_float() else panic("the time isn't a number")
 }
 
-// The pixel for a place in meters. A scene that's wider than it's tall shows 3.75 m from top to
+// The pixel for a place in meters. The scene shows at least 3.1 m across, and 3.75 m from top to
 // bottom, of which 0.4 m is below the trees' roots.
 pub fn air_pixel(tab: BrowserTab, x: F64, y: F64) -> (F64, F64) {
   air = tab.bounding_box(css("#air"))
-  scale = air.height / 3.75
+  scale = min(air.width / 3.1, air.height / 3.75)
   (air.width / 2.0 + x * scale, air.height - (y + 0.4) * scale)
 }
 

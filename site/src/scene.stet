@@ -78,6 +78,7 @@ fn draw(pen: Pen, edit sprites: Sprites, time: F64) {
   if tosses.last() is some(latest) { flights.draw_labels(pen, camera, latest) }
   tools.draw_wind(pen, camera, outdoors.sky.wind)
   if gesture.fan is some(fan) { tools.draw_fan(pen, camera, fan, time) }
+  flights.draw_arrowheads(pen, camera, tosses)
 }
 
 fn draw_hand(pen: Pen, camera: Camera, sprite: HTMLCanvasElement) {

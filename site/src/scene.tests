@@ -1,7 +1,12 @@
 import test_tabs { BrowserTab, TestColor, css, wait }
+import vectors { vec2 }
+import ./arrowheads { flicked }
 import ./design { Design }
+import ./geometry { Flat }
 import ./flight { Flight, Mark }
-import ./helpers { air_pixel, drag_on_sheet, noted_seconds, open_page, seed_pixel, world_pixel }
+import ./helpers {
+  air_pixel, drag_on_sheet, noted_seconds, open_page, point_in_air, seed_pixel, world_pixel,
+}
 import ./presets { Preset }
 import ./rotation { Fall }
 import ./sky
@@ -156,4 +161,89 @@ test "the seeds of one handful each have their own word" {
   })
 
   expect_three_words(words[0], words[1], words[2])
+}
+
+// Draws the hand back, and whips it to its usual place fast enough for a throw of the full 6 m/s.
+fn flick_darts(width: Int, heading: Flat) -> BrowserTab {
+  tab = open_page()
+  tab.resize(width, 800)
+  for button in ["Dart", "Real time"] { tab.click(button) }
+  point_in_air(tab, 0.2, 2.7)
+  tab.pointer_down()
+  point_in_air(tab, 0.2 - heading.x, 2.7 - heading.y)
+  wait(1s)
+  point_in_air(tab, 0.2 - heading.x, 2.7 - heading.y)
+  point_in_air(tab, 0.2, 2.7)
+  tab.pointer_up()
+  tab
+}
+
+table ribbon_color(fall: Fall?) -> TestColor {
+  some(:whirl)   => gold
+  some(:flutter) => pink
+  some(:dive)    => blue
+  none           => TestColor { r: 232, g: 226, b: 245 }
+}
+
+// Unlike a ribbon, an arrowhead is solid.
+fn is_solid(tab: BrowserTab, x: F64, y: F64, color: TestColor) -> Bool {
+  found = tab.color_at(css("#air"), x, y)
+  found.a == 255 and difference(found, color) < 6
+}
+
+test "darts that are thrown straight up are marked at the top edge, until they're back" {
+  set_time_limit(120s)
+  tab = flick_darts(1366, vec2(0.0, 1.0))
+  var ever_marked = Set<Int>()
+  for tenths in 1..=12 {
+    wait(100ms)
+    expect noted_seconds(tab) == F64(tenths) / 10.0
+    darts = flicked(vec2(0.0, 6.0), 108 * tenths).tosses[0].flights
+    for i, dart in darts {
+      (x, y) = seed_pixel(tab, dart)
+      is_marked = is_solid(tab, x, 7.0, ribbon_color(dart.fall()))
+      expect (tenths, i, is_marked) == (tenths, i, y < 0.0)
+      if is_marked { ever_marked.add(i) }
+    }
+  }
+
+  expect ever_marked.size == 6
+}
+
+test "on a phone, darts that land off to the left are marked there until the next toss" {
+  set_time_limit(120s)
+  tab = flick_darts(390, vec2(-1.0, 0.0))
+  wait(3s)
+  farthest = flicked(vec2(-6.0, 0.0), 3000).tosses[0].flights[..2]
+  expect farthest.map(dart => dart.motion.position.x.round_to(1)) == [-3.1, -2.6]
+  heights = farthest.map(dart => seed_pixel(tab, dart).1)
+  for y in heights {
+    // It's broad at its base, and narrow at the edge.
+    expect is_solid(tab, 9.0, y + 4.0, blue) and is_solid(tab, 9.0, y - 4.0, blue)
+    expect is_solid(tab, 3.0, y, blue) and not is_solid(tab, 2.0, y + 5.0, blue)
+  }
+
+  for button in ["Toss seeds", "Pause"] { tab.click(button) }
+  wait(100ms)
+  for y in heights { expect tab.color_at(css("#air"), 7.0, y).a == 0 }
+}
+
+test "the close-up doesn't hide an arrowhead above it or beside it" {
+  set_time_limit(120s)
+  heading = vec2(0.9, 0.8)
+  tab = flick_darts(1366, heading)
+  (air, card) = (tab.bounding_box(css("#air")), tab.bounding_box(css(".close-up")))
+  (left, right, top) = (card.x - air.x, card.x + card.width - air.x, card.y - air.y)
+
+  wait(500ms)
+  above = flicked(heading.normalize_or_zero() * 6.0, 540).tosses[0].flights[1]
+  (x, color_above) = (seed_pixel(tab, above).0, ribbon_color(above.fall()))
+  expect left < x < right
+  expect is_solid(tab, x, 7.0, color_above) and not is_solid(tab, x, top, color_above)
+
+  wait(100ms)
+  beside = flicked(heading.normalize_or_zero() * 6.0, 648).tosses[0].flights[5]
+  (y, color) = (seed_pixel(tab, beside).1, ribbon_color(beside.fall()))
+  expect top < y < top + card.height
+  expect is_solid(tab, air.width - 7.0, y, color) and not is_solid(tab, right, y, color)
 }

@@ -1,8 +1,9 @@
-// Draws the thrown seeds, with their ribbons and labels.
+// Draws the thrown seeds, with their ribbons, labels and arrowheads.
 import browser
 import math { tau }
-import vectors { vec3 }
+import vectors { vec2, vec3 }
 import extra/space
+import ../arrowheads { arrowheads_of }
 import ../camera { Camera }
 import ../flight { Flight, bending_ticks, ribbon_marks }
 import ../geometry { Flat, Matrix }
@@ -15,6 +16,10 @@ import ./seed
 
 // A ribbon is filled in short pieces, each of one color.
 const marks_per_piece = 8
+
+// These are in pixels. style.css keeps the close-up 12 from the edges, which leaves room for one.
+const arrowhead_length = 11.0
+const arrowhead_half_width = 8.0
 
 // style.css has the same three colors.
 table color_of(fall: Fall?) -> Str {
@@ -64,6 +69,25 @@ pub fn draw_labels(pen: Pen, camera: Camera, toss: Toss) {
     pen.fill_style = color_of(label.fall)
     pen.stroke_text(label.fall.name, label.at.x, label.at.y + 24.0)
     pen.fill_text(label.fall.name, label.at.x, label.at.y + 24.0)
+  }
+}
+
+pub fn draw_arrowheads(pen: Pen, camera: Camera, tosses: [Toss]) {
+  pen.stroke_style = "#141a2b"
+  pen.line_width = 2
+  for arrowhead in arrowheads_of(tosses, camera) {
+    outward = arrowhead.outward.normalize_or_zero()
+    side = outward.perpendicular() * arrowhead_half_width
+
+    // One that's close to a corner is moved along its edge, so that all of it shows.
+    inset = (vec2(1.0, 1.0) - arrowhead.outward.abs()) * arrowhead_half_width
+    tip = arrowhead.at.max(inset).min(camera.size - inset)
+    base = tip - outward * arrowhead_length
+    path(pen, [tip, base + side, base - side])
+    pen.close_path()
+    pen.stroke()
+    pen.fill_style = color_of(arrowhead.fall)
+    pen.fill()
   }
 }
 

@@ -3,8 +3,9 @@ import browser
 import ./flight { Flight }
 import ./outdoors
 import ./pictures/forces
-import ./pictures/pen { wipe }
+import ./pictures/pen { fit, wipe }
 import ./pictures/seed { Sprites }
+import ./pictures/specimen
 
 pub view CloseUp() {
   if outdoors.sky.tosses.last() is some(toss) {
@@ -42,13 +43,19 @@ fn readings(flight: Flight) -> List<(Text, Text)> {
 
 fn animate(canvas: HTMLCanvasElement) {
   pen = canvas.get_context("2d") else return
-  var sprites = Sprites()
+  var sprites = Sprites(), landed_toss_drawn: Int? = none
   loop {
     _ = await Window.next_frame()
     toss = outdoors.sky.tosses.last() else continue
     flight = toss.featured()
-    pushes = flight.pushes(toss.body, outdoors.sky.wind)
-    wipe(pen)
-    forces.draw(pen, toss.body, sprites.of(toss.body), flight.motion, pushes)
+    if not flight.has_landed {
+      pushes = flight.pushes(toss.body, outdoors.sky.wind)
+      wipe(pen)
+      forces.draw(pen, toss.body, sprites.of(toss.body), flight.motion, pushes)
+    } else if fit(pen) or landed_toss_drawn != toss.number {
+      wipe(pen)
+      specimen.fill_canvas(pen, toss.body)
+      landed_toss_drawn = toss.number
+    }
   }
 }

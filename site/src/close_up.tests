@@ -92,3 +92,33 @@ test "each strip of the latest seed has an arrow along its own push" {
     expect shows_arrow_near(tab, foot + shaft * 0.9)
   }
 }
+
+// The lace reaches from 5 mm behind its nut's middle to 44 mm in front, and from 3.8 mm above it to
+// 12.2 mm below. With 0.8 mm to spare at each end, that fills the picture's width.
+pub fn expect_lace_face_on(tab: BrowserTab) {
+  canvas = css(".close-up canvas")
+  box = tab.bounding_box(canvas)
+  scale = box.width / 506.0
+  nut = vec2(58.0 * scale, box.height / 2.0 - 41.0 * scale)
+  for hole in Preset.lace.design().holes {
+    at = nut + vec2(F64(hole.x), -F64(hole.y)) * scale
+    expect (hole, tab.color_at(canvas, at.x, at.y).a) == (hole, 0)
+  }
+
+  for (x, y) in [(-42.0, 0.0), (100.0, 0.0), (220.0, 28.0), (335.0, -108.0), (430.0, -42.0)] {
+    expect (x, tab.color_at(canvas, nut.x + x * scale, nut.y - y * scale).a) == (x, 255)
+  }
+}
+
+test "a seed that has landed is shown face on with its holes, as large as fits" {
+  set_time_limit(120s)
+  tab = toss_one("Dart")
+  wait(2s)
+  for button in ["Lace", "Toss seeds", "Flake"] { tab.click(button) }
+  wait(5s)
+  expect_lace_face_on(tab)
+  expect_readings_of(sky.landed(Preset.lace.design(), 1, 2).flights[0], tab)
+  tab.resize(390, 800)
+  wait(200ms)
+  expect_lace_face_on(tab)
+}

@@ -1,15 +1,22 @@
-// Draws the design as it lies on the workbench, with its strips.
+// Draws a seed face on, as it lies on the workbench, with its strips.
 import browser
 import vectors { vec2 }
 import ../body { Body, meters_per_unit, strip_width }
+import ../framing { Framing }
 import ../sheet
-import ./pen { Pen }
+import ./pen { Pen, size_of }
 import ./seed
 
 // `width` is that of the whole sheet, in pixels.
 pub fn draw(pen: Pen, body: Body, width: F64) {
   scale = width / F64(sheet.width)
-  nut = vec2(F64(-sheet.left), F64(sheet.top)) * scale
+  draw_framed(pen, body, Framing { nut: vec2(F64(-sheet.left), F64(sheet.top)) * scale, scale })
+}
+
+pub fn fill_canvas(pen: Pen, body: Body) { draw_framed(pen, body, Framing(body, size_of(pen))) }
+
+fn draw_framed(pen: Pen, body: Body, framing: Framing) {
+  Framing { nut, scale } = framing
   pen.save()
   pen.transform(scale, 0, 0, -scale, nut.x, nut.y)
   seed.draw_wing(pen, body)

@@ -1,6 +1,6 @@
 // Editing the design never changes a seed that has been thrown, and always changes the next.
 import test_tabs { BrowserTab, TestColor, css, role, wait }
-import ./close_up { expect_readings_of, is_arrow }
+import ./close_up { expect_lace_face_on, expect_readings_of, is_arrow }
 import ./design { Design, Spot, Tip }
 import ./flight { Flight }
 import ./helpers { drag_on_sheet, figures, noted, noted_seconds, open_page, seed_pixel }
@@ -133,6 +133,27 @@ test "no edit changes how a seed on the ground is drawn or reported" {
   wait(6s)
   (flake, lace) = (landed(Preset.flake.design(), 1, 1), landed(Preset.lace.design(), 1, 2))
   expect_no_edit_to_show(flake.flights + lace.flights, tab)
+}
+
+test "nothing that's done with the shelf changes how a thrown seed is drawn or reported" {
+  set_time_limit(300s)
+  has_landed = each(true, false)
+  tab = open_page()
+  for button in ["Keep", "Lace", "1 seed", "Real time", "Toss seeds"] { tab.click(button) }
+  wait(if has_landed { 5s } else { 2s })
+  tab.click("Pause")
+  wait(200ms)
+  if has_landed { expect_lace_face_on(tab) }
+  seeds = flown_for(if has_landed { 5.0 } else { 2.0 }, Preset.lace.design(), 1, 1).flights
+  (pictures, reported) = (pictures_of(seeds, tab), reports(tab))
+  for picture in pictures { expect picture.any(color => color.a == 255) }
+
+  for button in ["Kept design 1, 95 mg", "Remove kept design 1, 95 mg", "Remove", "Keep"] {
+    tab.click(button)
+    wait(200ms)
+    expect (button, reports(tab)) == (button, reported)
+    expect (button, pictures_of(seeds, tab) == pictures) == (button, true)
+  }
 }
 
 test "seeds that fly through every kind of edit land just as they would have" {

@@ -1,5 +1,4 @@
-import ./design { Design }
-import ./outline
+import ./design { Design, Rib, Spot, Tip }
 import ./presets { Preset }
 
 const card = vec2(190.0, 136.0)
@@ -34,6 +33,18 @@ test "any whole seed fits its picture, and fills it one way or the other" (seed:
   size = each(card, vec2(136.0, 92.0))
   (low, high) = box_round(Body(Design { ..seed, holes: [] }), seed.tip.x, size)
   expect_to_fill(size, low, high)
+}
+
+test "a wing that bends steeply isn't cut off, at its root or its tip" {
+  (edges, tip) = each(
+    ([(-92, -125), (0, -20), (0, -20), (0, -127)], Tip { x: 200, y: 0 }),
+    ([(0, -20), (0, -20), (0, -20), (0, -156)], Tip { x: 210, y: 110 }),
+  )
+
+  var seed = Design { ..Preset.maple.design(), tip, nut: 5 }
+  for i, (front, back) in edges { seed.ribs[i] = Rib { front, back } }
+  (low, high) = box_round(Body(seed), tip.x, card)
+  expect_to_fill(card, low, high)
 }
 
 test "a stump is as large as if its wing had ended at the cut" {

@@ -7,6 +7,7 @@ import ./sky { Sky }
 import ./trophies { Trophies }
 import ./bench { Bench }
 import ./help { Help }
+import ./kept
 import ./keys
 import ./notes { Notes }
 import ./close_up { CloseUp }
@@ -17,6 +18,9 @@ import ./shelf { Shelf }
 
 // Only the scene moves a seed once it has been thrown, so no edit can.
 claim never uses Sky.tick except [scene.Scene]
+
+// A kept design goes only when the person has said so.
+claim before kept.remove(_) { dialog.confirm returned true }
 
 view Page() {
   <main class="light" on.keydown={keys.press(event)}>

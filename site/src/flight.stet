@@ -73,6 +73,7 @@ pub fn Flight.fresh_knock(self) -> Knock? {
 
 pub fn Flight.tick(edit self, body: Body, wind: Wind) {
   claim flies_a_tick(old self, self, body, wind)
+  claim keeps_its_marks(old self, self)
 
   if @has_landed {
     _ = @ribbon.pop_front()
@@ -108,6 +109,15 @@ pub spec fn flies_a_tick(earlier: Flight, later: Flight, body: Body, wind: Wind)
     and ((has_struck_twig and not is_in_the_open) or identical(later.motion, moved))
     and identical(later.meter, after_measuring(earlier.meter, moved, body))
     and later.has_landed == (moved.position.y <= 0.0)
+}
+
+// A ribbon loses only its oldest mark, as it fades or when it's full. The rest stay as traced.
+spec fn keeps_its_marks(earlier: Flight, later: Flight) -> Bool {
+  is_full = later.ticks % 4 == 0 and earlier.ribbon.size >= 300
+  lost = if earlier.has_landed or is_full { 1 } else { 0 }
+  later.ribbon.size >= earlier.ribbon.size - lost and every i in lost..earlier.ribbon.size {
+    identical(later.ribbon[i - lost], earlier.ribbon[i])
+  }
 }
 
 // This is for claims, which can't call a function that edits.

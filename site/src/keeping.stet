@@ -1,6 +1,6 @@
 // Which designs a shelf takes, and the order that they stand in.
 import json { Json }
-import ./design { Design }
+import ./design { Design, Spot }
 
 pub const shelf_size = 12
 
@@ -13,6 +13,11 @@ pub type Refusal = already_kept | full
 
 // The order in which the holes were bitten makes no difference to a seed.
 pub fn are_alike(one: Design, other: Design) -> Bool {
+  claim if one == other { result }
+  claim result
+    == (Design { ..one, holes: [] } == Design { ..other, holes: [] }
+      and every hole: Spot { one.holes.has(hole) == other.holes.has(hole) })
+
   one.nut == other.nut
     and one.tip == other.tip
     and one.ribs == other.ribs
@@ -26,10 +31,22 @@ pub fn has_design(shelf: [Kept], seed: Design) -> Bool {
 
 // What to add to the shelf in order to keep `seed`.
 pub fn admit(shelf: [Kept], seed: Design, id: Str) -> Kept {
+  spec is_there = any kept in shelf { are_alike(kept.design, seed) }
+  claim succeeds == (not is_there and shelf.size < 12)
+  claim if succeeds { result.design == seed and result.id == id }
+  claim if succeeds {
+    every kept in shelf { kept.number < result.number }
+  }
+
   if has_design(shelf, seed) { fail Refusal.already_kept }
   if shelf.size >= shelf_size { fail Refusal.full }
   newest = shelf.map(kept => kept.number).max() else 0
   Kept { id, number: newest + 1, design: seed }
 }
 
-pub fn newest_first(shelf: [Kept]) -> List<Kept> { shelf.sorted_by(kept => -kept.number) }
+pub fn newest_first(shelf: [Kept]) -> List<Kept> {
+  claim is_permutation(result, shelf)
+  claim every i in 1..result.size { result[i - 1].number >= result[i].number }
+
+  shelf.sorted_by(kept => -kept.number)
+}

@@ -38,6 +38,15 @@ fn refresh() {
 }
 
 pub fn keep(seed: Design) {
+  // It stores nothing but the design that was admitted, and only under a key that's free.
+  claim before Storage.set_if_unchanged(_, _, was, text) {
+    was is none
+      and last keeping.admit(seed: seed) returned admitted
+      and text == json.encode(admitted)
+  }
+
+  claim Storage.set never called
+
   // A tab that has been asleep may have missed another's changes.
   refresh()
   kept = keeping.admit(@all, seed, page.uuid()) catch refusal {
@@ -62,6 +71,8 @@ pub action ask_to_remove(kept: Kept) {
   if is_sure { remove(kept.id) }
 }
 
-fn remove(id: Str) {
+pub fn remove(id: Str) {
+  claim before Storage.set(_, stored_key, _) { stored_key == prefix + id }
+
   if Storage.set(area, prefix + id, none) { refresh() } else { @trouble = :not_removed }
 }

@@ -2,7 +2,7 @@ import json
 import random
 import test_tabs { BrowserTab, css, in_row, open_blank_tab, wait }
 import ./helpers { drag_on_sheet, figures, open_page, shows_wing_at }
-import ./design { Design, NutWeight }
+import ./design { Design, NutWeight, Rib, Spot, Tip }
 import ./keeping { Kept }
 import ./presets { Preset }
 
@@ -270,4 +270,23 @@ test "a double tap on the remove button doesn't answer the question that comes u
   tab.point_at(cross, 5.0, 20.0)
   tab.double_click(cross)
   expect shelved(tab).size == 12 and tab.is_visible("Remove")
+}
+
+test "a shelf of the largest designs comes back hole for hole, and a removed one stays away" {
+  set_time_limit(120s)
+  holes = List.filled_by(200, i => Spot { x: 100 + i % 20 * 24, y: 100 - i / 20 * 28 })
+  ribs = [Rib { front: 120, back: -180 }; 4]
+  largest = Design { ribs, tip: Tip { x: 580, y: 0 }, nut: 250, holes }
+  tab = open_page()
+  tab.store(:session, "tab-design", json.encode(largest))
+  tab.reload()
+  keep_nuts(tab, tens)
+  remove(tab, 120)
+  tab.close()
+
+  later = open_page()
+  later.click("Kept design 11, 10 mg")
+  wait(1s)
+  expect shelved(later) == tens[..11].reversed()
+  expect later.stored(:local, "design") == json.encode(Design { ..largest, nut: 10 })
 }

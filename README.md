@@ -14,7 +14,7 @@ The page is written in Stet, whose pages are experimental. It has been tried onl
 - **Keep** a design on the shelf, which holds 12. Choose one there to edit a copy, or press its × to remove it.
 - **Toss** with the button, or grab the handful in the sky and flick it. The air holds 48 seeds.
 - **Fan** the seeds by pressing beneath them, and sweep sideways to steer. Gust lifts them all. Seeds may leave the scene, where an arrowhead points to them. They're still counted in the notes, but the fan can't follow.
-- **Watch** each ribbon turn gold for a whirl, pink for a flutter and blue for a dive. The close-up shows the push on each strip, which is easiest to follow at Slower. Once its seed has landed, it shows that face on and as large as fits, with the readings that it landed with.
+- **Watch** each ribbon turn gold for a whirl, pink for a flutter and blue for a dive. The close-up shows the push on each strip, which is easiest to follow at Slower. Once that seed has landed, it's shown face on and as large as fits, with the readings that it landed with.
 - **Compare** the last ten tosses in the field notes, and try the six challenges. Older ones go at the first toss after they've landed.
 
 The ⓘ button lists the keys. The keyboard can toss and send a gust, but can't carry or flick the handful, or place or steer the fan. It edits in steps of 1 mm, where the pointer's are as fine as 0.1 mm.
@@ -64,11 +64,14 @@ Each part of a ribbon keeps the color that the fall had when that part was trace
 - At each tick in the air, a seed's meter is given that seed's own rotation, once.
 - The label follows from the three readings as listed, and every seed has one after 0.2 s or on landing.
 - A seed lands just when it reaches the ground. From then on it keeps its label, readings, time and place, whatever wind or tosses follow, until its toss is cleared away.
+- A tick never changes a mark on a ribbon. A new mark has the label of that moment, and only the oldest is dropped.
 - Each word that's chosen for a toss is one of its seeds' own label, at that seed's place. A labeled seed goes without only if another word is in the way.
 
 **Only tested:**
 
 - The measuring and its 0.4 s, on made-up movements and against a film of real flights.
+- That each part of a ribbon is painted in its own mark's color.
+- That the close-up shows a landed seed face on, whole and with its holes. It's fitted to the nut and the outline, less any end that's bitten off.
 - That the ribbons, the notes and the close-up show the label, and that the scene draws the latest toss's words. A test can't read a canvas's text, so it tells the three words apart by their colors and widths.
 
 ### Editing the design never changes a seed that has been thrown
@@ -92,9 +95,27 @@ Each toss has its own copy of the design, which only toss.stet could write to.
 - Choosing a kept design is one step to undo. Removing one asks first. Keeping and removing leave the workbench's design and its Undo steps alone, and nothing on the shelf changes a thrown seed or how it's shown.
 - All tabs share one shelf, and none loses what another has kept. So if two tabs keep within a few milliseconds of each other, both designs stay, even if they're twins or make a thirteenth.
 
+**Proved:**
+
+- A design is admitted just when there are fewer than 12 and none has the same outline, nut and holes. It's numbered after all the others, and sorting by that number loses none.
+- Keep stores nothing but an exact copy of the design that was admitted, and only under a key that's free.
+- A removal follows a yes to a question, and touches only the key that it's given.
+
+**Only tested:**
+
+- That the shelf is read back from storage, in any tab, and that Keep, choosing and removing are given the right design.
+- All that the shelf shows and says, a browser that's out of room, Undo, the keyboard, and the layout at 1366 by 800 and on a phone.
+- That thrown seeds, paused or landed, are drawn and reported in the same way after keeping, choosing and removing.
+
+No test crashes the browser, or has it refuse a removal.
+
 ### A seed that's out of view is marked
 
 A seed gets an arrowhead while its balance point is to the left of the scene, to the right or above, if it's in the air or belongs to the latest toss. The arrowhead is at the nearest point of the edge, which may be a corner, and points outward. It has the ribbon's color for the seed's present label, and the close-up never hides it.
+
+**Proved:** the arrowheads that are chosen are those of just these seeds. Each has its seed's label, and points through the edges that the seed is beyond.
+
+**Only tested:** where a seed appears, where on the edge its arrowhead goes, and how that's drawn.
 
 ### The rest
 
@@ -112,9 +133,9 @@ It's all in site/src.
 |-|-|
 | From a design to a body | design, presets, outline, blade, balance, body |
 | Flight | geometry, air, motion, rotation, trees, glancing, wind, flight, toss, sky |
-| Other rules | hand, challenges, camera, labels, sheet |
-| State | workbench, outdoors, gesture, keys |
-| Views | app, bench, editor, thumbnail, scene, controls, close_up, notes, trophies, help |
+| Other rules | hand, challenges, camera, labels, arrowheads, framing, sheet, keeping |
+| State | workbench, kept, outdoors, gesture, keys |
+| Views | app, bench, editor, shelf, thumbnail, scene, controls, close_up, notes, trophies, help |
 | Drawing on the canvases | pictures/ |
 
-It uses Stet's look, icons, data table, tabs, dialog, toasts, tooltips, shortcuts and undo. It leaves extra/gestures and extra/zoomable, since nothing here pans or zooms, and extra/panes, since the workbench has a fixed shape and moves below the scene on a phone.
+It uses Stet's look, icons, data table, tabs, dialog, toasts, tooltips, shortcuts and undo. It leaves extra/gestures and extra/zoomable, since nothing here pans or zooms, and extra/panes, since the workbench has a fixed shape and moves below the scene on a phone. The shelf is a row of pictures in a fixed order, so it needs no table or sorting. It also leaves `storage.records`, which shows a record before the browser has stored it.

@@ -15,11 +15,12 @@ The page is written in Stet, whose pages are experimental. It has been tried onl
 - **Toss** with the button, or grab the handful in the sky and flick it. The air holds 48 seeds.
 - **Fan** the seeds by pressing beneath them, and sweep sideways to steer. Gust lifts them all. Seeds may leave the scene, where an arrowhead points to them. They're still counted in the notes, but the fan can't follow.
 - **Watch** each ribbon turn gold for a whirl, pink for a flutter and blue for a dive. The close-up shows the push on each strip, which is easiest to follow at Slower. Once that seed has landed, it's shown face on and as large as fits, with the readings that it landed with.
-- **Compare** the last ten tosses in the field notes, and try the six challenges. Older ones go at the first toss after they've landed.
+- **Compare** the last ten tosses in the field notes, and try the seven challenges. Older ones go at the first toss after they've landed.
+- **Race** two to four designs across a meadow, to see which carries its nut farthest.
 
 The ⓘ button lists the keys. The keyboard can toss and send a gust, but can't carry or flick the handful, or place or steer the fan. It edits in steps of 1 mm, where the pointer's are as fine as 0.1 mm.
 
-The browser keeps your shelf, your design and your challenges, but not your tosses or the steps to undo. Each tab keeps its own design through a reload, and a new tab starts with the one that was edited last. **A design that was never kept can still be lost,** as when you choose a preset and then reload, or close its tab after editing in another.
+The browser keeps your shelf, your design, your challenges and the champion, but not your tosses, your picks, a race's results or the steps to undo. Each tab keeps its own design through a reload, and a new tab starts with the one that was edited last. **A design that was never kept can still be lost,** as when you choose a preset and then reload, or close its tab after editing in another.
 
 ## Its rules
 
@@ -116,6 +117,26 @@ A seed gets an arrowhead while its balance point is to the left of the scene, to
 **Proved:** the arrowheads that are chosen are those of just these seeds. Each has its seed's label, and points through the edges that the seed is beyond.
 
 **Only tested:** where a seed appears, where on the edge its arrowhead goes, and how that's drawn.
+
+### A design's figures in a race depend on that design alone
+
+Each entrant drops twelve seeds from rest, 3 m above the starting line, into a steady breeze of 2 m/s. They face the same twelve ways in every race, with the same slight turns. There's no wood, fan or gust. The lanes are only drawn, and every seed starts from the same point.
+
+- Its distance is the mean of where its seeds land, downwind of the line. A seed that lands upwind counts as less than zero. Distances are rounded to 0.01 m, and the mean time aloft to 0.1 s.
+- Its shares divide the time that its seeds spent in the air with a label. They're rounded down, and the points that are left go to those that lost most, so they total 100.
+- The farthest is first. Distances that read the same share a place (1, 2, 2, 4), with the heavier nut listed first, and then the one that was picked first.
+- Heavy hauler takes a nut of 150 mg or more, and a better place than the Maple preset's design, wherever that was picked from. A tie won't do. A race meets no other challenge.
+
+### Nothing changes a race that has started, or its results
+
+- Up to four picks come from the workbench, the shelf, the presets and the champion. The first picks are made when Race is first pressed: the workbench and Maple, or Ash if the workbench has the maple. A design that's removed from the shelf leaves the picks.
+- Start copies each pick as it is then, and abandons any running race and the last results. Identical designs run once, though each uses up a pick. With fewer than two different designs, Start says so and changes nothing.
+- The hidden scene stands still. The two share a speed, but each has its own Pause.
+- A race uses none of the air's 48 places, takes no toss number and adds no field note. In the meadow, tossing returns to the trees, and the gust key does nothing.
+
+### The champion is the best first row of any finished race
+
+Only a distance that reads greater replaces it, from whichever tab. It takes no place on the shelf. If the browser won't store a new champion, the page says so and goes on showing the old one.
 
 ### The rest
 

@@ -136,3 +136,19 @@ test "the lightest seeds survive the hardest throw into the strongest wind" {
   expect sky.is_still()
   expect sky.tosses[0].flights.all(flight => flight.motion.velocity.length() < 8.0)
 }
+
+// These figures were recorded before there was a meadow. The least change to a flight grows, as the
+// seed tumbles and strikes twigs, until it shows here.
+test "a handful of each preset lands when and where it always has" {
+  (preset, ticks, meters) = each(
+    (Preset.maple, 47_053, 2.125300552),
+    (Preset.ash, 36_310, 2.812562022),
+    (Preset.flake, 32_084, 1.779585082),
+    (Preset.dart, 14_786, 3.038998586),
+    (Preset.lace, 46_651, 2.257798923),
+  )
+
+  flights = landed(preset.design(), 12, 1).flights
+  expect flights.sum(flight => flight.ticks) == ticks
+  expect flights.sum(flight => flight.motion.position.x).is_near(meters, 1e-9)
+}

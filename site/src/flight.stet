@@ -20,6 +20,9 @@ const watching_ticks = 216
 // After a knock, all but the boughs bend aside for this long, so a seed can't lodge in a fork.
 pub const bending_ticks = 130
 
+// A meadow has no wood to strike.
+pub type Setting = trees | meadow
+
 // The two edges of a ribbon at one moment, and what the seed was doing then.
 pub data Mark { inner: Vector, outer: Vector, fall: Fall? }
 
@@ -71,8 +74,8 @@ pub fn Flight.fresh_knock(self) -> Knock? {
   if @has_landed or @ticks - knock.tick >= bending_ticks { none } else { knock }
 }
 
-pub fn Flight.tick(edit self, body: Body, wind: Wind) {
-  claim flies_a_tick(old self, self, body, wind)
+pub fn Flight.tick(edit self, body: Body, wind: Wind, setting: Setting) {
+  claim flies_a_tick(old self, self, body, wind, setting)
   claim keeps_its_marks(old self, self)
 
   if @has_landed {
@@ -86,22 +89,29 @@ pub fn Flight.tick(edit self, body: Body, wind: Wind) {
   @meter.measure(@motion.spin(body), @motion.axes.x, tick_seconds)
   @ticks += 1
   if @ticks % ticks_per_mark == 0 {
-    @meet_twigs(body)
+    if setting == :trees { @meet_twigs(body) }
     @extend_ribbon(body)
   }
 
-  @meet_boughs(body)
+  if setting == :trees { @meet_boughs(body) }
   @has_landed = @motion.position.y <= 0.0
 }
 
 // A seed in the air goes where the forces on `body` carry it, and that movement is what's measured.
 // Only wood that it touches can change its speed or spin besides, and only the ground stops it.
-pub spec fn flies_a_tick(earlier: Flight, later: Flight, body: Body, wind: Wind) -> Bool {
+pub spec fn flies_a_tick(
+  earlier: Flight,
+  later: Flight,
+  body: Body,
+  wind: Wind,
+  setting: Setting,
+) -> Bool {
   if earlier.has_landed { return true }
   moved = carried(earlier.motion, body, earlier.draft(wind), tick_seconds)
   has_struck_twig = later.last_knock?.tick == later.ticks
-  is_in_the_open = glancing.is_spine_clear_of(trees.twigs, body, moved)
-    and glancing.is_clear_of(trees.boughs, body, moved.position)
+  is_in_the_open = setting == :meadow
+    or (glancing.is_spine_clear_of(trees.twigs, body, moved)
+      and glancing.is_clear_of(trees.boughs, body, moved.position))
 
   later.ticks == earlier.ticks + 1
     and identical(later.motion.position, moved.position)

@@ -1,6 +1,6 @@
 import math { tau }
 import random
-import vectors { vec2 }
+import vectors { vec2, vec3 }
 import extra/space
 import ./blade { Bites, gnawed }
 import ./design { Design }
@@ -46,7 +46,7 @@ test "a seed's readings are those that a film of its flight would give" {
   var flight = copy thrown.flights[0], film = List<Rotation>()
   while not flight.has_landed {
     before = flight.motion.axes
-    flight.tick(thrown.body, Wind())
+    flight.tick(thrown.body, Wind(), :trees)
     film.push(seen_between(before, flight.motion.axes))
     if film.size % 216 != 0 and not flight.has_landed { continue }
 
@@ -94,10 +94,31 @@ test "any seed that's flicked at wood 5 cm thick stays out of it, and still come
     // The hand can let go of a seed inside a tree.
     var flight = copy thrown.flights[0], has_been_clear = false
     while not flight.has_landed {
-      flight.tick(thrown.body, Wind())
+      flight.tick(thrown.body, Wind(), :trees)
       clearance = flight.clearance(near)
       has_been_clear = has_been_clear or clearance > 0.02
       expect (clearance > -0.005 or not has_been_clear) and flight.seconds() < 15.0
     }
   }
+}
+
+test "in a meadow, a dart flies on through where the trunk would be" {
+  throw = Throw { from: vec2(-1.0, 0.8), velocity: vec2(-6.0, 0.0), count: 1, luck: 2 }
+  thrown = Toss(1, Preset.dart.design(), throw)
+  var flight = copy thrown.flights[0]
+  while not flight.has_landed { flight.tick(thrown.body, Wind(), :meadow) }
+  expect flight.last_knock is none and flight.motion.position.x < -2.0
+}
+
+test "a breeze carries a seed just as if the ground slid by beneath still air" {
+  thrown = Toss(1, Preset.maple.design(), lob(1, 1))
+  start = thrown.flights[0].motion
+  var blown = Flight(start)
+  var slid = Flight(Motion { ..start, velocity: start.velocity - vec3(2.0, 0.0, 0.0) })
+  for _ in 0..1080 {
+    blown.tick(thrown.body, Wind(breeze: 2.0), :meadow)
+    slid.tick(thrown.body, Wind(), :meadow)
+  }
+
+  expect (blown.motion.position - slid.motion.position - vec3(2.0, 0.0, 0.0)).length() < 1e-6
 }

@@ -50,12 +50,12 @@ pub fn Toss.tick(edit self, wind: Wind) {
   claim @flights.size == old @flights.size
   claim flies_by_own_body(old self, self, wind)
 
-  for edit flight in @flights { flight.tick(@body, wind) }
+  for edit flight in @flights { flight.tick(@body, wind, :trees) }
 }
 
 pub spec fn flies_by_own_body(earlier: Toss, later: Toss, wind: Wind) -> Bool {
   later.flights.size == earlier.flights.size and every i, flight in earlier.flights {
-    flies_a_tick(flight, later.flights[i], earlier.body, wind)
+    flies_a_tick(flight, later.flights[i], earlier.body, wind, :trees)
   }
 }
 

@@ -1,5 +1,5 @@
-// The air's own movement: puffs from the fan, and gusts that lift everything. It's in meters and
-// seconds, and is the same at every depth.
+// The air's own movement: a steady breeze, puffs from the fan, and gusts that lift everything. It's
+// in meters and seconds, and is the same at every depth.
 import math { pi }
 import vectors { vec2 }
 import ./geometry { Flat }
@@ -17,13 +17,15 @@ pub data Fan { at: Flat, lean: F64 = 0.0 }
 
 pub data Puff { number: Int, at: Flat, velocity: Flat, age: F64 = 0.0 }
 
+// `breeze` blows to the right.
 pub type Wind {
+  breeze: F64,
   pub readonly puffs: List<Puff> = [],
   pub readonly gust_left: F64 = 0.0,
   puffs_made: Int = 0,
 }
 
-pub fn Wind.new() -> Wind { Wind {} }
+pub fn Wind.new(breeze: F64 = 0.0) -> Wind { Wind { breeze } }
 
 // Sweeping a fan sideways tips its draft that way, and raising it sets the draft upright again.
 pub fn Fan.move_to(edit self, to: Flat) {
@@ -34,7 +36,7 @@ pub fn Fan.move_to(edit self, to: Flat) {
 
 pub fn Fan.straighten(edit self, seconds: F64) { @lean *= (-3.0 * seconds).exp() }
 
-pub fn Wind.is_calm(self) -> Bool { @puffs.is_empty() and @gust_left == 0.0 }
+pub fn Wind.is_calm(self) -> Bool { @breeze == 0.0 and @puffs.is_empty() and @gust_left == 0.0 }
 
 // A gust that's dying down builds again from the strength that it has.
 pub fn Wind.gust(edit self) { @gust_left = max(@gust_left, gust_life - @gust_left) }
@@ -68,5 +70,5 @@ pub fn Wind.velocity_at(self, place: Flat) -> Flat {
     weights += weight
   }
 
-  total / max(weights, 1.0) + vec2(0.0, gust_speed * @gust_strength())
+  total / max(weights, 1.0) + vec2(@breeze, gust_speed * @gust_strength())
 }

@@ -76,7 +76,7 @@ pub fn Toss.featured(self) -> read Flight {
 
 pub fn Toss.longest_seconds(self) -> F64 { @featured().seconds() }
 
-// Each seed leaves the hand facing any way, with a slow turn that's too little to count as a spin.
+// Each seed leaves the hand facing any way.
 fn scatter(body: Body, throw: Throw, index: Int, edit rng: Rng) -> Motion {
   turn = Quat { parts: [rng.normal(), rng.normal(), rng.normal(), rng.normal()] }
   axes = Matrix.from_quat(turn.normalize() else Quat.identity())
@@ -88,8 +88,13 @@ fn scatter(body: Body, throw: Throw, index: Int, edit rng: Rng) -> Motion {
     position: Vector.of(throw.from, 0.0) + offset * vec3(0.26, 0.06, 0.08),
     velocity: Vector.of(throw.velocity, 0.0) + offset * vec3(1.8, 0.7, 0.25),
     axes,
-    angular_momentum: axes.apply(body.inertia.apply(jitter(edit rng) * 5.0)),
+    angular_momentum: slight_turn(body, axes, edit rng),
   }
+}
+
+// The angular momentum of a slow turn, which is too little to count as a spin.
+pub fn slight_turn(body: Body, axes: Matrix, edit rng: Rng) -> Vector {
+  axes.apply(body.inertia.apply(jitter(edit rng) * 5.0))
 }
 
 fn jitter(edit rng: Rng) -> Vector { vec3(rng.float(), rng.float(), rng.float()) * 2.0 - 1.0 }

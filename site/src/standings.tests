@@ -1,0 +1,32 @@
+import ./design { NutWeight }
+import ./presets { Preset }
+
+// Each design comes with its distance in centimeters.
+pub fn ranked(runs: [(Design, Int)]) -> List<Standing> {
+  rank(List.filled_by(runs.size, lane => {
+    (design, distance) = runs[lane]
+    figures = Figures {
+      distance,
+      shortest: 0,
+      farthest: 999,
+      tenths_aloft: 9,
+      percents: [0, 0, 100],
+    }
+
+    Finisher { lane, name: "Kept", design, figures }
+  }))
+}
+
+fn places_and_lanes(runs: [(NutWeight, Int)]) -> List<(Int, Int)> {
+  rows = ranked(runs.map(((nut, distance)) => (Design { ..Preset.maple.design(), nut }, distance)))
+  rows.map(row => (row.place, row.finisher.lane))
+}
+
+test "the farthest is first, and a tie shares a place with the heavier nut listed first" {
+  expect places_and_lanes([(150, 32), (96, 37), (5, 91), (99, 37)])
+    == [(1, 2), (2, 3), (2, 1), (4, 0)]
+}
+
+test "a tie of equal nuts is listed by lane, and a landing upwind is last" {
+  expect places_and_lanes([(250, -90), (95, 40), (95, 40)]) == [(1, 1), (1, 2), (3, 0)]
+}

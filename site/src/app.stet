@@ -9,9 +9,10 @@ import ./bench { Bench }
 import ./help { Help }
 import ./kept
 import ./keys
+import ./meadow { Meadow }
 import ./notes { Notes }
 import ./close_up { CloseUp }
-import ./controls { Controls }
+import ./controls { Controls, RaceControls }
 import ./outdoors
 import ./scene { Scene }
 import ./shelf { Shelf }
@@ -30,9 +31,14 @@ view Page() {
       <p>"Trim a maple seed and toss it. Will it whirl, flutter or dive?"</p>
     </header>
     <section id="stage" class="stage dark" aria-label="Outdoors">
-      <Scene/>
-      <Controls/>
-      <CloseUp/>
+      if outdoors.setting == :trees {
+        <Scene/>
+        <Controls/>
+        <CloseUp/>
+      } else {
+        <Meadow/>
+        <RaceControls/>
+      }
     </section>
     <div class="notebook">
       <Bench/>

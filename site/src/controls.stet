@@ -1,5 +1,6 @@
 // The buttons below the scene.
 import icons { Icon }
+import ./flight { Setting }
 import ./outdoors { Pace }
 import ./toss { Handful }
 
@@ -24,7 +25,25 @@ pub view Controls() {
     </div>
     <button class="ghost" on.click={outdoors.gust()}><Icon name={icons.wind}/>"Gust"</button>
     <Speeds/>
+    <button id="to-meadow" class="ghost" on.click={leave_for(:meadow, "to-trees")}>
+      <Icon name={icons.flag}/>"Race"
+    </button>
   </div>
+}
+
+pub view RaceControls() {
+  <div class="controls">
+    <Speeds/>
+    <button id="to-trees" class="ghost" on.click={leave_for(:trees, "to-meadow")}>
+      <Icon name={icons.trees}/>"Back to the trees"
+    </button>
+  </div>
+}
+
+// The button that was pressed goes with its scene, so the focus moves to the one that leads back.
+fn leave_for(setting: Setting, way_back: Str) {
+  outdoors.go_to(setting)
+  Window.focus(way_back)
 }
 
 view Speeds() {

@@ -62,6 +62,14 @@ task cancel_on_leaving {
   }
 }
 
+// Nor is one that's released after the trees have gone.
+task cancel_on_changing_scene {
+  restart on outdoors.setting
+
+  cancel()
+  @is_over_hand = false
+}
+
 // A pointer that has left the scene counts as being at its edge.
 fn place_of(event: PointerEvent) -> Flat {
   size = vec2(event.width, event.height)

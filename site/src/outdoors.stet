@@ -1,6 +1,6 @@
-// The state of the scene: what has been thrown, and how time passes there.
+// The state of the outdoors: which scene shows, how time passes there, and what has been thrown.
 import widgets/toasts
-import ./flight { tick_seconds }
+import ./flight { Setting, tick_seconds }
 import ./geometry { Flat }
 import ./hand
 import ./sky { Sky }
@@ -15,33 +15,43 @@ pub table Pace | label: Str  | speed: F64 {
   slower       | "Slower"    | 1.0 / 18.0
 }
 
+// `ticks_owed` is the part of a tick that has passed but hasn't been run.
+data Stopwatch { is_paused: Bool = false, ticks_owed: F64 = 0.0 }
+
+pub var setting = Setting.trees
 pub var sky = Sky()
 pub var handful: Handful = 6
 pub var pace = Pace.slow
-pub var is_paused = false
 
-// The part of a tick that has passed but hasn't been run.
-var ticks_owed = 0.0
+// Each scene has its own, so that it goes on as it was left.
+var stopwatches = [Stopwatch {}; 2]
+pub live is_paused = @stopwatches[Int(@setting)].is_paused
+
+pub fn go_to(chosen: Setting) { @setting = chosen }
 
 pub fn set_handful(count: Handful) { @handful = count }
 
 pub fn set_pace(chosen: Pace) {
   @pace = chosen
-  @is_paused = false
+  play()
 }
 
-pub fn toggle_pause() { @is_paused = not @is_paused }
+pub fn toggle_pause() { @stopwatches[Int(@setting)].is_paused = not @is_paused }
+
+pub fn play() { @stopwatches[Int(@setting)].is_paused = false }
 
 pub fn toss(from: Flat = hand.home, velocity: Flat = hand.lob) {
+  go_to(:trees)
   if not @sky.has_room_for(@handful) { say_air_is_full() }
   @sky.toss(workbench.seed, Throw { from, velocity, count: @handful, luck: @sky.thrown + 1 })
   @sky.rake()
-  @is_paused = false
+  play()
 }
 
 pub fn gust() {
+  if @setting == :meadow { return }
   @sky.gust()
-  @is_paused = false
+  play()
 }
 
 action say_air_is_full() {
@@ -58,9 +68,13 @@ task greet_with_a_toss {
 // Returns false if nothing is moving.
 pub fn pass_time(seconds: F64, fan: Fan?) -> Bool {
   if @is_paused or (fan is none and @sky.is_still()) { return false }
-  @ticks_owed += seconds * @pace.speed / tick_seconds
-  ticks = @ticks_owed.round()
-  @ticks_owed -= ticks
-  for _ in 0..ticks.to_int_clamped() { @sky.tick(fan) }
+  for _ in 0..take_ticks(seconds) { @sky.tick(fan) }
   true
+}
+
+// How many ticks the scene that shows should run, for this much time on the screen.
+pub fn take_ticks(seconds: F64) -> Int {
+  owed = @stopwatches[Int(@setting)].ticks_owed + seconds * @pace.speed / tick_seconds
+  @stopwatches[Int(@setting)].ticks_owed = owed - owed.round()
+  owed.round().to_int_clamped()
 }

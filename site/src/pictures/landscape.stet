@@ -1,4 +1,4 @@
-// The parts of the scene that never move: an autumn dusk, a meadow and the two maples. These are
+// The parts of the scenes that never move: an autumn dusk, a meadow and the two maples. These are
 // drawn in meters, with y up.
 import browser
 import random { Rng }
@@ -24,21 +24,38 @@ data Frame { left: F64, right: F64, bottom: F64, top: F64 }
 
 pub fn draw(pen: Pen) {
   camera = Camera(size_of(pen))
+  frame = draw_distance(pen, camera)
+  draw_canopy(pen, frame)
+  draw_wood(pen, camera)
+  draw_roots(pen)
+  draw_foliage(pen, camera)
+  draw_grass(pen, frame)
+}
+
+// The same dusk, away from the trees. The ground begins a little above `ground`, which is in pixels.
+pub fn draw_open(pen: Pen, ground: F64) {
+  size = size_of(pen)
+  scale = max(max(ground / 2.9, size.x / 9.0), 1.0)
+  origin = vec2(size.x * 0.72 - sun.x * scale, ground + (horizon - 0.1) * scale)
+  frame = draw_distance(pen, Camera { size, scale, origin })
+  draw_clouds(pen, frame)
+  draw_grass(pen, frame)
+  draw_flowers(pen, frame)
+}
+
+// Leaves the pen drawing in meters.
+fn draw_distance(pen: Pen, camera: Camera) -> Frame {
   (start, end) = (camera.place_at(vec2(0.0, 0.0)), camera.place_at(camera.size))
   frame = Frame { left: start.x, right: end.x, bottom: end.y, top: start.y }
   wipe(pen)
-  pen.transform(camera.scale, 0, 0, -camera.scale, camera.origin().x, camera.origin().y)
+  pen.transform(camera.scale, 0, 0, -camera.scale, camera.origin.x, camera.origin.y)
 
   draw_sky(pen, frame)
   draw_hills(pen, frame, 0.66, "#9c5a62")
   draw_hills(pen, frame, 0.52, "#6a4359")
   draw_far_woods(pen, frame)
   draw_meadow(pen, frame)
-  draw_canopy(pen, frame)
-  draw_wood(pen, camera)
-  draw_roots(pen)
-  draw_foliage(pen, camera)
-  draw_grass(pen, frame)
+  frame
 }
 
 fn draw_sky(pen: Pen, frame: Frame) {
@@ -58,6 +75,40 @@ fn draw_sky(pen: Pen, frame: Frame) {
   disc(pen, sun, 1.3)
   pen.fill_style = "#ffdfa8"
   disc(pen, sun, 0.13)
+}
+
+// Each is a bank of streaks that the breeze has drawn out. The lower ones catch more of the sunset.
+fn draw_clouds(pen: Pen, frame: Frame) {
+  var rng = random.new(13)
+  for bank in 0..9 {
+    height = F64(bank) / 8.0
+    middle = vec2(frame.across((F64(bank) * 0.382 + 0.55) % 1.0), 0.95 + height * 1.6)
+    color = "255 {190.0 - height * 50.0} {140.0 + height * 40.0}"
+    for _ in 0..22 {
+      at = middle + vec2(rng.normal() * 0.26, rng.normal() * 0.03)
+      pen.save()
+      pen.transform(0.2 + rng.float() * 0.4, 0.012, 0, 0.012 + rng.float() * 0.03, at.x, at.y)
+      glow = ["rgb({color} / {0.17 - height * 0.12})", "rgb({color} / 0)"]
+      blend(pen, pen.create_radial_gradient(0, 0, 0, 0, 0, 1), glow)
+      disc(pen, vec2(0.0, 0.0), 1.0)
+      pen.restore()
+    }
+  }
+}
+
+// These stand along the meadow's far side, where none can be taken for a seed, and lean downwind.
+fn draw_flowers(pen: Pen, frame: Frame) {
+  var rng = random.new(17)
+  for _ in 0..420 {
+    root = vec2(frame.across(rng.float()), horizon - 0.1 + rng.float() * 0.07)
+    height = 0.04 + rng.float() * rng.float() * 0.16
+    stalk = List.filled_by(5, i => root + vec2(F64(i * i) * 0.025, F64(i) * 0.25) * height)
+    line(pen, stalk, "#262238", 0.006)
+    if rng.chance(0.35) {
+      pen.fill_style = ["#f0b48a", "#e2762f", "#b3352f", "#d8c4e0"][rng.below(4)]
+      disc(pen, stalk[4], 0.005 + rng.float() * 0.006)
+    }
+  }
 }
 
 fn draw_hills(pen: Pen, frame: Frame, height: F64, color: Str) {

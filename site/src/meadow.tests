@@ -1,0 +1,76 @@
+import test_tabs { BrowserTab, css, wait }
+import ./helpers { noted, noted_seconds, open_page, point_in_air, seed_pixel, toss_count }
+import ./presets { Preset }
+import ./sky { flown_for, landed }
+import ./toss
+
+with test_tabs
+
+fn is_in_meadow(tab: BrowserTab) -> Bool {
+  expect tab.count(css("#course, #air")) == 1
+  tab.count(css("#course")) == 1
+}
+
+test "the keyboard goes to the meadow and back" {
+  tab = open_page()
+  tab.press_in("Race", "enter")
+  expect is_in_meadow(tab) and tab.is_focused("Back to the trees")
+  tab.press("enter")
+  expect not is_in_meadow(tab) and tab.is_focused("Race")
+}
+
+test "any way of tossing returns to the trees, and tosses" {
+  tab = open_page()
+  tab.resize(390, 800)
+  tab.click("Race")
+  if each(false, true) { tab.press("t") } else { tab.click("Toss and watch") }
+  expect not is_in_meadow(tab) and toss_count(tab) == 1
+}
+
+test "the trees stand still behind the meadow, feel no gust, and go on from there" {
+  set_time_limit(120s)
+  tab = open_page()
+  for button in ["Real time", "Toss seeds"] { tab.click(button) }
+  wait(1s)
+  tab.click("Pause")
+  seconds = noted_seconds(tab)
+  for button in ["Play", "Race"] { tab.click(button) }
+  tab.press("g")
+  wait(5s)
+  expect noted_seconds(tab) == seconds and tab.count(css(".close-up")) == 0
+
+  for button in ["Back to the trees", "Pause"] { tab.click(button) }
+  wait(300ms)
+  expect_drawn(flown_for(seconds, Preset.maple.design(), 6, 1), tab)
+  tab.click("Play")
+  wait(5s)
+  expect_drawn(landed(Preset.maple.design(), 6, 1), tab)
+}
+
+fn expect_drawn(thrown: toss.Toss, tab: BrowserTab) {
+  expect noted_seconds(tab) == thrown.longest_seconds()
+  for seed in thrown.flights {
+    (x, y) = seed_pixel(tab, seed)
+    expect tab.color_at(css("#air"), x, y).a > 150
+  }
+}
+
+test "each scene has its own Pause" {
+  tab = open_page()
+  for button in ["Pause", "Race"] { tab.click(button) }
+  expect tab.is_visible("Pause")
+  for button in ["Real time", "Back to the trees"] { tab.click(button) }
+  expect tab.is_visible("Play")
+}
+
+test "a fan that's held while leaving the trees isn't still blowing on return" {
+  tab = open_page()
+  tab.click("Real time")
+  point_in_air(tab, 0.2, 1.5)
+  tab.pointer_down()
+  tab.press_in("Race", "enter")
+  tab.pointer_up()
+  tab.press("t")
+  wait(6s)
+  expect_drawn(landed(Preset.maple.design(), 6, 1), tab)
+}

@@ -251,6 +251,27 @@ h1 { margin: 0; font-size: 1.75rem; font-style: italic; line-height: 1.15; }
 .close-up dl { display: block; margin: 0; font-variant-numeric: tabular-nums; }
 .close-up :is(dt, dd) { margin: 0; font-size: inherit; }
 
+/* The meadow */
+
+.picker { flex-basis: 100%; display: flex; flex-wrap: wrap; justify-content: center; gap: 0.3rem; padding-top: 0.3rem; }
+.picker button {
+  display: grid;
+  justify-items: center;
+  justify-content: center;
+  gap: 0;
+  min-width: 3.9rem;
+  padding: 0.1rem 0.25rem 0.2rem;
+  border-radius: 0.5rem;
+  background: #1c2339;
+  color: #c9c5d6;
+  font-size: 0.72rem;
+  white-space: nowrap;
+}
+.picker button:hover { background: #2a3350; }
+.picker button[aria-pressed="true"] { background: #343e5e; box-shadow: inset 0 0 0 2px #ffcf5c; color: white; }
+.picker .thumbnail { width: 3.2rem; }
+.controls > .refusal { color: #ffcf5c; }
+
 .from-bench { display: none; }
 .toasts { --toasts-inset: auto 1rem 6rem auto; }
 

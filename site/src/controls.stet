@@ -1,7 +1,8 @@
 // The buttons below the scene.
 import icons { Icon }
-import ./flight { Setting }
 import ./outdoors { Pace }
+import ./picker { Picker }
+import ./racing
 import ./toss { Handful }
 
 const handfuls: [Handful; 3] = [1, 6, 12]
@@ -25,7 +26,7 @@ pub view Controls() {
     </div>
     <button class="ghost" on.click={outdoors.gust()}><Icon name={icons.wind}/>"Gust"</button>
     <Speeds/>
-    <button id="to-meadow" class="ghost" on.click={leave_for(:meadow, "to-trees")}>
+    <button id="to-meadow" class="ghost" on.click={go_to_meadow()}>
       <Icon name={icons.flag}/>"Race"
     </button>
   </div>
@@ -33,17 +34,26 @@ pub view Controls() {
 
 pub view RaceControls() {
   <div class="controls">
+    <Picker/>
+    <p role="status" class.refusal={racing.refusal is not none}>
+      {racing.refusal?.message else "Pick two to four. Whose seeds will the breeze carry farthest?"}
+    </p>
     <Speeds/>
-    <button id="to-trees" class="ghost" on.click={leave_for(:trees, "to-meadow")}>
+    <button id="to-trees" class="ghost" on.click={go_to_trees()}>
       <Icon name={icons.trees}/>"Back to the trees"
     </button>
   </div>
 }
 
 // The button that was pressed goes with its scene, so the focus moves to the one that leads back.
-fn leave_for(setting: Setting, way_back: Str) {
-  outdoors.go_to(setting)
-  Window.focus(way_back)
+fn go_to_meadow() {
+  racing.enter()
+  Window.focus("to-trees")
+}
+
+fn go_to_trees() {
+  outdoors.go_to(:trees)
+  Window.focus("to-meadow")
 }
 
 view Speeds() {

@@ -71,3 +71,11 @@ pub fn point_in_air(tab: BrowserTab, x: F64, y: F64) {
 }
 
 pub fn toss_count(tab: BrowserTab) -> Int { tab.count(css(".recall")) }
+
+// Whether a thumbnail has wing at a place in millimeters.
+pub fn pictures_wing_at(tab: BrowserTab, picture: Str, x_mm: F64, y_mm: F64) -> Bool {
+  scale = tab.bounding_box(picture).width / 70.0
+  tab.color_at(picture, (8.0 + x_mm) * scale, (16.0 - y_mm) * scale).a > 200
+}
+
+pub fn picked(tab: BrowserTab) -> List<Text> { tab.texts(css(".picker [aria-pressed=true]")) }

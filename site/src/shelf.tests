@@ -1,7 +1,7 @@
 import json
 import random
 import test_tabs { BrowserTab, css, in_row, open_blank_tab, wait }
-import ./helpers { drag_on_sheet, figures, open_page, shows_wing_at }
+import ./helpers { drag_on_sheet, figures, open_page, pictures_wing_at, shows_wing_at }
 import ./design { Design, NutWeight, Rib, Spot, Tip }
 import ./keeping { Kept }
 import ./presets { Preset }
@@ -65,19 +65,13 @@ test "the button reads Kept just while the design is on the shelf, which edits l
   expect keep_button(tab) == "Kept"
 }
 
-// Whether a picture on the shelf has wing at a place in millimeters. The first picture is 1.
-fn pictures_wing_at(tab: BrowserTab, place: Int, x_mm: F64, y_mm: F64) -> Bool {
-  picture = css(".shelf li:nth-child({place}) canvas")
-  scale = tab.bounding_box(picture).width / 70.0
-  tab.color_at(picture, (8.0 + x_mm) * scale, (16.0 - y_mm) * scale).a > 200
-}
-
 test "each design has its own picture, and the newest is first" {
   tab = open_page()
   for button in ["Flake", "Keep", "Dart", "Keep", "Ash"] { tab.click(button) }
   expect shelved(tab) == [240, 15]
-  expect pictures_wing_at(tab, 1, 44.0, 0.0) and not pictures_wing_at(tab, 1, 20.0, 6.0)
-  expect pictures_wing_at(tab, 2, 20.0, 6.0) and not pictures_wing_at(tab, 2, 44.0, 0.0)
+  (dart, flake) = (css(".shelf li:nth-child(1) canvas"), css(".shelf li:nth-child(2) canvas"))
+  expect pictures_wing_at(tab, dart, 44.0, 0.0) and not pictures_wing_at(tab, dart, 20.0, 6.0)
+  expect pictures_wing_at(tab, flake, 20.0, 6.0) and not pictures_wing_at(tab, flake, 44.0, 0.0)
 }
 
 test "a design that the browser won't store isn't shown as kept" {

@@ -1,0 +1,38 @@
+// The row of designs that can be picked for a race.
+import json
+import ./design { Design }
+import ./kept
+import ./picking { Source }
+import ./presets { Preset }
+import ./racing
+import ./thumbnail { Thumbnail }
+import ./workbench
+
+pub view Picker() {
+  <div class="picker" role="group" aria-label="Entrants" tabindex="-1">
+    <Choice source={:workbench} seed={workbench.seed} name="the workbench">"Workbench"</Choice>
+    for preset in Preset.all {
+      <Choice source={:preset(preset)} seed={preset.design()} name={preset.label}>
+        {preset.label}
+      </Choice>
+    }
+    for i, item in kept.all {
+      nut = item.design.nut
+      <Choice source={:kept(item.id)} seed={item.design} name="kept design {i + 1}, {nut} mg">
+        "{nut} mg"
+      </Choice>
+    }
+  </div>
+}
+
+view Choice(source: Source, seed: Design, name: Str, children: view()) {
+  <button
+    class="plain"
+    aria-label="Race {name}"
+    aria-pressed={racing.picks.has(source)}
+    on.click={racing.toggle(source)}
+  >
+    <Thumbnail key={json.encode(seed)} seed={seed}/>
+    children()
+  </button>
+}

@@ -1,0 +1,50 @@
+import test_tabs { css, wait }
+import ./helpers { open_page, picked, pictures_wing_at }
+
+with test_tabs
+
+const too_many = "A race takes four at most. Unpick one to pick another."
+
+test "the first picks depend on what's held when Race is first pressed, and then they stay" {
+  set_time_limit(120s)
+  (held, rival) = each(("Maple", "Ash"), ("Dart", "Maple"))
+  tab = open_page()
+  for button in [held, "Race"] { tab.click(button) }
+  expect picked(tab) == ["Workbench", rival]
+  for button in ["Back to the trees", "Flake", "Race"] { tab.click(button) }
+  expect picked(tab) == ["Workbench", rival]
+}
+
+test "a fifth pick is refused until one is unpicked" {
+  tab = open_page()
+  tab.click("Race")
+  for name in ["Flake", "Dart", "Lace"] { tab.press_in("Race {name}", "space") }
+  expect picked(tab) == ["Workbench", "Ash", "Flake", "Dart"] and tab.is_visible(too_many)
+  for name in ["Ash", "Lace"] { tab.press_in("Race {name}", "enter") }
+  expect picked(tab) == ["Workbench", "Flake", "Dart", "Lace"] and not tab.is_visible(too_many)
+}
+
+test "a pick follows its design along the shelf, and makes room when that's removed in any tab" {
+  set_time_limit(120s)
+  tab = open_page()
+  for button in ["Race", "Keep", "Race kept design 1, 95 mg", "Race Dart", "Flake", "Keep"] {
+    tab.click(button)
+  }
+
+  expect picked(tab) == ["Workbench", "Ash", "Dart", "95 mg"]
+  remover = if each(false, true) { open_page() } else { tab }
+  for button in ["Remove kept design 2, 95 mg", "Remove"] { remover.click(button) }
+  wait(100ms)
+  expect picked(tab) == ["Workbench", "Ash", "Dart"]
+  tab.click("Race Lace")
+  expect picked(tab) == ["Workbench", "Ash", "Dart", "Lace"]
+}
+
+test "the workbench's picture follows its edits" {
+  tab = open_page()
+  tab.click("Race")
+  picture = css(".picker button:first-child canvas")
+  expect not pictures_wing_at(tab, picture, 20.0, 7.0)
+  tab.click("Flake")
+  expect pictures_wing_at(tab, picture, 20.0, 7.0)
+}

@@ -253,6 +253,33 @@ h1 { margin: 0; font-size: 1.75rem; font-style: italic; line-height: 1.15; }
 
 /* The meadow */
 
+.legend {
+  position: absolute;
+  /* overlook.stet keeps the seeds below this. */
+  inset: 0 0 auto;
+  height: 56px;
+  display: flex;
+  align-items: center;
+  justify-content: center;
+  gap: 1.75rem;
+  margin: 0;
+  padding: 0 0.5rem;
+  font-size: 0.85rem;
+}
+.legend li { display: flex; align-items: center; gap: 0.3rem; margin: 0; line-height: 1.15; }
+.legend small { display: block; color: #c9c5d6; white-space: nowrap; }
+
+.tag {
+  flex: none;
+  width: 1.15rem;
+  border-radius: 50%;
+  color: var(--night);
+  font-size: 0.75rem;
+  font-weight: 700;
+  line-height: 1.15rem;
+  text-align: center;
+}
+
 .picker { flex-basis: 100%; display: flex; flex-wrap: wrap; justify-content: center; gap: 0.3rem; padding-top: 0.3rem; }
 .picker button {
   display: grid;
@@ -296,6 +323,11 @@ h1 { margin: 0; font-size: 1.75rem; font-style: italic; line-height: 1.15; }
   main { grid-template: "title" "stage" "notebook" / minmax(0, 1fr); height: auto; }
   .from-bench { display: block; }
   .scene { height: min(118vw, 72svh); }
+  .meadow { height: min(90vw, 60svh); }
+  .legend { justify-content: space-evenly; gap: 0; font-size: 0.72rem; }
+  .legend li { display: grid; grid-template-columns: auto auto; justify-content: start; gap: 0 0.2rem; }
+  .legend .thumbnail { width: 2.6rem; }
+  .legend li > :last-child { grid-column: 1 / -1; }
   .notebook { width: min(36rem, 100%); margin-inline: auto; padding-top: 0.75rem; }
 }
 

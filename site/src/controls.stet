@@ -38,11 +38,24 @@ pub view RaceControls() {
     <p role="status" class.refusal={racing.refusal is not none}>
       {racing.refusal?.message else "Pick two to four. Whose seeds will the breeze carry farthest?"}
     </p>
+    <div class="row">
+      <button class="primary toss" on.click={start_and_watch()}>"Start"</button>
+      // Unlike a disabled button, this keeps the focus when the race ends.
+      <button class="ghost" aria-disabled={not racing.is_running} on.click={racing.finish()}>
+        <Icon name={icons.skip_forward}/>"Finish"
+      </button>
+    </div>
     <Speeds/>
     <button id="to-trees" class="ghost" on.click={go_to_trees()}>
       <Icon name={icons.trees}/>"Back to the trees"
     </button>
   </div>
+}
+
+// On a phone, the meadow may have been scrolled out of sight.
+fn start_and_watch() {
+  racing.start()
+  if racing.refusal is none { Window.scroll_into_view("course") }
 }
 
 // The button that was pressed goes with its scene, so the focus moves to the one that leads back.

@@ -79,3 +79,13 @@ pub fn pictures_wing_at(tab: BrowserTab, picture: Str, x_mm: F64, y_mm: F64) -> 
 }
 
 pub fn picked(tab: BrowserTab) -> List<Text> { tab.texts(css(".picker [aria-pressed=true]")) }
+
+// The names are as in "Race the workbench" and "Race Maple".
+pub fn pick_only(tab: BrowserTab, names: [Str]) {
+  for n in 1..=tab.count(css(".picker button")) {
+    button = css(".picker button:nth-child({n})")
+    if tab.attribute(button, "aria-pressed") == "true" { tab.click(button) }
+  }
+
+  for name in names { tab.click("Race {name}") }
+}

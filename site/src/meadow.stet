@@ -3,7 +3,15 @@ import browser
 import ./overlook { Overlook }
 import ./pictures/landscape
 import ./pictures/pen { Pen, fit, size_of, wipe }
+import ./pictures/runners { Tag }
+import ./pictures/seed { Sprites }
 import ./pictures/track
+import ./racing
+import ./scene { longest_frame }
+import ./thumbnail { Thumbnail }
+
+// All that can change the picture while time stands still.
+live looks = (racing.races_started, racing.is_running)
 
 pub view Meadow() {
   <div class="scene meadow">
@@ -14,7 +22,28 @@ pub view Meadow() {
       aria-label="A meadow, with a ruler in meters"
       on.mount={await animate(element)}
     ></canvas>
+    <Legend key={racing.races_started}/>
   </div>
+}
+
+view Legend() {
+  live entries = racing.latest?.entries() else []
+
+  if not @entries.is_empty() {
+    <ul class="legend" aria-label="In this race">
+      for lane, entry in @entries key lane {
+        <li>
+          <LaneTag lane={lane}/>
+          <Thumbnail seed={entry.design}/>
+          <span>"{entry.name} " <small>"{entry.design.nut} mg"</small></span>
+        </li>
+      }
+    </ul>
+  }
+}
+
+pub view LaneTag(lane: Int) {
+  <span class="tag" style.background-color={Tag.all[lane].color}>{Tag.all[lane].letter}</span>
 }
 
 fn keep_landscape_drawn(canvas: HTMLCanvasElement) {
@@ -27,13 +56,21 @@ fn keep_landscape_drawn(canvas: HTMLCanvasElement) {
 
 fn animate(canvas: HTMLCanvasElement) {
   pen = canvas.get_context("2d") else return
+  var sprites = Sprites(), drawn = @looks
+  var last_frame = await Window.next_frame()
   loop {
-    if fit(pen) { draw(pen) }
-    _ = await Window.next_frame()
+    now = await Window.next_frame()
+    is_moving = racing.pass_time(min(now - last_frame, longest_frame) / 1000.0)
+    last_frame = now
+    if fit(pen) or is_moving or drawn != @looks { draw(pen, edit sprites) }
+    drawn = @looks
   }
 }
 
-fn draw(pen: Pen) {
+fn draw(pen: Pen, edit sprites: Sprites) {
   wipe(pen)
-  track.draw(pen, Overlook(size_of(pen), []))
+  race = racing.latest else return track.draw(pen, Overlook(size_of(pen), []))
+  view = Overlook(size_of(pen), race.lanes)
+  track.draw(pen, view)
+  runners.draw(pen, view, race, edit sprites)
 }

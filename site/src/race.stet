@@ -27,6 +27,10 @@ fn without_twins(entries: [Entry]) -> List<Entry> {
   field
 }
 
+pub fn Race.entries(self) -> List<Entry> {
+  @lanes.map(lane => Entry { name: lane.name, design: lane.entrant.body.design })
+}
+
 pub fn Race.tick(edit self) {
   for edit lane in @lanes { lane.entrant.tick() }
 }

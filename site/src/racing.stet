@@ -3,10 +3,12 @@ import ./kept
 import ./outdoors
 import ./picking { Candidate, Picks, Source }
 import ./presets { Preset }
+import ./race { Race }
 import ./workbench
 
 pub table Refusal | message: Str {
   too_many        | "A race takes four at most. Unpick one to pick another."
+  too_few         | "A race needs two different designs. Pick another, or edit yours."
 }
 
 // This is none until the meadow is first seen.
@@ -15,7 +17,11 @@ var chosen: Picks? = none
 // Why the last press did nothing.
 pub var refusal: Refusal? = none
 
-pub live candidates = [Candidate { source: :workbench, design: workbench.seed }]
+pub var latest: Race? = none
+pub var races_started = 0
+pub live is_running = (@latest?.airborne_count() else 0) > 0
+
+live candidates = [Candidate { source: :workbench, design: workbench.seed }]
   + Preset.all.map(preset => Candidate { source: :preset(preset), design: preset.design() })
   + kept.all.map(item => Candidate { source: :kept(item.id), design: item.design })
 
@@ -31,4 +37,33 @@ pub fn toggle(source: Source) {
   next = picking.toggled(@picks, source)
   @refusal = if next is none { :too_many } else { none }
   if next is not none { @chosen = next }
+}
+
+pub fn start() {
+  @latest = Race(picking.entries_of(@picks, @candidates)) catch _ {
+    @refusal = :too_few
+    return
+  }
+
+  @races_started += 1
+  @refusal = none
+  outdoors.play()
+}
+
+// Returns false if nothing is moving.
+pub fn pass_time(seconds: F64) -> Bool {
+  if outdoors.is_paused or (@latest?.is_still() else true) { return false }
+  ticks = outdoors.take_ticks(seconds)
+  if edit @latest is some(race) {
+    for _ in 0..ticks { race.tick() }
+  }
+
+  true
+}
+
+pub fn finish() {
+  if not @is_running { return }
+  if edit @latest is some(race) {
+    while not race.is_still() { race.tick() }
+  }
 }

@@ -4,6 +4,7 @@ import math { tau }
 import vectors { vec2, vec3 }
 import extra/space
 import ../arrowheads { arrowheads_of }
+import ../body { Body }
 import ../camera { Camera }
 import ../flight { Flight, bending_ticks, ribbon_marks }
 import ../geometry { Flat, Matrix }
@@ -51,11 +52,11 @@ pub fn draw_ribbon(pen: Pen, camera: Camera, flight: Flight, crowd: Int) {
   pen.global_alpha = 1
 }
 
-pub fn draw_seeds(pen: Pen, camera: Camera, toss: Toss, sprite: HTMLCanvasElement) {
-  for flight in toss.flights {
+pub fn draw_seeds(pen: Pen, camera: Camera, body: Body, flights: [Flight], sprite: HTMLCanvasElement) {
+  for flight in flights {
     at = camera.project(flight.motion.position)
     axes = if flight.has_landed { laid_flat(flight.motion.axes) } else { flight.motion.axes }
-    seed.draw_turned(pen, toss.body, sprite, axes, at, camera.scale * magnification)
+    seed.draw_turned(pen, body, sprite, axes, at, camera.scale * magnification)
     draw_knock(pen, camera, flight)
   }
 }

@@ -1,0 +1,51 @@
+// Draws a race's seeds, with their ribbons and the tags that say whose they are.
+import browser
+import vectors { vec2 }
+import ../geometry { Flat }
+import ../overlook { Overlook }
+import ../race { Race }
+import ./flights
+import ./pen { Pen, disc }
+import ./seed { Sprites }
+
+// There's one for each lane, in order. None has a ribbon's color.
+pub table Tag | letter: Str | color: Literal {
+  a           | "A"         | "#9be8a8"
+  b           | "B"         | "#f4ecdf"
+  c           | "C"         | "#b9a2ff"
+  d           | "D"         | "#ff8a5c"
+}
+
+pub fn draw(pen: Pen, view: Overlook, race: Race, edit sprites: Sprites) {
+  crowd = race.airborne_count()
+  for i, lane in race.lanes {
+    draw_tag(pen, Tag.all[i], vec2(14.0, view.camera(i).origin.y), 9.0)
+    for flight in lane.entrant.flights { flights.draw_ribbon(pen, view.camera(i), flight, crowd) }
+  }
+
+  // The tags go beneath all the seeds, so that a crowd of them hides none.
+  radius = (view.scale * 0.06).clamp(5.0, 7.0)
+  for i, lane in race.lanes {
+    for flight in lane.entrant.flights {
+      at = view.camera(i).project(flight.motion.position)
+      draw_tag(pen, Tag.all[i], at - vec2(0.0, radius + 3.0), radius)
+    }
+  }
+
+  for i, lane in race.lanes {
+    body = lane.entrant.body
+    flights.draw_seeds(pen, view.camera(i), body, lane.entrant.flights, sprites.of(body))
+  }
+}
+
+fn draw_tag(pen: Pen, tag: Tag, at: Flat, radius: F64) {
+  pen.fill_style = tag.color
+  disc(pen, at, radius)
+  pen.stroke_style = "#141a2b99"
+  pen.line_width = 1
+  pen.stroke()
+  pen.font = "700 {(radius * 1.4).round()}px system-ui, sans-serif"
+  pen.text_align = :center
+  pen.fill_style = "#141a2b"
+  pen.fill_text(tag.letter, at.x, at.y + radius * 0.5)
+}

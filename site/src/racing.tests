@@ -1,0 +1,131 @@
+import test_tabs { BrowserTab, TestColor, css, wait }
+import vectors { vec2 }
+import ./helpers { open_page, pick_only, picked, toss_count }
+import ./overlook { Overlook }
+import ./race { race_of }
+
+with test_tabs
+
+const too_few = "A race needs two different designs. Pick another, or edit yours."
+
+fn legend(tab: BrowserTab) -> List<Text> { tab.texts(css(".legend li > span:last-child")) }
+
+fn can_finish(tab: BrowserTab) -> Bool { tab.attribute("Finish", "aria-disabled") != "true" }
+
+fn flown(presets: [Preset], ticks: Int) -> Race {
+  var race = race_of(presets.map(preset => preset.design()))
+  for _ in 0..ticks { race.tick() }
+  race
+}
+
+fn overlook_in(tab: BrowserTab, race: Race) -> Overlook {
+  box = tab.bounding_box(css("#course"))
+  Overlook(vec2(box.width.round(), box.height.round()), race.lanes)
+}
+
+// Just above each seed is its tag, which unlike a ribbon is solid.
+fn expect_drawn(race: Race, tab: BrowserTab) {
+  view = overlook_in(tab, race)
+  for i, lane in race.lanes {
+    for flight in lane.entrant.flights {
+      at = view.camera(i).project(flight.motion.position)
+      expect tab.color_at(css("#course"), at.x, at.y - 8.0).a == 255
+    }
+  }
+}
+
+test "all 48 seeds are drawn in view, in the air and on the ground, and the notes stay empty" {
+  set_time_limit(180s)
+  tab = open_page()
+  tab.resize(each(1366, 360), 800)
+  for button in ["Race", "Race Flake", "Race Dart", "Real time"] { tab.click(button) }
+  wait(200ms)
+  tab.click("Start")
+  expect legend(tab) == ["Maple 95 mg", "Ash 100 mg", "Flake 15 mg", "Dart 240 mg"]
+  for seconds in 1..=6 {
+    wait(1s)
+    expect_drawn(flown(Preset.all[..4], seconds * 1080), tab)
+  }
+
+  expect not can_finish(tab) and toss_count(tab) == 0
+}
+
+fn is_near(found: TestColor, r: Int, g: Int, b: Int) -> Bool {
+  (found.r - r).abs() + (found.g - g).abs() + (found.b - b).abs() < 20
+}
+
+test "a seed's tag has its lane's color, and its ribbon has its label's" {
+  set_time_limit(120s)
+  tab = open_page()
+  tab.resize(1366, 800)
+  for button in ["Race", "Real time"] { tab.click(button) }
+  pick_only(tab, ["Maple", "Flake"])
+  wait(200ms)
+  tab.click("Start")
+  wait(2s)
+  race = flown([Preset.maple, Preset.flake], 2160)
+  view = overlook_in(tab, race)
+  for i, (tag, ribbon) in [((155, 232, 168), (255, 207, 92)), ((244, 236, 223), (255, 143, 192))] {
+    aloft = race.lanes[i].entrant.flights.filter(flight => not flight.has_landed)
+    colors_at = aloft.map(flight => {
+      mark = flight.ribbon[flight.ribbon.size - 40]
+      [
+        view.camera(i).project(flight.motion.position) - vec2(5.0, 10.0),
+        view.camera(i).project((mark.inner + mark.outer) / 2.0),
+      ].map(at => tab.color_at(css("#course"), at.x, at.y))
+    })
+
+    expect colors_at.count(colors => is_near(colors[0], tag.0, tag.1, tag.2)) >= 4
+    expect colors_at.count(colors => is_near(colors[1], ribbon.0, ribbon.1, ribbon.2)) >= 4
+  }
+}
+
+test "a race goes at the chosen speed, stands still while paused or hidden, and Finish ends it" {
+  set_time_limit(180s)
+  tab = open_page()
+  for button in ["Race", "Pause"] { tab.click(button) }
+  wait(200ms)
+  tab.click("Start")
+  wait(3s)
+  tab.click("Pause")
+  wait(2s)
+  presets = [Preset.maple, Preset.ash]
+  expect_drawn(flown(presets, 1080), tab)
+
+  for button in ["Play", "Back to the trees", "Toss seeds"] { tab.click(button) }
+  wait(3s)
+  for button in ["Race", "Pause"] { tab.click(button) }
+  tab.press("g")
+  wait(300ms)
+  expect_drawn(flown(presets, 1080), tab)
+
+  tab.click("Finish")
+  wait(200ms)
+  expect not can_finish(tab)
+  expect_drawn(flown(presets, 6000), tab)
+}
+
+test "Start refuses fewer than two different designs, and leaves a paused race as it is" {
+  set_time_limit(120s)
+  tab = open_page()
+  for button in ["Race", "Start", "Pause"] { tab.click(button) }
+  for names in [["the workbench", "Maple"], ["Dart"], List<Text>()] {
+    pick_only(tab, names)
+    expect not tab.is_visible(too_few)
+    tab.click("Start")
+    expect tab.is_visible(too_few) and picked(tab).size == names.size
+    expect legend(tab) == ["Maple 95 mg", "Ash 100 mg"]
+      and can_finish(tab)
+      and tab.is_visible("Play")
+  }
+}
+
+test "a race uses none of the air's places, and takes no toss number" {
+  set_time_limit(120s)
+  tab = open_page()
+  for button in ["12 seeds", "Race", "Race Flake", "Race Dart", "Start"] { tab.click(button) }
+  for _ in 0..4 { tab.press("t") }
+  expect tab.texts(css(".recall > span")) == ["4", "3", "2", "1"]
+  for button in ["Race", "Race Flake", "Start"] { tab.click(button) }
+  expect legend(tab) == ["Maple 95 mg", "Ash 100 mg", "Dart 240 mg"]
+}

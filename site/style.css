@@ -280,6 +280,33 @@ h1 { margin: 0; font-size: 1.75rem; font-style: italic; line-height: 1.15; }
   text-align: center;
 }
 
+.results {
+  --row-background: transparent;
+  --border: #ffffff1f;
+  grid-area: scene;
+  place-self: start center;
+  z-index: 1;
+  width: min(44rem, 100% - 1.5rem);
+  /* This stops short of the lanes of overlook.stet, and of the tags that stand above them. */
+  max-height: calc(100% - 30px - min(30%, 150px) - 20px - 0.75rem);
+  margin-top: 0.75rem;
+  padding: 0 0.5rem;
+  border: 1px solid #ffffff1f;
+  border-radius: 0.75rem;
+  background: #111730e6;
+  font-size: 0.85rem;
+  font-variant-numeric: tabular-nums;
+}
+.results :is(th, td) { height: auto; padding: 0.3rem 0.4rem; white-space: nowrap; }
+.results tbody tr:hover { --row-background: #ffffff0d; }
+.results th { background: #111730; }
+.results tr:last-child td { border-bottom: 0; }
+.results strong { font: 600 1.1rem var(--font-heading); }
+.results small { color: #c9c5d6; }
+.results .count { min-width: 2.7rem; color: var(--night); }
+.results .count.zero { color: #c9c5d6; }
+.entrant { display: flex; align-items: center; gap: 0.4rem; min-height: 0; padding: 0; white-space: nowrap; }
+
 .picker { flex-basis: 100%; display: flex; flex-wrap: wrap; justify-content: center; gap: 0.3rem; padding-top: 0.3rem; }
 .picker button {
   display: grid;
@@ -323,6 +350,8 @@ h1 { margin: 0; font-size: 1.75rem; font-style: italic; line-height: 1.15; }
   main { grid-template: "title" "stage" "notebook" / minmax(0, 1fr); height: auto; }
   .from-bench { display: block; }
   .scene { height: min(118vw, 72svh); }
+  .stage:has(.results) { grid-template: "scene" "results" "controls" / minmax(0, 1fr); }
+  .results { grid-area: results; max-height: none; margin: 0 0 0.4rem; }
   .meadow { height: min(90vw, 60svh); }
   .legend { justify-content: space-evenly; gap: 0; font-size: 0.72rem; }
   .legend li { display: grid; grid-template-columns: auto auto; justify-content: start; gap: 0 0.2rem; }
@@ -331,10 +360,28 @@ h1 { margin: 0; font-size: 1.75rem; font-style: italic; line-height: 1.15; }
   .notebook { width: min(36rem, 100%); margin-inline: auto; padding-top: 0.75rem; }
 }
 
+/* The results take the place of the names, except where they lie below the scene. */
+@media (width > 54rem) and (height > 30rem) {
+  .stage:has(.results) .legend { display: none; }
+}
+
+/* Where the scene is narrow, a result takes two lines. */
+@media (max-width: 40rem), (54rem < width <= 66rem) {
+  .results { width: calc(100% - 0.5rem); padding: 0 0.15rem; font-size: 0.7rem; }
+  .results :is(th, td) { padding-inline: 0.12rem; font-size: inherit; }
+  .results strong { font-size: 0.95rem; }
+  .results small { display: block; font-size: inherit; }
+  .results .count { min-width: 2.1rem; }
+  .entrant { display: grid; grid-template-columns: auto auto; justify-content: start; gap: 0 0.2rem; text-align: start; }
+  .entrant .thumbnail { width: 2.6rem; }
+  .entrant > :last-child { grid-column: 1 / -1; line-height: 1.15; }
+}
+
 /* A touch screen's controls are larger, so these make room for them. */
 @media (pointer: coarse), (max-width: 54rem) {
   .shelf ul { grid-template-columns: repeat(auto-fill, minmax(6.25rem, 1fr)); }
   .shelf li { grid-template-columns: 1fr auto; }
+  .entrant { min-height: 2.5rem; }
   .remove { position: static; width: 2.5rem; height: auto; }
 }
 

@@ -14,6 +14,7 @@ import ./notes { Notes }
 import ./close_up { CloseUp }
 import ./controls { Controls, RaceControls }
 import ./outdoors
+import ./results { Results }
 import ./scene { Scene }
 import ./shelf { Shelf }
 
@@ -37,6 +38,7 @@ view Page() {
         <CloseUp/>
       } else {
         <Meadow/>
+        <Results/>
         <RaceControls/>
       }
     </section>

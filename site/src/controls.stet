@@ -1,5 +1,6 @@
 // The buttons below the scene.
 import icons { Icon }
+import ./entrant { meters_text }
 import ./outdoors { Pace }
 import ./picker { Picker }
 import ./racing
@@ -35,9 +36,7 @@ pub view Controls() {
 pub view RaceControls() {
   <div class="controls">
     <Picker/>
-    <p role="status" class.refusal={racing.refusal is not none}>
-      {racing.refusal?.message else "Pick two to four. Whose seeds will the breeze carry farthest?"}
-    </p>
+    <p role="status" class.refusal={racing.refusal is not none}>{race_status()}</p>
     <div class="row">
       <button class="primary toss" on.click={start_and_watch()}>"Start"</button>
       // Unlike a disabled button, this keeps the focus when the race ends.
@@ -50,6 +49,15 @@ pub view RaceControls() {
       <Icon name={icons.trees}/>"Back to the trees"
     </button>
   </div>
+}
+
+fn race_status() -> Text {
+  if racing.refusal is some(refusal) { return refusal.message }
+  if racing.is_running { return "A breeze of 2 m/s carries twelve seeds of each." }
+  rows = racing.results else return "Pick two to four designs to race."
+  distance = meters_text(rows[0].finisher.figures.distance)
+  if rows[1].place == 1 { return "It’s a tie, at {distance} m." }
+  "{rows[0].finisher.name} wins, at {distance} m."
 }
 
 // On a phone, the meadow may have been scrolled out of sight.

@@ -89,3 +89,16 @@ pub fn pick_only(tab: BrowserTab, names: [Str]) {
 
   for name in names { tab.click("Race {name}") }
 }
+
+// Each row of a race's results, as its cells' texts. The lane's letter is left out.
+pub fn result_rows(tab: BrowserTab) -> List<Text> {
+  List.filled_by(tab.count(css(".results .entrant")), i => {
+    cells = ":is(td:not(:has(.entrant)), .entrant > :last-child)"
+    tab.texts(css(".results tbody tr:nth-child({i + 1}) {cells}")).join(" | ")
+  })
+}
+
+pub fn race_to_the_end(tab: BrowserTab, names: [Str]) {
+  pick_only(tab, names)
+  for button in ["Start", "Finish"] { tab.click(button) }
+}

@@ -1,5 +1,5 @@
 import test_tabs { BrowserTab, css, wait }
-import ./helpers { noted, noted_seconds, open_page, point_in_air, seed_pixel, toss_count }
+import ./helpers { noted_seconds, open_page, point_in_air, result_rows, seed_pixel, toss_count }
 import ./presets { Preset }
 import ./sky { flown_for, landed }
 import ./toss
@@ -27,17 +27,18 @@ test "any way of tossing returns to the trees, and tosses" {
   expect not is_in_meadow(tab) and toss_count(tab) == 1
 }
 
-test "the trees stand still behind the meadow, feel no gust, and go on from there" {
+test "the trees stand still through a race, feel no gust, and go on from there" {
   set_time_limit(120s)
   tab = open_page()
   for button in ["Real time", "Toss seeds"] { tab.click(button) }
   wait(1s)
   tab.click("Pause")
   seconds = noted_seconds(tab)
-  for button in ["Play", "Race"] { tab.click(button) }
+  for button in ["Play", "Race", "Start"] { tab.click(button) }
   tab.press("g")
   wait(5s)
-  expect noted_seconds(tab) == seconds and tab.count(css(".close-up")) == 0
+  rows = result_rows(tab)
+  expect rows.size == 2 and noted_seconds(tab) == seconds and tab.count(css(".close-up")) == 0
 
   for button in ["Back to the trees", "Pause"] { tab.click(button) }
   wait(300ms)
@@ -45,6 +46,11 @@ test "the trees stand still behind the meadow, feel no gust, and go on from ther
   tab.click("Play")
   wait(5s)
   expect_drawn(landed(Preset.maple.design(), 6, 1), tab)
+
+  tab.click("Race")
+  expect result_rows(tab) == rows
+  tab.press("t")
+  expect not is_in_meadow(tab) and tab.texts(css(".recall > span")) == ["2", "1"]
 }
 
 fn expect_drawn(thrown: toss.Toss, tab: BrowserTab) {

@@ -19,7 +19,8 @@ pub var refusal: Refusal? = none
 
 pub var latest: Race? = none
 pub var races_started = 0
-pub live is_running = (@latest?.airborne_count() else 0) > 0
+pub live results = @latest?.results()
+pub live is_running = @latest is not none and @results is none
 
 live candidates = [Candidate { source: :workbench, design: workbench.seed }]
   + Preset.all.map(preset => Candidate { source: :preset(preset), design: preset.design() })

@@ -74,7 +74,10 @@ fn draw(pen: Pen, edit sprites: Sprites, time: F64) {
     for flight in toss.flights { flights.draw_ribbon(pen, camera, flight, crowd) }
   }
 
-  for toss in tosses { flights.draw_seeds(pen, camera, toss.body, toss.flights, sprites.of(toss.body)) }
+  for toss in tosses {
+    flights.draw_seeds(pen, camera, toss.body, toss.flights, sprites.of(toss.body))
+  }
+
   if tosses.last() is some(latest) { flights.draw_labels(pen, camera, latest) }
   tools.draw_wind(pen, camera, outdoors.sky.wind)
   if gesture.fan is some(fan) { tools.draw_fan(pen, camera, fan, time) }

@@ -167,7 +167,7 @@ test "the design that was asked about is removed, though another tab has moved i
 }
 
 // Stores a design as another tab would, before this one has heard of it.
-fn keep_unheard(tab: BrowserTab, nut: NutWeight) {
+pub fn keep_unheard(tab: BrowserTab, nut: NutWeight) {
   kept = Kept { id: "{nut}", number: nut, design: Design { ..Preset.maple.design(), nut } }
   tab.store(:unsent, "shelf/{nut}", json.encode(kept), is_heard: false)
 }

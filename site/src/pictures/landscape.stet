@@ -32,7 +32,8 @@ pub fn draw(pen: Pen) {
   draw_grass(pen, frame)
 }
 
-// The same dusk, away from the trees. The ground begins a little above `ground`, which is in pixels.
+// The same dusk, away from the trees. The ground begins a little above `ground`, which is in
+// pixels.
 pub fn draw_open(pen: Pen, ground: F64) {
   size = size_of(pen)
   scale = max(max(ground / 2.9, size.x / 9.0), 1.0)

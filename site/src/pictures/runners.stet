@@ -5,7 +5,7 @@ import ../geometry { Flat }
 import ../overlook { Overlook }
 import ../race { Race }
 import ./flights
-import ./pen { Pen, disc }
+import ./pen { Pen, disc, line, path }
 import ./seed { Sprites }
 
 // There's one for each lane, in order. None has a ribbon's color.
@@ -23,6 +23,10 @@ pub fn draw(pen: Pen, view: Overlook, race: Race, edit sprites: Sprites) {
     for flight in lane.entrant.flights { flights.draw_ribbon(pen, view.camera(i), flight, crowd) }
   }
 
+  for row in race.results() else [] {
+    draw_flag(pen, view, row.finisher.lane, F64(row.finisher.figures.distance) / 100.0)
+  }
+
   // The tags go beneath all the seeds, so that a crowd of them hides none.
   radius = (view.scale * 0.06).clamp(5.0, 7.0)
   for i, lane in race.lanes {
@@ -36,6 +40,17 @@ pub fn draw(pen: Pen, view: Overlook, race: Race, edit sprites: Sprites) {
     body = lane.entrant.body
     flights.draw_seeds(pen, view.camera(i), body, lane.entrant.flights, sprites.of(body))
   }
+}
+
+// It stands at an entrant's distance, and flies downwind.
+fn draw_flag(pen: Pen, view: Overlook, lane: Int, meters: F64) {
+  middle = view.camera(lane).origin + vec2(meters * view.scale, 0.0)
+  half = min(view.lane_height() * 0.45, 20.0)
+  top = middle - vec2(0.0, half)
+  line(pen, [top, middle + vec2(0.0, half)], Tag.all[lane].color, 2.0)
+  path(pen, [top, top + vec2(0.9, 0.3) * half, top + vec2(0.0, 0.6) * half])
+  pen.fill_style = Tag.all[lane].color
+  pen.fill()
 }
 
 fn draw_tag(pen: Pen, tag: Tag, at: Flat, radius: F64) {

@@ -33,7 +33,10 @@ fn draw_ruler(pen: Pen, view: Overlook) {
     x = view.line + F64(halves) / 2.0 * view.scale
     is_whole = halves % 2 == 0
     line(pen, [vec2(x, y), vec2(x, y + if is_whole { 7.0 } else { 3.0 })], chalk, 1.5)
-    if is_whole { line(pen, [vec2(x, far_edge(view.size)), vec2(x, y)], "#f4ecdf1c", 1.0) }
+    if is_whole {
+      line(pen, [vec2(x, far_edge(view.size)), vec2(x, y)], "#f4ecdf1c", 1.0)
+    }
+
     if halves % (2 * numbered) == 0 and x < view.size.x - 14.0 {
       pen.fill_text("{halves / 2} m", x, y + 21.0)
     }

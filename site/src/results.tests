@@ -1,0 +1,190 @@
+import test_tabs { BrowserTab, css, open_blank_tab, wait }
+import vectors { vec2 }
+import ./entrant { bare_nut }
+import ./helpers {
+  drag_on_sheet, figures, open_page, pick_only, picked, pictures_wing_at, race_to_the_end,
+  result_rows, toss_count,
+}
+import ./overlook
+import ./shelf { keep_unheard }
+
+with test_tabs
+
+// Each row lacks only its place. entrant.tests checks these figures by other means.
+const maple = "Maple 95 mg | 7.17 m 0.67 to 7.91 m | 3.7 s | 91% | 7% | 2%"
+const ash = "Ash 100 mg | 5.47 m 0.57 to 7.08 m | 3.0 s | 87% | 8% | 5%"
+const flake = "Flake 15 mg | 4.62 m 1.26 to 5.52 m | 2.5 s | 12% | 85% | 3%"
+const dart = "Dart 240 mg | 0.56 m 0.35 to 1.12 m | 0.9 s | 7% | 34% | 59%"
+pub const heavy_maple = "150 mg | 5.64 m 0.54 to 6.42 m | 3.0 s | 90% | 8% | 2%"
+
+test "the results come once all have landed, with the farthest first" {
+  set_time_limit(120s)
+  tab = open_page()
+  tab.click("Race")
+  expect picked(tab) == ["Workbench", "Ash"]
+  for button in ["Race Dart", "Race Flake", "Real time", "Start"] { tab.click(button) }
+  wait(3500ms)
+  expect result_rows(tab).is_empty()
+  wait(1500ms)
+  expect result_rows(tab) == ["1 | {maple}", "2 | {ash}", "3 | {flake}", "4 | {dart}"]
+  expect tab.texts(css(".results .tag")) == ["A", "B", "D", "C"]
+  expect tab.is_visible("Maple wins, at 7.17 m.") and toss_count(tab) == 0
+  (third, fourth) = (css(".results tr:nth-child(3) canvas"), css(".results tr:nth-child(4) canvas"))
+  expect pictures_wing_at(tab, third, 20.0, 6.0) and not pictures_wing_at(tab, fourth, 20.0, 6.0)
+}
+
+test "four bare nuts all dive, and the two that read the same share second place" {
+  set_time_limit(120s)
+  tab = open_page()
+  tab.type("Nut", "5")
+  tab.click("Nibble")
+  for hole in bare_nut(5).holes {
+    at = (F64(hole.x) / 10.0, F64(hole.y) / 10.0)
+    drag_on_sheet(tab, at, at)
+  }
+
+  expect figures(tab)[1] == "0 mm²"
+  for nut in ["5", "96", "99", "150"] {
+    tab.type("Nut", nut)
+    tab.click("Keep")
+  }
+
+  tab.click("Race")
+  race_to_the_end(tab, [
+    "kept design 1, 150 mg",
+    "kept design 3, 96 mg",
+    "kept design 2, 99 mg",
+    "kept design 4, 5 mg",
+  ])
+  expect result_rows(tab) == [
+    "1 | Kept 5 mg | 0.91 m 0.91 to 0.91 m | 1.0 s | 0% | 0% | 100%",
+    "2 | Kept 99 mg | 0.37 m 0.37 to 0.37 m | 0.9 s | 0% | 0% | 100%",
+    "2 | Kept 96 mg | 0.37 m 0.37 to 0.37 m | 0.9 s | 0% | 0% | 100%",
+    "4 | Kept 150 mg | 0.32 m 0.32 to 0.32 m | 0.9 s | 0% | 0% | 100%",
+  ]
+
+  race_to_the_end(tab, ["kept design 3, 96 mg", "kept design 2, 99 mg"])
+  expect tab.is_visible("It’s a tie, at 0.37 m.")
+}
+
+test "the figures owe nothing to tosses, gusts, rivals, the speed, pauses, Finish or the screen" {
+  set_time_limit(180s)
+  tab = open_page()
+  for button in ["Toss seeds", "Toss seeds", "Toss seeds", "Gust", "Race", "Slower"] {
+    tab.click(button)
+  }
+
+  pick_only(tab, ["Dart", "the workbench"])
+  tab.click("Start")
+  wait(1s)
+  tab.press("g")
+  for button in ["Pause", "Finish"] { tab.click(button) }
+  expect result_rows(tab) == ["1 | {maple}", "2 | {dart}"]
+
+  tab.resize(360, 740)
+  tab.reload()
+  tab.set_frame_rate(7)
+  for button in ["Race", "Real time"] { tab.click(button) }
+  expect result_rows(tab).is_empty()
+  for button in ["Race Ash", "Race Dart", "Start"] { tab.click(button) }
+  wait(7s)
+  expect result_rows(tab) == ["1 | {maple}", "2 | {dart}"]
+}
+
+test "a race keeps the design that it started with, and its picture edits a copy in one step" {
+  set_time_limit(120s)
+  tab = open_page()
+  for button in ["Race", "Real time", "Race Ash", "Race Maple", "Start"] { tab.click(button) }
+  expect tab.is_visible("A race needs two different designs. Pick another, or edit yours.")
+  tab.type("Nut", "150")
+  tab.click("Start")
+  wait(1s)
+  tab.click("Ash")
+  wait(4s)
+  rows = ["1 | {maple}", "2 | Workbench {heavy_maple}"]
+  expect result_rows(tab) == rows
+
+  tab.press_in("Edit a copy of A, Workbench, 150 mg", "enter")
+  expect tab.value("Nut") == "150" and figures(tab)[1] == "525 mm²"
+  tab.click("Undo")
+  expect tab.texts(css(".presets [aria-pressed=true]")) == ["Ash"] and result_rows(tab) == rows
+
+  for button in ["Dart", "Start"] { tab.click(button) }
+  expect result_rows(tab).is_empty()
+  tab.click("Finish")
+  expect result_rows(tab) == ["1 | {maple}", "2 | {dart}"]
+}
+
+test "the results outlast a refused start and a visit to the trees" {
+  set_time_limit(120s)
+  tab = open_page()
+  for button in ["Race", "Start", "Finish", "Ash", "Start", "Back to the trees", "Toss seeds"] {
+    tab.click(button)
+  }
+
+  wait(1s)
+  tab.click("Race")
+  expect result_rows(tab) == ["1 | {maple}", "2 | {ash}"]
+}
+
+// Its shelf is full, and four designs have raced.
+fn crowded_meadow(width: Int, height: Int, has_touch_screen: Bool) -> BrowserTab {
+  tab = open_blank_tab()
+  if has_touch_screen { tab.add_touch_screen() }
+  tab.resize(width, height)
+  tab.set_reduced_motion(true)
+  tab.visit("/")
+  for nut in 239..=249 { keep_unheard(tab, nut) }
+  tab.type("Nut", "150")
+  for button in ["Keep", "Race", "Race Flake", "Race Dart", "Start", "Finish"] {
+    if has_touch_screen { tab.tap(button) } else { tab.click(button) }
+  }
+
+  expect result_rows(tab).size == 4
+
+  // The results may have come up beneath the finger, where a press would be taken for a double one.
+  wait(1s)
+  tab
+}
+
+test "at 1366 by 800, the sheet, the meadow, Start and four results show, and hide no seed" {
+  set_time_limit(120s)
+  tab = crowded_meadow(1366, 800, each(false, true))
+  last_row = ".results tbody tr:last-child"
+  for target in [css("#sheet"), css("#course"), "Start", css(last_row)] {
+    box = tab.bounding_box(target)
+    expect box.y >= 0.0 and box.y + box.height <= 800.0 and box.x + box.width <= 1366.0
+  }
+
+  (card, row) = (tab.bounding_box(css(".results")), tab.bounding_box(css(last_row)))
+  expect row.y + row.height <= card.y + card.height
+  expect_results_clear_of_lanes(tab)
+}
+
+// overlook.tests has it that each seed lands in its lane.
+fn expect_results_clear_of_lanes(tab: BrowserTab) {
+  (card, course) = (tab.bounding_box(css(".results")), tab.bounding_box(css("#course")))
+  lanes_top = course.y + overlook.far_edge(vec2(course.width, course.height))
+  expect card.y + card.height <= lanes_top - 19.0 or card.y >= course.y + course.height - 0.5
+}
+
+test "the meadow and its results fit a phone, either way up, and a small window" {
+  set_time_limit(180s)
+  (width, height) = each((360, 740), (740, 360), (880, 640))
+  tab = crowded_meadow(width, height, true)
+  for part in ["html", ".results", ".legend", ".picker"] {
+    if tab.is_visible(css(part)) { expect not tab.overflows_horizontally(css(part)) }
+  }
+
+  buttons = tab.bounding_boxes(css(".picker button, .entrant"))
+  expect buttons.all(box => min(box.width, box.height) >= 40.0)
+  expect_results_clear_of_lanes(tab)
+  tab.tap("Edit a copy of C, Flake, 15 mg")
+  expect tab.value("Nut") == "15"
+  tab.tap("Start")
+  wait(500ms)
+  course = tab.bounding_box(css("#course"))
+  expect course.y >= -1.0
+    and course.y + course.height <= F64(height) + 1.0
+    and course.height >= 200.0
+}

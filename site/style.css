@@ -324,6 +324,9 @@ h1 { margin: 0; font-size: 1.75rem; font-style: italic; line-height: 1.15; }
 .picker button:hover { background: #2a3350; }
 .picker button[aria-pressed="true"] { background: #343e5e; box-shadow: inset 0 0 0 2px #ffcf5c; color: white; }
 .picker .thumbnail { width: 3.2rem; }
+.champion span { display: flex; align-items: center; gap: 0.25rem; padding-inline: 0.2rem; }
+.champion svg { width: 0.8rem; height: 0.8rem; }
+.champion :is(svg, strong) { color: #ffcf5c; }
 .controls > .refusal { color: #ffcf5c; }
 
 .from-bench { display: none; }

@@ -56,8 +56,12 @@ fn race_status() -> Text {
   if racing.is_running { return "A breeze of 2 m/s carries twelve seeds of each." }
   rows = racing.results else return "Pick two to four designs to race."
   distance = meters_text(rows[0].finisher.figures.distance)
-  if rows[1].place == 1 { return "It’s a tie, at {distance} m." }
-  "{rows[0].finisher.name} wins, at {distance} m."
+  outcome = if rows[1].place == 1 { "It’s a tie" } else { "{rows[0].finisher.name} wins" }
+  "{outcome}, at {distance} m." + match racing.verdict {
+    :crowned => " That’s a new champion!"
+    :no_better => ""
+    :not_stored => " This browser wouldn’t store it as the champion."
+  }
 }
 
 // On a phone, the meadow may have been scrolled out of sight.

@@ -1,6 +1,9 @@
 // The row of designs that can be picked for a race.
+import icons { Icon }
 import json
+import ./champion
 import ./design { Design }
+import ./entrant { meters_text }
 import ./kept
 import ./picking { Source }
 import ./presets { Preset }
@@ -10,6 +13,12 @@ import ./workbench
 
 pub view Picker() {
   <div class="picker" role="group" aria-label="Entrants" tabindex="-1">
+    if champion.reigning is some(best) {
+      distance = "{meters_text(best.centimeters)} m"
+      <Choice source={:champion} seed={best.design} name="the champion, {best.design.nut} mg, {distance}">
+        <span><Icon name={icons.trophy}/>"Champion " <strong>{distance}</strong></span>
+      </Choice>
+    }
     <Choice source={:workbench} seed={workbench.seed} name="the workbench">"Workbench"</Choice>
     for preset in Preset.all {
       <Choice source={:preset(preset)} seed={preset.design()} name={preset.label}>
@@ -28,6 +37,7 @@ pub view Picker() {
 view Choice(source: Source, seed: Design, name: Str, children: view()) {
   <button
     class="plain"
+    class.champion={source == :champion}
     aria-label="Race {name}"
     aria-pressed={racing.picks.has(source)}
     on.click={racing.toggle(source)}

@@ -7,7 +7,7 @@ import ./race { Entry }
 pub const max_picks = 4
 
 // A pick is a place that a design is copied from at the start, and not the design itself.
-pub type Source = workbench | preset(Preset) | kept(id: Text)
+pub type Source = workbench | preset(Preset) | kept(id: Text) | champion
 
 pub data Candidate { source: Source, design: Design }
 
@@ -45,5 +45,6 @@ pub fn Source.label(self) -> Str {
     :workbench => "Workbench"
     :preset(preset) => preset.label
     :kept(_) => "Kept"
+    :champion => "Champion"
   }
 }

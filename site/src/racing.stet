@@ -1,4 +1,5 @@
 // The state of the meadow: what's picked, and the latest race.
+import ./champion { Champion, Verdict }
 import ./kept
 import ./outdoors
 import ./picking { Candidate, Picks, Source }
@@ -22,9 +23,16 @@ pub var races_started = 0
 pub live results = @latest?.results()
 pub live is_running = @latest is not none and @results is none
 
+// The ribbons go on fading after a race has ended.
+live is_moving = @latest?.is_still() == false
+
+// Whether the last race to end made a new champion.
+pub var verdict = Verdict.no_better
+
 live candidates = [Candidate { source: :workbench, design: workbench.seed }]
   + Preset.all.map(preset => Candidate { source: :preset(preset), design: preset.design() })
   + kept.all.map(item => Candidate { source: :kept(item.id), design: item.design })
+  + if champion.reigning is some(best) { [Candidate { source: :champion, design: best.design }] } else { [] }
 
 pub live picks = picking.present(@chosen else [], @candidates)
 
@@ -53,18 +61,22 @@ pub fn start() {
 
 // Returns false if nothing is moving.
 pub fn pass_time(seconds: F64) -> Bool {
-  if outdoors.is_paused or (@latest?.is_still() else true) { return false }
-  ticks = outdoors.take_ticks(seconds)
-  if edit @latest is some(race) {
-    for _ in 0..ticks { race.tick() }
-  }
-
+  if outdoors.is_paused or not @is_moving { return false }
+  run(outdoors.take_ticks(seconds))
   true
 }
 
 pub fn finish() {
-  if not @is_running { return }
+  while @is_moving { run(1080) }
+}
+
+fn run(ticks: Int) {
+  was_running = @is_running
   if edit @latest is some(race) {
-    while not race.is_still() { race.tick() }
+    for _ in 0..ticks { race.tick() }
+  }
+
+  if was_running and @results?.first()?.finisher is some(winner) {
+    @verdict = champion.challenge(Champion { design: winner.design, centimeters: winner.figures.distance })
   }
 }

@@ -28,7 +28,7 @@ test "the results come once all have landed, with the farthest first" {
   wait(1500ms)
   expect result_rows(tab) == ["1 | {maple}", "2 | {ash}", "3 | {flake}", "4 | {dart}"]
   expect tab.texts(css(".results .tag")) == ["A", "B", "D", "C"]
-  expect tab.is_visible("Maple wins, at 7.17 m.") and toss_count(tab) == 0
+  expect tab.is_visible("Maple wins, at 7.17 m. That’s a new champion!") and toss_count(tab) == 0
   (third, fourth) = (css(".results tr:nth-child(3) canvas"), css(".results tr:nth-child(4) canvas"))
   expect pictures_wing_at(tab, third, 20.0, 6.0) and not pictures_wing_at(tab, fourth, 20.0, 6.0)
 }

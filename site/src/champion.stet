@@ -1,0 +1,52 @@
+// The best first row of any finished race, which all tabs share.
+//
+// Each new champion is stored under a key of its own, and the farthest that's stored is the one
+// that counts. So a tab can't save a lesser one over another's, even if both finish at the same
+// moment.
+import json { Json }
+import page
+import storage
+import ./design { Design }
+
+const prefix = "champion/"
+
+// Unlike :local, this area also outlasts a crash of the browser.
+const area: page.StorageArea = :unsent
+
+pub data Champion { design: Design, centimeters: Int }
+pub Champion is Json { is_saved = true }
+
+pub type Verdict = crowned | no_better | not_stored
+
+pub var reigning = farthest(read_stored())
+
+live other_tabs = storage.watch(prefix, on.outside_change: refresh())
+
+fn read_stored() -> List<Champion> {
+  keys = Storage.keys(area).filter(key => key.starts_with(prefix))
+  keys.filter_map(key => json.try_decode<Champion>(try Storage.get(area, key)))
+}
+
+fn farthest(champions: [Champion]) -> Champion? { champions.max_by(it => it.centimeters) }
+
+fn refresh() { @reigning = farthest(read_stored()) }
+
+pub fn challenge(winner: Champion) -> Verdict {
+  verdict = store_if_farther(winner, read_stored())
+  refresh()
+  verdict
+}
+
+fn store_if_farther(winner: Champion, stored: [Champion]) -> Verdict {
+  if stored.any(other => other.centimeters >= winner.centimeters) { return :no_better }
+  if not store(winner) { return :not_stored }
+  for beaten in stored { forget(beaten) }
+  :crowned
+}
+
+fn store(champion: Champion) -> Bool { Storage.set(area, champion.key(), json.encode(champion)) }
+
+// If the browser refuses, this one is left behind the farther one, where it does no harm.
+fn forget(champion: Champion) { _ = Storage.set(area, champion.key(), none) }
+
+fn Champion.key(self) -> Text { "{prefix}{@centimeters}" }

@@ -1,0 +1,106 @@
+import test_tabs { BrowserTab, css, wait }
+import ./helpers { open_page, pick_only, picked, pictures_wing_at, race_to_the_end, result_rows }
+import ./presets { Preset }
+
+with test_tabs
+
+fn open_meadow() -> BrowserTab {
+  tab = open_page()
+  tab.click("Race")
+  tab
+}
+
+fn shown(tab: BrowserTab) -> List<Text> { tab.texts(css(".picker .champion")) }
+
+fn status(tab: BrowserTab) -> Text { tab.texts(css(".controls [role=status]")).join("") }
+
+// Stores a champion as another tab would, before this one has heard of it.
+fn crown_unheard(tab: BrowserTab, preset: Preset, centimeters: Int) {
+  champion = Champion { design: preset.design(), centimeters }
+  tab.store(:unsent, champion.key(), json.encode(champion), is_heard: false)
+}
+
+test "the champion is the best of any finished race in any tab, and races as it did" {
+  set_time_limit(240s)
+  (first, second) = (open_meadow(), open_meadow())
+  expect shown(first).is_empty()
+  race_to_the_end(first, ["Flake", "Dart"])
+  expect shown(first) == ["Champion 4.62 m"]
+  expect status(first) == "Flake wins, at 4.62 m. That’s a new champion!"
+  expect pictures_wing_at(first, css(".champion canvas"), 20.0, 7.0)
+
+  pick_only(first, ["Maple", "Dart"])
+  first.click("Start")
+  race_to_the_end(first, ["Flake", "Dart"])
+  expect shown(first) == ["Champion 4.62 m"] and status(first) == "Flake wins, at 4.62 m."
+
+  race_to_the_end(second, ["Maple", "Dart"])
+  wait(100ms)
+  expect shown(first) == ["Champion 7.17 m"]
+  expect not pictures_wing_at(first, css(".champion canvas"), 20.0, 7.0)
+  race_to_the_end(first, ["Ash", "Dart"])
+  for tab in [first, second] { tab.close() }
+
+  third = open_meadow()
+  expect shown(third) == ["Champion 7.17 m"]
+  race_to_the_end(third, ["the champion, 95 mg, 7.17 m", "Dart"])
+  expect result_rows(third)[0].starts_with("1 | Maple 95 mg | 7.17 m ")
+  expect third.count(css(".shelf li")) == 0 and third.stored_keys(:unsent) == ["champion/717"]
+}
+
+test "only a distance that reads greater replaces one that this tab hasn't heard of" {
+  set_time_limit(120s)
+  (centimeters, name) =
+    each((461, "15 mg, 4.62 m"), (462, "100 mg, 4.62 m"), (463, "100 mg, 4.63 m"))
+  tab = open_meadow()
+  crown_unheard(tab, :ash, centimeters)
+  race_to_the_end(tab, ["Flake", "Dart"])
+  expect tab.name_of(css(".champion")) == "Race the champion, {name}"
+}
+
+test "when two tabs race at once, the farther winner is the champion in both" {
+  set_time_limit(180s)
+  tabs = [open_meadow(), open_meadow()]
+  winners = each(["Lace", "Maple"], ["Maple", "Lace"])
+  for i, tab in tabs {
+    tab.click("Real time")
+    pick_only(tab, [winners[i], "Dart"])
+  }
+
+  for tab in tabs { tab.click("Start") }
+  wait(6s)
+  for tab in tabs { expect shown(tab) == ["Champion 7.17 m"] }
+}
+
+test "a lesser champion that's stored late, or one that can't be read, displaces nothing" {
+  tab = open_meadow()
+  crown_unheard(tab, :maple, 1000)
+  crown_unheard(tab, :ash, 999)
+  tab.store(:unsent, "champion/2000", "\{")
+  wait(100ms)
+  expect shown(tab) == ["Champion 10.00 m"]
+}
+
+test "a champion that the browser won't store isn't shown, and the old one stays" {
+  set_time_limit(120s)
+  tab = open_meadow()
+  race_to_the_end(tab, ["Flake", "Dart"])
+  tab.set_storage_full(true)
+  race_to_the_end(tab, ["Ash", "Dart"])
+  expect status(tab) == "Ash wins, at 5.47 m. This browser wouldn’t store it as the champion."
+  expect shown(tab) == ["Champion 4.62 m"] and result_rows(tab).size == 2
+
+  tab.set_storage_full(false)
+  for button in ["Start", "Finish"] { tab.click(button) }
+  expect shown(tab) == ["Champion 5.47 m"]
+}
+
+test "a pick of the champion follows the title" {
+  set_time_limit(120s)
+  tab = open_meadow()
+  race_to_the_end(tab, ["Flake", "Dart"])
+  race_to_the_end(tab, ["the champion, 15 mg, 4.62 m", "the workbench"])
+  expect picked(tab) == ["Champion 7.17 m", "Workbench"]
+  for button in ["Dart", "Start", "Finish"] { tab.click(button) }
+  expect result_rows(tab)[0].starts_with("1 | Maple 95 mg | 7.17 m ")
+}

@@ -2,16 +2,20 @@
 import json { Json }
 import ./flight { Flight }
 import ./hand
+import ./keeping { are_alike }
+import ./presets { Preset }
 import ./rotation { Fall }
+import ./standings { Standing }
 import ./toss { Toss }
 
-pub table Challenge | title: Str    | goal: Str {
-  mixed_bag         | "Mixed bag"   | "Land a whirl, a flutter and a dive from one toss."
-  moth_eaten        | "Moth-eaten"  | "Land a whirl with half of the wing nibbled away."
-  dizzy             | "Dizzy"       | "Land a whirl that spins 30 times a second."
-  butterfly         | "Butterfly"   | "Make a whole handful flutter, with a nut of 60 mg or more."
-  juggler           | "Juggler"     | "Fan a seed to keep it up for 8 seconds of flight."
-  thistledown       | "Thistledown" | "Stay up for 4.5 seconds from a plain toss, with no wind."
+pub table Challenge | title: Str     | goal: Str {
+  mixed_bag         | "Mixed bag"    | "Land a whirl, a flutter and a dive from one toss."
+  moth_eaten        | "Moth-eaten"   | "Land a whirl with half of the wing nibbled away."
+  dizzy             | "Dizzy"        | "Land a whirl that spins 30 times a second."
+  butterfly         | "Butterfly"    | "Make a whole handful flutter, with a nut of 60 mg or more."
+  juggler           | "Juggler"      | "Fan a seed to keep it up for 8 seconds of flight."
+  thistledown       | "Thistledown"  | "Stay up for 4.5 seconds from a plain toss, with no wind."
+  heavy_hauler      | "Heavy hauler" | "Place above Maple in a race, with a nut of 150 mg or more."
 }
 
 pub Challenge is Json
@@ -25,7 +29,15 @@ pub fn Challenge.is_met_by(self, toss: Toss) -> Bool {
     :juggler => any_landed(toss, flight => flight.has_felt_wind and flight.seconds() >= 8.0)
     :thistledown => is_plain(toss)
       and any_landed(toss, flight => not flight.has_felt_wind and flight.seconds() >= 4.5)
+    :heavy_hauler => false
   }
+}
+
+pub fn Challenge.is_met_in_race(self, results: [Standing]) -> Bool {
+  maple = results.first_where(row => are_alike(row.finisher.design, Preset.maple.design()))
+    else return false
+  self == :heavy_hauler
+    and results.any(row => row.finisher.design.nut >= 150 and row.place < maple.place)
 }
 
 fn any_landed(toss: Toss, is_wanted: fn(Flight) -> Bool) -> Bool {

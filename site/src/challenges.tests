@@ -1,7 +1,8 @@
 import vectors { vec2 }
-import ./design { Design, Spot, Tip }
+import ./design { Design, Rib, Spot, Tip }
 import ./presets { Preset }
 import ./sky { Sky, landed, lob }
+import ./standings { ranked }
 import ./toss { Throw }
 
 const stubby = Design { ..Preset.maple.design(), tip: Tip { x: 200, y: -42 }, nut: 40 }
@@ -57,4 +58,28 @@ test "a whirl is dizzy just when the close-up shows 30.0 turns a second or more"
   }
 
   expect shown.has("29.9") and shown.has("30.0")
+}
+
+pub const hauler = Design {
+  ribs: [
+    Rib { front: 120, back: -100 },
+    Rib { front: 90, back: -180 },
+    Rib { front: 120, back: -110 },
+    Rib { front: 120, back: -150 },
+  ],
+  tip: Tip { x: 440, y: 120 },
+  nut: 150,
+}
+
+fn met_in_race(runs: [(Design, Int)]) -> List<Challenge> {
+  Challenge.all.filter(it => it.is_met_in_race(ranked(runs)))
+}
+
+test "a heavy hauler has a nut of 150 mg and a better place than the maple, and needn't win" {
+  (maple, ash, lace) = (Preset.maple.design(), Preset.ash.design(), Preset.lace.design())
+  expect met_in_race([(maple, 717), (hauler, 718)]) == [:heavy_hauler]
+  expect met_in_race([(ash, 900), (hauler, 718), (maple, 717)]) == [:heavy_hauler]
+  expect met_in_race([(maple, 717), (hauler, 717)]).is_empty()
+  expect met_in_race([(maple, 717), (Design { ..hauler, nut: 149 }, 800), (hauler, 600)]).is_empty()
+  expect met_in_race([(lace, 704), (Design { ..maple, nut: 96 }, 700), (hauler, 800)]).is_empty()
 }

@@ -45,6 +45,10 @@ view Explanation() {
     <dd>"It hardly turns, or the wing trails above the nut. Try a heavy nut on a thin wing."</dd>
   </dl>
   <p>
+    "In a race, each design drops twelve seeds from 3 m into the same breeze, facing the same "
+    "twelve ways. So a design always gets the same distance, which is its seeds’ mean."
+  </p>
+  <p>
     "Seeds are drawn 4½ times life size, and Slow is a third of real time. Every figure is in the "
     "seed’s own size and time."
   </p>

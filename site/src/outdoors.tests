@@ -108,7 +108,7 @@ fn expect_no_edit_to_show(seeds: [Flight], tab: BrowserTab) {
   }
 
   // A thumbnail is only drawn when it appears.
-  for chapter in ["Challenges 0/6", "Field notes"] { tab.click(role(:tab, chapter)) }
+  for chapter in ["Challenges 0/7", "Field notes"] { tab.click(role(:tab, chapter)) }
   expect pictures_of(seeds, tab) == pictures
 }
 

@@ -4,11 +4,14 @@ import storage
 import widgets/toasts
 import ./challenges { Challenge }
 import ./outdoors
+import ./racing
 
 live saved = storage.slot("challenges", List<Challenge>())
 
-live met_now =
-  Challenge.all.filter(challenge => outdoors.sky.tosses.any(toss => challenge.is_met_by(toss)))
+live met_now = Challenge.all.filter(challenge => {
+  outdoors.sky.tosses.any(toss => challenge.is_met_by(toss))
+    or challenge.is_met_in_race(racing.results else [])
+})
 
 pub live count = Challenge.all.count(challenge => @saved.value.has(challenge))
 

@@ -1,5 +1,8 @@
+import json
 import test_tabs { css, role, wait }
-import ./helpers { drag_on_sheet, open_page }
+import ./challenges { hauler }
+import ./helpers { drag_on_sheet, open_page, race_to_the_end, result_rows }
+import ./results { heavy_maple }
 
 with test_tabs
 
@@ -12,6 +15,39 @@ test "a challenge is announced once when it's met, and is remembered" {
   wait(5s)
   expect tab.count(css(".toast", showing: "Challenge met: Moth-eaten")) == 1
   tab.reload()
-  tab.click(role(:tab, "Challenges 1/6"))
+  tab.click(role(:tab, "Challenges 1/7"))
   expect tab.texts(css(".met strong")) == ["Moth-eaten"]
+}
+
+test "a heavy maple that beats only Dart, or loses to Maple, meets no challenge" {
+  set_time_limit(120s)
+  tab = open_page()
+  tab.type("Nut", "150")
+  for button in ["Keep", "Race", "Real time"] { tab.click(button) }
+  race_to_the_end(tab, ["kept design 1, 150 mg", "Dart"])
+  expect result_rows(tab)[0] == "1 | Kept {heavy_maple}"
+
+  for button in ["Race Dart", "Race Maple", "Start"] { tab.click(button) }
+  wait(1s)
+  for button in ["Remove kept design 1, 150 mg", "Remove"] { tab.click(button) }
+  expect result_rows(tab).is_empty() and tab.count(css(".shelf li")) == 0
+  wait(4s)
+  expect result_rows(tab)[1] == "2 | Kept {heavy_maple}"
+  expect tab.is_visible(role(:tab, "Challenges 0/7"))
+}
+
+test "Heavy hauler is met when its race ends, and is remembered with those met before" {
+  set_time_limit(120s)
+  tab = open_page()
+  tab.store(:local, "challenges", `["dizzy"]`)
+  tab.store(:session, "tab-design", json.encode(hauler))
+  tab.reload()
+  for button in ["Race", "Real time", "Start"] { tab.click(button) }
+  wait(4500ms)
+  expect tab.is_visible(role(:tab, "Challenges 1/7"))
+  if each(false, true) { tab.click("Finish") } else { wait(1s) }
+  expect tab.count(css(".toast", showing: "Challenge met: Heavy hauler")) == 1
+  tab.reload()
+  tab.click(role(:tab, "Challenges 2/7"))
+  expect tab.texts(css(".met strong")) == ["Dizzy", "Heavy hauler"]
 }

@@ -1,10 +1,13 @@
+import json
 import test_tabs { BrowserTab, css, open_blank_tab, wait }
 import vectors { vec2 }
-import ./entrant { bare_nut }
+import ./design { Design, Rib, Spot, Tip }
+import ./entrant { bare_nut, figures_alone }
 import ./helpers {
   drag_on_sheet, figures, open_page, pick_only, picked, pictures_wing_at, race_to_the_end,
   result_rows, toss_count,
 }
+import ./keeping { Kept }
 import ./overlook
 import ./shelf { keep_unheard }
 
@@ -187,4 +190,27 @@ test "the meadow and its results fit a phone, either way up, and a small window"
   expect course.y >= -1.0
     and course.y + course.height <= F64(height) + 1.0
     and course.height >= 200.0
+}
+
+test "four of the largest designs race from a shelf that's full of them" {
+  set_time_limit(240s)
+  holes = List.filled_by(200, i => Spot { x: 100 + i % 20 * 24, y: -80 - i / 20 * 10 })
+  ribs = [Rib { front: 120, back: -180 }; 4]
+  largest = Design { ribs, tip: Tip { x: 580, y: 120 }, nut: 250, holes }
+  tab = open_page()
+  for nut in 139..=150 {
+    stored = Kept { id: "{nut}", number: -nut, design: Design { ..largest, nut } }
+    tab.store(:unsent, "shelf/{nut}", json.encode(stored))
+  }
+
+  tab.click("Race")
+  race_to_the_end(tab, [
+    "kept design 1, 139 mg",
+    "kept design 2, 140 mg",
+    "kept design 3, 141 mg",
+    "kept design 4, 142 mg",
+  ])
+  distances = [139, 140, 141, 142].map(nut => figures_alone(Design { ..largest, nut }).distance)
+  expect tab.texts(css(".results td:nth-child(3) strong"))
+    == distances.sorted().reversed().map(it => "{meters_text(it)} m")
 }

@@ -14,12 +14,16 @@ import ./notes { Notes }
 import ./close_up { CloseUp }
 import ./controls { Controls, RaceControls }
 import ./outdoors
+import ./race { Race }
 import ./results { Results }
 import ./scene { Scene }
 import ./shelf { Shelf }
 
 // Only the scene moves a seed once it has been thrown, so no edit can.
 claim never uses Sky.tick except [scene.Scene]
+
+// Only the Start button replaces a race, so no edit can.
+claim never uses Race.new except [controls.start_and_watch]
 
 // A kept design goes only when the person has said so.
 claim before kept.remove(_) { dialog.confirm returned true }

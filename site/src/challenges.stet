@@ -34,6 +34,14 @@ pub fn Challenge.is_met_by(self, toss: Toss) -> Bool {
 }
 
 pub fn Challenge.is_met_in_race(self, results: [Standing]) -> Bool {
+  claim if result {
+    self == :heavy_hauler and any heavy in results {
+      heavy.finisher.design.nut >= 150 and any beaten in results {
+        heavy.place < beaten.place and are_alike(beaten.finisher.design, Preset.maple.design())
+      }
+    }
+  }
+
   maple = results.first_where(row => are_alike(row.finisher.design, Preset.maple.design()))
     else return false
   self == :heavy_hauler

@@ -27,7 +27,14 @@ fn read_stored() -> List<Champion> {
   keys.filter_map(key => json.try_decode<Champion>(try Storage.get(area, key)))
 }
 
-fn farthest(champions: [Champion]) -> Champion? { champions.max_by(it => it.centimeters) }
+fn farthest(champions: [Champion]) -> Champion? {
+  claim (result is none) == champions.is_empty()
+  claim if result is some(best) {
+    champions.has(best) and every other in champions { other.centimeters <= best.centimeters }
+  }
+
+  champions.max_by(it => it.centimeters)
+}
 
 fn refresh() { @reigning = farthest(read_stored()) }
 
@@ -38,6 +45,16 @@ pub fn challenge(winner: Champion) -> Verdict {
 }
 
 fn store_if_farther(winner: Champion, stored: [Champion]) -> Verdict {
+  spec is_farther = every other in stored { other.centimeters < winner.centimeters }
+  claim (result == :no_better) == not is_farther
+  claim before store(champion) { champion == winner and is_farther }
+  claim if result == :crowned { store(winner) returned true }
+
+  // No champion is lost until a farther one is safely stored.
+  claim before forget(beaten) {
+    beaten.centimeters < winner.centimeters and store(winner) returned true
+  }
+
   if stored.any(other => other.centimeters >= winner.centimeters) { return :no_better }
   if not store(winner) { return :not_stored }
   for beaten in stored { forget(beaten) }

@@ -65,7 +65,7 @@ fn race_status() -> Text {
 }
 
 // On a phone, the meadow may have been scrolled out of sight.
-fn start_and_watch() {
+pub fn start_and_watch() {
   racing.start()
   if racing.refusal is none { Window.scroll_into_view("course") }
 }

@@ -12,6 +12,12 @@ pub const drop_height = 3.0
 pub const breeze = Wind(breeze: 2.0)
 
 pub fn starts(body: Body) -> List<Motion> {
+  claim result.size == 12
+  claim every start in result {
+    identical(start.position, vec3(0.0, 3.0, 0.0))
+      and identical(start.velocity, vec3(0.0, 0.0, 0.0))
+  }
+
   var rng = random.new(1), motions = List<Motion>()
   for way in 0..seed_count {
     axes = facing(way)

@@ -2,8 +2,9 @@
 import ./body { Body }
 import ./course
 import ./design { Design }
-import ./flight { Flight, tick_seconds }
+import ./flight { Flight, flies_a_tick, stays_as_landed, tick_seconds }
 import ./rotation { Fall }
+import ./wind { Wind }
 
 // A number for each fall, in the order of `Fall.all`.
 pub type ByFall = [Int; 3]
@@ -21,35 +22,62 @@ pub data Figures {
 pub type Entrant {
   pub readonly body: Body,
   pub readonly flights: List<Flight>,
+  pub readonly figures: Figures? = none,
   labeled_ticks: ByFall = [0; 3],
 }
+  claim (@figures is not none) == every flight in @flights { flight.has_landed }
+  claim every method {
+    identical(@body, old @body) and @flights.size == old @flights.size
+  }
 
 pub fn Entrant.new(seed: Design) -> Entrant {
+  claim result.body.design == seed and result.flights.size == 12
+  claim identical(result.body, Body(seed))
+  claim every i, flight in result.flights {
+    identical(flight, Flight(course.starts(result.body)[i]))
+  }
+
   body = Body(seed)
-  Entrant { flights: course.starts(body).map(start => Flight(start)), body }
+  var flights = List<Flight>()
+  for start in course.starts(body) { flights.push(Flight(start)) }
+  prove not flights[0].has_landed
+  Entrant { flights, body }
 }
 
 pub fn Entrant.tick(edit self) {
+  claim every i, earlier in old @flights {
+    flies_a_tick(earlier, @flights[i], @body, Wind(breeze: 2.0), :meadow)
+      and stays_as_landed(earlier, @flights[i])
+  }
+
+  claim old @figures is none or @figures == old @figures
+
   for edit flight in @flights {
     was_aloft = not flight.has_landed
     flight.tick(@body, course.breeze, :meadow)
     if was_aloft and flight.fall() is some(fall) { @labeled_ticks[Int(fall)] += 1 }
   }
+
+  if @figures is none and @flights.all(flight => flight.has_landed) {
+    @figures = figures_of(@flights, @labeled_ticks)
+  }
 }
 
-pub fn Entrant.has_landed(self) -> Bool { @flights.all(flight => flight.has_landed) }
+fn figures_of(flights: [Flight], labeled_ticks: ByFall) -> Figures {
+  claim every flight in flights {
+    result.shortest <= rounded(flight.motion.position.x * 100.0) <= result.farthest
+  }
 
-// There are none until every seed has landed.
-pub fn Entrant.figures(self) -> Figures? {
-  if not @has_landed() { return none }
-  distances = @flights.map(flight => flight.motion.position.x)
-  count = F64(@flights.size)
+  count = F64(flights.size)
+  centimeters = flights.map(flight => rounded(flight.motion.position.x * 100.0))
+  (some(shortest), some(farthest)) =
+    (centimeters.min(), centimeters.max()) else panic("an entrant has twelve seeds")
   Figures {
-    distance: rounded(distances.sum() / count * 100.0),
-    shortest: try distances.map(meters => rounded(meters * 100.0)).min(),
-    farthest: try distances.map(meters => rounded(meters * 100.0)).max(),
-    tenths_aloft: rounded(F64(@flights.sum(flight => flight.ticks)) / count * tick_seconds * 10.0),
-    percents: percents_of(@labeled_ticks),
+    distance: rounded(flights.sum(flight => flight.motion.position.x) / count * 100.0),
+    shortest,
+    farthest,
+    tenths_aloft: rounded(F64(flights.sum(flight => flight.ticks)) / count * tick_seconds * 10.0),
+    percents: percents_of(labeled_ticks),
   }
 }
 
@@ -59,6 +87,19 @@ fn rounded(amount: F64) -> Int {
 
 // Each is rounded down, and the points that are left go to those that lost most by it.
 fn percents_of(counts: ByFall) -> ByFall {
+  require counts[0] >= 0
+    and counts[1] >= 0
+    and counts[2] >= 0
+    and counts[0] + counts[1] + counts[2] > 0
+
+  spec whole = counts[0] + counts[1] + counts[2]
+  claim result[0] + result[1] + result[2] == 100
+
+  // Each is less than a point from the truth, so a fall that never happened has 0%.
+  claim every i in 0..3 {
+    (result[i] - 1) * whole < 100 * counts[i] < (result[i] + 1) * whole
+  }
+
   total = counts[0] + counts[1] + counts[2]
   var percents: ByFall = [0; 3], lost: ByFall = [0; 3]
   for i in 0..3 {

@@ -7,7 +7,7 @@ import ./wind { Wind }
 pub fn figures_alone(seed: Design) -> Figures {
   var entrant = Entrant(seed)
   for _ in 0..30 * 1080 {
-    if entrant.figures() is some(figures) { return figures }
+    if entrant.figures is some(figures) { return figures }
     entrant.tick()
   }
 

@@ -90,9 +90,11 @@ pub fn Flight.tick(edit self, body: Body, wind: Wind, setting: Setting) {
   @ticks += 1
   if @ticks % ticks_per_mark == 0 {
     if setting == :trees { @meet_twigs(body) }
+    prove identical(@ribbon, old @ribbon)
     @extend_ribbon(body)
   }
 
+  prove keeps_its_marks(old self, self)
   if setting == :trees { @meet_boughs(body) }
   @has_landed = @motion.position.y <= 0.0
 }
@@ -152,13 +154,29 @@ fn Flight.draft(self, wind: Wind) -> Vector {
   Vector.of(wind.velocity_at(@motion.position.xy()), 0.0)
 }
 
+// Only a knock, which is noted, has changed the seed's speed and spin.
+spec fn is_knocked(earlier: Flight, later: Flight) -> Bool {
+  later.last_knock?.tick == later.ticks
+    and identical(later.motion.position, earlier.motion.position)
+    and identical(later.motion.axes, earlier.motion.axes)
+    and identical(later, Flight { ..earlier, motion: later.motion, last_knock: later.last_knock })
+}
+
 fn Flight.meet_twigs(edit self, body: Body) {
+  claim identical(self, old self)
+    or (is_knocked(old self, self)
+      and not glancing.is_spine_clear_of(trees.twigs, body, old @motion))
+
   if @fresh_knock() is not none { return }
   at = glancing.glance_off(trees.twigs, body, edit @motion) else return
   @last_knock = Knock { at, tick: @ticks }
 }
 
 fn Flight.meet_boughs(edit self, body: Body) {
+  claim identical(self, old self)
+    or (is_knocked(old self, self)
+      and not glancing.is_clear_of(trees.boughs, body, old @motion.position))
+
   at = glancing.bounce_off(trees.boughs, body, edit @motion) else return
   @last_knock = Knock { at, tick: @ticks }
 }

@@ -15,7 +15,11 @@ pub view Picker() {
   <div class="picker" role="group" aria-label="Entrants" tabindex="-1">
     if champion.reigning is some(best) {
       distance = "{meters_text(best.centimeters)} m"
-      <Choice source={:champion} seed={best.design} name="the champion, {best.design.nut} mg, {distance}">
+      <Choice
+        source={:champion}
+        seed={best.design}
+        name="the champion, {best.design.nut} mg, {distance}"
+      >
         <span><Icon name={icons.trophy}/>"Champion " <strong>{distance}</strong></span>
       </Choice>
     }

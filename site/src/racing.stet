@@ -32,7 +32,11 @@ pub var verdict = Verdict.no_better
 live candidates = [Candidate { source: :workbench, design: workbench.seed }]
   + Preset.all.map(preset => Candidate { source: :preset(preset), design: preset.design() })
   + kept.all.map(item => Candidate { source: :kept(item.id), design: item.design })
-  + if champion.reigning is some(best) { [Candidate { source: :champion, design: best.design }] } else { [] }
+  + if champion.reigning is some(best) {
+    [Candidate { source: :champion, design: best.design }]
+  } else {
+    []
+  }
 
 pub live picks = picking.present(@chosen else [], @candidates)
 
@@ -77,6 +81,7 @@ fn run(ticks: Int) {
   }
 
   if was_running and @results?.first()?.finisher is some(winner) {
-    @verdict = champion.challenge(Champion { design: winner.design, centimeters: winner.figures.distance })
+    @verdict =
+      champion.challenge(Champion { design: winner.design, centimeters: winner.figures.distance })
   }
 }

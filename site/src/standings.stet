@@ -8,9 +8,33 @@ pub data Finisher { lane: Int, name: Text, design: Design, figures: Figures }
 pub data Standing { place: Int, finisher: Finisher }
 
 pub fn rank(finishers: [Finisher]) -> List<Standing> {
+  claim is_permutation(result.map(row => row.finisher), finishers)
+  claim every row in result {
+    row.place
+      == 1 + finishers.count(other => other.figures.distance > row.finisher.figures.distance)
+  }
+
+  claim every later in 0..result.size {
+    every earlier in 0..later {
+      may_precede(result[earlier].finisher, result[later].finisher)
+    }
+  }
+
+  // Nobody is placed behind a design that they matched or beat, or level with one that they beat.
+  claim every one in result {
+    every other in result {
+      (one.place < other.place) == (one.finisher.figures.distance > other.finisher.figures.distance)
+    }
+  }
+
   in_order = finishers.sorted_by(it => (-it.figures.distance, -it.design.nut))
   in_order.map(finisher => Standing {
     place: 1 + finishers.count(other => other.figures.distance > finisher.figures.distance),
     finisher,
   })
+}
+
+spec fn may_precede(one: Finisher, other: Finisher) -> Bool {
+  one.figures.distance > other.figures.distance
+    or (one.figures.distance == other.figures.distance and one.design.nut >= other.design.nut)
 }

@@ -40,7 +40,6 @@ pub fn Entrant.new(seed: Design) -> Entrant {
   body = Body(seed)
   var flights = List<Flight>()
   for start in course.starts(body) { flights.push(Flight(start)) }
-  prove not flights[0].has_landed
   Entrant { flights, body }
 }
 

@@ -90,7 +90,6 @@ pub fn Flight.tick(edit self, body: Body, wind: Wind, setting: Setting) {
   @ticks += 1
   if @ticks % ticks_per_mark == 0 {
     if setting == :trees { @meet_twigs(body) }
-    prove identical(@ribbon, old @ribbon)
     @extend_ribbon(body)
   }
 

@@ -23,13 +23,14 @@ fn overlook_in(tab: BrowserTab, race: Race) -> Overlook {
   Overlook(vec2(box.width.round(), box.height.round()), race.lanes)
 }
 
-// Just above each seed is its tag, which unlike a ribbon is solid.
+// Each seed's tag, which unlike a ribbon is solid, is just below it until it lands.
 fn expect_drawn(race: Race, tab: BrowserTab) {
   view = overlook_in(tab, race)
   for i, lane in race.lanes {
     for flight in lane.entrant.flights {
       at = view.camera(i).project(flight.motion.position)
-      expect tab.color_at(css("#course"), at.x, at.y - 8.0).a == 255
+      down = if flight.has_landed { -8.0 } else { 8.0 }
+      expect tab.color_at(css("#course"), at.x, at.y + down).a == 255
     }
   }
 }
@@ -70,7 +71,7 @@ test "a seed's tag has its lane's color, and its ribbon has its label's" {
     colors_at = aloft.map(flight => {
       mark = flight.ribbon[flight.ribbon.size - 40]
       [
-        view.camera(i).project(flight.motion.position) - vec2(5.0, 10.0),
+        view.camera(i).project(flight.motion.position) + vec2(-5.0, 10.0),
         view.camera(i).project((mark.inner + mark.outer) / 2.0),
       ].map(at => tab.color_at(css("#course"), at.x, at.y))
     })

@@ -27,12 +27,14 @@ pub fn draw(pen: Pen, view: Overlook, race: Race, edit sprites: Sprites) {
     draw_flag(pen, view, row.finisher.lane, F64(row.finisher.figures.distance) / 100.0)
   }
 
-  // The tags go beneath all the seeds, so that a crowd of them hides none.
+  // The tags are drawn first, so that a crowd of them hides no seed. In the air a tag hangs below its
+  // nut, since a wing mostly trails above.
   radius = (view.scale * 0.06).clamp(5.0, 7.0)
   for i, lane in race.lanes {
     for flight in lane.entrant.flights {
       at = view.camera(i).project(flight.motion.position)
-      draw_tag(pen, Tag.all[i], at - vec2(0.0, radius + 3.0), radius)
+      side = if flight.has_landed { -1.0 } else { 1.0 }
+      draw_tag(pen, Tag.all[i], at + vec2(0.0, side * (radius + 3.0)), radius)
     }
   }
 

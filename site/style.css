@@ -347,6 +347,9 @@ h1 { margin: 0; font-size: 1.75rem; font-style: italic; line-height: 1.15; }
   }
   .toasts { --toasts-inset: 1rem 1rem auto auto; }
   .close-up canvas { grid-area: 1 / 1 / 3; height: 5.75rem; }
+
+  /* The picks slide in two rows, so that a full shelf doesn't part the meadow from its buttons. */
+  .picker { display: grid; grid: auto auto / auto-flow max-content; justify-content: safe center; overflow-x: auto; }
 }
 
 @media (max-width: 54rem), (max-height: 30rem) {
@@ -375,9 +378,13 @@ h1 { margin: 0; font-size: 1.75rem; font-style: italic; line-height: 1.15; }
   .results strong { font-size: 0.95rem; }
   .results small { display: block; font-size: inherit; }
   .results .count { min-width: 2.1rem; }
-  .entrant { display: grid; grid-template-columns: auto auto; justify-content: start; gap: 0 0.2rem; text-align: start; }
+  .entrant { line-height: 1.15; text-align: start; }
   .entrant .thumbnail { width: 2.6rem; }
-  .entrant > :last-child { grid-column: 1 / -1; line-height: 1.15; }
+}
+
+@media (max-width: 40rem) {
+  .entrant { display: grid; grid-template-columns: auto auto; justify-content: start; gap: 0 0.2rem; }
+  .entrant > :last-child { grid-column: 1 / -1; }
 }
 
 /* A touch screen's controls are larger, so these make room for them. */

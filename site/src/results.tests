@@ -175,7 +175,7 @@ test "the meadow and its results fit a phone, either way up, and a small window"
   set_time_limit(180s)
   (width, height) = each((360, 740), (740, 360), (880, 640))
   tab = crowded_meadow(width, height, true)
-  for part in ["html", ".results", ".legend", ".picker"] {
+  for part in ["html", ".results", ".legend", ".controls"] {
     if tab.is_visible(css(part)) { expect not tab.overflows_horizontally(css(part)) }
   }
 
@@ -184,9 +184,12 @@ test "the meadow and its results fit a phone, either way up, and a small window"
   expect_results_clear_of_lanes(tab)
   tab.tap("Edit a copy of C, Flake, 15 mg")
   expect tab.value("Nut") == "15"
+  for button in ["Race Dart", "Race kept design 12, 239 mg"] { tab.tap(button) }
+  expect picked(tab).has("239 mg")
   tab.tap("Start")
   wait(500ms)
-  course = tab.bounding_box(css("#course"))
+  (course, finish) = (tab.bounding_box(css("#course")), tab.bounding_box("Finish"))
+  if height > 360 { expect finish.y + finish.height <= F64(height) }
   expect course.y >= -1.0
     and course.y + course.height <= F64(height) + 1.0
     and course.height >= 200.0

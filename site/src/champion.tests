@@ -86,12 +86,15 @@ test "a champion that the browser won't store isn't shown, and the old one stays
   tab = open_meadow()
   race_to_the_end(tab, ["Flake", "Dart"])
   tab.set_storage_full(true)
-  race_to_the_end(tab, ["Ash", "Dart"])
+  pick_only(tab, ["Ash", "Dart"])
+
+  // It says so even if a second start was refused meanwhile.
+  for button in ["Start", "Race Dart", "Start", "Finish"] { tab.click(button) }
   expect status(tab) == "Ash wins, at 5.47 m. This browser wouldn’t store it as the champion."
   expect shown(tab) == ["Champion 4.62 m"] and result_rows(tab).size == 2
 
   tab.set_storage_full(false)
-  for button in ["Start", "Finish"] { tab.click(button) }
+  for button in ["Race Dart", "Start", "Finish"] { tab.click(button) }
   expect shown(tab) == ["Champion 5.47 m"]
 }
 

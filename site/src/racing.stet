@@ -81,6 +81,8 @@ fn run(ticks: Int) {
   }
 
   if was_running and @results?.first()?.finisher is some(winner) {
+    // An old refusal would hide the verdict.
+    @refusal = none
     @verdict =
       champion.challenge(Champion { design: winner.design, centimeters: winner.figures.distance })
   }

@@ -34,18 +34,18 @@ pub fn Challenge.is_met_by(self, toss: Toss) -> Bool {
 }
 
 pub fn Challenge.is_met_in_race(self, results: [Standing]) -> Bool {
-  claim if result {
-    self == :heavy_hauler and any heavy in results {
-      heavy.finisher.design.nut >= 150 and any beaten in results {
-        heavy.place < beaten.place and are_alike(beaten.finisher.design, Preset.maple.design())
-      }
+  spec has_heavy_beaten_maple = any heavy in results {
+    heavy.finisher.design.nut >= 150 and any beaten in results {
+      heavy.place < beaten.place and are_alike(beaten.finisher.design, Preset.maple.design())
     }
   }
 
-  maple = results.first_where(row => are_alike(row.finisher.design, Preset.maple.design()))
-    else return false
-  self == :heavy_hauler
-    and results.any(row => row.finisher.design.nut >= 150 and row.place < maple.place)
+  claim result == (self == :heavy_hauler and has_heavy_beaten_maple)
+
+  self == :heavy_hauler and results.any(maple => {
+    are_alike(maple.finisher.design, Preset.maple.design())
+      and results.any(row => row.finisher.design.nut >= 150 and row.place < maple.place)
+  })
 }
 
 fn any_landed(toss: Toss, is_wanted: fn(Flight) -> Bool) -> Bool {

@@ -349,7 +349,16 @@ h1 { margin: 0; font-size: 1.75rem; font-style: italic; line-height: 1.15; }
   .close-up canvas { grid-area: 1 / 1 / 3; height: 5.75rem; }
 
   /* The picks slide in two rows, so that a full shelf doesn't part the meadow from its buttons. */
-  .picker { display: grid; grid: auto auto / auto-flow max-content; justify-content: safe center; overflow-x: auto; }
+  .picker {
+    flex: 0 0 calc(100% + 2rem);
+    display: grid;
+    grid: auto auto / auto-flow max-content;
+    justify-content: safe center;
+    /* It runs to the screen's edges, where a pick that's cut off shows that there are more. */
+    margin-inline: -1rem;
+    padding-inline: 0.5rem;
+    overflow-x: auto;
+  }
 }
 
 @media (max-width: 54rem), (max-height: 30rem) {

@@ -16,7 +16,7 @@ The page is written in Stet, whose pages are experimental. It has been tried onl
 - **Fan** the seeds by pressing beneath them, and sweep sideways to steer. Gust lifts them all. Seeds may leave the scene, where an arrowhead points to them. They're still counted in the notes, but the fan can't follow.
 - **Watch** each ribbon turn gold for a whirl, pink for a flutter and blue for a dive. The close-up shows the push on each strip, which is easiest to follow at Slower. Once that seed has landed, it's shown face on and as large as fits, with the readings that it landed with.
 - **Compare** the last ten tosses in the field notes, and try the seven challenges. Older ones go at the first toss after they've landed.
-- **Race** two to four designs across a meadow, to see which carries its nut farthest.
+- **Race** two to four designs across a meadow, to see which carries its nut farthest. Each has a lane, and a letter that tags its seeds. Finish skips to the end. A flag then marks each one's distance, and its picture in the results edits a copy.
 
 The ⓘ button lists the keys. The keyboard can toss and send a gust, but can't carry or flick the handful, or place or steer the fan. It edits in steps of 1 mm, where the pointer's are as fine as 0.1 mm.
 
@@ -38,12 +38,13 @@ The wing is cut into cells of 0.4 mm, which are weighed, and grouped into strips
 - The weight and the moments that give the balance point are exact sums over the nut and the counted cells. They never put it behind the nut's middle or beyond the tip.
 - Every counted cell is in a strip, and each strip is made from just the cells in its 4 mm.
 - The air's force and torque on a seed are the sum of the pushes on its nut and on all of its own strips, once each.
-- Each tick moves every seed in the air by one Runge-Kutta step under that sum and gravity. Nothing else changes its speed or spin, except on a tick when it strikes wood, which it can't do in open air.
+- Each tick moves every seed in the air by one Runge-Kutta step under that sum and gravity. Nothing else changes its speed or spin, except on a tick when it strikes wood, which it can't do in open air or in the meadow.
 
 **Only tested:**
 
 - That the outline passes through its dots and fits the grid, that no cell or strip is listed twice, that a steep bend holds together, and that a piece that's cut loose does drop off.
 - Which cells are vein, and the formulas for the balance point, the inertia and each strip's area, place and chord. These are compared with a plain model on generated designs, and with figures worked out by hand, for chords from 2 mm to 30 mm.
+- That a handful of each preset lands when and where it did before there was a meadow.
 - The wind that each part feels, and the push that it gets. Each term is compared with a figure worked out by hand, and still air never gives a seed energy.
 - That the page tosses the design on the workbench, and draws the balance mark and the close-up's arrows where they belong.
 
@@ -127,6 +128,23 @@ Each entrant drops twelve seeds from rest, 3 m above the starting line, into a s
 - The farthest is first. Distances that read the same share a place (1, 2, 2, 4), with the heavier nut listed first, and then the one that was picked first.
 - Heavy hauler takes a nut of 150 mg or more, and a better place than the Maple preset's design, wherever that was picked from. A tie won't do. A race meets no other challenge.
 
+**Proved:**
+
+- An entrant's twelve seeds are built from its design, and start from rest, 3 m above the line.
+- Each tick moves each entrant just as it would with no rivals. Its seeds fly, land and are measured by the same rules as a toss's, in a breeze of 2 m/s and with no wood.
+- An entrant has figures just when its last seed has landed, and they never change after that.
+- There are results just when every seed has landed. There are as many rows as entrants, and each has an entrant's own design and figures.
+- Rows are in order of distance and then of nut, and a row's place is one more than the number that went farther.
+- The shares total 100, and each is less than a point from the exact share of the time that was counted. No seed lands outside the shortest and the farthest, as rounded.
+- Results earn Heavy hauler just as is said above, and no other challenge.
+
+**Only tested:**
+
+- That the twelve ways are well spread, and that they and the slight turns are the same for every design.
+- The means, the rounding and the counting of labeled time, which are compared with a log of each seed's flight on generated designs. Also that every design does come down.
+- That the speed, pauses, Finish, the screen and earlier tosses make no difference on the page.
+- That every seed stays in view and lands in its lane, all that's drawn, what the rows show, and the layout at 1366 by 800 and on a phone.
+
 ### Nothing changes a race that has started, or its results
 
 - Up to four picks come from the workbench, the shelf, the presets and the champion. The first picks are made when Race is first pressed: the workbench and Maple, or Ash if the workbench has the maple. A design that's removed from the shelf leaves the picks.
@@ -134,13 +152,24 @@ Each entrant drops twelve seeds from rest, 3 m above the starting line, into a s
 - The hidden scene stands still. The two share a speed, but each has its own Pause.
 - A race uses none of the air's 48 places, takes no toss number and adds no field note. In the meadow, tossing returns to the trees, and the gust key does nothing.
 
+**Proved:**
+
+- A race is refused just when it's given no two designs that differ. Otherwise each design that it's given runs, once.
+- No method of a race changes its entrants' names or designs, or their order. The compiler checks that only Start makes a race.
+
+**Only tested:** the picks, that Start is given the picked designs, that editing and removing leave the results alone, and all that's said here of the two scenes.
+
 ### The champion is the best first row of any finished race
 
-Only a distance that reads greater replaces it, from whichever tab. It takes no place on the shelf. If the browser won't store a new champion, the page says so and goes on showing the old one.
+Only a distance that reads greater replaces it, from whichever tab. It takes no place on the shelf. If the browser won't store a new champion, the page says so and goes on showing the old one. If two tabs finish within a few milliseconds of each other, the farther still wins, but a tie may go to either.
+
+**Proved:** a winner is offered to storage only if it's farther than every champion that was read there, and is passed over only if it isn't. An old one is removed only after a farther one has been stored. The one that's chosen to show is the farthest that was read.
+
+**Only tested:** that the winner is a finished race's first row, how champions are written and read back, in any tab, and a browser that's out of room.
 
 ### The rest
 
-The fan, flicking, challenges, Undo and saving are only tested. So is that seeds do glance off twigs, stay out of thick wood and come down in the end.
+The fan, flicking, the other challenges, Undo and saving are only tested. So is that seeds do glance off twigs, stay out of thick wood and come down in the end.
 
 ## What's simplified
 
@@ -154,9 +183,10 @@ It's all in site/src.
 |-|-|
 | From a design to a body | design, presets, outline, blade, balance, body |
 | Flight | geometry, air, motion, rotation, trees, glancing, wind, flight, toss, sky |
+| Races | course, entrant, race, standings, picking, overlook |
 | Other rules | hand, challenges, camera, labels, arrowheads, framing, sheet, keeping |
-| State | workbench, kept, outdoors, gesture, keys |
-| Views | app, bench, editor, shelf, thumbnail, scene, controls, close_up, notes, trophies, help |
+| State | workbench, kept, outdoors, racing, champion, gesture, keys |
+| Views | app, bench, editor, shelf, thumbnail, scene, controls, close_up, meadow, picker, results, notes, trophies, help |
 | Drawing on the canvases | pictures/ |
 
-It uses Stet's look, icons, data table, tabs, dialog, toasts, tooltips, shortcuts and undo. It leaves extra/gestures and extra/zoomable, since nothing here pans or zooms, and extra/panes, since the workbench has a fixed shape and moves below the scene on a phone. The shelf is a row of pictures in a fixed order, so it needs no table or sorting. It also leaves `storage.records`, which shows a record before the browser has stored it.
+It uses Stet's look, icons, data table, tabs, dialog, toasts, tooltips, shortcuts and undo. It leaves extra/gestures and extra/zoomable, since nothing here pans or zooms, and extra/panes, since the workbench has a fixed shape and moves below the scene on a phone. The shelf is a row of pictures in a fixed order, so it needs no table or sorting. The picks are buttons and not widgets/combobox's MultiSelect, since a kept design is known by its picture and has no name to type. It also leaves `storage.records`, which shows a record before the browser has stored it.

@@ -27,8 +27,8 @@ pub fn draw(pen: Pen, view: Overlook, race: Race, edit sprites: Sprites) {
     draw_flag(pen, view, row.finisher.lane, F64(row.finisher.figures.distance) / 100.0)
   }
 
-  // The tags are drawn first, so that a crowd of them hides no seed. In the air a tag hangs below its
-  // nut, since a wing mostly trails above.
+  // The tags are drawn first, so that a crowd of them hides no seed. In the air a tag hangs below
+  // its nut, since a wing mostly trails above.
   radius = (view.scale * 0.06).clamp(5.0, 7.0)
   for i, lane in race.lanes {
     for flight in lane.entrant.flights {

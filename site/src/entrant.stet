@@ -50,6 +50,9 @@ pub fn Entrant.tick(edit self) {
   }
 
   claim old @figures is none or @figures == old @figures
+  claim if old @figures is none and @figures is some(figures) {
+    figures == figures_of(@flights, @labeled_ticks)
+  }
 
   for edit flight in @flights {
     was_aloft = not flight.has_landed
@@ -63,6 +66,7 @@ pub fn Entrant.tick(edit self) {
 }
 
 fn figures_of(flights: [Flight], labeled_ticks: ByFall) -> Figures {
+  claim result.percents == percents_of(labeled_ticks)
   claim every flight in flights {
     result.shortest <= rounded(flight.motion.position.x * 100.0) <= result.farthest
   }

@@ -2,7 +2,7 @@
 import ./design { Design }
 import ./entrant { Entrant }
 import ./keeping { are_alike }
-import ./standings { Finisher, Standing }
+import ./standings { Finisher, Standing, is_ranked }
 
 pub data Entry { name: Text, design: Design }
 
@@ -97,6 +97,8 @@ pub fn Race.results(self) -> List<Standing>? {
       row.finisher.design == entrant.body.design and row.finisher.figures == entrant.figures
     }
   }
+
+  claim if result is some(rows) { is_ranked(rows) }
 
   var finishers = List<Finisher>()
   for i, lane in @lanes {

@@ -14,11 +14,7 @@ pub fn rank(finishers: [Finisher]) -> List<Standing> {
       == 1 + finishers.count(other => other.figures.distance > row.finisher.figures.distance)
   }
 
-  claim every later in 0..result.size {
-    every earlier in 0..later {
-      may_precede(result[earlier].finisher, result[later].finisher)
-    }
-  }
+  claim is_ranked(result)
 
   // Nobody is placed behind a design that they matched or beat, or level with one that they beat.
   claim every one in result {
@@ -32,6 +28,16 @@ pub fn rank(finishers: [Finisher]) -> List<Standing> {
     place: 1 + finishers.count(other => other.figures.distance > finisher.figures.distance),
     finisher,
   })
+}
+
+pub spec fn is_ranked(rows: [Standing]) -> Bool {
+  every later, row in rows {
+    row.place
+        == 1 + rows
+          .map(it => it.finisher)
+          .count(other => other.figures.distance > row.finisher.figures.distance)
+      and every earlier in 0..later { may_precede(rows[earlier].finisher, row.finisher) }
+  }
 }
 
 spec fn may_precede(one: Finisher, other: Finisher) -> Bool {

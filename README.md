@@ -16,11 +16,11 @@ The page is written in Stet, whose pages are experimental. It has been tried onl
 - **Fan** the seeds by pressing beneath them, and sweep sideways to steer. Gust lifts them all. Seeds may leave the scene, where an arrowhead points to them. They're still counted in the notes, but the fan can't follow.
 - **Watch** each ribbon turn gold for a whirl, pink for a flutter and blue for a dive. The close-up shows the push on each strip, which is easiest to follow at Slower. Once that seed has landed, it's shown face on and as large as fits, with the readings that it landed with.
 - **Compare** the last ten tosses in the field notes, and try the seven challenges. Older ones go at the first toss after they've landed.
-- **Race** two to four designs across a meadow, to see which carries its nut farthest. Each has a lane, and a letter that tags its seeds. Finish skips to the end. A flag then marks each one's distance, and its picture in the results edits a copy.
+- **Race** two to four designs across a meadow, to see which carries its nut farthest. Each has a lane, and a letter that tags its seeds. Finish skips to the end. A flag then marks each one's distance, and its picture in the results edits a copy. A kept design that has raced shows its distance, on the shelf and on its pick.
 
 The ⓘ button lists the keys. The keyboard can toss and send a gust, but can't carry or flick the handful, or place or steer the fan. It edits in steps of 1 mm, where the pointer's are as fine as 0.1 mm.
 
-The browser keeps your shelf, your design, your challenges and the champion, but not your tosses, your picks, a race's results or the steps to undo. Each tab keeps its own design through a reload, and a new tab starts with the one that was edited last. **A design that was never kept can still be lost,** as when you choose a preset and then reload, or close its tab after editing in another.
+The browser keeps your shelf and its distances, your design, your challenges and the champion, but not your tosses, your picks, a race's results or the steps to undo. Each tab keeps its own design through a reload, and a new tab starts with the one that was edited last. **A design that was never kept can still be lost,** as when you choose a preset and then reload, or close its tab after editing in another.
 
 ## Its rules
 
@@ -93,7 +93,7 @@ Each toss has its own copy of the design, which only toss.stet could write to.
 ### A kept design stays as it was kept, until it's removed
 
 - Keep puts a copy of the outline, the nut and the holes on the shelf, newest first. It adds nothing while an identical design is there, in whatever order its holes were bitten, and the button then reads "Kept".
-- A full shelf refuses another design, and says to remove one. Nothing is pushed off. If the browser won't store a design, the shelf says so and doesn't show it.
+- A full shelf refuses another design, and says to remove one, which it stops saying when the workbench's design changes. Nothing is pushed off. If the browser won't store a design, the shelf says so and doesn't show it.
 - Choosing a kept design is one step to undo. Removing one asks first. Keeping and removing leave the workbench's design and its Undo steps alone, and nothing on the shelf changes a thrown seed or how it's shown.
 - All tabs share one shelf, and none loses what another has kept. So if two tabs keep within a few milliseconds of each other, both designs stay, even if they're twins or make a thirteenth.
 
@@ -126,6 +126,7 @@ Each entrant drops twelve seeds from rest, 3 m above the starting line, into a s
 - Its distance is the mean of where its seeds land, downwind of the line. A seed that lands upwind counts as less than zero. Distances are rounded to 0.01 m, and the mean time aloft to 0.1 s.
 - Its shares divide the time that its seeds spent in the air with a label. They're rounded down, and the points that are left go to those that lost most, so they total 100.
 - The farthest is first. Distances that read the same share a place (1, 2, 2, 4), with the heavier nut listed first, and then the one that was picked first.
+- The page names the winner, and adds its letter if another entrant has the same name, as in "Kept (B) wins".
 - Heavy hauler takes a nut of 150 mg or more, and a better place than the Maple preset's design, wherever that was picked from. A tie won't do. A race meets no other challenge.
 
 **Proved:**
@@ -166,6 +167,14 @@ Only a distance that reads greater replaces it, from whichever tab. It takes no 
 **Proved:** a winner is offered to storage only if it's farther than every champion that was read there, and is passed over only if it isn't. An old one is removed only after a farther one has been stored. The one that's chosen to show is the farthest that was read.
 
 **Only tested:** that the winner is a finished race's first row, how champions are written and read back, in any tab, and a browser that's out of room.
+
+### A distance on a kept design is the one that a race gives that very design
+
+- When a race ends, by Finish too, each entrant's distance is written on any identical design that's on the shelf then, whatever its place and wherever it was picked from. An abandoned race writes nothing, and nor does a toss.
+- A design that's kept while it's in this tab's results has its distance at once. Any other shows none until it races, and that includes one that was removed and is kept again.
+- The shelf and the design's pick show it as the results do, and a screen reader gets it in their names. The workbench's and the presets' picks show none.
+- Distances outlast a reload, and all tabs share them. Writing one never changes a kept design or the shelf's order.
+- If the browser won't store a distance, that design shows none. The page says so below the meadow after a race, or on the shelf after Keep. A distance that's already stored isn't stored again, so it stays.
 
 ### The rest
 

@@ -3,7 +3,9 @@ import icons { Icon }
 import ./entrant { meters_text }
 import ./outdoors { Pace }
 import ./picker { Picker }
+import ./pictures/runners { Tag }
 import ./racing
+import ./standings { Standing }
 import ./toss { Handful }
 
 const handfuls: [Handful; 3] = [1, 6, 12]
@@ -56,12 +58,18 @@ fn race_status() -> Text {
   if racing.is_running { return "A breeze of 2 m/s carries twelve seeds of each." }
   rows = racing.results else return "Pick two to four designs to race."
   distance = meters_text(rows[0].finisher.figures.distance)
-  outcome = if rows[1].place == 1 { "It’s a tie" } else { "{rows[0].finisher.name} wins" }
+  outcome = if rows[1].place == 1 { "It’s a tie" } else { "{winner_of(rows)} wins" }
   "{outcome}, at {distance} m." + match racing.verdict {
     :crowned => " That’s a new champion!"
     :no_better => ""
     :not_stored => " This browser wouldn’t store it as the champion."
   }
+}
+
+fn winner_of(rows: [Standing]) -> Text {
+  winner = rows[0].finisher
+  has_namesake = rows[1..].any(row => row.finisher.name == winner.name)
+  if has_namesake { "{winner.name} ({Tag.all[winner.lane].letter})" } else { winner.name }
 }
 
 // On a phone, the meadow may have been scrolled out of sight.

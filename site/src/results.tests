@@ -70,6 +70,38 @@ test "four bare nuts all dive, and the two that read the same share second place
   expect tab.is_visible("It’s a tie, at 0.37 m.")
 }
 
+test "the winner's letter is given just when another entrant has its name" {
+  set_time_limit(120s)
+  tab = open_page()
+  for nut in ["83", "150"] {
+    tab.type("Nut", nut)
+    tab.click("Keep")
+  }
+
+  tab.click("Race")
+  (heavy, light) = ("kept design 1, 150 mg", "kept design 2, 83 mg")
+  (names, outcome): (List<Text>, Text) = each(
+    ([heavy, "Maple", light], "Kept (C) wins, at 7.43 m."),
+    (["Maple", light], "Kept wins, at 7.43 m."),
+  )
+
+  race_to_the_end(tab, names)
+  expect tab.is_visible("{outcome} That’s a new champion!")
+}
+
+test "two losers that share a name add no letter to the winner's" {
+  set_time_limit(120s)
+  tab = open_page()
+  for nut in ["120", "150"] {
+    tab.type("Nut", nut)
+    tab.click("Keep")
+  }
+
+  tab.click("Race")
+  race_to_the_end(tab, ["kept design 1, 150 mg", "kept design 2, 120 mg", "Maple"])
+  expect tab.is_visible("Maple wins, at 7.17 m. That’s a new champion!")
+}
+
 test "the figures owe nothing to tosses, gusts, rivals, the speed, pauses, Finish or the screen" {
   set_time_limit(180s)
   tab = open_page()

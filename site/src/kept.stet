@@ -37,6 +37,10 @@ fn refresh() {
   @trouble = none
 }
 
+pub fn stop_saying_full() {
+  if @trouble == :full { @trouble = none }
+}
+
 pub fn keep(seed: Design) {
   // It stores nothing but the design that was admitted, and only under a key that's free.
   claim before Storage.set_if_unchanged(_, _, was, text) {

@@ -10,6 +10,13 @@ import ./workbench
 pub view Shelf() {
   live is_kept = has_design(kept.all, workbench.seed)
 
+  // A full shelf refused the design that was held then, and may well have this one.
+  task follow_workbench {
+    restart on workbench.seed
+
+    kept.stop_saying_full()
+  }
+
   // The section takes the focus from a design that's removed.
   <section class="shelf" aria-label="Shelf" tabindex="-1">
     <header>

@@ -112,6 +112,27 @@ test "a full shelf takes nothing until a design is removed" {
   expect shelved(tab) == [130, 120, 110, 100, 90, 80, 70, 60, 40, 30, 20, 10]
 }
 
+test "the shelf stops saying that it's full when the workbench's design changes" {
+  set_time_limit(120s)
+  full = "The shelf is full. Remove one to keep another."
+  tab = open_page()
+  keep_nuts(tab, [10, 30, 50, 70, 83, 95, 110, 120, 150, 180, 210, 250])
+  for button in ["Ash", "Keep"] { tab.click(button) }
+  expect notice(tab) == full
+  for button in ["Ash", "Nibble"] { tab.click(button) }
+  expect notice(tab) == full
+  tab.click("Kept design 8, 83 mg")
+  expect keep_button(tab) == "Kept" and notice(tab) == ""
+
+  // It doesn't come back with the design, until Keep is pressed again.
+  tab.click("Undo")
+  expect keep_button(tab) == "Keep" and notice(tab) == ""
+  tab.click("Keep")
+  expect notice(tab) == full
+  drag_on_sheet(tab, (30.0, 0.0), (30.0, 0.0))
+  expect notice(tab) == ""
+}
+
 test "a slip on the remove button loses nothing" {
   tab = open_page()
   keep_nuts(tab, [40])

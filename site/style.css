@@ -144,6 +144,7 @@ h1 { margin: 0; font-size: 1.75rem; font-style: italic; line-height: 1.15; }
 .choose {
   display: grid;
   justify-content: start;
+  align-content: start;
   gap: 0;
   padding: 0 0.25rem 0.15rem;
   border-radius: 0.5rem;
@@ -153,6 +154,7 @@ h1 { margin: 0; font-size: 1.75rem; font-style: italic; line-height: 1.15; }
   white-space: nowrap;
 }
 .choose .thumbnail { width: 3.2rem; }
+.choose .distance { color: var(--primary); font-size: 0.72rem; line-height: 1.05; }
 .remove { position: absolute; right: 0; bottom: 0; width: 1.3rem; min-width: 0; height: 1.3rem; min-height: 0; padding: 0; }
 .remove svg { width: 0.8rem; height: 0.8rem; }
 
@@ -324,6 +326,7 @@ h1 { margin: 0; font-size: 1.75rem; font-style: italic; line-height: 1.15; }
 .picker button:hover { background: #2a3350; }
 .picker button[aria-pressed="true"] { background: #343e5e; box-shadow: inset 0 0 0 2px #ffcf5c; color: white; }
 .picker .thumbnail { width: 3.2rem; }
+.picker .distance { color: #f4ecdf; }
 .champion span { display: flex; align-items: center; gap: 0.25rem; padding-inline: 0.2rem; }
 .champion svg { width: 0.8rem; height: 0.8rem; }
 .champion :is(svg, strong) { color: #ffcf5c; }

@@ -1,5 +1,7 @@
 import test_tabs { BrowserTab, css, wait }
-import ./helpers { open_page, pick_only, picked, pictures_wing_at, race_to_the_end, result_rows }
+import ./helpers {
+  open_page, pick_only, picked, pictures_wing_at, race_status, race_to_the_end, result_rows,
+}
 import ./presets { Preset }
 
 with test_tabs
@@ -11,8 +13,6 @@ fn open_meadow() -> BrowserTab {
 }
 
 fn shown(tab: BrowserTab) -> List<Text> { tab.texts(css(".picker .champion")) }
-
-fn status(tab: BrowserTab) -> Text { tab.texts(css(".controls [role=status]")).join("") }
 
 // Stores a champion as another tab would, before this one has heard of it.
 fn crown_unheard(tab: BrowserTab, preset: Preset, centimeters: Int) {
@@ -26,13 +26,13 @@ test "the champion is the best of any finished race in any tab, and races as it 
   expect shown(first).is_empty()
   race_to_the_end(first, ["Flake", "Dart"])
   expect shown(first) == ["Champion 4.62 m"]
-  expect status(first) == "Flake wins, at 4.62 m. That’s a new champion!"
+  expect race_status(first) == "Flake wins, at 4.62 m. That’s a new champion!"
   expect pictures_wing_at(first, css(".champion canvas"), 20.0, 7.0)
 
   pick_only(first, ["Maple", "Dart"])
   first.click("Start")
   race_to_the_end(first, ["Flake", "Dart"])
-  expect shown(first) == ["Champion 4.62 m"] and status(first) == "Flake wins, at 4.62 m."
+  expect shown(first) == ["Champion 4.62 m"] and race_status(first) == "Flake wins, at 4.62 m."
 
   race_to_the_end(second, ["Maple", "Dart"])
   wait(100ms)
@@ -90,7 +90,7 @@ test "a champion that the browser won't store isn't shown, and the old one stays
 
   // It says so even if a second start was refused meanwhile.
   for button in ["Start", "Race Dart", "Start", "Finish"] { tab.click(button) }
-  expect status(tab) == "Ash wins, at 5.47 m. This browser wouldn’t store it as the champion."
+  expect race_status(tab) == "Ash wins, at 5.47 m. This browser wouldn’t store it as the champion."
   expect shown(tab) == ["Champion 4.62 m"] and result_rows(tab).size == 2
 
   tab.set_storage_full(false)

@@ -78,6 +78,13 @@ pub fn pictures_wing_at(tab: BrowserTab, picture: Str, x_mm: F64, y_mm: F64) -> 
   tab.color_at(picture, (8.0 + x_mm) * scale, (16.0 - y_mm) * scale).a > 200
 }
 
+pub fn keep_nuts(tab: BrowserTab, nuts: [Int]) {
+  for nut in nuts {
+    tab.type("Nut", "{nut}")
+    tab.click("Keep")
+  }
+}
+
 pub fn picked(tab: BrowserTab) -> List<Text> { tab.texts(css(".picker [aria-pressed=true]")) }
 
 // The names are as in "Race the workbench" and "Race Maple".
@@ -102,3 +109,5 @@ pub fn race_to_the_end(tab: BrowserTab, names: [Str]) {
   pick_only(tab, names)
   for button in ["Start", "Finish"] { tab.click(button) }
 }
+
+pub fn race_status(tab: BrowserTab) -> Text { tab.texts(css(".controls [role=status]")).join("") }

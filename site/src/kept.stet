@@ -7,7 +7,10 @@ import page
 import storage
 import widgets/dialog
 import ./design { Design }
+import ./distances
+import ./entrant { meters_text }
 import ./keeping { Kept }
+import ./standings { Standing }
 
 const prefix = "shelf/"
 
@@ -21,11 +24,13 @@ pub table Trouble | message: Str {
 }
 
 pub var all = read_shelf()
+var centimeters_by_id = distances.read_for(@all)
 
 // Why the last press did nothing.
 pub var trouble: Trouble? = none
 
 live other_tabs = storage.watch(prefix, on.outside_change: refresh())
+live other_races = storage.watch(distances.prefix, on.outside_change: refresh_distances())
 
 fn read_shelf() -> List<Kept> {
   keys = Storage.keys(area).filter(key => key.starts_with(prefix))
@@ -35,6 +40,24 @@ fn read_shelf() -> List<Kept> {
 fn refresh() {
   @all = read_shelf()
   @trouble = none
+  refresh_distances()
+}
+
+fn refresh_distances() { @centimeters_by_id = distances.read_for(@all) }
+
+// Such as "7.43 m", or none if the design hasn't raced.
+pub fn distance_of(kept: Kept) -> Text? { "{meters_text(try @centimeters_by_id.get(kept.id))} m" }
+
+// What a screen reader is told of a design, such as "83 mg, 7.43 m".
+pub fn describe(kept: Kept) -> Text {
+  weight = "{kept.design.nut} mg"
+  if distance_of(kept) is some(distance) { "{weight}, {distance}" } else { weight }
+}
+
+pub fn write_distances(results: [Standing]) {
+  // This tab may have missed another's changes to the shelf.
+  distances.write(read_shelf(), results)
+  refresh_distances()
 }
 
 pub fn stop_saying_full() {
@@ -76,7 +99,17 @@ pub action ask_to_remove(kept: Kept) {
 }
 
 pub fn remove(id: Str) {
-  claim before Storage.set(_, stored_key, _) { stored_key == prefix + id }
+  claim before Storage.set(_, stored_key, _) {
+    stored_key == prefix + id or stored_key == distances.prefix + id
+  }
 
-  if Storage.set(area, prefix + id, none) { refresh() } else { @trouble = :not_removed }
+  // A design that stays keeps its distance.
+  claim before distances.forget(_) { Storage.set(_, prefix + id, none) returned true }
+
+  if Storage.set(area, prefix + id, none) {
+    distances.forget(id)
+    refresh()
+  } else {
+    @trouble = :not_removed
+  }
 }

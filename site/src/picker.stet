@@ -30,9 +30,17 @@ pub view Picker() {
       </Choice>
     }
     for i, item in kept.all {
-      nut = item.design.nut
-      <Choice source={:kept(item.id)} seed={item.design} name="kept design {i + 1}, {nut} mg">
-        "{nut} mg"
+      <Choice
+        source={:kept(item.id)}
+        seed={item.design}
+        name="kept design {i + 1}, {kept.describe(item)}"
+      >
+        <span>
+          <span class="weight">"{item.design.nut} mg"</span>
+          if kept.distance_of(item) is some(distance) {
+            " " <strong class="distance">{distance}</strong>
+          }
+        </span>
       </Choice>
     }
   </div>

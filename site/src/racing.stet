@@ -80,10 +80,13 @@ fn run(ticks: Int) {
     for _ in 0..ticks { race.tick() }
   }
 
-  if was_running and @results?.first()?.finisher is some(winner) {
+  if was_running and @results is some(results) {
+    winner = results[0].finisher
+
     // An old refusal would hide the verdict.
     @refusal = none
     @verdict =
       champion.challenge(Champion { design: winner.design, centimeters: winner.figures.distance })
+    kept.write_distances(results)
   }
 }

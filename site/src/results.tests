@@ -4,8 +4,8 @@ import vectors { vec2 }
 import ./design { Design, Rib, Spot, Tip }
 import ./entrant { bare_nut, figures_alone }
 import ./helpers {
-  drag_on_sheet, figures, open_page, pick_only, picked, pictures_wing_at, race_to_the_end,
-  result_rows, toss_count,
+  drag_on_sheet, figures, keep_nuts, open_page, pick_only, picked, pictures_wing_at,
+  race_to_the_end, result_rows, toss_count,
 }
 import ./keeping { Kept }
 import ./overlook
@@ -66,18 +66,14 @@ test "four bare nuts all dive, and the two that read the same share second place
     "4 | Kept 150 mg | 0.32 m 0.32 to 0.32 m | 0.9 s | 0% | 0% | 100%",
   ]
 
-  race_to_the_end(tab, ["kept design 3, 96 mg", "kept design 2, 99 mg"])
+  race_to_the_end(tab, ["kept design 3, 96 mg, 0.37 m", "kept design 2, 99 mg, 0.37 m"])
   expect tab.is_visible("It’s a tie, at 0.37 m.")
 }
 
 test "the winner's letter is given just when another entrant has its name" {
   set_time_limit(120s)
   tab = open_page()
-  for nut in ["83", "150"] {
-    tab.type("Nut", nut)
-    tab.click("Keep")
-  }
-
+  keep_nuts(tab, [83, 150])
   tab.click("Race")
   (heavy, light) = ("kept design 1, 150 mg", "kept design 2, 83 mg")
   (names, outcome): (List<Text>, Text) = each(
@@ -92,11 +88,7 @@ test "the winner's letter is given just when another entrant has its name" {
 test "two losers that share a name add no letter to the winner's" {
   set_time_limit(120s)
   tab = open_page()
-  for nut in ["120", "150"] {
-    tab.type("Nut", nut)
-    tab.click("Keep")
-  }
-
+  keep_nuts(tab, [120, 150])
   tab.click("Race")
   race_to_the_end(tab, ["kept design 1, 150 mg", "kept design 2, 120 mg", "Maple"])
   expect tab.is_visible("Maple wins, at 7.17 m. That’s a new champion!")

@@ -1,8 +1,7 @@
 // The view of the shelf, and its Keep button.
 import icons { Icon }
-import ./design { Design }
 import ./editor
-import ./keeping { are_alike, has_design, shelf_size }
+import ./keeping { Kept, are_alike, has_design, shelf_size }
 import ./kept
 import ./thumbnail { Thumbnail }
 import ./workbench
@@ -34,23 +33,26 @@ pub view Shelf() {
     } else {
       <ul>
         for i, item in kept.all {
-          <Item place={i + 1} seed={item.design} on.remove={kept.ask_to_remove(item)}/>
+          <Item place={i + 1} item={item} on.remove={kept.ask_to_remove(item)}/>
         }
       </ul>
     }
   </section>
 }
 
-view Item(place: Int, seed: Design, on.remove) {
+view Item(place: Int, item: Kept, on.remove) {
+  seed = item.design
+
   <li>
     <button
       class="plain choose"
-      aria-label="Kept design {place}, {seed.nut} mg"
+      aria-label="Kept design {place}, {kept.describe(item)}"
       aria-pressed={are_alike(seed, workbench.seed)}
       on.click={editor.load(seed)}
     >
       <Thumbnail seed={seed}/>
-      "{seed.nut} mg"
+      <span class="weight">"{seed.nut} mg"</span>
+      if kept.distance_of(item) is some(distance) { <strong class="distance">{distance}</strong> }
     </button>
     <button
       class="ghost icon remove"

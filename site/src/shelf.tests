@@ -1,7 +1,7 @@
 import json
 import random
 import test_tabs { BrowserTab, css, in_row, open_blank_tab, wait }
-import ./helpers { drag_on_sheet, figures, open_page, pictures_wing_at, shows_wing_at }
+import ./helpers { drag_on_sheet, figures, keep_nuts, open_page, pictures_wing_at, shows_wing_at }
 import ./design { Design, NutWeight, Rib, Spot, Tip }
 import ./keeping { Kept }
 import ./presets { Preset }
@@ -17,20 +17,13 @@ fn shelved(tab: BrowserTab) -> List<Int> {
   })
 }
 
-fn keep_nuts(tab: BrowserTab, nuts: [Int]) {
-  for nut in nuts {
-    tab.type("Nut", "{nut}")
-    tab.click("Keep")
-  }
-}
-
 fn keep_button(tab: BrowserTab) -> Text { tab.texts(css(".keep")).join("") }
 
 fn notice(tab: BrowserTab) -> Text { tab.texts(css(".shelf [role=status]")).join("") }
 
 fn press_remove(tab: BrowserTab, nut: Int) { tab.click(in_row("{nut} mg", css(".remove"))) }
 
-fn remove(tab: BrowserTab, nut: Int) {
+pub fn remove(tab: BrowserTab, nut: Int) {
   press_remove(tab, nut)
   tab.click("Remove")
 }

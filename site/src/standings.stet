@@ -1,6 +1,7 @@
 // The order of a race's results.
 import ./design { Design }
 import ./entrant { Figures }
+import ./keeping { are_alike }
 
 // The first lane is 0.
 pub data Finisher { lane: Int, name: Text, design: Design, figures: Figures }
@@ -28,6 +29,12 @@ pub fn rank(finishers: [Finisher]) -> List<Standing> {
     place: 1 + finishers.count(other => other.figures.distance > finisher.figures.distance),
     finisher,
   })
+}
+
+// How far `seed` went, wherever it was picked from.
+pub fn distance_in(rows: [Standing], seed: Design) -> Int? {
+  row = try rows.first_where(row => are_alike(row.finisher.design, seed))
+  row.finisher.figures.distance
 }
 
 pub spec fn is_ranked(rows: [Standing]) -> Bool {

@@ -1,0 +1,154 @@
+import test_tabs { BrowserTab, css, wait }
+import ./helpers { keep_nuts, open_page, pick_only, noted, race_status, race_to_the_end }
+import ./shelf { keep_unheard, remove }
+
+with test_tabs
+
+fn click_all(tab: BrowserTab, buttons: [Str]) {
+  for button in buttons { tab.click(button) }
+}
+
+// The shelf reads like this. So do its picks, which end the row, if the meadow is in view.
+fn expect_shelf(tab: BrowserTab, items: [Text]) {
+  expect tab.texts(css(".shelf li")) == items
+  if tab.is_visible(css(".picker")) {
+    picks = tab.texts(css(".picker button:not(.champion)"))
+    expect picks[..6] == ["Workbench", "Maple", "Ash", "Flake", "Dart", "Lace"]
+    expect picks[6..] == items
+  }
+}
+
+test "each kept entrant shows its distance on the shelf and on its pick, and in their names" {
+  set_time_limit(120s)
+  tab = open_page()
+  keep_nuts(tab, [95, 83, 150])
+  tab.click("Race")
+  expect_shelf(tab, ["150 mg", "83 mg", "95 mg"])
+  race_to_the_end(tab, ["kept design 1, 150 mg", "kept design 2, 83 mg"])
+  expect race_status(tab) == "Kept (B) wins, at 7.43 m. That’s a new champion!"
+  expect_shelf(tab, ["150 mg 5.64 m", "83 mg 7.43 m", "95 mg"])
+  for i, name in ["1, 150 mg, 5.64 m", "2, 83 mg, 7.43 m", "3, 95 mg"] {
+    expect tab.name_of(css(".shelf li:nth-child({i + 1}) .choose")) == "Kept design {name}"
+    expect tab.name_of(css(".picker button:nth-child({i + 8})")) == "Race kept design {name}"
+  }
+}
+
+test "a preset's distance goes to its kept twin, but not until the whole race has ended" {
+  set_time_limit(120s)
+  tab = open_page()
+  click_all(tab, ["Dart", "Keep", "Flake", "Keep", "Race", "Real time"])
+  pick_only(tab, ["Dart", "Flake", "Ash"])
+  tab.click("Start")
+  wait(2s)
+  expect_shelf(tab, ["15 mg", "240 mg"])
+  wait(3s)
+  expect race_status(tab) == "Ash wins, at 5.47 m. That’s a new champion!"
+  expect_shelf(tab, ["15 mg 4.62 m", "240 mg 0.56 m"])
+}
+
+test "an abandoned race writes nothing, and nor does a toss" {
+  set_time_limit(180s)
+  tab = open_page()
+  click_all(tab, ["Lace", "Keep", "Race", "Real time"])
+  pick_only(tab, ["kept design 1, 95 mg", "Dart"])
+  tab.click("Start")
+  race_to_the_end(tab, ["Ash", "Dart"])
+  click_all(tab, ["Back to the trees", "6 seeds", "Toss seeds"])
+  wait(8s)
+  expect noted(tab, 1)[..3].sum(count => count.to_int() else panic("not a count")) == 6
+  expect_shelf(tab, ["95 mg"])
+  tab.click("Race")
+  race_to_the_end(tab, ["kept design 1, 95 mg", "Dart"])
+  expect_shelf(tab, ["95 mg 7.04 m"])
+}
+
+test "a distance reaches another tab, where a newly kept design has none" {
+  set_time_limit(120s)
+  first = open_page()
+  click_all(first, ["Ash", "Keep"])
+  second = open_page()
+  second.click("Race")
+  race_to_the_end(second, ["Ash", "Dart"])
+  wait(100ms)
+  expect_shelf(first, ["100 mg 5.47 m"])
+  click_all(first, ["Dart", "Keep"])
+  wait(100ms)
+  for tab in [first, second] { expect_shelf(tab, ["240 mg", "100 mg 5.47 m"]) }
+}
+
+test "a distance goes to the design that raced, and not to one that has only its nut or outline" {
+  set_time_limit(120s)
+  tab = open_page()
+  click_all(tab, ["Lace", "Keep", "Maple", "Race", "Start"])
+
+  // The maple is kept during its race with Ash, and by the end the workbench holds another.
+  keep_nuts(tab, [95, 100])
+  expect_shelf(tab, ["100 mg", "95 mg", "95 mg"])
+  tab.click("Finish")
+  expect_shelf(tab, ["100 mg", "95 mg 7.17 m", "95 mg"])
+}
+
+test "the champion's distance goes to its kept twin when it races again" {
+  set_time_limit(120s)
+  tab = open_page()
+  click_all(tab, ["Race", "Start", "Finish"])
+  tab.reload()
+  click_all(tab, ["Keep", "Race"])
+  expect_shelf(tab, ["95 mg"])
+  race_to_the_end(tab, ["the champion, 95 mg, 7.17 m", "Dart"])
+  expect_shelf(tab, ["95 mg 7.17 m"])
+}
+
+test "a distance is removed with its design, and isn't there when that's kept again" {
+  set_time_limit(120s)
+  tab = open_page()
+  click_all(tab, ["Ash", "Keep", "Maple", "Keep", "Race", "Start", "Finish"])
+  tab.reload()
+  expect_shelf(tab, ["95 mg 7.17 m", "100 mg 5.47 m"])
+  remove(tab, 95)
+  expect tab.stored_keys(:unsent).count(key => key.starts_with(prefix)) == 1
+  tab.click("Keep")
+  expect_shelf(tab, ["95 mg", "100 mg 5.47 m"])
+}
+
+test "a race writes on the shelf that's stored, though this tab has missed its changes" {
+  set_time_limit(120s)
+  tab = open_page()
+  click_all(tab, ["Ash", "Keep", "Maple", "Race", "Start"])
+  for key in tab.stored_keys(:unsent) { tab.store(:unsent, key, none, is_heard: false) }
+  keep_unheard(tab, 95)
+  design = tab.stored(:unsent, "shelf/95")
+  tab.click("Finish")
+  expect tab.stored_keys(:unsent) == ["champion/717", "distance/95", "shelf/95"]
+  expect tab.stored(:unsent, "shelf/95") == design
+  tab.reload()
+  expect_shelf(tab, ["95 mg 7.17 m"])
+}
+
+test "when two tabs race at once, both show all of the distances" {
+  set_time_limit(180s)
+  tabs = [open_page(), open_page()]
+  click_all(tabs[0], ["Dart", "Keep", "Ash", "Keep", "Flake", "Keep"])
+  for i, tab in tabs {
+    click_all(tab, ["Race", "Real time"])
+    pick_only(tab, [["Ash", "Flake"][i], "Dart"])
+  }
+
+  for tab in tabs { tab.click("Start") }
+  wait(5s)
+  for tab in tabs {
+    expect_shelf(tab, ["15 mg 4.62 m", "100 mg 5.47 m", "240 mg 0.56 m"])
+  }
+}
+
+test "a distance that can't be read shows as none, and a race puts it or a wrong one right" {
+  set_time_limit(120s)
+  tab = open_page()
+  keep_unheard(tab, 95)
+  (text, shown) = each(("\{", "95 mg"), ("0", "95 mg 0.00 m"), ("-5", "95 mg -0.05 m"))
+  tab.store(:unsent, "distance/95", text)
+  tab.reload()
+  expect_shelf(tab, [shown])
+  click_all(tab, ["Race", "Start", "Finish"])
+  expect_shelf(tab, ["95 mg 7.17 m"])
+}

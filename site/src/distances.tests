@@ -46,6 +46,29 @@ test "a preset's distance goes to its kept twin, but not until the whole race ha
   expect_shelf(tab, ["15 mg 4.62 m", "240 mg 0.56 m"])
 }
 
+test "a design that's kept from the present results has its distance at once, and after a reload" {
+  set_time_limit(120s)
+  tab = open_page()
+  tab.type("Nut", "120")
+  click_all(tab, ["Race", "Start", "Finish", "Back to the trees", "Keep"])
+  expect_shelf(tab, ["120 mg 5.94 m"])
+  keep_nuts(tab, [121])
+  click_all(tab, ["Maple", "Keep"])
+  items: List<Text> = ["95 mg 7.17 m", "121 mg", "120 mg 5.94 m"]
+  expect_shelf(tab, items)
+  tab.reload()
+  expect_shelf(tab, items)
+}
+
+test "results that have gone at the next Start give a newly kept design nothing" {
+  set_time_limit(120s)
+  tab = open_page()
+  click_all(tab, ["Race", "Start", "Finish"])
+  pick_only(tab, ["Flake", "Dart"])
+  click_all(tab, ["Start", "Keep", "Finish", "Ash", "Keep"])
+  expect_shelf(tab, ["100 mg", "95 mg"])
+}
+
 test "an abandoned race writes nothing, and nor does a toss" {
   set_time_limit(180s)
   tab = open_page()
@@ -74,6 +97,10 @@ test "a distance reaches another tab, where a newly kept design has none" {
   click_all(first, ["Dart", "Keep"])
   wait(100ms)
   for tab in [first, second] { expect_shelf(tab, ["240 mg", "100 mg 5.47 m"]) }
+
+  // Nor does it get one when the tab that has its results keeps something else.
+  click_all(second, ["Flake", "Keep"])
+  expect_shelf(second, ["15 mg", "240 mg", "100 mg 5.47 m"])
 }
 
 test "a distance goes to the design that raced, and not to one that has only its nut or outline" {

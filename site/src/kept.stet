@@ -64,7 +64,8 @@ pub fn stop_saying_full() {
   if @trouble == :full { @trouble = none }
 }
 
-pub fn keep(seed: Design) {
+// If the design is in `results`, it has its distance at once.
+pub fn keep(seed: Design, results: [Standing]) {
   // It stores nothing but the design that was admitted, and only under a key that's free.
   claim before Storage.set_if_unchanged(_, _, was, text) {
     was is none
@@ -72,7 +73,12 @@ pub fn keep(seed: Design) {
       and text == json.encode(admitted)
   }
 
-  claim Storage.set never called
+  // All else that it writes is that design's distance, and only once the design is safe.
+  claim before Storage.set(_, stored_key, _) {
+    last keeping.admit(seed: seed) returned admitted
+      and stored_key == distances.prefix + admitted.id
+      and Storage.set_if_unchanged returned true
+  }
 
   // A tab that has been asleep may have missed another's changes.
   refresh()
@@ -81,8 +87,12 @@ pub fn keep(seed: Design) {
     return
   }
 
-  is_stored = Storage.set_if_unchanged(area, prefix + kept.id, none, json.encode(kept))
-  if is_stored { refresh() } else { @trouble = :not_stored }
+  if Storage.set_if_unchanged(area, prefix + kept.id, none, json.encode(kept)) {
+    distances.write([kept], results)
+    refresh()
+  } else {
+    @trouble = :not_stored
+  }
 }
 
 pub action ask_to_remove(kept: Kept) {

@@ -3,6 +3,7 @@ import icons { Icon }
 import ./editor
 import ./keeping { Kept, are_alike, has_design, shelf_size }
 import ./kept
+import ./racing
 import ./thumbnail { Thumbnail }
 import ./workbench
 
@@ -23,7 +24,7 @@ pub view Shelf() {
       <p role="status">
         if kept.trouble is some(trouble) { {trouble.message} }
       </p>
-      <button class="small keep" on.click={kept.keep(workbench.seed)}>
+      <button class="small keep" on.click={kept.keep(workbench.seed, racing.results else [])}>
         <Icon name={if @is_kept { icons.check } else { icons.bookmark }}/>
         if @is_kept { "Kept" } else { "Keep" }
       </button>

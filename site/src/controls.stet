@@ -59,11 +59,14 @@ fn race_status() -> Text {
   rows = racing.results else return "Pick two to four designs to race."
   distance = meters_text(rows[0].finisher.figures.distance)
   outcome = if rows[1].place == 1 { "It’s a tie" } else { "{winner_of(rows)} wins" }
-  "{outcome}, at {distance} m." + match racing.verdict {
+  status = "{outcome}, at {distance} m." + match racing.verdict {
     :crowned => " That’s a new champion!"
     :no_better => ""
     :not_stored => " This browser wouldn’t store it as the champion."
   }
+
+  if not racing.was_distance_refused { return status }
+  "{status} This browser wouldn’t store a kept design’s distance."
 }
 
 fn winner_of(rows: [Standing]) -> Text {

@@ -24,13 +24,23 @@ pub fn read_for(shelf: [Kept]) -> Map<Text, Int> {
 
 fn stored(id: Str) -> Int? { Storage.get(area, prefix + id)?.to_int() }
 
-pub fn write(shelf: [Kept], results: [Standing]) {
+// Returns false if the browser refused any.
+pub fn write(shelf: [Kept], results: [Standing]) -> Bool {
+  var are_all_stored = true
   for kept in shelf {
-    if distance_in(results, kept.design) is some(centimeters) { store(kept.id, centimeters) }
+    centimeters = distance_in(results, kept.design) else continue
+    if not store(kept.id, centimeters) { are_all_stored = false }
   }
+
+  are_all_stored
 }
 
-fn store(id: Str, centimeters: Int) { _ = Storage.set(area, prefix + id, "{centimeters}") }
+fn store(id: Str, centimeters: Int) -> Bool {
+  if stored(id) == centimeters or Storage.set(area, prefix + id, "{centimeters}") { return true }
 
-// If the browser refuses, it does no harm, since no other design will ever have this id.
+  // Whatever is there isn't this design's distance.
+  forget(id)
+  false
+}
+
 pub fn forget(id: Str) { _ = Storage.set(area, prefix + id, none) }

@@ -1,6 +1,6 @@
 import test_tabs { BrowserTab, css, wait }
 import ./helpers { keep_nuts, open_page, pick_only, noted, race_status, race_to_the_end }
-import ./shelf { keep_unheard, remove }
+import ./shelf { keep_unheard, notice, remove }
 
 with test_tabs
 
@@ -178,4 +178,56 @@ test "a distance that can't be read shows as none, and a race puts it or a wrong
   expect_shelf(tab, [shown])
   click_all(tab, ["Race", "Start", "Finish"])
   expect_shelf(tab, ["95 mg 7.17 m"])
+}
+
+const refused = "This browser wouldn’t store a kept design’s distance."
+
+test "a distance that the browser won't store isn't shown, and one that it has stored stays" {
+  set_time_limit(120s)
+  tab = open_page()
+  click_all(tab, ["Dart", "Keep", "Ash", "Keep", "Maple", "Keep", "Race", "Start", "Finish"])
+  tab.set_storage_full(true)
+  click_all(tab, ["Start", "Finish"])
+  expect race_status(tab) == "Maple wins, at 7.17 m."
+  race_to_the_end(tab, ["Ash", "Dart"])
+  expect race_status(tab) == "Ash wins, at 5.47 m. {refused}"
+  expect_shelf(tab, ["95 mg 7.17 m", "100 mg 5.47 m", "240 mg"])
+
+  tab.set_storage_full(false)
+  click_all(tab, ["Start", "Finish"])
+  expect race_status(tab) == "Ash wins, at 5.47 m."
+  expect_shelf(tab, ["95 mg 7.17 m", "100 mg 5.47 m", "240 mg 0.56 m"])
+}
+
+test "a wrong distance that the browser won't replace isn't shown either" {
+  set_time_limit(120s)
+  tab = open_page()
+  keep_unheard(tab, 95)
+  tab.store(:unsent, "distance/95", "5")
+  tab.reload()
+  tab.set_storage_full(true)
+  click_all(tab, ["Race", "Start", "Finish"])
+  expect race_status(tab)
+    == "Maple wins, at 7.17 m. This browser wouldn’t store it as the champion. {refused}"
+  expect_shelf(tab, ["95 mg"])
+}
+
+test "with room for a design and not for its distance, Keep keeps it and says so" {
+  set_time_limit(180s)
+  tab = open_page()
+  click_all(tab, ["Race", "Start", "Finish"])
+
+  // Chromium gives a site 5 MiB of characters. Each step frees fewer than a distance takes.
+  for room in 500..1000 by 30 {
+    tab.store(:local, "filler", "x".repeat(5 * 1024 * 1024 - room))
+    tab.click("Keep")
+    if tab.is_visible("Kept") { break }
+  }
+
+  expect_shelf(tab, ["95 mg"])
+  expect notice(tab) == "This browser wouldn’t store that design’s distance."
+  tab.store(:local, "filler", none)
+  click_all(tab, ["Start", "Finish"])
+  expect_shelf(tab, ["95 mg 7.17 m"])
+  expect notice(tab) == ""
 }

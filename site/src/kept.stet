@@ -20,13 +20,14 @@ const area: page.StorageArea = :unsent
 pub table Trouble | message: Str {
   full            | "The shelf is full. Remove one to keep another."
   not_stored      | "This browser wouldn’t store that design."
+  no_distance     | "This browser wouldn’t store that design’s distance."
   not_removed     | "This browser wouldn’t remove that design."
 }
 
 pub var all = read_shelf()
 var centimeters_by_id = distances.read_for(@all)
 
-// Why the last press did nothing.
+// Why the last press did nothing, or not all that it should.
 pub var trouble: Trouble? = none
 
 live other_tabs = storage.watch(prefix, on.outside_change: refresh())
@@ -43,7 +44,10 @@ fn refresh() {
   refresh_distances()
 }
 
-fn refresh_distances() { @centimeters_by_id = distances.read_for(@all) }
+fn refresh_distances() {
+  @centimeters_by_id = distances.read_for(@all)
+  if @trouble == :no_distance { @trouble = none }
+}
 
 // Such as "7.43 m", or none if the design hasn't raced.
 pub fn distance_of(kept: Kept) -> Text? { "{meters_text(try @centimeters_by_id.get(kept.id))} m" }
@@ -54,10 +58,12 @@ pub fn describe(kept: Kept) -> Text {
   if distance_of(kept) is some(distance) { "{weight}, {distance}" } else { weight }
 }
 
-pub fn write_distances(results: [Standing]) {
+// Returns false if the browser refused any.
+pub fn write_distances(results: [Standing]) -> Bool {
   // This tab may have missed another's changes to the shelf.
-  distances.write(read_shelf(), results)
+  are_all_stored = distances.write(read_shelf(), results)
   refresh_distances()
+  are_all_stored
 }
 
 pub fn stop_saying_full() {
@@ -88,8 +94,9 @@ pub fn keep(seed: Design, results: [Standing]) {
   }
 
   if Storage.set_if_unchanged(area, prefix + kept.id, none, json.encode(kept)) {
-    distances.write([kept], results)
+    is_complete = distances.write([kept], results)
     refresh()
+    if not is_complete { @trouble = :no_distance }
   } else {
     @trouble = :not_stored
   }

@@ -29,6 +29,9 @@ live is_moving = @latest?.is_still() == false
 // Whether the last race to end made a new champion.
 pub var verdict = Verdict.no_better
 
+// Whether the browser wouldn't store one of that race's distances for a kept design.
+pub var was_distance_refused = false
+
 live candidates = [Candidate { source: :workbench, design: workbench.seed }]
   + Preset.all.map(preset => Candidate { source: :preset(preset), design: preset.design() })
   + kept.all.map(item => Candidate { source: :kept(item.id), design: item.design })
@@ -87,6 +90,8 @@ fn run(ticks: Int) {
     @refusal = none
     @verdict =
       champion.challenge(Champion { design: winner.design, centimeters: winner.figures.distance })
-    kept.write_distances(results)
+
+    // The champion has had the first call on any room that's left in storage.
+    @was_distance_refused = not kept.write_distances(results)
   }
 }

@@ -19,7 +19,7 @@ fn shelved(tab: BrowserTab) -> List<Int> {
 
 fn keep_button(tab: BrowserTab) -> Text { tab.texts(css(".keep")).join("") }
 
-fn notice(tab: BrowserTab) -> Text { tab.texts(css(".shelf [role=status]")).join("") }
+pub fn notice(tab: BrowserTab) -> Text { tab.texts(css(".shelf [role=status]")).join("") }
 
 fn press_remove(tab: BrowserTab, nut: Int) { tab.click(in_row("{nut} mg", css(".remove"))) }
 

@@ -154,8 +154,9 @@ h1 { margin: 0; font-size: 1.75rem; font-style: italic; line-height: 1.15; }
   white-space: nowrap;
 }
 .choose .thumbnail { width: 3.2rem; }
-.choose .distance { color: var(--primary); font-size: 0.72rem; line-height: 1.05; }
-.remove { position: absolute; right: 0; bottom: 0; width: 1.3rem; min-width: 0; height: 1.3rem; min-height: 0; padding: 0; }
+.choose .distance { margin-top: 2px; color: var(--primary); font-size: 0.72rem; line-height: 1; }
+/* It stays beside the weight, so a distance has the whole width below. */
+.remove { position: absolute; right: 0; top: 1.4rem; width: 1.3rem; min-width: 0; height: 1.3rem; min-height: 0; padding: 0; }
 .remove svg { width: 0.8rem; height: 0.8rem; }
 
 /* The field notes */
@@ -327,6 +328,7 @@ h1 { margin: 0; font-size: 1.75rem; font-style: italic; line-height: 1.15; }
 .picker button[aria-pressed="true"] { background: #343e5e; box-shadow: inset 0 0 0 2px #ffcf5c; color: white; }
 .picker .thumbnail { width: 3.2rem; }
 .picker .distance { color: #f4ecdf; }
+.picker span:has(> .distance) { padding-inline: 0.1rem; }
 .champion span { display: flex; align-items: center; gap: 0.25rem; padding-inline: 0.2rem; }
 .champion svg { width: 0.8rem; height: 0.8rem; }
 .champion :is(svg, strong) { color: #ffcf5c; }

@@ -1,5 +1,6 @@
-import test_tabs { BrowserTab, css, wait }
+import test_tabs { BoundingBox, BrowserTab, css, wait }
 import ./helpers { keep_nuts, open_page, pick_only, noted, race_status, race_to_the_end }
+import ./results { crowded_meadow }
 import ./shelf { keep_unheard, notice, remove }
 
 with test_tabs
@@ -230,4 +231,63 @@ test "with room for a design and not for its distance, Keep keeps it and says so
   click_all(tab, ["Start", "Finish"])
   expect_shelf(tab, ["95 mg 7.17 m"])
   expect notice(tab) == ""
+}
+
+const twelve = [10, 30, 50, 70, 83, 95, 110, 120, 150, 180, 210, 250]
+
+// Each can be brought wholly into view, inside its own button and clear of all else that's there.
+fn expect_distances_clear(tab: BrowserTab, width: F64) {
+  for (row, button) in [(".shelf ul", ".choose"), (".picker", "button:has(.distance)")] {
+    distances = tab.bounding_boxes(css("{row} .distance"))
+    others = tab.bounding_boxes(css("{row} :is(canvas, .weight, .remove)"))
+    expect distances.size == 12 and not tab.overflows_horizontally(css("{row} {button}"))
+    for i, frame in tab.bounding_boxes(css("{row} {button}")) {
+      expect encloses(frame, distances[i]) and not others.any(other => other.overlaps(distances[i]))
+    }
+
+    // A row that's too long for the screen slides.
+    tab.scroll_by(css(row), -2000.0, 0.0)
+    expect tab.bounding_boxes(css("{row} .distance"))[0].x >= 0.0
+    tab.scroll_by(css(row), 2000.0, 0.0)
+    (frame, last) = (tab.bounding_box(css(row)), tab.bounding_boxes(css("{row} .distance"))[11])
+    expect encloses(frame, last) and last.x + last.width <= width
+  }
+
+  expect not tab.overflows_horizontally(css("html, .notebook"))
+}
+
+fn encloses(outer: BoundingBox, inner: BoundingBox) -> Bool {
+  outer.x <= inner.x
+    and outer.y <= inner.y
+    and inner.x + inner.width <= outer.x + outer.width
+    and inner.y + inner.height <= outer.y + outer.height
+}
+
+test "twelve designs race four at a time, and all their distances can be read" {
+  set_time_limit(240s)
+  tab = open_page()
+  tab.resize(1366, 800)
+  keep_nuts(tab, twelve)
+  tab.click("Race")
+  for first in [0, 4, 8] {
+    pick_only(tab, [])
+    for i in first..first + 4 { tab.click("Race kept design {12 - i}, {twelve[i]} mg") }
+    click_all(tab, ["Start", "Finish"])
+  }
+
+  meters = [
+    "3.87", "4.34", "4.84", "5.64", "5.94", "6.62", "7.17", "7.43", "5.13", "4.94", "4.84", "4.74",
+  ]
+  expect_shelf(tab, List.filled_by(12, i => "{twelve[11 - i]} mg {meters[i]} m"))
+  expect tab.name_of(css(".champion")) == "Race the champion, 83 mg, 7.43 m"
+  expect_distances_clear(tab, 1366.0)
+  tab.resize(390, 844)
+  expect_distances_clear(tab, 390.0)
+}
+
+test "the widest distances can be read too, with a mouse or a finger" {
+  set_time_limit(180s)
+  (width, has_touch_screen) = each((1366, false), (1366, true), (390, true), (360, true))
+  tab = crowded_meadow(width, 800, has_touch_screen)
+  expect_distances_clear(tab, F64(width))
 }

@@ -154,14 +154,14 @@ test "the results outlast a refused start and a visit to the trees" {
   expect result_rows(tab) == ["1 | {maple}", "2 | {ash}"]
 }
 
-// Its shelf is full, and four designs have raced.
-fn crowded_meadow(width: Int, height: Int, has_touch_screen: Bool) -> BrowserTab {
+// Its shelf is full, each design there has a distance, and four designs have raced.
+pub fn crowded_meadow(width: Int, height: Int, has_touch_screen: Bool) -> BrowserTab {
   tab = open_blank_tab()
   if has_touch_screen { tab.add_touch_screen() }
   tab.resize(width, height)
   tab.set_reduced_motion(true)
   tab.visit("/")
-  for nut in 239..=249 { keep_unheard(tab, nut) }
+  for nut in 239..=249 { keep_unheard(tab, nut, centimeters: 1000) }
   tab.type("Nut", "150")
   for button in ["Keep", "Race", "Race Flake", "Race Dart", "Start", "Finish"] {
     if has_touch_screen { tab.tap(button) } else { tab.click(button) }
@@ -208,8 +208,8 @@ test "the meadow and its results fit a phone, either way up, and a small window"
   expect_results_clear_of_lanes(tab)
   tab.tap("Edit a copy of C, Flake, 15 mg")
   expect tab.value("Nut") == "15"
-  for button in ["Race Dart", "Race kept design 12, 239 mg"] { tab.tap(button) }
-  expect picked(tab).has("239 mg")
+  for button in ["Race Dart", "Race kept design 12, 239 mg, 10.00 m"] { tab.tap(button) }
+  expect picked(tab).has("239 mg 10.00 m")
   tab.tap("Start")
   wait(500ms)
   (course, finish) = (tab.bounding_box(css("#course")), tab.bounding_box("Finish"))

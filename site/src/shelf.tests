@@ -181,9 +181,12 @@ test "the design that was asked about is removed, though another tab has moved i
 }
 
 // Stores a design as another tab would, before this one has heard of it.
-pub fn keep_unheard(tab: BrowserTab, nut: NutWeight) {
+pub fn keep_unheard(tab: BrowserTab, nut: NutWeight, centimeters: Int? = none) {
   kept = Kept { id: "{nut}", number: nut, design: Design { ..Preset.maple.design(), nut } }
   tab.store(:unsent, "shelf/{nut}", json.encode(kept), is_heard: false)
+  if centimeters is some(distance) {
+    tab.store(:unsent, "distance/{nut}", "{distance}", is_heard: false)
+  }
 }
 
 test "a tab that has missed another's designs counts them, and loses none" {
@@ -252,6 +255,18 @@ test "at 1366 by 800, a full shelf leaves the sheet, the nut and the newest note
   }
 
   expect not tab.overflows_horizontally(css(".notebook"))
+}
+
+test "at 1366 by 800, twelve distances leave the newest note in view too" {
+  tab = crowded_page(1366, 800, each(false, true))
+  for nut in 239..=250 { tab.store(:unsent, "distance/{nut}", "743") }
+  wait(100ms)
+  expect tab.count(css(".shelf .distance")) == 12
+
+  // Another tab's race is no reason to stop saying that the shelf is full.
+  expect notice(tab) != ""
+  note = tab.bounding_box(css(".notes tbody tr"))
+  expect note.y + note.height <= 800.0
 }
 
 test "a full shelf fits a phone, and a finger can keep, choose and remove" {

@@ -6,6 +6,8 @@ import ./challenges { Challenge }
 import ./sky { Sky }
 import ./trophies { Trophies }
 import ./bench { Bench }
+import ./distances
+import ./racing
 import ./help { Help }
 import ./kept
 import ./keys
@@ -24,6 +26,9 @@ claim never uses Sky.tick except [scene.Scene]
 
 // Only the Start button replaces a race, so no edit can.
 claim never uses Race.new except [controls.start_and_watch]
+
+// Only a race or Keep writes a distance, so no toss or edit can.
+claim never uses distances.write except [racing.run, kept.keep]
 
 // A kept design goes only when the person has said so.
 claim before kept.remove(_) { dialog.confirm returned true }

@@ -3,7 +3,7 @@
 // Each is under a key of its own, beside its design and not in it. So writing one can't change a
 // design, or put back one that another tab has just removed.
 import page
-import ./keeping { Kept }
+import ./keeping { Kept, are_alike }
 import ./standings { Standing, distance_in }
 
 // A change that alters a race's figures needs a new prefix, or the old ones would go on showing.
@@ -26,6 +26,24 @@ fn stored(id: Str) -> Int? { Storage.get(area, prefix + id)?.to_int() }
 
 // Returns false if the browser refused any.
 pub fn write(shelf: [Kept], results: [Standing]) -> Bool {
+  // No design is given another's distance, or one that no race gave.
+  claim before store(id, centimeters) {
+    any kept in shelf {
+      kept.id == id and any row in results {
+        are_alike(row.finisher.design, kept.design) and row.finisher.figures.distance == centimeters
+      }
+    }
+  }
+
+  // No entrant is passed over, whatever its place, and no refusal goes unreported.
+  claim every kept in shelf {
+    if any row in results { are_alike(row.finisher.design, kept.design) } {
+      store(id: kept.id) called
+    }
+  }
+
+  claim result == every store(_, _) returned is_stored { is_stored }
+
   var are_all_stored = true
   for kept in shelf {
     centimeters = distance_in(results, kept.design) else continue
@@ -36,6 +54,16 @@ pub fn write(shelf: [Kept], results: [Standing]) -> Bool {
 }
 
 fn store(id: Str, centimeters: Int) -> Bool {
+  // It touches nothing but this design's distance, and what it writes there reads back the same.
+  claim before Storage.set(_, stored_key, value) {
+    stored_key == prefix + id and if value is some(text) { text.to_int() == centimeters }
+  }
+
+  claim result
+    == (stored(id) returned some(centimeters)
+      or Storage.set(_, _, some("{centimeters}")) returned true)
+  claim if not result { forget(id) called }
+
   if stored(id) == centimeters or Storage.set(area, prefix + id, "{centimeters}") { return true }
 
   // Whatever is there isn't this design's distance.

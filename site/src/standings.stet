@@ -33,6 +33,13 @@ pub fn rank(finishers: [Finisher]) -> List<Standing> {
 
 // How far `seed` went, wherever it was picked from.
 pub fn distance_in(rows: [Standing], seed: Design) -> Int? {
+  claim (result is none) == every row in rows { not are_alike(row.finisher.design, seed) }
+  claim if result is some(distance) {
+    any row in rows {
+      are_alike(row.finisher.design, seed) and row.finisher.figures.distance == distance
+    }
+  }
+
   row = try rows.first_where(row => are_alike(row.finisher.design, seed))
   row.finisher.figures.distance
 }

@@ -80,6 +80,12 @@ test "any design comes down, with the figures that a log of each seed would give
   expect_figures_of_a_log(gnawed(seed, bites))
 }
 
+// A kept design takes the distance of an entrant that has its holes in any order.
+test "the order that holes were bitten in makes no difference to the figures" {
+  lace = Preset.lace.design()
+  expect figures_alone(Design { ..lace, holes: lace.holes.reversed() }) == figures_alone(lace)
+}
+
 // Finish would never end if one of these didn't land.
 test "the most extreme designs come down" {
   set_time_limit(120s)

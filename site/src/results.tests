@@ -240,4 +240,5 @@ test "four of the largest designs race from a shelf that's full of them" {
   distances = [139, 140, 141, 142].map(nut => figures_alone(Design { ..largest, nut }).distance)
   expect tab.texts(css(".results td:nth-child(3) strong"))
     == distances.sorted().reversed().map(it => "{meters_text(it)} m")
+  expect tab.texts(css(".shelf .distance")) == distances.map(it => "{meters_text(it)} m")
 }

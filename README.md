@@ -100,8 +100,8 @@ Each toss has its own copy of the design, which only toss.stet could write to.
 **Proved:**
 
 - A design is admitted just when there are fewer than 12 and none has the same outline, nut and holes. It's numbered after all the others, and sorting by that number loses none.
-- Keep stores nothing but an exact copy of the design that was admitted, and only under a key that's free.
-- A removal follows a yes to a question, and touches only the key that it's given.
+- Keep stores an exact copy of the design that was admitted, and only under a key that's free. All else that it writes is that design's distance.
+- A removal follows a yes to a question, and touches only the design that it's given and that design's distance. The distance goes only once the design has.
 
 **Only tested:**
 
@@ -144,7 +144,7 @@ Each entrant drops twelve seeds from rest, 3 m above the starting line, into a s
 - That the twelve ways are well spread, and that they and the slight turns are the same for every design.
 - The means, the rounding and the counting of labeled time, which are compared with a log of each seed's flight on generated designs. Also that every design does come down.
 - That the speed, pauses, Finish, the screen and earlier tosses make no difference on the page.
-- That every seed stays in view and lands in its lane, all that's drawn, what the rows show, and the layout at 1366 by 800 and on a phone.
+- That every seed stays in view and lands in its lane, all that's drawn, what the rows show, how the winner is named, and the layout at 1366 by 800 and on a phone.
 
 ### Nothing changes a race that has started, or its results
 
@@ -176,6 +176,22 @@ Only a distance that reads greater replaces it, from whichever tab. It takes no 
 - Distances outlast a reload, and all tabs share them. Writing one never changes a kept design or the shelf's order.
 - If the browser won't store a distance, that design shows none. The page says so below the meadow after a race, or on the shelf after Keep. A distance that's already stored isn't stored again, so it stays.
 
+**Proved:**
+
+- A distance is offered to storage for a kept design only if it's that of a row in the results with the same outline, nut and holes. None of the designs that are checked is passed over if it has such a row.
+- Storing a distance touches nothing but that design's distance, and writes that very number.
+- The writing reports a refusal just when the browser refused a distance that it didn't already have.
+- The compiler checks that only a race and Keep write distances.
+
+**Only tested:**
+
+- That a race checks the whole shelf when it ends, and not before, and that Keep is given this tab's present results.
+- That the order in which holes were bitten makes no difference to a distance.
+- That distances are read back for the right designs, in any tab, and all that the page shows and says of them, with a browser that's out of room too.
+- The layout at 1366 by 800 and on a phone. On a narrow screen the picks slide, as does a touch screen's shelf beside the scene, so not all twelve are in view there at once.
+
+Stored distances aren't worked out again until their designs race. So a change that alters a race's figures has to change the prefix in distances.stet too.
+
 ### The rest
 
 The fan, flicking, the other challenges, Undo and saving are only tested. So is that seeds do glance off twigs, stay out of thick wood and come down in the end.
@@ -194,7 +210,7 @@ It's all in site/src.
 | Flight | geometry, air, motion, rotation, trees, glancing, wind, flight, toss, sky |
 | Races | course, entrant, race, standings, picking, overlook |
 | Other rules | hand, challenges, camera, labels, arrowheads, framing, sheet, keeping |
-| State | workbench, kept, outdoors, racing, champion, gesture, keys |
+| State | workbench, kept, distances, outdoors, racing, champion, gesture, keys |
 | Views | app, bench, editor, shelf, thumbnail, scene, controls, close_up, meadow, picker, results, notes, trophies, help |
 | Drawing on the canvases | pictures/ |
 

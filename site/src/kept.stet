@@ -72,7 +72,7 @@ pub fn stop_saying_full() {
 
 // If the design is in `results`, it has its distance at once.
 pub fn keep(seed: Design, results: [Standing]) {
-  // It stores nothing but the design that was admitted, and only under a key that's free.
+  // It stores no design but the one that was admitted, and only under a key that's free.
   claim before Storage.set_if_unchanged(_, _, was, text) {
     was is none
       and last keeping.admit(seed: seed) returned admitted

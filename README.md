@@ -24,26 +24,32 @@ The browser keeps your shelf and its distances, your design, your challenges and
 
 ## Its rules
 
-The proofs are about calls that return, and not about what's drawn. Indexes, overflow and a design's limits are checked at run time where they aren't proved, and so is that a body's inertia has an inverse.
+Time passes in ticks, 1,080 to a second of flight. Two designs are identical if they have the same outline, nut and holes, in whatever order those were bitten.
+
+These gaps are shared by all the rules below:
+
+- **All that the page draws, shows and says is only tested,** as are the keyboard and the layout at 1366 by 800 and on a phone.
+- **That the shelf, its distances and the champion are really saved and read back is only tested,** in any tab and with a browser that's out of room. The proofs limit what may be written or removed. No test crashes the browser, or has it refuse a removal.
+- **A proof doesn't rule out an error that stops the work partway.** Indexes, overflow and a design's limits are checked as the page runs, where they aren't proved, and so is that a seed's inertia has an inverse.
 
 ### A seed's balance point and air forces come from its edited shape
 
-The wing is cut into cells of 0.4 mm, which are weighed, and grouped into strips of 4 mm. A cell counts if its middle is on the wing, so a width can be out by 0.4 mm. A strip's chord is the wing's width there or, if it slants or has holes, that of a plain strip whose area is spread as widely.
+The wing is cut into a grid of 0.4 mm cells, which are weighed, and grouped into strips of 4 mm. A cell counts if its middle is on the wing, so a width can be out by 0.4 mm. A strip's chord is the wing's width there or, if it slants or has holes, that of a plain strip whose area is spread as widely.
 
 **Proved:**
 
 - A toss is refused only if it would put over 48 seeds in the air, and its seeds are built from the design that it was given.
-- A drag changes only the dot that's held, though the ribs spread out with the tip. Mending fills just the holes that cover the spot.
-- No cell is counted that's under a hole or outside the outline. Every other cell of the grid is either counted or has dropped off, and none drops off that's in the column at the nut's middle or beside a counted cell.
-- The weight and the moments that give the balance point are exact sums over the nut and the counted cells. They never put it behind the nut's middle or beyond the tip.
+- A drag changes only the dot that's held, though the others spread out along the wing when that's the tip. Mending fills just the holes that cover the spot.
+- No cell is counted that's under a hole or outside the outline. Every other cell of the grid is either counted or has dropped off, and none drops off if it touches the line across the nut's middle or shares a side with a counted cell.
+- The seed's weight, and the sums that give its balance point, add up the nut and the counted cells exactly. Those sums never put it behind the nut's middle or beyond the tip.
 - Every counted cell is in a strip, and each strip is made from just the cells in its 4 mm.
 - The air's force and torque on a seed are the sum of the pushes on its nut and on all of its own strips, once each.
-- Each tick moves every seed in the air by one Runge-Kutta step under that sum and gravity. Nothing else changes its speed or spin, except on a tick when it strikes wood, which it can't do in open air or in the meadow.
+- At each tick, those pushes and gravity move every seed in the air, by one Runge-Kutta step. Nothing else changes its speed or spin, unless it's touching wood.
 
 **Only tested:**
 
 - That the outline passes through its dots and fits the grid, that no cell or strip is listed twice, that a steep bend holds together, and that a piece that's cut loose does drop off.
-- Which cells are vein, and the formulas for the balance point, the inertia and each strip's area, place and chord. These are compared with a plain model on generated designs, and with figures worked out by hand, for chords from 2 mm to 30 mm.
+- Which cells are in the heavier vein along the front edge, and the formulas for the balance point, the inertia and each strip's area, place and chord. These are compared with a plain model on generated designs, and with figures worked out by hand, for chords from 2 mm to 30 mm.
 - That a handful of each preset lands when and where it did before there was a meadow.
 - The wind that each part feels, and the push that it gets. Each term is compared with a figure worked out by hand, and still air never gives a seed energy.
 - That the page tosses the design on the workbench, and draws the balance mark and the close-up's arrows where they belong.
@@ -63,16 +69,16 @@ Each part of a ribbon keeps the color that the fall had when that part was trace
 
 **Proved:**
 
-- At each tick in the air, a seed's meter is given that seed's own rotation, once.
+- At each tick in the air, a seed's own rotation is measured, once.
 - The label follows from the three readings as listed, and every seed has one after 0.2 s or on landing.
 - A seed lands just when it reaches the ground. From then on it keeps its label, readings, time and place, whatever wind or tosses follow, until its toss is cleared away.
-- A tick never changes a mark on a ribbon. A new mark has the label of that moment, and only the oldest is dropped.
-- Each word that's chosen for a toss is one of its seeds' own label, at that seed's place. A labeled seed goes without only if another word is in the way.
+- Each part of a ribbon records the label of the moment when it was traced, and never changes. Only the oldest part is dropped.
+- The word that's chosen to go beneath a seed is that seed's own label. A labeled seed goes without only if another word is in the way.
 
 **Only tested:**
 
-- The measuring and its 0.4 s, on made-up movements and against a film of real flights.
-- That each part of a ribbon is painted in its own mark's color.
+- That the three readings are right, with their 0.4 s. They're tried on made-up movements and against a film of real flights.
+- That each part of a ribbon is painted in the color of the label that it recorded.
 - That the close-up shows a landed seed face on, whole and with its holes. It's fitted to the nut and the outline, less any end that's bitten off.
 - That the ribbons, the notes and the close-up show the label, and that the scene draws the latest toss's words. A test can't read a canvas's text, so it tells the three words apart by their colors and widths.
 
@@ -83,7 +89,7 @@ Each toss has its own copy of the design, which only toss.stet could write to.
 **Proved:**
 
 - A later toss or a gust leaves each earlier toss's record as it was.
-- No method of a toss or of the sky changes a thrown seed's shape or weight, including any that's added later. The compiler checks that only the scene makes time pass.
+- A thrown seed keeps its shape and weight through every tick, toss and gust. The compiler checks that only the scene makes time pass for it.
 - Clearing old tosses removes none of the last ten and none that's still in the air, and changes none that it keeps.
 
 **Only tested:**
@@ -92,24 +98,22 @@ Each toss has its own copy of the design, which only toss.stet could write to.
 
 ### A kept design stays as it was kept, until it's removed
 
-- Keep puts a copy of the outline, the nut and the holes on the shelf, newest first. It adds nothing while an identical design is there, in whatever order its holes were bitten, and the button then reads "Kept".
+- Keep puts a copy of the outline, the nut and the holes on the shelf, newest first. It adds nothing while an identical design is there, and the button then reads "Kept".
 - A full shelf refuses another design, and says to remove one, which it stops saying when the workbench's design changes. Nothing is pushed off. If the browser won't store a design, the shelf says so and doesn't show it.
 - Choosing a kept design is one step to undo. Removing one asks first. Keeping and removing leave the workbench's design and its Undo steps alone, and nothing on the shelf changes a thrown seed or how it's shown.
 - All tabs share one shelf, and none loses what another has kept. So if two tabs keep within a few milliseconds of each other, both designs stay, even if they're twins or make a thirteenth.
 
 **Proved:**
 
-- A design is admitted just when there are fewer than 12 and none has the same outline, nut and holes. It's numbered after all the others, and sorting by that number loses none.
-- Keep stores an exact copy of the design that was admitted, and only under a key that's free. All else that it writes is that design's distance.
-- A removal follows a yes to a question, and touches only the design that it's given and that design's distance. The distance goes only once the design has.
+- Keep checks a design against a list of kept ones, and accepts it just when there are fewer than 12 and none is identical. The design counts as the newest, and putting the shelf in order loses none.
+- Keep stores only an exact copy of the design that was accepted, and its distance. It never saves over another design.
+- No design is removed without a yes. A removal touches only one design and its distance, and the distance goes only once the design has.
 
 **Only tested:**
 
-- That the shelf is read back from storage, in any tab, and that Keep, choosing and removing are given the right design.
-- All that the shelf shows and says, a browser that's out of room, Undo, the keyboard, and the layout at 1366 by 800 and on a phone.
+- That the list that Keep checks is the whole shelf, as it is then. The limit of 12 and the refusal of a twin both rest on this.
+- That Keep, choosing and removing act on the right design, and what they do to Undo.
 - That thrown seeds, paused or landed, are drawn and reported in the same way after keeping, choosing and removing.
-
-No test crashes the browser, or has it refuse a removal.
 
 ### A seed that's out of view is marked
 
@@ -117,14 +121,14 @@ A seed gets an arrowhead while its balance point is to the left of the scene, to
 
 **Proved:** the arrowheads that are chosen are those of just these seeds. Each has its seed's label, and points through the edges that the seed is beyond.
 
-**Only tested:** where a seed appears, where on the edge its arrowhead goes, and how that's drawn.
+**Only tested:** where in the scene a seed appears, and where along the edge its arrowhead goes.
 
 ### A design's figures in a race depend on that design alone
 
 Each entrant drops twelve seeds from rest, 3 m above the starting line, into a steady breeze of 2 m/s. They face the same twelve ways in every race, with the same slight turns. There's no wood, fan or gust. The lanes are only drawn, and every seed starts from the same point.
 
 - Its distance is the mean of where its seeds land, downwind of the line. A seed that lands upwind counts as less than zero. Distances are rounded to 0.01 m, and the mean time aloft to 0.1 s.
-- Its shares divide the time that its seeds spent in the air with a label. They're rounded down, and the points that are left go to those that lost most, so they total 100.
+- Its shares of whirl, flutter and dive divide the time that its seeds spent in the air with a label. They're rounded down, and the points that are left go to those that lost most, so they total 100.
 - The farthest is first. Distances that read the same share a place (1, 2, 2, 4), with the heavier nut listed first, and then the one that was picked first.
 - The page names the winner, and adds its letter if another entrant has the same name, as in "Kept (B) wins".
 - Heavy hauler takes a nut of 150 mg or more, and a better place than the Maple preset's design, wherever that was picked from. A tie won't do. A race meets no other challenge.
@@ -134,17 +138,20 @@ Each entrant drops twelve seeds from rest, 3 m above the starting line, into a s
 - An entrant's twelve seeds are built from its design, and start from rest, 3 m above the line.
 - Each tick moves each entrant just as it would with no rivals. Its seeds fly, land and are measured by the same rules as a toss's, in a breeze of 2 m/s and with no wood.
 - An entrant has figures just when its last seed has landed, and they never change after that.
-- There are results just when every seed has landed. There are as many rows as entrants, and each has an entrant's own design and figures.
+- There are results just when every seed has landed. A row never pairs one entrant's design with another's figures.
 - Rows are in order of distance and then of nut, and a row's place is one more than the number that went farther.
 - The shares total 100, and each is less than a point from the exact share of the time that was counted. No seed lands outside the shortest and the farthest, as rounded.
-- Results earn Heavy hauler just as is said above, and no other challenge.
+- Results qualify for Heavy hauler just as is said above, and for no other challenge.
 
 **Only tested:**
 
 - That the twelve ways are well spread, and that they and the slight turns are the same for every design.
-- The means, the rounding and the counting of labeled time, which are compared with a log of each seed's flight on generated designs. Also that every design does come down.
+- The means, the rounding, the counting of labeled time, and that the shortest and the farthest are where seeds really landed. These are compared with a log of each seed's flight on generated designs.
+- That every design does come down.
+- That every entrant gets a row of its own, under its own name, and that a tie of equal nuts is listed as it was picked.
+- That the page awards Heavy hauler when the results qualify.
 - That the speed, pauses, Finish, the screen and earlier tosses make no difference on the page.
-- That every seed stays in view and lands in its lane, all that's drawn, what the rows show, how the winner is named, and the layout at 1366 by 800 and on a phone.
+- That every seed stays in view and lands in its lane, and how the winner is named.
 
 ### Nothing changes a race that has started, or its results
 
@@ -156,7 +163,7 @@ Each entrant drops twelve seeds from rest, 3 m above the starting line, into a s
 **Proved:**
 
 - A race is refused just when it's given no two designs that differ. Otherwise each design that it's given runs, once.
-- No method of a race changes its entrants' names or designs, or their order. The compiler checks that only Start makes a race.
+- Once a race has started, its entrants' names, designs and order never change. The compiler checks that only Start makes a race.
 
 **Only tested:** the picks, that Start is given the picked designs, that editing and removing leave the results alone, and all that's said here of the two scenes.
 
@@ -164,9 +171,9 @@ Each entrant drops twelve seeds from rest, 3 m above the starting line, into a s
 
 Only a distance that reads greater replaces it, from whichever tab. It takes no place on the shelf. If the browser won't store a new champion, the page says so and goes on showing the old one. If two tabs finish within a few milliseconds of each other, the farther still wins, but a tie may go to either.
 
-**Proved:** a winner is offered to storage only if it's farther than every champion that was read there, and is passed over only if it isn't. An old one is removed only after a farther one has been stored. The one that's chosen to show is the farthest that was read.
+**Proved:** the page tries to save a winner just when it's farther than every saved champion that was found. An old champion is removed only after a farther one has been saved. Of those that are found, the farthest is the one chosen to show.
 
-**Only tested:** that the winner is a finished race's first row, how champions are written and read back, in any tab, and a browser that's out of room.
+**Only tested:** finding the saved champions, and that the winner is a finished race's first row.
 
 ### A distance on a kept design is the one that a race gives that very design
 
@@ -178,17 +185,18 @@ Only a distance that reads greater replaces it, from whichever tab. It takes no 
 
 **Proved:**
 
-- A distance is offered to storage for a kept design only if it's that of a row in the results with the same outline, nut and holes. None of the designs that are checked is passed over if it has such a row.
-- Storing a distance touches nothing but that design's distance, and writes that very number.
-- The writing reports a refusal just when the browser refused a distance that it didn't already have.
+- The only distance that's written on a kept design is that of an identical design in the results. Of the kept designs that are checked, none that's in the results is passed over.
+- Writing it stores that very number, and touches nothing else.
+- It counts as refused just when the browser wouldn't store it and didn't already have it.
 - The compiler checks that only a race and Keep write distances.
 
 **Only tested:**
 
 - That a race checks the whole shelf when it ends, and not before, and that Keep is given this tab's present results.
 - That the order in which holes were bitten makes no difference to a distance.
-- That distances are read back for the right designs, in any tab, and all that the page shows and says of them, with a browser that's out of room too.
-- The layout at 1366 by 800 and on a phone. On a narrow screen the picks slide, as does a touch screen's shelf beside the scene, so not all twelve are in view there at once.
+- That each saved distance is shown on its own design.
+
+On a narrow screen the picks slide, as does a touch screen's shelf beside the scene, so not all twelve distances are in view there at once.
 
 Stored distances aren't worked out again until their designs race. So a change that alters a race's figures has to change the prefix in distances.stet too.
 

@@ -4,8 +4,8 @@ import ./flight { Flight }
 import ./geometry { Vector }
 
 // Asking for less motion leaves out the opening toss.
-pub fn open_page() -> BrowserTab {
-  tab = open_blank_tab()
+pub fn open_page(browser: Str = "tab") -> BrowserTab {
+  tab = open_blank_tab(browser: browser)
   tab.set_reduced_motion(true)
   tab.visit("/")
   tab.set_frame_rate(10)
@@ -111,3 +111,13 @@ pub fn race_to_the_end(tab: BrowserTab, names: [Str]) {
 }
 
 pub fn race_status(tab: BrowserTab) -> Text { tab.texts(css(".controls [role=status]")).join("") }
+
+// A crash is acted out with a fresh browser, which has lost all that a killed one can. This is the
+// moment after its page has opened, when what was in :unsent comes back.
+pub fn put_back(crashed: BrowserTab, reopened: BrowserTab) {
+  for key in crashed.stored_keys(:unsent) {
+    reopened.store(:unsent, key, crashed.stored(:unsent, key))
+  }
+
+  wait(100ms)
+}

@@ -6,7 +6,7 @@ The page is written in Stet, whose pages are experimental. It has been tried onl
 
     stet run --watch    # serves it at http://127.0.0.1:8080, and needs Node 22.15 or later
     stet prove
-    stet test           # most of the page's tests need Chromium
+    stet test --scripts # most of the page's tests need Chromium, and those in test/ need Node too
 
 ## How to use it
 
@@ -20,7 +20,7 @@ The page is written in Stet, whose pages are experimental. It has been tried onl
 
 The ⓘ button lists the keys. The keyboard can toss and send a gust, but can't carry or flick the handful, or place or steer the fan. It edits in steps of 1 mm, where the pointer's are as fine as 0.1 mm.
 
-The browser keeps your shelf and its distances, your design, your challenges and the champion, but not your tosses, your picks, a race's results or the steps to undo. Each tab keeps its own design through a reload, and a new tab starts with the one that was edited last. **A design that was never kept can still be lost,** as when you choose a preset and then reload, or close its tab after editing in another.
+The browser keeps your shelf and its distances, your design, your challenges and the champion, through a crash too, but not your tosses, your picks, a race's results or the steps to undo. Each tab keeps its own design through a reload, and a new tab starts with the one that was edited last. **A design that was never kept can still be lost,** as when you choose a preset and then reload, or close its tab after editing in another.
 
 ## Its rules
 
@@ -29,7 +29,7 @@ Time passes in ticks, 1,080 to a second of flight. Two designs are identical if 
 These gaps are shared by all the rules below:
 
 - **All that the page draws, shows and says is only tested,** as are the keyboard and the layout at 1366 by 800 and on a phone.
-- **That the shelf, its distances and the champion are really saved and read back is only tested,** in any tab and with a browser that's out of room. The proofs limit what may be written or removed. No test crashes the browser, or has it refuse a removal.
+- **That the shelf, its distances, the champion, the design and the challenges are really saved and read back is only tested,** in any tab and after a crash, and the first three with a browser that's out of room. The proofs limit what may be written or removed. One script kills a real browser, and the other tests act a crash out. None has the browser refuse a removal.
 - **A proof doesn't rule out an error that stops the work partway.** Indexes, overflow and a design's limits are checked as the page runs, where they aren't proved, and so is that a seed's inertia has an inverse.
 
 ### A seed's balance point and air forces come from its edited shape
@@ -200,6 +200,17 @@ On a narrow screen the picks slide, as does a touch screen's shelf beside the sc
 
 Stored distances aren't worked out again until their designs race. So a change that alters a race's figures has to change the prefix in distances.stet too.
 
+### A challenge stays met, and the last edit comes back, after a crash
+
+- What a crash took comes back a moment after the page opens. Challenges join any that have been met since.
+- A new tab takes the design that was edited last. That's no step to undo, and it never replaces an edit that was made since the page opened.
+- A tab that the browser restores takes that design only if it was the one that edited it, or if it had never been edited. Otherwise it has whatever the browser gives back, which may be a minute old. So may a tab that was reloaded in the minute before the crash.
+- What older versions of the page saved is still found.
+
+**Proved:** of the edits that a tab finds saved, it counts as missed none that was made since the page opened, and none of another tab's once it has an edited design. It counts every later edit of its own last visit, and a tab that was never edited counts any from before it opened. "Before" and "later" go by the device's clock.
+
+**Only tested:** that the workbench takes a missed edit just when it hasn't been edited since the page opened, and all that's said here of challenges and older versions.
+
 ### The rest
 
 The fan, flicking, the other challenges, Undo and saving are only tested. So is that seeds do glance off twigs, stay out of thick wood and come down in the end.
@@ -210,14 +221,14 @@ Each strip is a flat plate that feels no other's wake. The coefficients were cho
 
 ## The code
 
-It's all in site/src.
+It's all in site/src. The scripts in test/ do to a real browser what a page test can't.
 
 | Part | Files, in reading order |
 |-|-|
 | From a design to a body | design, presets, outline, blade, balance, body |
 | Flight | geometry, air, motion, rotation, trees, glancing, wind, flight, toss, sky |
 | Races | course, entrant, race, standings, picking, overlook |
-| Other rules | hand, challenges, camera, labels, arrowheads, framing, sheet, keeping |
+| Other rules | hand, challenges, camera, labels, arrowheads, framing, sheet, keeping, recovery |
 | State | workbench, kept, distances, outdoors, racing, champion, gesture, keys |
 | Views | app, bench, editor, shelf, thumbnail, scene, controls, close_up, meadow, picker, results, notes, trophies, help |
 | Drawing on the canvases | pictures/ |

@@ -1,7 +1,10 @@
 // Steps and questions that the page's tests share.
+import json
 import test_tabs { BrowserTab, css, open_blank_tab, wait }
+import ./design { Design }
 import ./flight { Flight }
 import ./geometry { Vector }
+import ./recovery { Edit }
 
 // Asking for less motion leaves out the opening toss.
 pub fn open_page(browser: Str = "tab") -> BrowserTab {
@@ -120,4 +123,9 @@ pub fn put_back(crashed: BrowserTab, reopened: BrowserTab) {
   }
 
   wait(100ms)
+}
+
+// The design that a new tab would start with.
+pub fn last_edited(tab: BrowserTab) -> Design? {
+  json.try_decode<Edit>(try tab.stored(:unsent, "last-edit"))?.design
 }

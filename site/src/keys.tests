@@ -1,5 +1,5 @@
 import test_tabs { BrowserTab, css, role }
-import ./helpers { figures, open_page, point_on_sheet, toss_count }
+import ./helpers { last_edited, figures, open_page, point_on_sheet, toss_count }
 
 with test_tabs
 
@@ -71,13 +71,13 @@ test "a key that's held on any control is one step to undo, and is saved when it
   for control in edges + ["Wing tip", "Nut"] {
     for is_interrupted in [false, true] {
       designs.push(figures(tab))
-      saved = tab.stored(:local, "design")
+      saved = last_edited(tab)
       tab.focus(control)
       tab.key_down("down")
       tab.key_repeat("down")
       if is_interrupted { tab.focus("Gust") }
       tab.key_up("down")
-      expect tab.stored(:local, "design") != saved
+      expect last_edited(tab) != saved
     }
   }
 

@@ -1,7 +1,9 @@
 import json
 import random
 import test_tabs { BrowserTab, css, in_row, open_blank_tab, wait }
-import ./helpers { drag_on_sheet, figures, keep_nuts, open_page, pictures_wing_at, shows_wing_at }
+import ./helpers {
+  drag_on_sheet, figures, keep_nuts, last_edited, open_page, pictures_wing_at, shows_wing_at,
+}
 import ./design { Design, NutWeight, Rib, Spot, Tip }
 import ./keeping { Kept }
 import ./presets { Preset }
@@ -311,5 +313,5 @@ test "a shelf of the largest designs comes back hole for hole, and a removed one
   later.click("Kept design 11, 10 mg")
   wait(1s)
   expect shelved(later) == tens[..11].reversed()
-  expect later.stored(:local, "design") == json.encode(Design { ..largest, nut: 10 })
+  expect last_edited(later) == Design { ..largest, nut: 10 }
 }

@@ -1,34 +1,63 @@
 // Which challenges have been met in this browser, and the list that shows them.
 import icons { Icon }
+import page
 import storage
 import widgets/toasts
 import ./challenges { Challenge }
 import ./outdoors
 import ./racing
 
+// Each challenge that's saved is backed up under a key of its own, so that nothing that's written
+// just after a crash can replace one that has yet to come back.
+const prefix = "challenge/"
+
+// Unlike :local, this area also outlasts a crash of the browser.
+const area: page.StorageArea = :unsent
+
 live saved = storage.slot("challenges", List<Challenge>())
+var backed_up = read_backups()
+live other_tabs = storage.watch(prefix, on.outside_change: refresh())
+
+live met = Challenge.all.filter(it => @saved.value.has(it) or @backed_up.has(it))
 
 live met_now = Challenge.all.filter(challenge => {
   outdoors.sky.tosses.any(toss => challenge.is_met_by(toss))
     or challenge.is_met_in_race(racing.results else [])
 })
 
-pub live count = Challenge.all.count(challenge => @saved.value.has(challenge))
+pub live count = @met.size
 
 task award {
   restart on @met_now
 
   for challenge in @met_now {
-    if @saved.value.has(challenge) { continue }
-    @saved.change(met => met.push(challenge))
+    if @met.has(challenge) { continue }
+    @saved.change(it => it.push(challenge))
     toasts.show("Challenge met: {challenge.title}", kind: :success)
   }
+}
+
+// One that the browser refuses is still in `saved`, and is tried again when the page next opens.
+task back_up {
+  restart on @saved.value
+
+  for challenge in @saved.value {
+    if not @backed_up.has(challenge) { _ = Storage.set(area, prefix + challenge.name, "met") }
+  }
+
+  refresh()
+}
+
+fn refresh() { @backed_up = read_backups() }
+
+fn read_backups() -> List<Challenge> {
+  Challenge.all.filter(challenge => Storage.get(area, prefix + challenge.name) is not none)
 }
 
 pub view Trophies() {
   <ul class="trophies">
     for challenge in Challenge.all {
-      is_met = @saved.value.has(challenge)
+      is_met = @met.has(challenge)
       <li class.met={is_met}>
         <Icon name={if is_met { icons.circle_check_big } else { icons.circle_dashed }}/>
         <div>

@@ -1,7 +1,7 @@
 import json
 import test_tabs { css, role, wait }
 import ./challenges { hauler }
-import ./helpers { drag_on_sheet, open_page, race_to_the_end, result_rows }
+import ./helpers { drag_on_sheet, open_page, put_back, race_to_the_end, result_rows }
 import ./results { heavy_maple }
 
 with test_tabs
@@ -50,4 +50,20 @@ test "Heavy hauler is met when its race ends, and is remembered with those met b
   tab.reload()
   tab.click(role(:tab, "Challenges 2/7"))
   expect tab.texts(css(".met strong")) == ["Dizzy", "Heavy hauler"]
+}
+
+test "challenges that a crash took join those that an older page saved, and any met since" {
+  set_time_limit(120s)
+  crashed = open_page("crashed")
+  crashed.store(:local, "challenges", `["dizzy", "juggler"]`)
+  crashed.reload()
+
+  tab = open_page()
+  tab.store(:local, "challenges", `["butterfly"]`)
+  for button in ["Flake", "12 seeds", "Real time", "Toss seeds"] { tab.click(button) }
+  wait(5s)
+  put_back(crashed, tab)
+  if each(false, true) { tab.reload() }
+  tab.click(role(:tab, "Challenges 4/7"))
+  expect tab.texts(css(".met strong")) == ["Mixed bag", "Dizzy", "Butterfly", "Juggler"]
 }

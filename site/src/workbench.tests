@@ -1,7 +1,7 @@
 import json
 import random
-import test_tabs { BrowserTab, css }
-import ./helpers { figures, open_page }
+import test_tabs { BrowserTab, css, wait }
+import ./helpers { figures, open_page, point_on_sheet, put_back }
 
 with test_tabs
 
@@ -88,4 +88,123 @@ test "each tab keeps its own design, and a new one starts with the last that was
       else => if after != before { latest = after }
     }
   }
+}
+
+test "what an older page saved is found, and each tab still keeps its own" {
+  set_time_limit(120s)
+  first = open_page()
+  first.store(:local, "design", json.encode(Design { ..Preset.flake.design(), nut: 61 }))
+  first.close()
+  tab = open_page()
+  wait(1s)
+  other = open_page()
+  wait(1s)
+  other.click("Dart")
+  wait(1s)
+  expect tab.value("Nut") == "61"
+  tab.reload()
+  expect tab.value("Nut") == "61" and open_page().value("Nut") == "240"
+}
+
+test "a tab that an older page had open keeps its design" {
+  set_time_limit(120s)
+  open_page().click("Dart")
+  wait(1s)
+  tab = open_page()
+  tab.store(:session, "tab-design", json.encode(Preset.lace.design()))
+  tab.store(:session, "tab", none)
+  tab.reload()
+  expect chosen_preset(tab) == ["Lace"]
+}
+
+// Its last edit, a second ago, was to choose Flake.
+fn about_to_crash() -> BrowserTab {
+  tab = open_page("crashed")
+  tab.click("Flake")
+  wait(1s)
+  tab
+}
+
+test "a design that a crash took comes back, even past a reload, and isn't a step to undo" {
+  set_time_limit(120s)
+  (crashed, tab) = (about_to_crash(), open_page())
+  if each(false, true) { tab.reload() }
+  put_back(crashed, tab)
+  expect chosen_preset(tab) == ["Flake"] and tab.is_disabled("Undo")
+  tab.reload()
+  for button in ["Dart", "Undo"] { tab.click(button) }
+  expect chosen_preset(tab) == ["Flake"]
+}
+
+type Change = preset | nut | undone | unfinished_drag
+
+test "a design that comes back never replaces an edit that was made since the page opened" {
+  set_time_limit(180s)
+  (crashed, tab) = (about_to_crash(), open_page())
+  match each(Change.all) {
+    :preset => tab.click("Dart")
+    :nut => tab.press_in("Nut", "right")
+    :undone => for button in ["Dart", "Undo"] { tab.click(button) }
+    :unfinished_drag => {
+      point_on_sheet(tab, 44.0, -4.2)
+      tab.pointer_down()
+      point_on_sheet(tab, 54.0, -4.2)
+    }
+  }
+
+  edited = figures(tab)
+  put_back(crashed, tab)
+  expect figures(tab) == edited and figures(open_page()) == edited
+}
+
+test "nor does it replace one that was made before a reload" {
+  set_time_limit(120s)
+  (crashed, tab) = (about_to_crash(), open_page())
+  tab.click("Dart")
+  tab.reload()
+  put_back(crashed, tab)
+  expect chosen_preset(tab) == ["Dart"]
+}
+
+// What a browser gives to a tab that it restores, or to a duplicate.
+fn session_of(tab: BrowserTab) -> List<(Text, Text?)> {
+  tab.stored_keys(:session).map(key => (key, tab.stored(:session, key)))
+}
+
+fn open_with(session: [(Text, Text?)], browser: Str) -> BrowserTab {
+  tab = open_page(browser)
+  for (key, text) in session { tab.store(:session, key, text, is_heard: false) }
+  tab.reload()
+  tab
+}
+
+test "a tab that's restored as it was earlier gets back its own last edit, and no other tab's" {
+  set_time_limit(180s)
+  (mine, other) = (open_page("crashed"), open_page("crashed"))
+  mine.click("Ash")
+  other.click("Lace")
+  sessions = [session_of(mine), session_of(other)]
+  wait(1s)
+  mine.click("Flake")
+  wait(1s)
+
+  // The edit comes back before the tabs are loaded, or after.
+  (first, is_early) = (open_page(), each(false, true))
+  if is_early { put_back(mine, first) }
+  restored = sessions.map(session => open_with(session, "tab"))
+  if not is_early { put_back(mine, first) }
+  expect restored.flat_map(chosen_preset) == ["Flake", "Lace"]
+}
+
+test "a tab and its duplicate each keep their own design" {
+  set_time_limit(120s)
+  original = open_page()
+  original.click("Ash")
+  tabs = [original, open_with(session_of(original), "tab")]
+  edited = each(0, 1)
+  wait(1s)
+  tabs[edited].click("Dart")
+  wait(1s)
+  for tab in tabs { tab.reload() }
+  expect chosen_preset(tabs[edited]) == ["Dart"] and chosen_preset(tabs[1 - edited]) == ["Ash"]
 }

@@ -12,25 +12,25 @@ const browser = launch([
 
 const tab = await browser.open();
 
-// A hash of each canvas's pixels.
+// A hash of the pixels of every canvas that's on the page, whatever it's for.
 const pictures = () =>
   tab.run(() =>
-    [...document.querySelectorAll(".scene > canvas")].map((canvas) =>
+    [...document.querySelectorAll("canvas")].map((canvas) =>
       [...canvas.toDataURL()].reduce((hash, letter) => (hash * 31 + letter.charCodeAt()) | 0, 0),
     ),
   );
 
-async function still(read) {
+async function picturesOnceStill() {
   for (;;) {
-    const earlier = JSON.stringify(await read());
+    const earlier = await pictures();
     await sleep(500);
     await tab.run(() => new Promise(requestAnimationFrame));
-    if (JSON.stringify(await read()) === earlier) return JSON.parse(earlier);
+    if ((await pictures()).join() === earlier.join()) return earlier;
   }
 }
 
 async function expectPicturesToOutlastRestart() {
-  const before = await still(pictures);
+  const before = await picturesOnceStill();
   await tab.run(() => {
     window.wasRestored = false;
     document.addEventListener("contextrestored", () => (window.wasRestored = true), true);
@@ -47,4 +47,17 @@ await expectPicturesToOutlastRestart();
 await expectSoon(() => tab.texts(".notes .count"), ["5", "0", "1"]);
 await tab.click("Undo");
 await expectSoon(() => tab.texts(".presets [aria-pressed=true]"), ["Maple"]);
+
+await tab.click("Race", "Slow", "Start");
+await sleep(1000);
+await tab.click("Pause");
+await expectPicturesToOutlastRestart();
+await tab.click("Finish");
+await expectSoon(() => tab.texts(".results td:nth-child(3) strong"), ["7.17 m ", "5.47 m "]);
+await expectPicturesToOutlastRestart();
+
+await tab.click("Back to the trees", "Toss seeds");
+await sleep(500);
+await tab.click("Pause");
+await expectPicturesToOutlastRestart();
 await browser.quit();

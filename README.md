@@ -211,6 +211,12 @@ Stored distances aren't worked out again until their designs race. So a change t
 
 **Only tested:** that the workbench takes a missed edit just when it hasn't been edited since the page opened, and all that's said here of challenges and older versions.
 
+### Every picture comes back after the browser's graphics restart
+
+It does so by itself, in either scene, paused or not. Tosses, a race, its results and Undo carry on.
+
+**Only tested,** by crashing a real browser's GPU process and comparing every canvas.
+
 ### The rest
 
 The fan, flicking, the other challenges, Undo and saving are only tested. So is that seeds do glance off twigs, stay out of thick wood and come down in the end.

@@ -8,6 +8,8 @@ const browser = launch([
   "--enable-gpu",
   "--ignore-gpu-blocklist",
   "--enable-unsafe-swiftshader",
+  // Chromium would give up on the GPU at the third crash, and then draw edges differently.
+  "--disable-gpu-process-crash-limit",
 ]);
 
 const tab = await browser.open();

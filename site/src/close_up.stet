@@ -3,7 +3,7 @@ import browser
 import ./flight { Flight }
 import ./outdoors
 import ./pictures/forces
-import ./pictures/pen { fit, wipe }
+import ./pictures/pen { fit, pen_for, wipe }
 import ./pictures/seed { Sprites }
 import ./pictures/specimen
 
@@ -42,7 +42,7 @@ fn readings(flight: Flight) -> List<(Text, Text)> {
 }
 
 fn animate(canvas: HTMLCanvasElement) {
-  pen = canvas.get_context("2d") else return
+  pen = pen_for(canvas) else return
   var sprites = Sprites(), landed_toss_drawn: Int? = none
   loop {
     _ = await Window.next_frame()

@@ -2,7 +2,7 @@
 import browser
 import vectors { vec2 }
 import ./design { Design, Handle, Spot }
-import ./pictures/pen { fit, size_of, wipe }
+import ./pictures/pen { fit, pen_for, size_of, wipe }
 import ./pictures/specimen
 import ./sheet
 import ./workbench
@@ -123,7 +123,7 @@ fn name_of(handle: Handle) -> Text {
 }
 
 fn keep_drawn(canvas: HTMLCanvasElement) {
-  pen = canvas.get_context("2d") else return
+  pen = pen_for(canvas) else return
   var drawn: Design? = none
   loop {
     if fit(pen) or drawn != workbench.seed {

@@ -2,7 +2,7 @@
 import browser
 import ./overlook { Overlook }
 import ./pictures/landscape
-import ./pictures/pen { Pen, fit, size_of, wipe }
+import ./pictures/pen { Pen, fit, pen_for, size_of, wipe }
 import ./pictures/runners { Tag }
 import ./pictures/seed { Sprites }
 import ./pictures/track
@@ -47,7 +47,7 @@ pub view LaneTag(lane: Int) {
 }
 
 fn keep_landscape_drawn(canvas: HTMLCanvasElement) {
-  pen = canvas.get_context("2d") else return
+  pen = pen_for(canvas) else return
   loop {
     if fit(pen) { landscape.draw_open(pen, overlook.far_edge(size_of(pen))) }
     _ = await Window.next_frame()
@@ -55,7 +55,7 @@ fn keep_landscape_drawn(canvas: HTMLCanvasElement) {
 }
 
 fn animate(canvas: HTMLCanvasElement) {
-  pen = canvas.get_context("2d") else return
+  pen = pen_for(canvas) else return
   var sprites = Sprites(), drawn = @looks
   var last_frame = await Window.next_frame()
   loop {

@@ -4,7 +4,7 @@ import ./camera { Camera }
 import ./outdoors
 import ./pictures/flights
 import ./pictures/landscape
-import ./pictures/pen { Pen, fit, size_of, wipe }
+import ./pictures/pen { Pen, fit, pen_for, size_of, wipe }
 import ./pictures/seed { Sprites }
 import ./pictures/tools
 import ./gesture
@@ -42,7 +42,7 @@ pub view Scene() {
 }
 
 fn keep_landscape_drawn(canvas: HTMLCanvasElement) {
-  pen = canvas.get_context("2d") else return
+  pen = pen_for(canvas) else return
   loop {
     if fit(pen) { landscape.draw(pen) }
     _ = await Window.next_frame()
@@ -50,7 +50,7 @@ fn keep_landscape_drawn(canvas: HTMLCanvasElement) {
 }
 
 fn animate(canvas: HTMLCanvasElement) {
-  pen = canvas.get_context("2d") else return
+  pen = pen_for(canvas) else return
   var sprites = Sprites(), drawn = @looks
   var last_frame = await Window.next_frame()
   loop {

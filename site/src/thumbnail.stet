@@ -5,7 +5,7 @@ import ./design { Design }
 import ./pictures/specimen
 import ./sheet
 
-// It's drawn once, at a size that's sharp on any screen, and CSS shrinks it.
+// It's drawn at a size that's sharp on any screen, and CSS shrinks it.
 const shrinkage = 5
 
 pub view Thumbnail(seed: Design) {
@@ -15,8 +15,13 @@ pub view Thumbnail(seed: Design) {
     height={sheet.height / shrinkage}
     aria-hidden="true"
     on.mount={
-      pen = element.get_context("2d") else return
-      specimen.draw(pen, Body(seed), F64(element.width))
+      draw(element, seed)
+      element.on_contextrestored(_ => draw(element, seed))
     }
   ></canvas>
+}
+
+fn draw(canvas: HTMLCanvasElement, seed: Design) {
+  pen = canvas.get_context("2d") else return
+  specimen.draw(pen, Body(seed), F64(canvas.width))
 }

@@ -8,7 +8,7 @@ import ../camera { flatten }
 import ../design { Design }
 import ../geometry { Flat, Matrix }
 import ../outline
-import ./pen { Pen, blend, disc, line, path }
+import ./pen { Pen, blend, disc, line, path, restorations }
 
 // A sprite is a small picture of a wing, which covers this much in the design's units.
 const sprite_width = 600.0
@@ -21,12 +21,13 @@ const max_sprites = 80
 
 const vein_count = 46
 
-// The sprites of the designs that have been drawn lately.
-pub type Sprites { made: List<(Design, HTMLCanvasElement)> = [] }
+// The sprites of the designs that have been drawn lately, all since that many `restorations`.
+pub type Sprites { made: List<(Design, HTMLCanvasElement)> = [], made_after: Int = 0 }
 
 pub fn Sprites.new() -> Sprites { Sprites {} }
 
 pub fn Sprites.of(edit self, body: Body) -> HTMLCanvasElement {
+  if @made_after != restorations() { self = Sprites { made_after: restorations() } }
   for (seed, sprite) in @made {
     if seed == body.design { return sprite }
   }

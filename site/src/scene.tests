@@ -9,7 +9,8 @@ import ./helpers {
 }
 import ./presets { Preset }
 import ./rotation { Fall }
-import ./sky
+import ./sky { Sky }
+import ./toss { Throw }
 
 with test_tabs
 
@@ -246,4 +247,47 @@ test "the close-up doesn't hide an arrowhead above it or beside it" {
   (y, color) = (seed_pixel(tab, beside).1, ribbon_color(beside.fall()))
   expect top < y < top + card.height
   expect is_solid(tab, air.width - 7.0, y, color) and not is_solid(tab, right, y, color)
+}
+
+// How many pixels of a line have a word's color.
+fn letters_along(tab: BrowserTab, from: Flat, step: Flat, count: Int, color: TestColor) -> Int {
+  line = List.filled_by(count, i => from + step * F64(i))
+  line.count(at => {
+    found = tab.color_at(css("#air"), at.x, at.y)
+    found.a > 150 and difference(found, color) < 60
+  })
+}
+
+test "on a phone, darts that land at the side and the very front have whole words" {
+  set_time_limit(120s)
+  tab = open_page()
+  tab.resize(390, 844)
+  for button in ["Dart", "Real time"] { tab.click(button) }
+  point_in_air(tab, 0.2, 2.7)
+  tab.pointer_down()
+  wait(80ms)
+  point_in_air(tab, -0.9, 2.7)
+  tab.pointer_up()
+  wait(5s)
+
+  var model = Sky()
+  throw = Throw { from: vec2(-0.9, 2.7), velocity: vec2(-6.0, 0.0), count: 6, luck: 1 }
+  model.toss(Preset.dart.design(), throw)
+  while not model.is_still() { model.tick(none) }
+  darts = model.tosses[0].flights
+  (side, front) = (seed_pixel(tab, darts[3]), seed_pixel(tab, darts[4]))
+  expect 0.0 < side.0 < 10.0 and darts[3].fall() == :dive
+  expect front.1 > 440.0 and darts[4].fall() == :flutter
+  expect tab.color_at(css("#air"), front.0, front.1).a == 255
+
+  (right, down) = (vec2(1.0, 0.0), vec2(0.0, 1.0))
+  expect letters_along(tab, vec2(front.0 - 30.0, front.1 - 17.0), right, 60, pink) > 10
+  expect letters_along(tab, vec2(12.0, side.1 + 21.0), right, 40, blue) > 5
+
+  // Below the arrowheads of the darts that are out of view, no letter is at the side.
+  for x in 0..4 {
+    expect letters_along(tab, vec2(F64(x), 390.0), down, 70, blue) == 0
+  }
+
+  expect is_solid(tab, 7.0, seed_pixel(tab, darts[0]).1, blue)
 }

@@ -43,7 +43,7 @@ pub fn arrowheads_of(tosses: [Toss], camera: Camera) -> List<Arrowhead> {
   arrowheads
 }
 
-spec fn is_out_of_view(flight: Flight, camera: Camera) -> Bool {
+pub spec fn is_out_of_view(flight: Flight, camera: Camera) -> Bool {
   seen = camera.project(flight.motion.position)
   seen.x < 0.0 or seen.x > camera.size.x or seen.y < 0.0
 }

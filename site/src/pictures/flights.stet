@@ -9,10 +9,10 @@ import ../camera { Camera }
 import ../flight { Flight, bending_ticks, ribbon_marks }
 import ../geometry { Flat, Matrix }
 import ../glancing { magnification }
-import ../labels { labels_of }
+import ../labels { Label, ascent, labels_of }
 import ../rotation { Fall }
 import ../toss { Toss }
-import ./pen { Pen, line, path }
+import ./pen { Pen, line, path, word_width }
 import ./seed
 
 // A ribbon is filled in short pieces, each of one color.
@@ -72,10 +72,13 @@ pub fn draw_labels(pen: Pen, camera: Camera, toss: Toss) {
   pen.text_align = :center
   pen.stroke_style = "#141a2bcc"
   pen.line_width = 3
-  for label in labels_of(toss.flights, camera) {
-    pen.fill_style = color_of(label.fall)
-    pen.stroke_text(label.fall.name, label.at.x, label.at.y + 24.0)
-    pen.fill_text(label.fall.name, label.at.x, label.at.y + 24.0)
+  var widths = [0.0; 3]
+  for fall in Fall.all { widths[Int(fall)] = word_width(pen, fall.name) }
+  for Label { fall, box, .. } in labels_of(toss.flights, camera, widths) {
+    (x, y) = ((box.left + box.right) / 2.0, box.top + ascent)
+    pen.fill_style = color_of(fall)
+    pen.stroke_text(fall.name, x, y)
+    pen.fill_text(fall.name, x, y)
   }
 }
 

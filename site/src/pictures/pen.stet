@@ -81,3 +81,6 @@ pub fn blend(pen: Pen, gradient: CanvasGradient, colors: [Str]) {
 
   pen.fill_style = gradient
 }
+
+// In the pen's font, with room for a rim and for the lean of italics.
+pub fn word_width(pen: Pen, word: Str) -> F64 { pen.measure_text(word).width + 6.0 }

@@ -65,6 +65,8 @@ Three things are averaged, favoring the last 0.4 s, in which time a reading fade
 
 A wing that's steeper than 45° counts for less in the spin, so a seed that drills down nut first has none. A label can change on the way down, and a seed keeps the one that it lands with. Speed plays no part, so a heavy seed that tumbles as it drops is a flutter, and a stump that spins as it drops at 6 m/s is a whirl.
 
+A seed's word goes beneath it, or else above it or to one side, clear of the arrowheads, the close-up and the handful's caption. If the same word is already in the way, that one does for both seeds. A seed that's behind the close-up may have none.
+
 Each part of a ribbon keeps the color that the fall had when that part was traced. It's filled in pieces of 0.03 s, so a change of color can show that much early.
 
 **Proved:**
@@ -73,11 +75,12 @@ Each part of a ribbon keeps the color that the fall had when that part was trace
 - The label follows from the three readings as listed, and every seed has one after 0.2 s or on landing.
 - A seed lands just when it reaches the ground. From then on it keeps its label, readings, time and place, whatever wind or tosses follow, until its toss is cleared away.
 - Each part of a ribbon records the label of the moment when it was traced, and never changes. Only the oldest part is dropped.
-- The word that's chosen to go beneath a seed is that seed's own label. A labeled seed goes without only if another word is in the way.
+- The word that's chosen for a seed is that seed's own label, and a seed that's out of view has none. The room that a word is given is wholly inside the scene, and clear of every other word's. A labeled seed in view goes without only if another word is in its first place, or if it has no place at all.
 
 **Only tested:**
 
 - That the three readings are right, with their 0.4 s. They're tried on made-up movements and against a film of real flights.
+- That a seed anywhere in view has a place for its word, close to it, and that the word fits its room. Finding the close-up and the caption is only tested too.
 - That each part of a ribbon is painted in the color of the label that it recorded.
 - That the close-up shows a landed seed face on, whole and with its holes. It's fitted to the nut and the outline, less any end that's bitten off.
 - That the ribbons, the notes and the close-up show the label, and that the scene draws the latest toss's words. A test can't read a canvas's text, so it tells the three words apart by their colors and widths.

@@ -57,7 +57,7 @@ spec fn points_to(arrowhead: Arrowhead, flight: Flight, camera: Camera) -> Bool 
     and (arrowhead.outward.y < 0.0) == (seen.y < 0.0)
 }
 
-fn arrowhead_for(flight: Flight, camera: Camera) -> Arrowhead? {
+pub fn arrowhead_for(flight: Flight, camera: Camera) -> Arrowhead? {
   claim (result is not none) == is_out_of_view(flight, camera)
   claim if result is some(arrowhead) { points_to(arrowhead, flight, camera) }
 

@@ -1,6 +1,7 @@
 // The view of the trees, and the loop that keeps it moving.
 import browser
 import ./camera { Camera }
+import ./geometry { Rect }
 import ./outdoors
 import ./pictures/flights
 import ./pictures/landscape
@@ -67,7 +68,8 @@ fn animate(canvas: HTMLCanvasElement) {
 fn draw(pen: Pen, edit sprites: Sprites, time: F64) {
   wipe(pen)
   camera = Camera(size_of(pen))
-  draw_hand(pen, camera, sprites.of(workbench.body))
+  caption = tools.draw_hand_ring(pen, camera, gesture.is_over_hand)
+  draw_handful(pen, camera, sprites.of(workbench.body))
   tosses = outdoors.sky.tosses
   crowd = outdoors.sky.airborne_count()
   for toss in tosses {
@@ -78,14 +80,24 @@ fn draw(pen: Pen, edit sprites: Sprites, time: F64) {
     flights.draw_seeds(pen, camera, toss.body, toss.flights, sprites.of(toss.body))
   }
 
-  if tosses.last() is some(latest) { flights.draw_labels(pen, camera, latest) }
+  if tosses.last() is some(latest) {
+    flights.draw_labels(pen, camera, latest, [caption] + room_of_close_up(pen))
+  }
+
   tools.draw_wind(pen, camera, outdoors.sky.wind)
   if gesture.fan is some(fan) { tools.draw_fan(pen, camera, fan, time) }
   flights.draw_arrowheads(pen, camera, tosses)
 }
 
-fn draw_hand(pen: Pen, camera: Camera, sprite: HTMLCanvasElement) {
+fn draw_handful(pen: Pen, camera: Camera, sprite: HTMLCanvasElement) {
   at = gesture.carried?.at else hand.home
-  tools.draw_hand_ring(pen, camera, gesture.is_over_hand)
   tools.draw_handful(pen, camera, at, outdoors.handful, workbench.body, sprite)
+}
+
+// On a wide screen, the close-up lies over a corner of the scene.
+fn room_of_close_up(pen: Pen) -> List<Rect> {
+  card = document.query_selector(".close-up")?.get_bounding_client_rect() else return []
+  air = pen.canvas.get_bounding_client_rect()
+  (left, top) = (card.left - air.left, card.top - air.top)
+  [Rect { left, top, right: left + card.width, bottom: top + card.height }]
 }

@@ -249,13 +249,11 @@ test "the close-up doesn't hide an arrowhead above it or beside it" {
   expect is_solid(tab, air.width - 7.0, y, color) and not is_solid(tab, right, y, color)
 }
 
-// How many pixels of a line have a word's color.
+// How far a word's color stretches along a line, in pixels.
 fn letters_along(tab: BrowserTab, from: Flat, step: Flat, count: Int, color: TestColor) -> Int {
   line = List.filled_by(count, i => from + step * F64(i))
-  line.count(at => {
-    found = tab.color_at(css("#air"), at.x, at.y)
-    found.a > 150 and difference(found, color) < 60
-  })
+  colors = line.map(at => tab.color_at(css("#air"), at.x, at.y))
+  width_where(colors, found => found.a > 150 and difference(found, color) < 60)
 }
 
 test "on a phone, darts that land at the side and the very front have whole words" {
@@ -281,8 +279,8 @@ test "on a phone, darts that land at the side and the very front have whole word
   expect tab.color_at(css("#air"), front.0, front.1).a == 255
 
   (right, down) = (vec2(1.0, 0.0), vec2(0.0, 1.0))
-  expect letters_along(tab, vec2(front.0 - 30.0, front.1 - 17.0), right, 60, pink) > 10
-  expect letters_along(tab, vec2(12.0, side.1 + 21.0), right, 40, blue) > 5
+  expect letters_along(tab, vec2(front.0 - 30.0, front.1 - 20.0), right, 60, pink) > 20
+  expect letters_along(tab, vec2(12.0, side.1 + 21.0), right, 40, blue) > 10
 
   // Below the arrowheads of the darts that are out of view, no letter is at the side.
   for x in 0..4 {
@@ -290,4 +288,33 @@ test "on a phone, darts that land at the side and the very front have whole word
   }
 
   expect is_solid(tab, 7.0, seed_pixel(tab, darts[0]).1, blue)
+}
+
+// Only a word has this dark rim, away from the scene's edges.
+fn is_rim(tab: BrowserTab, x: F64, y: F64) -> Bool {
+  found = tab.color_at(css("#air"), x, y)
+  found.a > 150 and difference(found, TestColor { r: 20, g: 26, b: 43 }) < 60
+}
+
+test "no word is written beneath the close-up, or over the handful's caption" {
+  set_time_limit(180s)
+  heading = each(vec2(0.9, 0.8), vec2(0.1, 1.0))
+  tab = flick_darts(1366, heading)
+  (air, card) = (tab.bounding_box(css("#air")), tab.bounding_box(css(".close-up")))
+  (middle, baseline) = air_pixel(tab, 0.2, 2.94)
+  var passes = 0
+  for tenths in 1..=14 {
+    wait(100ms)
+    for dart in flicked(heading.normalize_or_zero() * 6.0, 108 * tenths).tosses[0].flights {
+      // This is the middle of a word that's beneath its seed.
+      (x, y) = (seed_pixel(tab, dart).0, seed_pixel(tab, dart).1 + 21.0)
+      is_at_card = card.x + 20.0 < x + air.x < card.x + card.width - 20.0 and 40.0 < y < card.height
+      is_at_caption = (x - middle).abs() < 25.0 and (y - (baseline - 13.0)).abs() < 8.0
+      if dart.fall() is none or not (is_at_card or is_at_caption) { continue }
+      passes += 1
+      for aside in -12..=12 { expect not is_rim(tab, x + F64(aside), y) }
+    }
+  }
+
+  expect passes > 0
 }

@@ -7,7 +7,7 @@ import ../arrowheads { arrowheads_of }
 import ../body { Body }
 import ../camera { Camera }
 import ../flight { Flight, bending_ticks, ribbon_marks }
-import ../geometry { Flat, Matrix }
+import ../geometry { Flat, Matrix, Rect }
 import ../glancing { magnification }
 import ../labels { Label, ascent, labels_of }
 import ../rotation { Fall }
@@ -67,14 +67,15 @@ pub fn draw_seeds(
   }
 }
 
-pub fn draw_labels(pen: Pen, camera: Camera, toss: Toss) {
+// `taken` is where the scene has other writing.
+pub fn draw_labels(pen: Pen, camera: Camera, toss: Toss, taken: [Rect]) {
   pen.font = "italic 600 13px Georgia, serif"
   pen.text_align = :center
   pen.stroke_style = "#141a2bcc"
   pen.line_width = 3
   var widths = [0.0; 3]
   for fall in Fall.all { widths[Int(fall)] = word_width(pen, fall.name) }
-  for Label { fall, box, .. } in labels_of(toss.flights, camera, widths) {
+  for Label { fall, box, .. } in labels_of(toss.flights, camera, widths, taken) {
     (x, y) = ((box.left + box.right) / 2.0, box.top + ascent)
     pen.fill_style = color_of(fall)
     pen.stroke_text(fall.name, x, y)

@@ -4,13 +4,16 @@ import random
 import vectors { vec2, vec3 }
 import ../body { Body }
 import ../camera { Camera }
-import ../geometry { Flat, Matrix }
+import ../geometry { Flat, Matrix, Rect }
 import ../hand
 import ../wind { Fan, Wind }
-import ./pen { Pen, disc, line }
+import ./pen { Pen, disc, line, word_width }
 import ./seed
 
-pub fn draw_hand_ring(pen: Pen, camera: Camera, is_lit: Bool) {
+const caption = "grab and flick"
+
+// Returns the room that its caption takes.
+pub fn draw_hand_ring(pen: Pen, camera: Camera, is_lit: Bool) -> Rect {
   center = camera.project(vec3(hand.home.x, hand.home.y, 0.0))
   pen.fill_style = if is_lit { "#ffffff2a" } else { "#ffffff10" }
   disc(pen, center, hand.radius * camera.scale)
@@ -23,7 +26,14 @@ pub fn draw_hand_ring(pen: Pen, camera: Camera, is_lit: Bool) {
   pen.font = "italic 15px Georgia, serif"
   pen.text_align = :center
   pen.fill_style = "#f4ecdf"
-  pen.fill_text("grab and flick", center.x, center.y - hand.radius * camera.scale - 9.0)
+  (baseline, half) = (center.y - hand.radius * camera.scale - 9.0, word_width(pen, caption) / 2.0)
+  pen.fill_text(caption, center.x, baseline)
+  Rect {
+    left: center.x - half,
+    top: baseline - 12.0,
+    right: center.x + half,
+    bottom: baseline + 4.0,
+  }
 }
 
 // The seeds are spread like a hand of cards, and sized to fit the ring.

@@ -130,3 +130,24 @@ test "a race uses none of the air's places, and takes no toss number" {
   for button in ["Race", "Race Flake", "Start"] { tab.click(button) }
   expect legend(tab) == ["Maple 95 mg", "Ash 100 mg", "Dart 240 mg"]
 }
+
+test "on a phone that's held sideways, the presets' race ends across half of the meadow" {
+  set_time_limit(180s)
+  tab = open_page()
+  tab.resize(844, 390)
+  for button in ["Race", "Race Flake", "Race Dart", "Real time"] { tab.click(button) }
+  wait(200ms)
+  tab.click("Start")
+  for seconds in 1..=6 {
+    wait(1s)
+    expect_drawn(flown(Preset.all[..4], seconds * 1080), tab)
+  }
+
+  expect tab.texts(css(".results td:nth-child(3) strong"))
+    == ["7.17 m", "5.47 m", "4.62 m", "0.56 m"]
+  expect 7.91 * overlook_in(tab, flown(Preset.all[..4], 6480)).scale >= 422.0
+  course = tab.bounding_box(css("#course"))
+  expect course.width == 844.0 and course.y >= -1.0 and course.y + course.height <= 390.0
+  for button in ["Edit a copy of D, Dart, 240 mg", "Start"] { tab.click(button) }
+  expect can_finish(tab)
+}

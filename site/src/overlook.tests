@@ -2,7 +2,7 @@ import ./design { Design, Rib, Tip }
 import ./presets { Preset }
 import ./race { Race, race_of }
 
-const screens = [vec2(929.0, 620.0), vec2(360.0, 340.0), vec2(740.0, 260.0)]
+const screens = [vec2(929.0, 620.0), vec2(360.0, 340.0), vec2(740.0, 260.0), vec2(844.0, 200.0)]
 
 fn expect_all_in_view_throughout(take race: Race) {
   while not race.is_still() {
@@ -42,4 +42,16 @@ test "the view widens as the seeds travel, and no more than it has to" {
   spots = race.lanes[0].entrant.flights.map(flight => flight.motion.position)
   expect spots.any(spot => first.camera(0).project(spot).x > 360.0)
   expect spots.any(spot => 320.0 < last.camera(0).project(spot).x < 360.0)
+}
+
+test "on a meadow of any shape, a long race ends across at least half of its width" {
+  var race = race_of([each(Preset.maple, Preset.ash).design(), Preset.dart.design()])
+  while not race.is_still() { race.tick() }
+  farthest = race.lanes[0].entrant.flights.map(flight => flight.motion.position.x).max() else 0.0
+  for width in 300..=3000 by 50 {
+    for height in max(180, width / 8)..=1400 by 20 {
+      size = vec2(F64(width), F64(height))
+      expect (size, farthest * Overlook(size, race.lanes).scale >= size.x / 2.0) == (size, true)
+    }
+  }
 }

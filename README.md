@@ -28,7 +28,7 @@ Time passes in ticks, 1,080 to a second of flight. Two designs are identical if 
 
 These gaps are shared by all the rules below:
 
-- **All that the page draws, shows and says is only tested,** as are the keyboard and the layout at 1366 by 800 and on a phone.
+- **All that the page draws, shows and says is only tested,** as are the keyboard and the layout at 1366 by 800 and on a phone, either way up.
 - **That the shelf, its distances, the champion, the design and the challenges are really saved and read back is only tested,** in any tab and after a crash, and the first three with a browser that's out of room. The proofs limit what may be written or removed. One script kills a real browser, and the other tests act a crash out. None has the browser refuse a removal.
 - **A proof doesn't rule out an error that stops the work partway.** Indexes, overflow and a design's limits are checked as the page runs, where they aren't proved, and so is that a seed's inertia has an inverse.
 
@@ -133,6 +133,7 @@ Each entrant drops twelve seeds from rest, 3 m above the starting line, into a s
 - Its distance is the mean of where its seeds land, downwind of the line. A seed that lands upwind counts as less than zero. Distances are rounded to 0.01 m, and the mean time aloft to 0.1 s.
 - Its shares of whirl, flutter and dive divide the time that its seeds spent in the air with a label. They're rounded down, and the points that are left go to those that lost most, so they total 100.
 - The farthest is first. Distances that read the same share a place (1, 2, 2, 4), with the heavier nut listed first, and then the one that was picked first.
+- The view widens as the seeds travel. On a low, wide meadow it also closes in as they come down, until the ruler shows about 12 m.
 - The page names the winner, and adds its letter if another entrant has the same name, as in "Kept (B) wins".
 - Heavy hauler takes a nut of 150 mg or more, and a better place than the Maple preset's design, wherever that was picked from. A tie won't do. A race meets no other challenge.
 
@@ -154,7 +155,7 @@ Each entrant drops twelve seeds from rest, 3 m above the starting line, into a s
 - That every entrant gets a row of its own, under its own name, and that a tie of equal nuts is listed as it was picked.
 - That the page awards Heavy hauler when the results qualify.
 - That the speed, pauses, Finish, the screen and earlier tosses make no difference on the page.
-- That every seed stays in view and lands in its lane, and how the winner is named.
+- That every seed stays in view and lands in its lane, that a long race ends across at least half of the meadow, and how the winner is named.
 
 ### Nothing changes a race that has started, or its results
 

@@ -380,6 +380,11 @@ h1 { margin: 0; font-size: 1.75rem; font-style: italic; line-height: 1.15; }
   .notebook { width: min(36rem, 100%); margin-inline: auto; padding-top: 0.75rem; }
 }
 
+/* A phone that's held sideways has little height, so the meadow takes most of it. */
+@media (max-height: 30rem) {
+  .meadow { height: min(90vw, 80svh); }
+}
+
 /* The results take the place of the names, except where they lie below the scene. */
 @media (width > 54rem) and (height > 30rem) {
   .stage:has(.results) .legend { display: none; }

@@ -16,13 +16,15 @@ const top_margin = 56.0
 // These are in meters. The longest wing is drawn 0.27 long.
 const wing_room = 0.3
 const least_reach = 3.0
+const widest_view = 12.0
 
 // `line` is where the starting line is, and `scale` is in pixels a meter.
 pub data Overlook { size: Flat, scale: F64, line: F64, lane_count: Int }
 
-// It takes in the start, and every seed.
+// It takes in the starting line, and every seed. It also takes in the height of the drop, unless
+// the meadow is too low and wide for that. There it closes in as the seeds come down.
 pub fn Overlook.new(size: Flat, lanes: [Lane]) -> Overlook {
-  var left = 0.0, right = least_reach, top = course.drop_height
+  var left = 0.0, right = least_reach, top = if lanes.is_empty() { course.drop_height } else { 0.0 }
   for lane in lanes {
     for flight in lane.entrant.flights {
       at = flight.motion.position
@@ -30,9 +32,11 @@ pub fn Overlook.new(size: Flat, lanes: [Lane]) -> Overlook {
     }
   }
 
-  across = (size.x - left_margin - right_margin) / (right - left + 2.0 * wing_room)
-  up = (far_edge(size) - top_margin) / (top + wing_room)
-  scale = max(min(across, up), 1.0)
+  (width, height) = (size.x - left_margin - right_margin, far_edge(size) - top_margin)
+  across = width / (right - left + 2.0 * wing_room)
+  up = height / (top + wing_room)
+  closest = max(height / (course.drop_height + wing_room), width / widest_view)
+  scale = max(min(min(across, up), closest), 1.0)
   Overlook {
     size,
     scale,

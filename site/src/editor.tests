@@ -1,7 +1,11 @@
-import test_tabs { BrowserTab, css }
+import test_tabs { BrowserTab, css, wait }
 import ./body { Body }
 import ./presets { Preset }
-import ./helpers { drag_on_sheet, figures, open_page, point_on_sheet, sheet_pixel, shows_wing_at }
+import ./helpers {
+  drag_on_sheet, figures, last_edited, open_page, pictures_wing_at, point_on_sheet, sheet_pixel,
+  shows_wing_at,
+}
+import ./outline
 
 with test_tabs
 
@@ -152,4 +156,39 @@ test "a stroke is one step to undo, whichever control had the focus" {
   drag_on_sheet(tab, (26.0, -11.0), (26.0, -5.0))
   tab.click("Undo")
   expect figures(tab)[1] == "525 mm²" and tab.is_disabled("Undo")
+}
+
+// Whether a picture of the whole sheet has any paint on the outline, past 10 mm from the nut.
+fn shows_end_of(seed: Design, tab: BrowserTab, picture: Str) -> Bool {
+  scale = tab.bounding_box(picture).width / 700.0
+  List.filled_by(seed.tip.x - 100, i => F64(100 + i)).any(x => {
+    y = outline.edges_at(seed, x).middle()
+    tab.color_at(picture, (80.0 + x) * scale, (160.0 - y) * scale).a > 0
+  })
+}
+
+test "nothing is drawn of a steep, thin end that's bitten off, until it's mended" {
+  set_time_limit(120s)
+  tab = open_page()
+  tab.click("Dart")
+  drag_on_sheet(tab, (54.0, 0.0), (1.0, -21.0))
+  drag_on_sheet(tab, (16.0, 5.5), (16.0, 15.0))
+  drag_on_sheet(tab, (16.0, -5.5), (16.0, 15.0))
+  expect figures(tab)[..2] == ["247 mg", "48 mm²"]
+  whole = last_edited(tab) else panic("it has been edited")
+
+  tab.click("Nibble")
+  drag_on_sheet(tab, (10.0, 0.0), (10.0, 0.0))
+  expect figures(tab)[..2] == ["243 mg", "25 mm²"] and tab.is_visible("Wing, in 3 strips")
+  for button in ["Keep", "Toss seeds"] { tab.click(button) }
+  wait(200ms)
+  pictures = [css("#sheet canvas"), css(".shelf canvas"), css(".notes canvas")]
+  expect pictures.map(picture => shows_end_of(whole, tab, picture)) == [false, false, false]
+  expect pictures.all(picture => pictures_wing_at(tab, picture, 7.5, 0.0))
+
+  tab.click("Mend")
+  drag_on_sheet(tab, (10.0, 0.0), (10.0, 0.0))
+  wait(200ms)
+  expect figures(tab)[1] == "48 mm²"
+  expect pictures.map(picture => shows_end_of(whole, tab, picture)) == [true, false, false]
 }

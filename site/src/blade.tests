@@ -31,7 +31,7 @@ test "biting right across the wing drops the far end" {
   expect blade.scraps.all(cell => cell.x > 250) and blade.scraps.any(cell => cell.x > 400)
 }
 
-const extreme_ribs = [
+pub const extreme_ribs = [
   Rib { front: 120, back: 100 },
   Rib { front: -160, back: -180 },
   Rib { front: 120, back: -180 },

@@ -1,5 +1,11 @@
+import json
+import random { Rng }
 import test_tabs { BrowserTab, css, wait }
+import ./blade { Blade, extreme_ribs }
 import ./body { Body }
+import ./design { Rib, Tip }
+import ./keeping { Kept }
+import ./outline
 import ./presets { Preset }
 import ./helpers {
   drag_on_sheet, figures, last_edited, open_page, pictures_wing_at, point_on_sheet, sheet_pixel,
@@ -191,4 +197,63 @@ test "nothing is drawn of a steep, thin end that's bitten off, until it's mended
   wait(200ms)
   expect figures(tab)[1] == "48 mm²"
   expect pictures.map(picture => shows_end_of(whole, tab, picture)) == [true, false, false]
+}
+
+// Most of its ribs are thin and at the limits. It's bitten along its middle line, and across.
+pub fn crooked_and_bitten(edit rng: Rng) -> Design {
+  var seed = Preset.dart.design()
+  seed.tip = Tip { x: [200, 201 + rng.below(380)][rng.below(2)], y: rng.below(301) - 180 }
+  for edit rib in seed.ribs {
+    back = rng.below(281) - 180
+    rib = (extreme_ribs[..] + [Rib { front: back + 20, back }])[rng.below(4)]
+  }
+
+  for _ in 0..=rng.below(3) {
+    x = 30 + rng.below(seed.tip.x - 30)
+    edges = outline.edges_at(seed, F64(x))
+    slant = rng.below(21) - 10
+    for step in 0..=((edges.front - edges.back) / 24.0).to_int_clamped() {
+      seed.nibble(Spot { x: x + step * slant, y: edges.back.to_int_clamped() + 10 + step * 24 })
+    }
+  }
+
+  seed
+}
+
+fn distance_to(cells: [Spot], spot: Spot) -> F64 {
+  F64(cells.map(cell => cell.squared_distance(spot)).min() else 1_000_000).sqrt()
+}
+
+fn is_painted(tab: BrowserTab, scale: F64, spot: Spot) -> Bool {
+  tab.color_at(css("#sheet canvas"), F64(80 + spot.x) * scale, F64(160 - spot.y) * scale).a > 0
+}
+
+test "the sheet shows the wing that a seed flies with, and no more, however crooked it is" {
+  set_time_limit(300s)
+  var rng = random.new(each(1, 2))
+  tab = open_page()
+  tab.resize(1366, 800, pixel_ratio: 2.0)
+  scale = tab.bounding_box(css("#sheet")).width / 700.0
+  for number in 1..=10 {
+    seed = crooked_and_bitten(edit rng)
+    tab.store(:unsent, "shelf/{number}", json.encode(Kept { id: "{number}", number, design: seed }))
+    tab.click("Kept design 1, 240 mg")
+    wait(200ms)
+    Blade { cells, scraps, .. } = Blade(seed)
+
+    // These run just inside both edges, and begin past the nut.
+    for x in 70..seed.tip.x by 7 {
+      edges = outline.edges_at(seed, F64(x))
+      for y in [edges.back + 3.0, edges.front - 3.0] {
+        spot = Spot { x, y: y.round().to_int_clamped() }
+        if not edges.surround(F64(spot.y)) or not (-220 < spot.y < 160) { continue }
+        (to_cell, to_scrap) = (distance_to(cells, spot), distance_to(scraps, spot))
+        if to_cell > 2.0 * to_scrap + 6.0 {
+          expect (seed, spot, is_painted(tab, scale, spot)) == (seed, spot, false)
+        } else if to_cell < 3.0 and to_scrap > 3.0 and distance_to(seed.holes, spot) > 20.0 {
+          expect (seed, spot, is_painted(tab, scale, spot)) == (seed, spot, true)
+        }
+      }
+    }
+  }
 }

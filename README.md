@@ -54,6 +54,12 @@ The wing is cut into a grid of 0.4 mm cells, which are weighed, and grouped into
 - The wind that each part feels, and the push that it gets. Each term is compared with a figure worked out by hand, and still air never gives a seed energy.
 - That the page tosses the design on the workbench, and draws the balance mark and the close-up's arrows where they belong.
 
+### A seed is drawn with just the wing that it flies with
+
+Nothing shows of a piece that has dropped off, or of a crumb that's too small to have a cell. The picture is divided into specks of 0.2 mm, and each goes with the nearest cell that can be reached along the wing. So a thread that's too thin for the cells to follow is drawn as broken.
+
+**Only tested,** on generated wings that are thin, steep and zigzag, by the specks and by the sheet's pixels. The other pictures draw their wings with the same code.
+
 ### Its fall is labeled from its measured rotation
 
 Three things are averaged, favoring the last 0.4 s, in which time a reading fades to 37%: how fast the wing sweeps around the vertical (spin), how fast the seed turns about level axes (tumble), and how far the wing stands above the nut (tilt). The first of these that fits is the label.
@@ -238,7 +244,7 @@ It's all in site/src. The scripts in test/ do to a real browser what a page test
 | From a design to a body | design, presets, outline, blade, balance, body |
 | Flight | geometry, air, motion, rotation, trees, glancing, wind, flight, toss, sky |
 | Races | course, entrant, race, standings, picking, overlook |
-| Other rules | hand, challenges, camera, labels, arrowheads, framing, sheet, keeping, recovery |
+| Other rules | hand, challenges, camera, labels, arrowheads, framing, offcuts, sheet, keeping, recovery |
 | State | workbench, kept, distances, outdoors, racing, champion, gesture, keys |
 | Views | app, bench, editor, shelf, thumbnail, scene, controls, close_up, meadow, picker, results, notes, trophies, help |
 | Drawing on the canvases | pictures/ |

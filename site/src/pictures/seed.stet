@@ -2,11 +2,11 @@
 import browser
 import math { tau }
 import vectors { vec2 }
-import ../blade
 import ../body { Body, nut_breadth, nut_length }
 import ../camera { flatten }
 import ../design { Design }
 import ../geometry { Flat, Matrix }
+import ../offcuts { Offcuts, offcuts_of }
 import ../outline
 import ./pen { Pen, blend, disc, line, path, restorations }
 
@@ -114,18 +114,28 @@ fn erase_holes(pen: Pen, body: Body) {
     disc(pen, vec2(F64(hole.x), F64(hole.y)), F64(design.hole_radius))
   }
 
-  // Each scrap is erased with a margin, to take the sliver between its cell and the outline.
-  side = blade.cell_size * 3
-  for scrap in body.blade.scraps {
-    pen.fill_rect(scrap.x - side / 2, scrap.y - side / 2, side, side)
-  }
-
+  if offcuts_of(body.design, body.blade) is some(dropped) { draw_offcuts(pen, dropped) }
   pen.restore()
 }
 
-// The points crowd toward the tip, where the outline turns fastest.
+// They're drawn as one picture, with a pixel for each speck, so that there are no seams.
+fn draw_offcuts(pen: Pen, dropped: Offcuts) {
+  var pixels = List.filled(dropped.specks.size * 4, u8(0))
+  for i, speck in dropped.specks {
+    if speck == :dropped { pixels[i * 4 + 3] = 255 }
+  }
+
+  (width, height) = (dropped.column_count, offcuts.row_count)
+  picture = OffscreenCanvas(width, height)
+  picture.get_context("2d")?.put_image_data(ImageData(pixels, width), 0, 0)
+  (first, size) = (offcuts.first_speck, offcuts.speck_size)
+  pen.draw_image(picture, first.x - size / 2, first.y - size / 2, width * size, height * size)
+}
+
+// The points crowd toward the tip, where the outline turns fastest. With fewer, a wing that zigzags
+// would have its corners cut.
 fn edge(seed: Design, backward: F64) -> List<Flat> {
-  List.filled_by(49, i => on_wing(seed, 1.0 - (1.0 - F64(i) / 48.0).powi(2), backward))
+  List.filled_by(193, i => on_wing(seed, 1.0 - (1.0 - F64(i) / 192.0).powi(2), backward))
 }
 
 // A vein runs beside the front edge, and then sweeps across to meet the back edge at `end`.

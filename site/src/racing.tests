@@ -151,3 +151,16 @@ test "on a phone that's held sideways, the presets' race ends across half of the
   for button in ["Edit a copy of D, Dart, 240 mg", "Start"] { tab.click(button) }
   expect can_finish(tab)
 }
+
+test "Start stops asking for two different designs once the workbench's is edited" {
+  set_time_limit(120s)
+  tab = open_page()
+  tab.click("Race")
+  pick_only(tab, ["the workbench", "Maple"])
+  tab.click("Start")
+  expect tab.is_visible(too_few)
+  tab.type("Nut", "120")
+  expect not tab.is_visible(too_few)
+  for button in ["Start", "Finish"] { tab.click(button) }
+  expect tab.texts(css(".results td:nth-child(3) strong")) == ["7.17 m", "5.94 m"]
+}

@@ -82,6 +82,16 @@ test "a design that the browser won't store isn't shown as kept" {
   expect shelved(tab) == [80, 40] and notice(tab) == ""
 }
 
+test "the shelf stops saying that a design wasn't stored when another is chosen" {
+  tab = open_page()
+  tab.click("Keep")
+  tab.set_storage_full(true)
+  for button in ["Lace", "Keep"] { tab.click(button) }
+  expect notice(tab) == "This browser wouldn’t store that design."
+  tab.click("Kept design 1, 95 mg")
+  expect keep_button(tab) == "Kept" and notice(tab) == "" and shelved(tab) == [95]
+}
+
 test "the shelf outlasts closing the tab, and an open tab sees what another keeps" {
   set_time_limit(120s)
   (first, second) = (open_page(), open_page())

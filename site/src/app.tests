@@ -1,7 +1,8 @@
 import random
 import test_tabs { BrowserTab, css, open_blank_tab, role, wait }
-import ./helpers { drag_on_sheet, open_page, put_back, race_to_the_end, toss_count }
+import ./helpers { drag_on_sheet, open_page, pick_only, put_back, race_to_the_end, toss_count }
 import ./presets { Preset }
+import ./shelf { keep_unheard }
 
 with test_tabs
 
@@ -70,5 +71,41 @@ test "whatever has been done, the page comes back from a crash with all that it 
     put_back(tab, reopened)
     expect (deed, lasting_things(reopened)) == (deed, lasting_things(tab))
     reopened.close()
+  }
+}
+
+type Refused = full_shelf | full_browser | lone_entrant
+
+// Everything that the page is saying in a status line.
+fn statuses(tab: BrowserTab) -> List<Text> {
+  tab.texts(css(".shelf [role=status], .controls [role=status]"))
+}
+
+test "whatever was said of the workbench's design is unsaid when it changes, in any way" {
+  set_time_limit(240s)
+  refused = each(Refused.all)
+  tab = open_page()
+  tab.resize(1366, 1000)
+  tab.click("Race")
+  pick_only(tab, ["the workbench"])
+  for nut in 11..=(if refused == :full_shelf { 22 } else { 11 }) { keep_unheard(tab, nut) }
+  tab.set_storage_full(refused == :full_browser)
+  at_rest = statuses(tab)
+  for way in 0..8 {
+    tab.click(if refused == :lone_entrant { "Start" } else { "Keep" })
+    said = statuses(tab)
+    tab.press(["s", "s", "s", "n", "m", "s", "s", "s"][way])
+    expect said != at_rest and statuses(tab) == said
+    match way {
+      0 => tab.click("Ash")
+      1 => tab.press_in("Nut", "right")
+      2 => drag_on_sheet(tab, (46.0, 0.0), (50.0, 0.0))
+      3 | 4 => drag_on_sheet(tab, (25.0, 0.0), (25.0, 0.0))
+      5 => tab.click("Undo")
+      6 => tab.click("Redo")
+      else => tab.press_in("Wing tip", "left")
+    }
+
+    expect (way, statuses(tab)) == (way, at_rest)
   }
 }

@@ -227,6 +227,12 @@ test "with room for a design and not for its distance, Keep keeps it and says so
 
   expect_shelf(tab, ["95 mg"])
   expect notice(tab) == "This browser wouldn’t store that design’s distance."
+  if each(false, true) {
+    tab.type("Nut", "120")
+    expect notice(tab) == ""
+    tab.type("Nut", "95")
+  }
+
   tab.store(:local, "filler", none)
   click_all(tab, ["Start", "Finish"])
   expect_shelf(tab, ["95 mg 7.17 m"])

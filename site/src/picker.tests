@@ -20,6 +20,10 @@ test "a fifth pick is refused until one is unpicked" {
   tab.click("Race")
   for name in ["Flake", "Dart", "Lace"] { tab.press_in("Race {name}", "space") }
   expect picked(tab) == ["Workbench", "Ash", "Flake", "Dart"] and tab.is_visible(too_many)
+
+  // An edit makes no room.
+  tab.type("Nut", "120")
+  expect tab.is_visible(too_many)
   for name in ["Ash", "Lace"] { tab.press_in("Race {name}", "enter") }
   expect picked(tab) == ["Workbench", "Flake", "Dart", "Lace"] and not tab.is_visible(too_many)
 }

@@ -2,7 +2,7 @@
 
 Trim the wing of a maple seed, toss it, and see whether it whirls, flutters or dives through the branches. Each seed is a rigid body in three dimensions, pushed by the air on each strip of its wing and drawn on a 2D canvas. Nothing tells it to spin.
 
-The page is written in Stet, whose pages are experimental. It has been tried only in Chromium.
+The page is written in Stet, whose pages are experimental. It has been tried only in Chromium. High contrast (forced colors) isn't promised: there, the chosen preset's name and the chosen kept design's weight can't be read.
 
     stet run --watch    # serves it at http://127.0.0.1:8080, and needs Node 22.15 or later
     stet prove
@@ -108,7 +108,7 @@ Each toss has its own copy of the design, which only toss.stet could write to.
 ### A kept design stays as it was kept, until it's removed
 
 - Keep puts a copy of the outline, the nut and the holes on the shelf, newest first. It adds nothing while an identical design is there, and the button then reads "Kept".
-- A full shelf refuses another design, and says to remove one, which it stops saying when the workbench's design changes. Nothing is pushed off. If the browser won't store a design, the shelf says so and doesn't show it.
+- A full shelf refuses another design, and says to remove one. Nothing is pushed off. If the browser won't store a design, the shelf says so and doesn't show it. Either message goes when the workbench's design changes.
 - Choosing a kept design is one step to undo. Removing one asks first. Keeping and removing leave the workbench's design and its Undo steps alone, and nothing on the shelf changes a thrown seed or how it's shown.
 - All tabs share one shelf, and none loses what another has kept. So if two tabs keep within a few milliseconds of each other, both designs stay, even if they're twins or make a thirteenth.
 
@@ -166,7 +166,7 @@ Each entrant drops twelve seeds from rest, 3 m above the starting line, into a s
 ### Nothing changes a race that has started, or its results
 
 - Up to four picks come from the workbench, the shelf, the presets and the champion. The first picks are made when Race is first pressed: the workbench and Maple, or Ash if the workbench has the maple. A design that's removed from the shelf leaves the picks.
-- Start copies each pick as it is then, and abandons any running race and the last results. Identical designs run once, though each uses up a pick. With fewer than two different designs, Start says so and changes nothing.
+- Start copies each pick as it is then, and abandons any running race and the last results. Identical designs run once, though each uses up a pick. With fewer than two different designs, Start says so and changes nothing. That message goes when the workbench's design changes.
 - The hidden scene stands still. The two share a speed, but each has its own Pause.
 - A race uses none of the air's 48 places, takes no toss number and adds no field note. In the meadow, tossing returns to the trees, and the gust key does nothing.
 
@@ -191,7 +191,7 @@ Only a distance that reads greater replaces it, from whichever tab. It takes no 
 - A design that's kept while it's in this tab's results has its distance at once. Any other shows none until it races, and that includes one that was removed and is kept again.
 - The shelf and the design's pick show it as the results do, and a screen reader gets it in their names. The workbench's and the presets' picks show none.
 - Distances outlast a reload, and all tabs share them. Writing one never changes a kept design or the shelf's order.
-- If the browser won't store a distance, that design shows none. The page says so below the meadow after a race, or on the shelf after Keep. A distance that's already stored isn't stored again, so it stays.
+- If the browser won't store a distance, that design shows none. The page says so below the meadow after a race, or on the shelf after Keep, until the workbench's design changes. A distance that's already stored isn't stored again, so it stays.
 
 **Proved:**
 

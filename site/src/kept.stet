@@ -17,11 +17,12 @@ const prefix = "shelf/"
 // Unlike :local, this area also outlasts a crash of the browser.
 const area: page.StorageArea = :unsent
 
-pub table Trouble | message: Str {
-  full            | "The shelf is full. Remove one to keep another."
-  not_stored      | "This browser wouldn’t store that design."
-  no_distance     | "This browser wouldn’t store that design’s distance."
-  not_removed     | "This browser wouldn’t remove that design."
+// One that's about the workbench's design is only true until that changes.
+pub table Trouble | is_about_workbench: Bool | message: Str {
+  full            | true                     | "The shelf is full. Remove one to keep another."
+  not_stored      | true                     | "This browser wouldn’t store that design."
+  no_distance     | true                     | "This browser wouldn’t store that design’s distance."
+  not_removed     | false                    | "This browser wouldn’t remove that design."
 }
 
 pub var all = read_shelf()
@@ -66,8 +67,8 @@ pub fn write_distances(results: [Standing]) -> Bool {
   are_all_stored
 }
 
-pub fn stop_saying_full() {
-  if @trouble == :full { @trouble = none }
+pub fn forget_last_keep() {
+  if @trouble?.is_about_workbench == true { @trouble = none }
 }
 
 // If the design is in `results`, it has its distance at once.

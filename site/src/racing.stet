@@ -43,6 +43,13 @@ live candidates = [Candidate { source: :workbench, design: workbench.seed }]
 
 pub live picks = picking.present(@chosen else [], @candidates)
 
+// The edit may have made the picks differ.
+task follow_workbench {
+  restart on workbench.seed
+
+  if @refusal == :too_few { @refusal = none }
+}
+
 pub fn enter() {
   if @chosen is none { @chosen = picking.first_picks(workbench.seed) }
   @refusal = none

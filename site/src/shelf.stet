@@ -10,11 +10,11 @@ import ./workbench
 pub view Shelf() {
   live is_kept = has_design(kept.all, workbench.seed)
 
-  // A full shelf refused the design that was held then, and may well have this one.
+  // What Keep said was about the design that was held then.
   task follow_workbench {
     restart on workbench.seed
 
-    kept.stop_saying_full()
+    kept.forget_last_keep()
   }
 
   // The section takes the focus from a design that's removed.

@@ -13,7 +13,7 @@ const types = { ".html": "text/html", ".js": "text/javascript", ".css": "text/cs
 const profile = mkdtempSync(join(tmpdir(), "seed-wings-"));
 let running;
 
-createServer((request, response) => {
+const server = createServer((request, response) => {
   const file = request.url === "/" ? "index.html" : request.url;
   try {
     const body = readFileSync(join(process.env.SITE, file));
@@ -21,7 +21,9 @@ createServer((request, response) => {
   } catch {
     response.writeHead(404).end();
   }
-}).listen(process.env.PORT, "127.0.0.1").unref();
+});
+
+await once(server.listen(0, "127.0.0.1").unref(), "listening");
 
 setTimeout(() => { throw new Error("the script ran out of time"); }, 300_000).unref();
 
@@ -107,7 +109,7 @@ async function openTab(sendToBrowser) {
     features: [{ name: "prefers-reduced-motion", value: "reduce" }],
   });
 
-  await send("Page.navigate", { url: `http://127.0.0.1:${process.env.PORT}/` });
+  await send("Page.navigate", { url: `http://127.0.0.1:${server.address().port}/` });
   await expectSoon(() => texts("h1"), ["Spinning Seed Wings"]);
   return { send, run, texts, click };
 }

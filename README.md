@@ -86,7 +86,7 @@ Each part of a ribbon keeps the color that the fall had when that part was trace
 **Only tested:**
 
 - That the three readings are right, with their 0.4 s. They're tried on made-up movements and against a film of real flights.
-- That a seed anywhere in view has a place for its word, close to it, and that the word fits its room. Finding the close-up and the caption is only tested too.
+- That a seed anywhere in view has a place for its word, close to it. So are measuring the words, telling whether two rooms overlap, and finding the close-up and the caption.
 - That each part of a ribbon is painted in the color of the label that it recorded.
 - That the close-up shows a landed seed face on, whole and with its holes. It's fitted to the nut and the outline, less any end that's bitten off.
 - That the ribbons, the notes and the close-up show the label, and that the scene draws the latest toss's words. A test can't read a canvas's text, so it tells the three words apart by their colors and widths.
@@ -191,7 +191,7 @@ Only a distance that reads greater replaces it, from whichever tab. It takes no 
 - A design that's kept while it's in this tab's results has its distance at once. Any other shows none until it races, and that includes one that was removed and is kept again.
 - The shelf and the design's pick show it as the results do, and a screen reader gets it in their names. The workbench's and the presets' picks show none.
 - Distances outlast a reload, and all tabs share them. Writing one never changes a kept design or the shelf's order.
-- If the browser won't store a distance, that design shows none. The page says so below the meadow after a race, or on the shelf after Keep, until the workbench's design changes. A distance that's already stored isn't stored again, so it stays.
+- If the browser won't store a distance, that design shows none. The page says so below the meadow after a race, or on the shelf after Keep. The shelf's message goes when the workbench's design changes. A distance that's already stored isn't stored again, so it stays.
 
 **Proved:**
 
@@ -217,9 +217,9 @@ Stored distances aren't worked out again until their designs race. So a change t
 - A tab that the browser restores takes that design only if it was the one that edited it, or if it had never been edited. Otherwise it has whatever the browser gives back, which may be a minute old. So may a tab that was reloaded in the minute before the crash.
 - What older versions of the page saved is still found.
 
-**Proved:** of the edits that a tab finds saved, it counts as missed none that was made since the page opened, and none of another tab's once it has an edited design. It counts every later edit of its own last visit, and a tab that was never edited counts any from before it opened. "Before" and "later" go by the device's clock.
+**Proved:** of the edits that a tab finds saved, it counts as missed none that was made since the page opened, and none of another tab's once it has an edited design. It counts any edit of its own last visit that's later than the design it was given back, and a tab that was never edited counts any from before it first opened. "Before" and "later" go by the device's clock.
 
-**Only tested:** that the workbench takes a missed edit just when it hasn't been edited since the page opened, and all that's said here of challenges and older versions.
+**Only tested:** that the workbench takes a missed edit just when it hasn't been edited since the page opened, that each edit and each tab records the right visit and time, and all that's said here of challenges and older versions.
 
 ### Every picture comes back after the browser's graphics restart
 

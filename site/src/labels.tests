@@ -59,3 +59,12 @@ test "seeds that lie together share a word, if it's the same" {
   dart = darts_flicked_from(-0.9)[2]
   expect labels_of([dart, dart, dart], Camera(scenes[1]), widths, []).size == 1
 }
+
+test "two words overlap if they share any room, and not if they only touch" {
+  word = Rect { left: 100.0, top: 100.0, right: 140.0, bottom: 116.0 }
+  (across, down, overlaps) =
+    each((39.0, 15.0, true), (0.0, 0.0, true), (40.0, 0.0, false), (0.0, 16.0, false))
+  side = each(1.0, -1.0)
+  (left, top) = (100.0 + across * side, 100.0 + down * side)
+  expect word.overlaps(Rect { left, top, right: left + 40.0, bottom: top + 16.0 }) == overlaps
+}

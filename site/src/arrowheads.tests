@@ -1,18 +1,10 @@
-import ./hand
 import ./presets { Preset }
-import ./sky { Sky, lob }
+import ./sky { Sky }
 import ./toss { Throw }
+import ./helpers/tosses { flicked, lob }
 
 // The scene on a phone that's 390 pixels wide. It shows 1.55 m to each side, and 3.35 m up.
 const phone = Camera(vec2(390.0, 460.0))
-
-// The sky after six darts have been thrown from the hand's usual place.
-pub fn flicked(velocity: Flat, ticks: Int) -> Sky {
-  var sky = Sky()
-  sky.toss(Preset.dart.design(), Throw { from: hand.home, velocity, count: 6, luck: 1 })
-  for _ in 0..ticks { sky.tick(none) }
-  sky
-}
 
 test "an arrowhead is at the nearest point of the edge, and points outward" {
   (from, at, outward) = each(

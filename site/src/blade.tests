@@ -1,5 +1,6 @@
 import ./design { Rib, Tip }
 import ./presets { Preset }
+import ./helpers/designs { Bites, extreme_ribs, gnawed }
 
 test "the cells add up to the area inside the outline" {
   seed = each(Preset.maple, Preset.ash, Preset.flake).design()
@@ -31,12 +32,6 @@ test "biting right across the wing drops the far end" {
   expect blade.scraps.all(cell => cell.x > 250) and blade.scraps.any(cell => cell.x > 400)
 }
 
-pub const extreme_ribs = [
-  Rib { front: 120, back: 100 },
-  Rib { front: -160, back: -180 },
-  Rib { front: 120, back: -180 },
-]
-
 test "even the most crooked wing fits the cells, and is in one piece until it's nibbled" {
   ribs = [
     extreme_ribs[each(0..3)],
@@ -48,23 +43,6 @@ test "even the most crooked wing fits the cells, and is in one piece until it's 
   blade = Blade(Design { ribs, tip: Tip { x: each(200, 580), y: each(-180, 120) }, nut: 50 })
   expect blade.scraps.size == 0
   expect blade.cells.all(cell => 0 < index_of(cell) % row_count < row_count - 1)
-}
-
-// Generated holes seldom meet, so these are bitten in lines that cross the wing's part of the
-// sheet.
-pub data Bite { x: u8, slant: i8, from: u8, length: u8 }
-pub type Bites = List<Bite> where it.size <= 4
-
-pub fn gnawed(seed: Design, bites: Bites) -> Design {
-  var bitten = Design { ..seed, holes: seed.holes.first_items(8) }
-  for bite in bites {
-    for step in 0..Int(bite.length) % 24 {
-      x = Int(bite.x) * 37 % seed.tip.x + step * bite.slant / 8
-      bitten.nibble(Spot { x, y: 140 - Int(bite.from) - step * 20 })
-    }
-  }
-
-  bitten
 }
 
 // Searches outward from the nut, by the cells' own places.

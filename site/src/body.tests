@@ -1,7 +1,7 @@
-import ./blade { Bites, gnawed }
 import ./design { Rib, Tip }
 import ./outline
 import ./presets { Preset }
+import ./helpers/designs { Bites, gnawed }
 
 // A straight wing 4.8 mm wide and 50 mm long, whose last 10 mm are rounded off.
 fn plank(nut: NutWeight) -> Design {

@@ -1,9 +1,11 @@
 import vectors { vec2 }
 import ./design { Design, Rib, Spot, Tip }
 import ./presets { Preset }
-import ./sky { Sky, landed, lob }
-import ./standings { ranked }
+import ./sky { Sky }
 import ./toss { Throw }
+import ./helpers/designs { hauler }
+import ./helpers/races { ranked }
+import ./helpers/tosses { landed, lob, sky_after }
 
 const stubby = Design { ..Preset.maple.design(), tip: Tip { x: 200, y: -42 }, nut: 40 }
 
@@ -40,9 +42,7 @@ test "a seed that's kept up by wind makes a juggler once it lands, and isn't thi
 }
 
 test "a seed that was carried higher isn't thistledown" {
-  var sky = Sky()
-  sky.toss(stubby, Throw { ..lob(6, 1), from: vec2(0.2, 4.0) })
-  for _ in 0..12 * 1080 { sky.tick(none) }
+  sky = sky_after(12 * 1080, stubby, Throw { ..lob(6, 1), from: vec2(0.2, 4.0) })
   expect sky.tosses[0].longest_seconds() > 5.0 and not met_by(sky.tosses[0]).has(:thistledown)
 }
 
@@ -58,17 +58,6 @@ test "a whirl is dizzy just when the close-up shows 30.0 turns a second or more"
   }
 
   expect shown.has("29.9") and shown.has("30.0")
-}
-
-pub const hauler = Design {
-  ribs: [
-    Rib { front: 120, back: -100 },
-    Rib { front: 90, back: -180 },
-    Rib { front: 120, back: -110 },
-    Rib { front: 120, back: -150 },
-  ],
-  tip: Tip { x: 440, y: 120 },
-  nut: 150,
 }
 
 fn met_in_race(runs: [(Design, Int)]) -> List<Challenge> {

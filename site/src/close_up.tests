@@ -1,10 +1,10 @@
 import test_tabs { BrowserTab, TestColor, css, wait }
 import vectors { vec2 }
 import ./presets { Preset }
-import ./sky
 import ./geometry { Flat, Vector }
 import ./helpers { noted_seconds, open_page }
 import ./wind { Wind }
+import ./helpers/tosses { flown_for, landed }
 
 with test_tabs
 
@@ -61,7 +61,7 @@ test "the readings are those of the same seed, flown away from the page" {
   tab = toss_one(preset.label)
   wait(5s)
   expect tab.texts(css(".close-up strong")) == [label]
-  expect_readings_of(sky.landed(preset.design(), 1, 1).flights[0], tab)
+  expect_readings_of(landed(preset.design(), 1, 1).flights[0], tab)
 }
 
 fn shows_arrow_near(tab: BrowserTab, at: Flat) -> Bool {
@@ -77,7 +77,7 @@ test "each strip of the latest seed has an arrow along its own push" {
   tab = toss_one("Dart")
   for button in ["Ash", "Toss seeds", "Flake"] { tab.click(button) }
   wait(1500ms)
-  thrown = sky.flown_for(noted_seconds(tab), Preset.ash.design(), 1, 2)
+  thrown = flown_for(noted_seconds(tab), Preset.ash.design(), 1, 2)
   (body, flight) = (thrown.body, thrown.flights[0])
   expect_readings_of(flight, tab)
 
@@ -117,7 +117,7 @@ test "a seed that has landed is shown face on with its holes, as large as fits" 
   for button in ["Lace", "Toss seeds", "Flake"] { tab.click(button) }
   wait(5s)
   expect_lace_face_on(tab)
-  expect_readings_of(sky.landed(Preset.lace.design(), 1, 2).flights[0], tab)
+  expect_readings_of(landed(Preset.lace.design(), 1, 2).flights[0], tab)
   tab.resize(390, 800)
   wait(200ms)
   expect_lace_face_on(tab)

@@ -1,7 +1,7 @@
 import json
 import random { Rng }
 import test_tabs { BrowserTab, css, wait }
-import ./blade { Blade, extreme_ribs }
+import ./blade { Blade }
 import ./body { Body }
 import ./design { Rib, Tip }
 import ./keeping { Kept }
@@ -12,6 +12,7 @@ import ./helpers {
   shows_wing_at,
 }
 import ./outline
+import ./helpers/designs { crooked_and_bitten }
 
 with test_tabs
 
@@ -197,27 +198,6 @@ test "nothing is drawn of a steep, thin end that's bitten off, until it's mended
   wait(200ms)
   expect figures(tab)[1] == "48 mm²"
   expect pictures.map(picture => shows_end_of(whole, tab, picture)) == [true, false, false]
-}
-
-// Most of its ribs are thin and at the limits. It's bitten along its middle line, and across.
-pub fn crooked_and_bitten(edit rng: Rng) -> Design {
-  var seed = Preset.dart.design()
-  seed.tip = Tip { x: [200, 201 + rng.below(380)][rng.below(2)], y: rng.below(301) - 180 }
-  for edit rib in seed.ribs {
-    back = rng.below(281) - 180
-    rib = (extreme_ribs[..] + [Rib { front: back + 20, back }])[rng.below(4)]
-  }
-
-  for _ in 0..=rng.below(3) {
-    x = 30 + rng.below(seed.tip.x - 30)
-    edges = outline.edges_at(seed, F64(x))
-    slant = rng.below(21) - 10
-    for step in 0..=((edges.front - edges.back) / 24.0).to_int_clamped() {
-      seed.nibble(Spot { x: x + step * slant, y: edges.back.to_int_clamped() + 10 + step * 24 })
-    }
-  }
-
-  seed
 }
 
 fn distance_to(cells: [Spot], spot: Spot) -> F64 {

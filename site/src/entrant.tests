@@ -1,18 +1,8 @@
-import ./blade { Bites, gnawed }
 import ./design { NutWeight, Rib, Spot, Tip }
 import ./presets { Preset }
 import ./wind { Wind }
-
-// No seed takes anything like half a minute.
-pub fn figures_alone(seed: Design) -> Figures {
-  var entrant = Entrant(seed)
-  for _ in 0..30 * 1080 {
-    if entrant.figures is some(figures) { return figures }
-    entrant.tick()
-  }
-
-  panic("a seed is still in the air")
-}
+import ./helpers/designs { Bites, bare_nut, gnawed }
+import ./helpers/races { figures_alone }
 
 test "the presets fly as far as they should" {
   (maple, ash) = (figures_alone(Preset.maple.design()), figures_alone(Preset.ash.design()))
@@ -21,17 +11,6 @@ test "the presets fly as far as they should" {
   expect 400 <= ash.distance <= 680 and ash.distance < maple.distance
   expect 370 <= flake.distance <= 550 and flake.percents[1] > 70
   expect dart.distance < 100
-}
-
-// The maple, with its wing nibbled off as close to the lightest nut as it can be.
-pub fn bare_nut(nut: NutWeight) -> Design {
-  var seed = Design { ..Preset.maple.design(), nut: 5 }
-  for (x, y) in [(19, 0), (10, 14), (10, -14), (0, 22), (0, -22)] {
-    expect Body(seed).can_be_bitten_at(Spot { x, y }) or Body(seed).blade.cells.is_empty()
-    seed.nibble(Spot { x, y })
-  }
-
-  Design { ..seed, nut }
 }
 
 test "a bare nut dives, and all twelve land together" {

@@ -2,14 +2,14 @@ import math { tau }
 import random
 import vectors { vec2, vec3 }
 import extra/space
-import ./blade { Bites, gnawed }
 import ./design { Design }
 import ./geometry { Matrix }
 import ./presets { Preset }
 import ./rotation { Rotation }
-import ./sky { lob }
 import ./toss { Throw, Toss }
 import ./trees { Twig }
+import ./helpers/designs { Bites, gnawed }
+import ./helpers/tosses { lob }
 
 // What someone would make of two frames of a film, taken a tick apart. It uses only which way the
 // seed faces in each, and none of the meter's sums.

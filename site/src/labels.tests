@@ -1,7 +1,5 @@
 import vectors { vec2 }
-import ./presets { Preset }
-import ./sky { Sky }
-import ./toss { Throw }
+import ./helpers/tosses { flicked }
 
 const scenes = [vec2(320.0, 377.0), vec2(390.0, 460.0), vec2(844.0, 281.0), vec2(929.0, 727.0)]
 
@@ -41,22 +39,15 @@ test "a word goes beneath its seed, or else above it, or else to the side" {
   expect vec2(box.left, box.top) == corner
 }
 
-fn darts_flicked_from(x: F64) -> List<Flight> {
-  var sky = Sky()
-  throw = Throw { from: vec2(x, 2.7), velocity: vec2(-6.0, 0.0), count: 6, luck: 1 }
-  sky.toss(Preset.dart.design(), throw)
-  while not sky.is_still() { sky.tick(none) }
-  sky.tosses[0].flights
-}
-
 test "darts that are out of view have no word, and a dive beside a flutter has its own" {
-  words = labels_of(darts_flicked_from(-0.9), Camera(scenes[1]), widths, [])
+  darts = flicked(vec2(-6.0, 0.0), 3000, from: vec2(-0.9, 2.7)).tosses[0].flights
+  words = labels_of(darts, Camera(scenes[1]), widths, [])
   expect words.map(word => (word.at.x.round(), word.fall))
     == [(158.0, Fall.dive), (6.0, Fall.dive), (116.0, Fall.flutter), (90.0, Fall.dive)]
 }
 
 test "seeds that lie together share a word, if it's the same" {
-  dart = darts_flicked_from(-0.9)[2]
+  dart = flicked(vec2(-6.0, 0.0), 3000, from: vec2(-0.9, 2.7)).tosses[0].flights[2]
   expect labels_of([dart, dart, dart], Camera(scenes[1]), widths, []).size == 1
 }
 

@@ -1,8 +1,8 @@
 import test_tabs { BrowserTab, css, wait }
 import ./helpers { noted_seconds, open_page, point_in_air, result_rows, seed_pixel, toss_count }
 import ./presets { Preset }
-import ./sky { flown_for, landed }
 import ./toss
+import ./helpers/tosses { flown_for, landed }
 
 with test_tabs
 

@@ -4,12 +4,12 @@ import ./presets { Preset }
 
 const still = vec3(0.0, 0.0, 0.0)
 
-pub fn at_rest() -> Motion {
+fn at_rest() -> Motion {
   axes = Matrix.from_quat(Quat.from_euler(:xyz, 1.1, 0.4, 0.3))
   Motion { position: still, velocity: still, axes, angular_momentum: still }
 }
 
-pub fn energy(motion: Motion, body: Body) -> F64 {
+fn energy(motion: Motion, body: Body) -> F64 {
   body.kg * (gravity * motion.position.y + motion.velocity.length_squared() / 2.0)
     + motion.spin(body).dot(motion.angular_momentum) / 2.0
 }
@@ -20,7 +20,7 @@ fn after_falling(body: Body, milliseconds: Int, wind: Vector = still) -> Motion 
   motion
 }
 
-pub fn bitten_off_at(x: design.Coordinate, nut: design.NutWeight) -> Design {
+fn bitten_off_at(x: design.Coordinate, nut: design.NutWeight) -> Design {
   Design { ..Preset.maple.design(), nut, holes: [-60, -40, -20, 0, 20].map(y => Spot { x, y }) }
 }
 

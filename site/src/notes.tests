@@ -1,13 +1,13 @@
 import test_tabs { css, wait }
 import ./presets { Preset }
-import ./sky
 import ./helpers { drag_on_sheet, noted, noted_seconds, open_page }
+import ./helpers/tosses { landed }
 
 with test_tabs
 
 // The row for a toss of six, from flying it alone and away from the page.
 fn worked_out(preset: Preset, number: Int) -> List<Text> {
-  flights = sky.landed(preset.design(), 6, number).flights
+  flights = landed(preset.design(), 6, number).flights
   names = flights.map(flight => flight.meter.reading().fall().name)
   ticks = flights.map(flight => flight.ticks).max() else 0
   counts = ["whirl", "flutter", "dive"].map(wanted => "{names.count(name => name == wanted)}")

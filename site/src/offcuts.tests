@@ -1,7 +1,6 @@
 import random
-import ./blade { Bites, gnawed }
-import ./editor { crooked_and_bitten }
 import ./presets { Preset }
+import ./helpers/designs { Bites, crooked_and_bitten, gnawed }
 
 fn is_rubbed_out(offcuts: Offcuts?, x: F64, y: F64) -> Bool {
   sheet = offcuts else return false

@@ -5,7 +5,7 @@ import ./design { Design, Spot, Tip }
 import ./flight { Flight }
 import ./helpers { drag_on_sheet, figures, noted, noted_seconds, open_page, seed_pixel }
 import ./presets { Preset }
-import ./sky { flown_for, landed }
+import ./helpers/tosses { flown_for, landed }
 
 with test_tabs
 

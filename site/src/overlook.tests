@@ -1,6 +1,7 @@
 import ./design { Design, Rib, Tip }
 import ./presets { Preset }
-import ./race { Race, race_of }
+import ./race { Race }
+import ./helpers/races { race_of }
 
 const screens = [vec2(929.0, 620.0), vec2(360.0, 340.0), vec2(740.0, 260.0), vec2(844.0, 200.0)]
 

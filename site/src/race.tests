@@ -1,9 +1,6 @@
-import ./entrant { bare_nut, figures_alone }
 import ./presets { Preset }
-
-pub fn race_of(designs: [Design]) -> Race {
-  Race(designs.map(design => Entry { name: "{design.nut} mg", design }))
-}
+import ./helpers/designs { bare_nut }
+import ./helpers/races { figures_alone, race_of }
 
 fn results_of(designs: [Design]) -> List<Standing> {
   var race = race_of(designs)

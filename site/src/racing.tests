@@ -2,7 +2,7 @@ import test_tabs { BrowserTab, TestColor, css, wait }
 import vectors { vec2 }
 import ./helpers { open_page, pick_only, picked, toss_count }
 import ./overlook { Overlook }
-import ./race { race_of }
+import ./helpers/races { race_of }
 
 with test_tabs
 

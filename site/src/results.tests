@@ -2,7 +2,6 @@ import json
 import test_tabs { BrowserTab, css, open_blank_tab, wait }
 import vectors { vec2 }
 import ./design { Design, Rib, Spot, Tip }
-import ./entrant { bare_nut, figures_alone }
 import ./helpers {
   drag_on_sheet, figures, keep_nuts, open_page, pick_only, picked, pictures_wing_at,
   race_to_the_end, result_rows, toss_count,
@@ -10,6 +9,8 @@ import ./helpers {
 import ./keeping { Kept }
 import ./overlook
 import ./shelf { keep_unheard }
+import ./helpers/designs { bare_nut }
+import ./helpers/races { figures_alone }
 
 with test_tabs
 

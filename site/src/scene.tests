@@ -1,6 +1,5 @@
 import test_tabs { BrowserTab, TestColor, css, wait }
 import vectors { vec2 }
-import ./arrowheads { flicked }
 import ./design { Design }
 import ./geometry { Flat }
 import ./flight { Flight, Mark }
@@ -9,8 +8,7 @@ import ./helpers {
 }
 import ./presets { Preset }
 import ./rotation { Fall }
-import ./sky { Sky }
-import ./toss { Throw }
+import ./helpers/tosses { flicked, flown_for, landed }
 
 with test_tabs
 
@@ -64,7 +62,7 @@ test "each part of a ribbon keeps the color that the fall had when it was traced
   tab = open_page()
   for button in ["Dart", "Real time", "Toss seeds"] { tab.click(button) }
   wait(900ms)
-  leftmost = sky.flown_for(0.9, Preset.dart.design(), 6, 1).flights[0]
+  leftmost = flown_for(0.9, Preset.dart.design(), 6, 1).flights[0]
   expect noted_seconds(tab) == 0.9 and leftmost.fall() == :dive
 
   // The seed itself covers the last ten marks. It turned from a flutter to a dive some 60 ago.
@@ -77,7 +75,7 @@ test "a seed is drawn where it landed" {
   tab = open_page()
   for button in ["Dart", "1 seed", "Real time", "Toss seeds"] { tab.click(button) }
   wait(3s)
-  at = sky.landed(Preset.dart.design(), 1, 1).flights[0].motion.position
+  at = landed(Preset.dart.design(), 1, 1).flights[0].motion.position
   expect color_in_air(tab, at.x, -0.33 * at.z).a == 255
   expect color_in_air(tab, at.x, 0.2 - 0.33 * at.z).a == 0
 }
@@ -136,11 +134,11 @@ test "the word beneath a seed names its fall, in the air and on the ground" {
   for i, (preset, time) in [(Preset.maple, 2s), (Preset.flake, 2s), (Preset.dart, 900ms)] {
     for button in [preset.label, "Toss seeds"] { tab.click(button) }
     wait(time)
-    flying = sky.flown_for(noted_seconds(tab), preset.design(), 1, i + 1).flights[0]
+    flying = flown_for(noted_seconds(tab), preset.design(), 1, i + 1).flights[0]
     expect not flying.has_landed
     in_air.push(word_beneath(tab, flying))
     wait(4s)
-    on_ground.push(word_beneath(tab, sky.landed(preset.design(), 1, i + 1).flights[0]))
+    on_ground.push(word_beneath(tab, landed(preset.design(), 1, i + 1).flights[0]))
   }
 
   for words in [in_air, on_ground] { expect_three_words(words[0], words[1], words[2]) }
@@ -153,7 +151,7 @@ test "the seeds of one handful each have their own word" {
   tab.type("Nut", "35")
   for button in ["Real time", "Toss seeds"] { tab.click(button) }
   wait(5s)
-  seeds = sky.landed(Design { ..Preset.dart.design(), nut: 35 }, 6, 1).flights
+  seeds = landed(Design { ..Preset.dart.design(), nut: 35 }, 6, 1).flights
   words = [Fall.whirl, Fall.flutter, Fall.dive].map(fall => {
     word_beneath(
       tab,
@@ -268,11 +266,7 @@ test "on a phone, darts that land at the side and the very front have whole word
   tab.pointer_up()
   wait(5s)
 
-  var model = Sky()
-  throw = Throw { from: vec2(-0.9, 2.7), velocity: vec2(-6.0, 0.0), count: 6, luck: 1 }
-  model.toss(Preset.dart.design(), throw)
-  while not model.is_still() { model.tick(none) }
-  darts = model.tosses[0].flights
+  darts = flicked(vec2(-6.0, 0.0), 3000, from: vec2(-0.9, 2.7)).tosses[0].flights
   (side, front) = (seed_pixel(tab, darts[3]), seed_pixel(tab, darts[4]))
   expect 0.0 < side.0 < 10.0 and darts[3].fall() == :dive
   expect front.1 > 440.0 and darts[4].fall() == :flutter

@@ -3,27 +3,10 @@ import ./design { Rib, Tip }
 import ./geometry { Flat }
 import ./presets { Preset }
 import ./rotation { Fall }
-
-pub fn lob(count: Handful, luck: Int) -> Throw {
-  Throw { from: vec2(0.2, 2.7), velocity: vec2(0.0, 1.6), count, luck }
-}
+import ./helpers/tosses { landed, lob }
 
 fn Sky.run(edit self, seconds: Int) {
   for _ in 0..seconds * 1080 { @tick(none) }
-}
-
-pub fn landed(seed: Design, count: Handful, luck: Int) -> Toss {
-  var sky = Sky()
-  sky.toss(seed, lob(count, luck))
-  sky.run(15)
-  sky.tosses[0]
-}
-
-pub fn flown_for(seconds: F64, seed: Design, count: Handful, luck: Int) -> Toss {
-  var sky = Sky()
-  sky.toss(seed, lob(count, luck))
-  for _ in 0..(seconds * 1080.0).round().to_int_clamped() { sky.tick(none) }
-  sky.tosses[0]
 }
 
 test "most maples whirl, most flakes flutter and most darts dive" {

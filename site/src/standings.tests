@@ -1,21 +1,6 @@
 import ./design { NutWeight }
 import ./presets { Preset }
-
-// Each design comes with its distance in centimeters.
-pub fn ranked(runs: [(Design, Int)]) -> List<Standing> {
-  rank(List.filled_by(runs.size, lane => {
-    (design, distance) = runs[lane]
-    figures = Figures {
-      distance,
-      shortest: 0,
-      farthest: 999,
-      tenths_aloft: 9,
-      percents: [0, 0, 100],
-    }
-
-    Finisher { lane, name: "Kept", design, figures }
-  }))
-}
+import ./helpers/races { ranked }
 
 fn places_and_lanes(runs: [(NutWeight, Int)]) -> List<(Int, Int)> {
   rows = ranked(runs.map(((nut, distance)) => (Design { ..Preset.maple.design(), nut }, distance)))

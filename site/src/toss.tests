@@ -1,5 +1,5 @@
 import ./presets { Preset }
-import ./sky { lob }
+import ./helpers/tosses { lob }
 
 test "the featured seed is in the air until the last one lands" {
   var thrown = Toss(1, Preset.dart.design(), lob(6, 1)), ticks = 0

@@ -1,8 +1,8 @@
 import json
 import test_tabs { css, role, wait }
-import ./challenges { hauler }
 import ./helpers { drag_on_sheet, open_page, put_back, race_to_the_end, result_rows }
 import ./results { heavy_maple }
+import ./helpers/designs { hauler }
 
 with test_tabs
 

@@ -1,17 +1,14 @@
 import random
 import test_tabs { BrowserTab, css, open_blank_tab, role, wait }
-import ./helpers { drag_on_sheet, open_page, pick_only, put_back, race_to_the_end, toss_count }
 import ./presets { Preset }
-import ./shelf { keep_unheard }
+import ./helpers/readings { toss_count }
+import ./helpers/steps { click_all, drag_on_sheet, open_page, pick_only, race_to_the_end }
+import ./helpers/stored { keep_unheard, put_back }
 
 with test_tabs
 
 test "the page fits a phone" {
-  tab = open_blank_tab()
-  if each(false, true) { tab.add_touch_screen() }
-  tab.resize(360, 740)
-  tab.set_reduced_motion(true)
-  tab.visit("/")
+  tab = open_page(size: (360, 740), has_touch_screen: each(false, true))
   tab.click("Toss and watch")
   wait(500ms)
   expect toss_count(tab) == 1 and tab.bounding_box(css("#air")).y >= -1.0
@@ -43,7 +40,7 @@ test "whatever has been done, the page comes back from a crash with all that it 
   for _ in 0..2 { deeds.extend(Deed.all) }
   rng.shuffle(edit deeds)
   tab = open_page()
-  for button in ["Nibble", "12 seeds", "Real time"] { tab.click(button) }
+  click_all(tab, ["Nibble", "12 seeds", "Real time"])
   for i, deed in deeds {
     match deed {
       :choose => tab.click(Preset.all[rng.below(Preset.all.size)].label)
@@ -60,7 +57,7 @@ test "whatever has been done, the page comes back from a crash with all that it 
         tab.click("Back to the trees")
       }
       :meet_challenge => {
-        for button in ["Flake", "Toss seeds"] { tab.click(button) }
+        click_all(tab, ["Flake", "Toss seeds"])
         wait(5s)
         expect not tab.is_visible(role(:tab, "Challenges 0/7"))
       }

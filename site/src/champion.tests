@@ -1,8 +1,8 @@
 import test_tabs { BrowserTab, css, wait }
-import ./helpers {
-  open_page, pick_only, picked, pictures_wing_at, race_status, race_to_the_end, result_rows,
-}
-import ./presets { Preset }
+import ./helpers/pixels { shows_wing_at }
+import ./helpers/readings { picked, race_status, result_rows }
+import ./helpers/steps { click_all, open_page, pick_only, race_to_the_end }
+import ./helpers/stored { Stored, crown_unheard }
 
 with test_tabs
 
@@ -14,12 +14,6 @@ fn open_meadow() -> BrowserTab {
 
 fn shown(tab: BrowserTab) -> List<Text> { tab.texts(css(".picker .champion")) }
 
-// Stores a champion as another tab would, before this one has heard of it.
-fn crown_unheard(tab: BrowserTab, preset: Preset, centimeters: Int) {
-  champion = Champion { design: preset.design(), centimeters }
-  tab.store(:unsent, champion.key(), json.encode(champion), is_heard: false)
-}
-
 test "the champion is the best of any finished race in any tab, and races as it did" {
   set_time_limit(240s)
   (first, second) = (open_meadow(), open_meadow())
@@ -27,7 +21,7 @@ test "the champion is the best of any finished race in any tab, and races as it 
   race_to_the_end(first, ["Flake", "Dart"])
   expect shown(first) == ["Champion 4.62 m"]
   expect race_status(first) == "Flake wins, at 4.62 m. That’s a new champion!"
-  expect pictures_wing_at(first, css(".champion canvas"), 20.0, 7.0)
+  expect shows_wing_at(first, 20.0, 7.0, picture: css(".champion canvas"))
 
   pick_only(first, ["Maple", "Dart"])
   first.click("Start")
@@ -37,7 +31,7 @@ test "the champion is the best of any finished race in any tab, and races as it 
   race_to_the_end(second, ["Maple", "Dart"])
   wait(100ms)
   expect shown(first) == ["Champion 7.17 m"]
-  expect not pictures_wing_at(first, css(".champion canvas"), 20.0, 7.0)
+  expect not shows_wing_at(first, 20.0, 7.0, picture: css(".champion canvas"))
   race_to_the_end(first, ["Ash", "Dart"])
   for tab in [first, second] { tab.close() }
 
@@ -45,7 +39,8 @@ test "the champion is the best of any finished race in any tab, and races as it 
   expect shown(third) == ["Champion 7.17 m"]
   race_to_the_end(third, ["the champion, 95 mg, 7.17 m", "Dart"])
   expect result_rows(third)[0].starts_with("1 | Maple 95 mg | 7.17 m ")
-  expect third.count(css(".shelf li")) == 0 and third.stored_keys(:unsent) == ["champion/717"]
+  expect third.count(css(".shelf li")) == 0
+    and third.stored_keys(:unsent) == [Stored.champion.key(id: "717")]
 }
 
 test "only a distance that reads greater replaces one that this tab hasn't heard of" {
@@ -76,7 +71,7 @@ test "a lesser champion that's stored late, or one that can't be read, displaces
   tab = open_meadow()
   crown_unheard(tab, :maple, 1000)
   crown_unheard(tab, :ash, 999)
-  tab.store(:unsent, "champion/2000", "\{")
+  Stored.champion.write(tab, "\{", id: "2000")
   wait(100ms)
   expect shown(tab) == ["Champion 10.00 m"]
 }
@@ -89,12 +84,12 @@ test "a champion that the browser won't store isn't shown, and the old one stays
   pick_only(tab, ["Ash", "Dart"])
 
   // It says so even if a second start was refused meanwhile.
-  for button in ["Start", "Race Dart", "Start", "Finish"] { tab.click(button) }
+  click_all(tab, ["Start", "Race Dart", "Start", "Finish"])
   expect race_status(tab) == "Ash wins, at 5.47 m. This browser wouldn’t store it as the champion."
   expect shown(tab) == ["Champion 4.62 m"] and result_rows(tab).size == 2
 
   tab.set_storage_full(false)
-  for button in ["Race Dart", "Start", "Finish"] { tab.click(button) }
+  click_all(tab, ["Race Dart", "Start", "Finish"])
   expect shown(tab) == ["Champion 5.47 m"]
 }
 
@@ -104,6 +99,6 @@ test "a pick of the champion follows the title" {
   race_to_the_end(tab, ["Flake", "Dart"])
   race_to_the_end(tab, ["the champion, 15 mg, 4.62 m", "the workbench"])
   expect picked(tab) == ["Champion 7.17 m", "Workbench"]
-  for button in ["Dart", "Start", "Finish"] { tab.click(button) }
+  click_all(tab, ["Dart", "Start", "Finish"])
   expect result_rows(tab)[0].starts_with("1 | Maple 95 mg | 7.17 m ")
 }

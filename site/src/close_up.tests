@@ -2,28 +2,13 @@ import test_tabs { BrowserTab, TestColor, css, wait }
 import vectors { vec2 }
 import ./presets { Preset }
 import ./geometry { Flat, Vector }
-import ./helpers { noted_seconds, open_page }
 import ./wind { Wind }
+import ./helpers/pixels { expect_lace_face_on, is_arrow }
+import ./helpers/readings { expect_readings_of, noted_seconds }
+import ./helpers/steps { click_all, open_page }
 import ./helpers/tosses { flown_for, landed }
 
 with test_tabs
-
-// The spin, the tumble, the tilt and the speed.
-fn numbers(tab: BrowserTab) -> List<F64> {
-  tab.texts(css(".close-up dd")).filter_map(text => text.replace("°", "").cut(' ').0.to_float())
-}
-
-pub fn expect_readings_of(flight: Flight, tab: BrowserTab) {
-  rotation = flight.meter.reading()
-  expect numbers(tab) == [
-    rotation.spin.abs().round_to(1),
-    rotation.tumble.round_to(1),
-    (rotation.tilt.asin() * 57.296).round(),
-    -flight.motion.velocity.y.round_to(1),
-  ]
-}
-
-pub fn is_arrow(color: TestColor) -> Bool { color.a > 60 and color.g > color.r + 40 }
 
 // Whether a green arrow crosses the picture, at a share of the way down it.
 fn shows_arrow(tab: BrowserTab, down: F64) -> Bool {
@@ -39,7 +24,7 @@ fn shows_arrow(tab: BrowserTab, down: F64) -> Bool {
 
 fn toss_one(preset: Str) -> BrowserTab {
   tab = open_page()
-  for button in [preset, "1 seed", "Real time", "Toss seeds"] { tab.click(button) }
+  click_all(tab, [preset, "1 seed", "Real time", "Toss seeds"])
   tab
 }
 
@@ -75,7 +60,7 @@ fn as_seen(flight: Flight, along_body: Vector) -> Flat {
 
 test "each strip of the latest seed has an arrow along its own push" {
   tab = toss_one("Dart")
-  for button in ["Ash", "Toss seeds", "Flake"] { tab.click(button) }
+  click_all(tab, ["Ash", "Toss seeds", "Flake"])
   wait(1500ms)
   thrown = flown_for(noted_seconds(tab), Preset.ash.design(), 1, 2)
   (body, flight) = (thrown.body, thrown.flights[0])
@@ -93,28 +78,11 @@ test "each strip of the latest seed has an arrow along its own push" {
   }
 }
 
-// The lace reaches from 5 mm behind its nut's middle to 44 mm in front, and from 3.8 mm above it to
-// 12.2 mm below. With 0.8 mm to spare at each end, that fills the picture's width.
-pub fn expect_lace_face_on(tab: BrowserTab) {
-  canvas = css(".close-up canvas")
-  box = tab.bounding_box(canvas)
-  scale = box.width / 506.0
-  nut = vec2(58.0 * scale, box.height / 2.0 - 41.0 * scale)
-  for hole in Preset.lace.design().holes {
-    at = nut + vec2(F64(hole.x), -F64(hole.y)) * scale
-    expect (hole, tab.color_at(canvas, at.x, at.y).a) == (hole, 0)
-  }
-
-  for (x, y) in [(-42.0, 0.0), (100.0, 0.0), (220.0, 28.0), (335.0, -108.0), (430.0, -42.0)] {
-    expect (x, tab.color_at(canvas, nut.x + x * scale, nut.y - y * scale).a) == (x, 255)
-  }
-}
-
 test "a seed that has landed is shown face on with its holes, as large as fits" {
   set_time_limit(120s)
   tab = toss_one("Dart")
   wait(2s)
-  for button in ["Lace", "Toss seeds", "Flake"] { tab.click(button) }
+  click_all(tab, ["Lace", "Toss seeds", "Flake"])
   wait(5s)
   expect_lace_face_on(tab)
   expect_readings_of(landed(Preset.lace.design(), 1, 2).flights[0], tab)

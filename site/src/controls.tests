@@ -1,5 +1,6 @@
 import test_tabs { open_tab, wait }
-import ./helpers { noted, noted_seconds, open_page, toss_count }
+import ./helpers/readings { noted, noted_seconds, toss_count }
+import ./helpers/steps { open_page }
 
 with test_tabs
 

@@ -1,13 +1,11 @@
 import test_tabs { BoundingBox, BrowserTab, css, wait }
-import ./helpers { keep_nuts, open_page, pick_only, noted, race_status, race_to_the_end }
-import ./results { crowded_meadow }
-import ./shelf { keep_unheard, notice, remove }
+import ./helpers/readings { noted, notice, race_status }
+import ./helpers/steps {
+  click_all, crowded_page, keep_nuts, open_page, pick_only, race_to_the_end, remove,
+}
+import ./helpers/stored { Stored, keep_unheard }
 
 with test_tabs
-
-fn click_all(tab: BrowserTab, buttons: [Str]) {
-  for button in buttons { tab.click(button) }
-}
 
 // The shelf reads like this. So do its picks, which end the row, if the meadow is in view.
 fn expect_shelf(tab: BrowserTab, items: [Text]) {
@@ -134,7 +132,7 @@ test "a distance is removed with its design, and isn't there when that's kept ag
   tab.reload()
   expect_shelf(tab, ["95 mg 7.17 m", "100 mg 5.47 m"])
   remove(tab, 95)
-  expect tab.stored_keys(:unsent).count(key => key.starts_with(prefix)) == 1
+  expect tab.stored_keys(:unsent).count(key => key.starts_with(Stored.distance.prefix)) == 1
   tab.click("Keep")
   expect_shelf(tab, ["95 mg", "100 mg 5.47 m"])
 }
@@ -145,10 +143,11 @@ test "a race writes on the shelf that's stored, though this tab has missed its c
   click_all(tab, ["Ash", "Keep", "Maple", "Race", "Start"])
   for key in tab.stored_keys(:unsent) { tab.store(:unsent, key, none, is_heard: false) }
   keep_unheard(tab, 95)
-  design = tab.stored(:unsent, "shelf/95")
+  design = Stored.kept.read(tab, id: "95")
   tab.click("Finish")
-  expect tab.stored_keys(:unsent) == ["champion/717", "distance/95", "shelf/95"]
-  expect tab.stored(:unsent, "shelf/95") == design
+  expect tab.stored_keys(:unsent)
+    == [Stored.champion.key(id: "717"), Stored.distance.key(id: "95"), Stored.kept.key(id: "95")]
+  expect Stored.kept.read(tab, id: "95") == design
   tab.reload()
   expect_shelf(tab, ["95 mg 7.17 m"])
 }
@@ -174,7 +173,7 @@ test "a distance that can't be read shows as none, and a race puts it or a wrong
   tab = open_page()
   keep_unheard(tab, 95)
   (text, shown) = each(("\{", "95 mg"), ("0", "95 mg 0.00 m"), ("-5", "95 mg -0.05 m"))
-  tab.store(:unsent, "distance/95", text)
+  Stored.distance.write(tab, text, id: "95")
   tab.reload()
   expect_shelf(tab, [shown])
   click_all(tab, ["Race", "Start", "Finish"])
@@ -204,7 +203,7 @@ test "a wrong distance that the browser won't replace isn't shown either" {
   set_time_limit(120s)
   tab = open_page()
   keep_unheard(tab, 95)
-  tab.store(:unsent, "distance/95", "5")
+  Stored.distance.write(tab, "5", id: "95")
   tab.reload()
   tab.set_storage_full(true)
   click_all(tab, ["Race", "Start", "Finish"])
@@ -294,6 +293,6 @@ test "twelve designs race four at a time, and all their distances can be read" {
 test "the widest distances can be read too, with a mouse or a finger" {
   set_time_limit(180s)
   (width, has_touch_screen) = each((1366, false), (1366, true), (390, true), (360, true))
-  tab = crowded_meadow(width, 800, has_touch_screen)
+  tab = crowded_page(:meadow, (width, 800), has_touch_screen)
   expect_distances_clear(tab, F64(width))
 }

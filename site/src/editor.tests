@@ -1,4 +1,3 @@
-import json
 import random { Rng }
 import test_tabs { BrowserTab, css, wait }
 import ./blade { Blade }
@@ -7,12 +6,12 @@ import ./design { Rib, Tip }
 import ./keeping { Kept }
 import ./outline
 import ./presets { Preset }
-import ./helpers {
-  drag_on_sheet, figures, last_edited, open_page, pictures_wing_at, point_on_sheet, sheet_pixel,
-  shows_wing_at,
-}
 import ./outline
 import ./helpers/designs { crooked_and_bitten }
+import ./helpers/pixels { sheet_canvas, sheet_pixel, shows_wing_at, wing_opacity }
+import ./helpers/readings { chosen_preset, figures }
+import ./helpers/steps { click_all, drag_on_sheet, open_page, point_on_sheet }
+import ./helpers/stored { last_edited, store_kept }
 
 with test_tabs
 
@@ -101,9 +100,9 @@ test "the arrow keys move a handle a millimeter" {
 test "a preset replaces the design, and Undo brings the design back" {
   tab = open_page()
   tab.type("Nut", "33")
-  expect tab.texts(css(".presets [aria-pressed=true]")).is_empty()
+  expect chosen_preset(tab).is_empty()
   tab.click("Dart")
-  expect tab.is_visible("240 mg") and tab.texts(css(".presets [aria-pressed=true]")) == ["Dart"]
+  expect tab.is_visible("240 mg") and chosen_preset(tab) == ["Dart"]
   tab.click("Undo")
   expect tab.value("Nut") == "33"
 }
@@ -167,10 +166,9 @@ test "a stroke is one step to undo, whichever control had the focus" {
 
 // Whether a picture of the whole sheet has any paint on the outline, past 10 mm from the nut.
 fn shows_end_of(seed: Design, tab: BrowserTab, picture: Str) -> Bool {
-  scale = tab.bounding_box(picture).width / 700.0
   List.filled_by(seed.tip.x - 100, i => F64(100 + i)).any(x => {
     y = outline.edges_at(seed, x).middle()
-    tab.color_at(picture, (80.0 + x) * scale, (160.0 - y) * scale).a > 0
+    wing_opacity(tab, x / 10.0, y / 10.0, picture: picture) > 0
   })
 }
 
@@ -187,11 +185,11 @@ test "nothing is drawn of a steep, thin end that's bitten off, until it's mended
   tab.click("Nibble")
   drag_on_sheet(tab, (10.0, 0.0), (10.0, 0.0))
   expect figures(tab)[..2] == ["243 mg", "25 mm²"] and tab.is_visible("Wing, in 3 strips")
-  for button in ["Keep", "Toss seeds"] { tab.click(button) }
+  click_all(tab, ["Keep", "Toss seeds"])
   wait(200ms)
-  pictures = [css("#sheet canvas"), css(".shelf canvas"), css(".notes canvas")]
+  pictures = [sheet_canvas, css(".shelf canvas"), css(".notes canvas")]
   expect pictures.map(picture => shows_end_of(whole, tab, picture)) == [false, false, false]
-  expect pictures.all(picture => pictures_wing_at(tab, picture, 7.5, 0.0))
+  expect pictures.all(picture => shows_wing_at(tab, 7.5, 0.0, picture: picture))
 
   tab.click("Mend")
   drag_on_sheet(tab, (10.0, 0.0), (10.0, 0.0))
@@ -204,19 +202,14 @@ fn distance_to(cells: [Spot], spot: Spot) -> F64 {
   F64(cells.map(cell => cell.squared_distance(spot)).min() else 1_000_000).sqrt()
 }
 
-fn is_painted(tab: BrowserTab, scale: F64, spot: Spot) -> Bool {
-  tab.color_at(css("#sheet canvas"), F64(80 + spot.x) * scale, F64(160 - spot.y) * scale).a > 0
-}
-
 test "the sheet shows the wing that a seed flies with, and no more, however crooked it is" {
   set_time_limit(300s)
   var rng = random.new(each(1, 2))
   tab = open_page()
   tab.resize(1366, 800, pixel_ratio: 2.0)
-  scale = tab.bounding_box(css("#sheet")).width / 700.0
   for number in 1..=10 {
     seed = crooked_and_bitten(edit rng)
-    tab.store(:unsent, "shelf/{number}", json.encode(Kept { id: "{number}", number, design: seed }))
+    store_kept(tab, Kept { id: "{number}", number, design: seed })
     tab.click("Kept design 1, 240 mg")
     wait(200ms)
     Blade { cells, scraps, .. } = Blade(seed)
@@ -227,11 +220,12 @@ test "the sheet shows the wing that a seed flies with, and no more, however croo
       for y in [edges.back + 3.0, edges.front - 3.0] {
         spot = Spot { x, y: y.round().to_int_clamped() }
         if not edges.surround(F64(spot.y)) or not (-220 < spot.y < 160) { continue }
+        is_painted = wing_opacity(tab, F64(spot.x) / 10.0, F64(spot.y) / 10.0) > 0
         (to_cell, to_scrap) = (distance_to(cells, spot), distance_to(scraps, spot))
         if to_cell > 2.0 * to_scrap + 6.0 {
-          expect (seed, spot, is_painted(tab, scale, spot)) == (seed, spot, false)
+          expect (seed, spot, is_painted) == (seed, spot, false)
         } else if to_cell < 3.0 and to_scrap > 3.0 and distance_to(seed.holes, spot) > 20.0 {
-          expect (seed, spot, is_painted(tab, scale, spot)) == (seed, spot, true)
+          expect (seed, spot, is_painted) == (seed, spot, true)
         }
       }
     }

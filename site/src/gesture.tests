@@ -1,5 +1,7 @@
 import test_tabs { css, wait }
-import ./helpers { noted_seconds, open_page, point_in_air, toss_count }
+import ./helpers/pixels { air_pixel }
+import ./helpers/readings { noted_seconds, toss_count }
+import ./helpers/steps { click_all, open_page, point_in_air }
 
 with test_tabs
 
@@ -38,7 +40,7 @@ test "a flick sends a seed the way that the pointer was going" {
 
 test "a touch that's interrupted throws nothing" {
   tab = open_page()
-  (x, y) = helpers.air_pixel(tab, 0.2, 2.7)
+  (x, y) = air_pixel(tab, 0.2, 2.7)
   tab.finger_down(css("#air"), x, y)
   tab.finger_move(css("#air"), x + 90.0, y)
   tab.cancel_touch()
@@ -68,7 +70,7 @@ test "a stray touch that's interrupted doesn't knock the handful from the mouse"
   tab = open_page()
   point_in_air(tab, 0.2, 2.7)
   tab.pointer_down()
-  (x, y) = helpers.air_pixel(tab, 1.0, 1.0)
+  (x, y) = air_pixel(tab, 1.0, 1.0)
   tab.finger_down(css("#air"), x, y)
   tab.cancel_touch()
   tab.pointer_up()
@@ -80,12 +82,12 @@ type Stray = absent | lifted | interrupted
 // The mouse carries the handful down or holds a fan there, while a finger comes and goes.
 fn fall_despite(stray: Stray, pressed_at: F64) -> List<Text> {
   tab = open_page()
-  for button in ["1 seed", "Real time", "Toss seeds", "Pause"] { tab.click(button) }
+  click_all(tab, ["1 seed", "Real time", "Toss seeds", "Pause"])
   point_in_air(tab, 0.2, pressed_at)
   tab.pointer_down()
   point_in_air(tab, 0.2, 1.5)
   if stray != :absent {
-    (x, y) = helpers.air_pixel(tab, 0.2, 2.7)
+    (x, y) = air_pixel(tab, 0.2, 2.7)
     tab.finger_down(css("#air"), x, y)
     tab.finger_move(css("#air"), x + 200.0, y)
     if stray == :lifted { tab.finger_up() } else { tab.cancel_touch() }

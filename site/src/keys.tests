@@ -1,5 +1,7 @@
 import test_tabs { BrowserTab, css, role }
-import ./helpers { last_edited, figures, open_page, point_on_sheet, toss_count }
+import ./helpers/readings { chosen_preset, figures, toss_count }
+import ./helpers/steps { click_all, open_page, point_on_sheet }
+import ./helpers/stored { last_edited }
 
 with test_tabs
 
@@ -49,12 +51,12 @@ fn hold(tab: BrowserTab, key: Str, repeats: Int) {
 test "sliding the nut by a held key doesn't push earlier designs out of Undo" {
   set_time_limit(180s)
   tab = open_page()
-  for preset in ["Lace", "Flake"] { tab.click(preset) }
+  click_all(tab, ["Lace", "Flake"])
   tab.focus("Nut")
   hold(tab, "right", 104)
   expect tab.value("Nut") == "120"
   for _ in 0..2 { tab.click("Undo") }
-  expect tab.texts(css(".presets [aria-pressed=true]")) == ["Lace"]
+  expect chosen_preset(tab) == ["Lace"]
 }
 
 test "holding P pauses once" {

@@ -1,7 +1,9 @@
 import test_tabs { BrowserTab, css, wait }
-import ./helpers { noted_seconds, open_page, point_in_air, result_rows, seed_pixel, toss_count }
 import ./presets { Preset }
 import ./toss
+import ./helpers/pixels { seed_pixel }
+import ./helpers/readings { noted_seconds, result_rows, toss_count }
+import ./helpers/steps { click_all, open_page, point_in_air }
 import ./helpers/tosses { flown_for, landed }
 
 with test_tabs
@@ -30,17 +32,17 @@ test "any way of tossing returns to the trees, and tosses" {
 test "the trees stand still through a race, feel no gust, and go on from there" {
   set_time_limit(120s)
   tab = open_page()
-  for button in ["Real time", "Toss seeds"] { tab.click(button) }
+  click_all(tab, ["Real time", "Toss seeds"])
   wait(1s)
   tab.click("Pause")
   seconds = noted_seconds(tab)
-  for button in ["Play", "Race", "Start"] { tab.click(button) }
+  click_all(tab, ["Play", "Race", "Start"])
   tab.press("g")
   wait(5s)
   rows = result_rows(tab)
   expect rows.size == 2 and noted_seconds(tab) == seconds and tab.count(css(".close-up")) == 0
 
-  for button in ["Back to the trees", "Pause"] { tab.click(button) }
+  click_all(tab, ["Back to the trees", "Pause"])
   wait(300ms)
   expect_drawn(flown_for(seconds, Preset.maple.design(), 6, 1), tab)
   tab.click("Play")
@@ -63,9 +65,9 @@ fn expect_drawn(thrown: toss.Toss, tab: BrowserTab) {
 
 test "each scene has its own Pause" {
   tab = open_page()
-  for button in ["Pause", "Race"] { tab.click(button) }
+  click_all(tab, ["Pause", "Race"])
   expect tab.is_visible("Pause")
-  for button in ["Real time", "Back to the trees"] { tab.click(button) }
+  click_all(tab, ["Real time", "Back to the trees"])
   expect tab.is_visible("Play")
 }
 

@@ -1,6 +1,7 @@
 import test_tabs { css, wait }
 import ./presets { Preset }
-import ./helpers { drag_on_sheet, noted, noted_seconds, open_page }
+import ./helpers/readings { chosen_preset, noted, noted_seconds }
+import ./helpers/steps { drag_on_sheet, open_page }
 import ./helpers/tosses { landed }
 
 with test_tabs
@@ -58,5 +59,5 @@ test "a toss's design can be brought back to the workbench" {
   tab.click("Dart")
   tab.click("Toss seeds")
   tab.click("Edit a copy of toss 1")
-  expect tab.texts(css(".presets [aria-pressed=true]")) == ["Lace"]
+  expect chosen_preset(tab) == ["Lace"]
 }

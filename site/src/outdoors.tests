@@ -1,10 +1,11 @@
 // Editing the design never changes a seed that has been thrown, and always changes the next.
 import test_tabs { BrowserTab, TestColor, css, role, wait }
-import ./close_up { expect_lace_face_on, expect_readings_of, is_arrow }
 import ./design { Design, Spot, Tip }
 import ./flight { Flight }
-import ./helpers { drag_on_sheet, figures, noted, noted_seconds, open_page, seed_pixel }
 import ./presets { Preset }
+import ./helpers/pixels { expect_lace_face_on, is_arrow, seed_pixel }
+import ./helpers/readings { expect_readings_of, figures, noted, noted_seconds }
+import ./helpers/steps { click_all, drag_on_sheet, open_page }
 import ./helpers/tosses { flown_for, landed }
 
 with test_tabs
@@ -54,7 +55,7 @@ fn make(change: Edit, tab: BrowserTab) {
 
 fn toss_flake_and_lace() -> BrowserTab {
   tab = open_page()
-  for button in ["1 seed", "Flake", "Toss seeds", "Lace", "Toss seeds"] { tab.click(button) }
+  click_all(tab, ["1 seed", "Flake", "Toss seeds", "Lace", "Toss seeds"])
   tab
 }
 
@@ -139,7 +140,7 @@ test "nothing that's done with the shelf changes how a thrown seed is drawn or r
   set_time_limit(300s)
   has_landed = each(true, false)
   tab = open_page()
-  for button in ["Keep", "Lace", "1 seed", "Real time", "Toss seeds"] { tab.click(button) }
+  click_all(tab, ["Keep", "Lace", "1 seed", "Real time", "Toss seeds"])
   wait(if has_landed { 5s } else { 2s })
   tab.click("Pause")
   wait(200ms)
@@ -177,7 +178,7 @@ test "seeds that fly through every kind of edit land just as they would have" {
 test "the next toss flies with the edited outline, holes and nut" {
   set_time_limit(120s)
   tab = open_page()
-  for button in ["1 seed", "Real time", "Toss seeds"] { tab.click(button) }
+  click_all(tab, ["1 seed", "Real time", "Toss seeds"])
   tab.press_in("Wing tip", "right")
   tab.click("Nibble")
   tab.press_in("Nibble here", "enter")
@@ -201,7 +202,7 @@ test "a seed is drawn with its own wing, whatever was thrown before it" {
 
   pictures = ["Maple", "Dart"].map(earlier => {
     tab = open_page()
-    for button in ["1 seed", "Real time", earlier, "Toss seeds"] { tab.click(button) }
+    click_all(tab, ["1 seed", "Real time", earlier, "Toss seeds"])
     wait(200ms)
     tab.click("Maple")
     stroke(tab, tool, from, to)

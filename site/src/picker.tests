@@ -1,5 +1,7 @@
 import test_tabs { css, wait }
-import ./helpers { open_page, picked, pictures_wing_at }
+import ./helpers/pixels { shows_wing_at }
+import ./helpers/readings { picked }
+import ./helpers/steps { click_all, open_page }
 
 with test_tabs
 
@@ -9,9 +11,9 @@ test "the first picks depend on what's held when Race is first pressed, and then
   set_time_limit(120s)
   (held, rival) = each(("Maple", "Ash"), ("Dart", "Maple"))
   tab = open_page()
-  for button in [held, "Race"] { tab.click(button) }
+  click_all(tab, [held, "Race"])
   expect picked(tab) == ["Workbench", rival]
-  for button in ["Back to the trees", "Flake", "Race"] { tab.click(button) }
+  click_all(tab, ["Back to the trees", "Flake", "Race"])
   expect picked(tab) == ["Workbench", rival]
 }
 
@@ -31,13 +33,11 @@ test "a fifth pick is refused until one is unpicked" {
 test "a pick follows its design along the shelf, and makes room when that's removed in any tab" {
   set_time_limit(120s)
   tab = open_page()
-  for button in ["Race", "Keep", "Race kept design 1, 95 mg", "Race Dart", "Flake", "Keep"] {
-    tab.click(button)
-  }
+  click_all(tab, ["Race", "Keep", "Race kept design 1, 95 mg", "Race Dart", "Flake", "Keep"])
 
   expect picked(tab) == ["Workbench", "Ash", "Dart", "95 mg"]
   remover = if each(false, true) { open_page() } else { tab }
-  for button in ["Remove kept design 2, 95 mg", "Remove"] { remover.click(button) }
+  click_all(remover, ["Remove kept design 2, 95 mg", "Remove"])
   wait(100ms)
   expect picked(tab) == ["Workbench", "Ash", "Dart"]
   tab.click("Race Lace")
@@ -48,7 +48,7 @@ test "the workbench's picture follows its edits" {
   tab = open_page()
   tab.click("Race")
   picture = css(".picker button:first-child canvas")
-  expect not pictures_wing_at(tab, picture, 20.0, 7.0)
+  expect not shows_wing_at(tab, 20.0, 7.0, picture: picture)
   tab.click("Flake")
-  expect pictures_wing_at(tab, picture, 20.0, 7.0)
+  expect shows_wing_at(tab, 20.0, 7.0, picture: picture)
 }

@@ -1,8 +1,10 @@
 import test_tabs { BrowserTab, TestColor, css, wait }
 import vectors { vec2 }
-import ./helpers { open_page, pick_only, picked, toss_count }
 import ./overlook { Overlook }
+import ./helpers/pixels { difference, gold, pink }
 import ./helpers/races { race_of }
+import ./helpers/readings { picked, result_distances, toss_count }
+import ./helpers/steps { click_all, open_page, pick_only }
 
 with test_tabs
 
@@ -39,7 +41,7 @@ test "all 48 seeds are drawn in view, in the air and on the ground, and the note
   set_time_limit(180s)
   tab = open_page()
   tab.resize(each(1366, 360), 800)
-  for button in ["Race", "Race Flake", "Race Dart", "Real time"] { tab.click(button) }
+  click_all(tab, ["Race", "Race Flake", "Race Dart", "Real time"])
   wait(200ms)
   tab.click("Start")
   expect legend(tab) == ["Maple 95 mg", "Ash 100 mg", "Flake 15 mg", "Dart 240 mg"]
@@ -51,22 +53,19 @@ test "all 48 seeds are drawn in view, in the air and on the ground, and the note
   expect not can_finish(tab) and toss_count(tab) == 0
 }
 
-fn is_near(found: TestColor, r: Int, g: Int, b: Int) -> Bool {
-  (found.r - r).abs() + (found.g - g).abs() + (found.b - b).abs() < 20
-}
-
 test "a seed's tag has its lane's color, and its ribbon has its label's" {
   set_time_limit(120s)
   tab = open_page()
   tab.resize(1366, 800)
-  for button in ["Race", "Real time"] { tab.click(button) }
+  click_all(tab, ["Race", "Real time"])
   pick_only(tab, ["Maple", "Flake"])
   wait(200ms)
   tab.click("Start")
   wait(2s)
   race = flown([Preset.maple, Preset.flake], 2160)
   view = overlook_in(tab, race)
-  for i, (tag, ribbon) in [((155, 232, 168), (255, 207, 92)), ((244, 236, 223), (255, 143, 192))] {
+  (green, chalk) = (TestColor { r: 155, g: 232, b: 168 }, TestColor { r: 244, g: 236, b: 223 })
+  for i, (tag, ribbon) in [(green, gold), (chalk, pink)] {
     aloft = race.lanes[i].entrant.flights.filter(flight => not flight.has_landed)
     colors_at = aloft.map(flight => {
       mark = flight.ribbon[flight.ribbon.size - 40]
@@ -76,15 +75,15 @@ test "a seed's tag has its lane's color, and its ribbon has its label's" {
       ].map(at => tab.color_at(css("#course"), at.x, at.y))
     })
 
-    expect colors_at.count(colors => is_near(colors[0], tag.0, tag.1, tag.2)) >= 4
-    expect colors_at.count(colors => is_near(colors[1], ribbon.0, ribbon.1, ribbon.2)) >= 4
+    expect colors_at.count(colors => difference(colors[0], tag) < 20) >= 4
+    expect colors_at.count(colors => difference(colors[1], ribbon) < 20) >= 4
   }
 }
 
 test "a race goes at the chosen speed, stands still while paused or hidden, and Finish ends it" {
   set_time_limit(180s)
   tab = open_page()
-  for button in ["Race", "Pause"] { tab.click(button) }
+  click_all(tab, ["Race", "Pause"])
   wait(200ms)
   tab.click("Start")
   wait(3s)
@@ -93,9 +92,9 @@ test "a race goes at the chosen speed, stands still while paused or hidden, and 
   presets = [Preset.maple, Preset.ash]
   expect_drawn(flown(presets, 1080), tab)
 
-  for button in ["Play", "Back to the trees", "Toss seeds"] { tab.click(button) }
+  click_all(tab, ["Play", "Back to the trees", "Toss seeds"])
   wait(3s)
-  for button in ["Race", "Pause"] { tab.click(button) }
+  click_all(tab, ["Race", "Pause"])
   tab.press("g")
   wait(300ms)
   expect_drawn(flown(presets, 1080), tab)
@@ -109,7 +108,7 @@ test "a race goes at the chosen speed, stands still while paused or hidden, and 
 test "Start refuses fewer than two different designs, and leaves a paused race as it is" {
   set_time_limit(120s)
   tab = open_page()
-  for button in ["Race", "Start", "Pause"] { tab.click(button) }
+  click_all(tab, ["Race", "Start", "Pause"])
   for names in [["the workbench", "Maple"], ["Dart"], List<Text>()] {
     pick_only(tab, names)
     expect not tab.is_visible(too_few)
@@ -124,10 +123,10 @@ test "Start refuses fewer than two different designs, and leaves a paused race a
 test "a race uses none of the air's places, and takes no toss number" {
   set_time_limit(120s)
   tab = open_page()
-  for button in ["12 seeds", "Race", "Race Flake", "Race Dart", "Start"] { tab.click(button) }
+  click_all(tab, ["12 seeds", "Race", "Race Flake", "Race Dart", "Start"])
   for _ in 0..4 { tab.press("t") }
   expect tab.texts(css(".recall > span")) == ["4", "3", "2", "1"]
-  for button in ["Race", "Race Flake", "Start"] { tab.click(button) }
+  click_all(tab, ["Race", "Race Flake", "Start"])
   expect legend(tab) == ["Maple 95 mg", "Ash 100 mg", "Dart 240 mg"]
 }
 
@@ -135,7 +134,7 @@ test "on a phone that's held sideways, the presets' race ends across half of the
   set_time_limit(180s)
   tab = open_page()
   tab.resize(844, 390)
-  for button in ["Race", "Race Flake", "Race Dart", "Real time"] { tab.click(button) }
+  click_all(tab, ["Race", "Race Flake", "Race Dart", "Real time"])
   wait(200ms)
   tab.click("Start")
   for seconds in 1..=6 {
@@ -143,12 +142,11 @@ test "on a phone that's held sideways, the presets' race ends across half of the
     expect_drawn(flown(Preset.all[..4], seconds * 1080), tab)
   }
 
-  expect tab.texts(css(".results td:nth-child(3) strong"))
-    == ["7.17 m", "5.47 m", "4.62 m", "0.56 m"]
+  expect result_distances(tab) == ["7.17 m", "5.47 m", "4.62 m", "0.56 m"]
   expect 7.91 * overlook_in(tab, flown(Preset.all[..4], 6480)).scale >= 422.0
   course = tab.bounding_box(css("#course"))
   expect course.width == 844.0 and course.y >= -1.0 and course.y + course.height <= 390.0
-  for button in ["Edit a copy of D, Dart, 240 mg", "Start"] { tab.click(button) }
+  click_all(tab, ["Edit a copy of D, Dart, 240 mg", "Start"])
   expect can_finish(tab)
 }
 
@@ -161,6 +159,6 @@ test "Start stops asking for two different designs once the workbench's is edite
   expect tab.is_visible(too_few)
   tab.type("Nut", "120")
   expect not tab.is_visible(too_few)
-  for button in ["Start", "Finish"] { tab.click(button) }
-  expect tab.texts(css(".results td:nth-child(3) strong")) == ["7.17 m", "5.94 m"]
+  click_all(tab, ["Start", "Finish"])
+  expect result_distances(tab) == ["7.17 m", "5.94 m"]
 }

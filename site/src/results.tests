@@ -1,16 +1,18 @@
-import json
 import test_tabs { BrowserTab, css, open_blank_tab, wait }
 import vectors { vec2 }
 import ./design { Design, Rib, Spot, Tip }
-import ./helpers {
-  drag_on_sheet, figures, keep_nuts, open_page, pick_only, picked, pictures_wing_at,
-  race_to_the_end, result_rows, toss_count,
-}
 import ./keeping { Kept }
 import ./overlook
-import ./shelf { keep_unheard }
 import ./helpers/designs { bare_nut }
+import ./helpers/pixels { shows_wing_at }
 import ./helpers/races { figures_alone }
+import ./helpers/readings {
+  chosen_preset, figures, heavy_maple, picked, result_distances, result_rows, toss_count,
+}
+import ./helpers/steps {
+  click_all, crowded_page, drag_on_sheet, keep_nuts, open_page, pick_only, race_to_the_end,
+}
+import ./helpers/stored { store_kept }
 
 with test_tabs
 
@@ -19,14 +21,13 @@ const maple = "Maple 95 mg | 7.17 m 0.67 to 7.91 m | 3.7 s | 91% | 7% | 2%"
 const ash = "Ash 100 mg | 5.47 m 0.57 to 7.08 m | 3.0 s | 87% | 8% | 5%"
 const flake = "Flake 15 mg | 4.62 m 1.26 to 5.52 m | 2.5 s | 12% | 85% | 3%"
 const dart = "Dart 240 mg | 0.56 m 0.35 to 1.12 m | 0.9 s | 7% | 34% | 59%"
-pub const heavy_maple = "150 mg | 5.64 m 0.54 to 6.42 m | 3.0 s | 90% | 8% | 2%"
 
 test "the results come once all have landed, with the farthest first" {
   set_time_limit(120s)
   tab = open_page()
   tab.click("Race")
   expect picked(tab) == ["Workbench", "Ash"]
-  for button in ["Race Dart", "Race Flake", "Real time", "Start"] { tab.click(button) }
+  click_all(tab, ["Race Dart", "Race Flake", "Real time", "Start"])
   wait(3500ms)
   expect result_rows(tab).is_empty()
   wait(1500ms)
@@ -34,7 +35,8 @@ test "the results come once all have landed, with the farthest first" {
   expect tab.texts(css(".results .tag")) == ["A", "B", "D", "C"]
   expect tab.is_visible("Maple wins, at 7.17 m. That’s a new champion!") and toss_count(tab) == 0
   (third, fourth) = (css(".results tr:nth-child(3) canvas"), css(".results tr:nth-child(4) canvas"))
-  expect pictures_wing_at(tab, third, 20.0, 6.0) and not pictures_wing_at(tab, fourth, 20.0, 6.0)
+  expect shows_wing_at(tab, 20.0, 6.0, picture: third)
+    and not shows_wing_at(tab, 20.0, 6.0, picture: fourth)
 }
 
 test "four bare nuts all dive, and the two that read the same share second place" {
@@ -98,23 +100,21 @@ test "two losers that share a name add no letter to the winner's" {
 test "the figures owe nothing to tosses, gusts, rivals, the speed, pauses, Finish or the screen" {
   set_time_limit(180s)
   tab = open_page()
-  for button in ["Toss seeds", "Toss seeds", "Toss seeds", "Gust", "Race", "Slower"] {
-    tab.click(button)
-  }
+  click_all(tab, ["Toss seeds", "Toss seeds", "Toss seeds", "Gust", "Race", "Slower"])
 
   pick_only(tab, ["Dart", "the workbench"])
   tab.click("Start")
   wait(1s)
   tab.press("g")
-  for button in ["Pause", "Finish"] { tab.click(button) }
+  click_all(tab, ["Pause", "Finish"])
   expect result_rows(tab) == ["1 | {maple}", "2 | {dart}"]
 
   tab.resize(360, 740)
   tab.reload()
   tab.set_frame_rate(7)
-  for button in ["Race", "Real time"] { tab.click(button) }
+  click_all(tab, ["Race", "Real time"])
   expect result_rows(tab).is_empty()
-  for button in ["Race Ash", "Race Dart", "Start"] { tab.click(button) }
+  click_all(tab, ["Race Ash", "Race Dart", "Start"])
   wait(7s)
   expect result_rows(tab) == ["1 | {maple}", "2 | {dart}"]
 }
@@ -122,7 +122,7 @@ test "the figures owe nothing to tosses, gusts, rivals, the speed, pauses, Finis
 test "a race keeps the design that it started with, and its picture edits a copy in one step" {
   set_time_limit(120s)
   tab = open_page()
-  for button in ["Race", "Real time", "Race Ash", "Race Maple", "Start"] { tab.click(button) }
+  click_all(tab, ["Race", "Real time", "Race Ash", "Race Maple", "Start"])
   expect tab.is_visible("A race needs two different designs. Pick another, or edit yours.")
   tab.type("Nut", "150")
   tab.click("Start")
@@ -135,9 +135,9 @@ test "a race keeps the design that it started with, and its picture edits a copy
   tab.press_in("Edit a copy of A, Workbench, 150 mg", "enter")
   expect tab.value("Nut") == "150" and figures(tab)[1] == "525 mm²"
   tab.click("Undo")
-  expect tab.texts(css(".presets [aria-pressed=true]")) == ["Ash"] and result_rows(tab) == rows
+  expect chosen_preset(tab) == ["Ash"] and result_rows(tab) == rows
 
-  for button in ["Dart", "Start"] { tab.click(button) }
+  click_all(tab, ["Dart", "Start"])
   expect result_rows(tab).is_empty()
   tab.click("Finish")
   expect result_rows(tab) == ["1 | {maple}", "2 | {dart}"]
@@ -146,38 +146,16 @@ test "a race keeps the design that it started with, and its picture edits a copy
 test "the results outlast a refused start and a visit to the trees" {
   set_time_limit(120s)
   tab = open_page()
-  for button in ["Race", "Start", "Finish", "Ash", "Start", "Back to the trees", "Toss seeds"] {
-    tab.click(button)
-  }
+  click_all(tab, ["Race", "Start", "Finish", "Ash", "Start", "Back to the trees", "Toss seeds"])
 
   wait(1s)
   tab.click("Race")
   expect result_rows(tab) == ["1 | {maple}", "2 | {ash}"]
 }
 
-// Its shelf is full, each design there has a distance, and four designs have raced.
-pub fn crowded_meadow(width: Int, height: Int, has_touch_screen: Bool) -> BrowserTab {
-  tab = open_blank_tab()
-  if has_touch_screen { tab.add_touch_screen() }
-  tab.resize(width, height)
-  tab.set_reduced_motion(true)
-  tab.visit("/")
-  for nut in 239..=249 { keep_unheard(tab, nut, centimeters: 1000) }
-  tab.type("Nut", "150")
-  for button in ["Keep", "Race", "Race Flake", "Race Dart", "Start", "Finish"] {
-    if has_touch_screen { tab.tap(button) } else { tab.click(button) }
-  }
-
-  expect result_rows(tab).size == 4
-
-  // The results may have come up beneath the finger, where a press would be taken for a double one.
-  wait(1s)
-  tab
-}
-
 test "at 1366 by 800, the sheet, the meadow, Start and four results show, and hide no seed" {
   set_time_limit(120s)
-  tab = crowded_meadow(1366, 800, each(false, true))
+  tab = crowded_page(:meadow, (1366, 800), each(false, true))
   last_row = ".results tbody tr:last-child"
   for target in [css("#sheet"), css("#course"), "Start", css(last_row)] {
     box = tab.bounding_box(target)
@@ -199,7 +177,7 @@ fn expect_results_clear_of_lanes(tab: BrowserTab) {
 test "the meadow and its results fit a phone, either way up, and a small window" {
   set_time_limit(180s)
   (width, height) = each((360, 740), (740, 360), (880, 640))
-  tab = crowded_meadow(width, height, true)
+  tab = crowded_page(:meadow, (width, height), true)
   for part in ["html", ".results", ".legend", ".controls"] {
     if tab.is_visible(css(part)) { expect not tab.overflows_horizontally(css(part)) }
   }
@@ -227,8 +205,7 @@ test "four of the largest designs race from a shelf that's full of them" {
   largest = Design { ribs, tip: Tip { x: 580, y: 120 }, nut: 250, holes }
   tab = open_page()
   for nut in 139..=150 {
-    stored = Kept { id: "{nut}", number: -nut, design: Design { ..largest, nut } }
-    tab.store(:unsent, "shelf/{nut}", json.encode(stored))
+    store_kept(tab, Kept { id: "{nut}", number: -nut, design: Design { ..largest, nut } })
   }
 
   tab.click("Race")
@@ -239,7 +216,6 @@ test "four of the largest designs race from a shelf that's full of them" {
     "kept design 4, 142 mg",
   ])
   distances = [139, 140, 141, 142].map(nut => figures_alone(Design { ..largest, nut }).distance)
-  expect tab.texts(css(".results td:nth-child(3) strong"))
-    == distances.sorted().reversed().map(it => "{meters_text(it)} m")
+  expect result_distances(tab) == distances.sorted().reversed().map(it => "{meters_text(it)} m")
   expect tab.texts(css(".shelf .distance")) == distances.map(it => "{meters_text(it)} m")
 }

@@ -3,18 +3,14 @@ import vectors { vec2 }
 import ./design { Design }
 import ./geometry { Flat }
 import ./flight { Flight, Mark }
-import ./helpers {
-  air_pixel, drag_on_sheet, noted_seconds, open_page, point_in_air, seed_pixel, world_pixel,
-}
 import ./presets { Preset }
 import ./rotation { Fall }
+import ./helpers/pixels { air_pixel, blue, difference, gold, pink, seed_pixel, world_pixel }
+import ./helpers/readings { noted_seconds }
+import ./helpers/steps { click_all, drag_on_sheet, open_page, point_in_air }
 import ./helpers/tosses { flicked, flown_for, landed }
 
 with test_tabs
-
-const gold = TestColor { r: 255, g: 207, b: 92 }
-const pink = TestColor { r: 255, g: 143, b: 192 }
-const blue = TestColor { r: 111, g: 220, b: 255 }
 
 fn color_in_air(tab: BrowserTab, x: F64, y: F64) -> TestColor {
   (across, down) = air_pixel(tab, x, y)
@@ -27,10 +23,6 @@ fn colors_across(tab: BrowserTab, height: F64) -> List<TestColor> {
   List.filled_by(100, i => tab.color_at(css("#air"), left + F64(i) * 4.0, down))
 }
 
-fn difference(one: TestColor, other: TestColor) -> Int {
-  (one.r - other.r).abs() + (one.g - other.g).abs() + (one.b - other.b).abs()
-}
-
 fn shows_ribbon(tab: BrowserTab, color: TestColor, height: F64) -> Bool {
   colors_across(tab, height).any(found => found.a > 30 and difference(found, color) < 20)
 }
@@ -39,7 +31,7 @@ test "a ribbon has its fall's color, and is gone once the seeds have landed" {
   set_time_limit(120s)
   (preset, color, time) = each(("Maple", gold, 2s), ("Flake", pink, 1.5s), ("Dart", blue, 900ms))
   tab = open_page()
-  for button in [preset, "12 seeds", "Real time", "Toss seeds"] { tab.click(button) }
+  click_all(tab, [preset, "12 seeds", "Real time", "Toss seeds"])
   wait(time)
   expect shows_ribbon(tab, color, 1.8)
   wait(4s)
@@ -60,7 +52,7 @@ fn is_colored(tab: BrowserTab, stretch: [Mark], color: TestColor) -> Bool {
 test "each part of a ribbon keeps the color that the fall had when it was traced" {
   set_time_limit(120s)
   tab = open_page()
-  for button in ["Dart", "Real time", "Toss seeds"] { tab.click(button) }
+  click_all(tab, ["Dart", "Real time", "Toss seeds"])
   wait(900ms)
   leftmost = flown_for(0.9, Preset.dart.design(), 6, 1).flights[0]
   expect noted_seconds(tab) == 0.9 and leftmost.fall() == :dive
@@ -73,7 +65,7 @@ test "each part of a ribbon keeps the color that the fall had when it was traced
 
 test "a seed is drawn where it landed" {
   tab = open_page()
-  for button in ["Dart", "1 seed", "Real time", "Toss seeds"] { tab.click(button) }
+  click_all(tab, ["Dart", "1 seed", "Real time", "Toss seeds"])
   wait(3s)
   at = landed(Preset.dart.design(), 1, 1).flights[0].motion.position
   expect color_in_air(tab, at.x, -0.33 * at.z).a == 255
@@ -83,7 +75,7 @@ test "a seed is drawn where it landed" {
 test "editing redraws the seeds in the hand, and not those in the air" {
   set_time_limit(120s)
   tab = open_page()
-  for button in ["12 seeds", "Real time", "Toss seeds"] { tab.click(button) }
+  click_all(tab, ["12 seeds", "Real time", "Toss seeds"])
   wait(1500ms)
   tab.click("Pause")
   heights = [1.6, 1.7, 1.8, 1.9, 2.0]
@@ -129,10 +121,10 @@ fn expect_three_words(whirl: Word, flutter: Word, dive: Word) {
 test "the word beneath a seed names its fall, in the air and on the ground" {
   set_time_limit(120s)
   tab = open_page()
-  for button in ["1 seed", "Real time"] { tab.click(button) }
+  click_all(tab, ["1 seed", "Real time"])
   var in_air = List<Word>(), on_ground = List<Word>()
   for i, (preset, time) in [(Preset.maple, 2s), (Preset.flake, 2s), (Preset.dart, 900ms)] {
-    for button in [preset.label, "Toss seeds"] { tab.click(button) }
+    click_all(tab, [preset.label, "Toss seeds"])
     wait(time)
     flying = flown_for(noted_seconds(tab), preset.design(), 1, i + 1).flights[0]
     expect not flying.has_landed
@@ -149,7 +141,7 @@ test "the seeds of one handful each have their own word" {
   tab = open_page()
   tab.click("Dart")
   tab.type("Nut", "35")
-  for button in ["Real time", "Toss seeds"] { tab.click(button) }
+  click_all(tab, ["Real time", "Toss seeds"])
   wait(5s)
   seeds = landed(Design { ..Preset.dart.design(), nut: 35 }, 6, 1).flights
   words = [Fall.whirl, Fall.flutter, Fall.dive].map(fall => {
@@ -166,7 +158,7 @@ test "the seeds of one handful each have their own word" {
 fn flick_darts(width: Int, heading: Flat) -> BrowserTab {
   tab = open_page()
   tab.resize(width, 800)
-  for button in ["Dart", "Real time"] { tab.click(button) }
+  click_all(tab, ["Dart", "Real time"])
   point_in_air(tab, 0.2, 2.7)
   tab.pointer_down()
   point_in_air(tab, 0.2 - heading.x, 2.7 - heading.y)
@@ -222,7 +214,7 @@ test "on a phone, darts that land off to the left are marked there until the nex
     expect is_solid(tab, 3.0, y, blue) and not is_solid(tab, 2.0, y + 5.0, blue)
   }
 
-  for button in ["Toss seeds", "Pause"] { tab.click(button) }
+  click_all(tab, ["Toss seeds", "Pause"])
   wait(100ms)
   for y in heights { expect tab.color_at(css("#air"), 7.0, y).a == 0 }
 }
@@ -258,7 +250,7 @@ test "on a phone, darts that land at the side and the very front have whole word
   set_time_limit(120s)
   tab = open_page()
   tab.resize(390, 844)
-  for button in ["Dart", "Real time"] { tab.click(button) }
+  click_all(tab, ["Dart", "Real time"])
   point_in_air(tab, 0.2, 2.7)
   tab.pointer_down()
   wait(80ms)

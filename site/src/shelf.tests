@@ -1,34 +1,18 @@
-import json
 import random
 import test_tabs { BrowserTab, css, in_row, open_blank_tab, wait }
-import ./helpers {
-  drag_on_sheet, figures, keep_nuts, last_edited, open_page, pictures_wing_at, shows_wing_at,
-}
 import ./design { Design, NutWeight, Rib, Spot, Tip }
-import ./keeping { Kept }
-import ./presets { Preset }
+import ./helpers/pixels { shows_wing_at }
+import ./helpers/readings { chosen_preset, figures, notice, shelved }
+import ./helpers/steps {
+  click_all, crowded_page, drag_on_sheet, keep_nuts, open_page, press_remove, remove,
+}
+import ./helpers/stored { Stored, keep_unheard, last_edited, reload_with }
 
 with test_tabs
 
 const purpose = "Keep puts a copy of your design here, to come back to."
 
-// The nuts' weights, as the shelf shows them.
-fn shelved(tab: BrowserTab) -> List<Int> {
-  tab.texts(css(".shelf li")).map(text => {
-    text.strip_suffix(" mg")?.to_int() else panic("{text} isn't a weight")
-  })
-}
-
 fn keep_button(tab: BrowserTab) -> Text { tab.texts(css(".keep")).join("") }
-
-pub fn notice(tab: BrowserTab) -> Text { tab.texts(css(".shelf [role=status]")).join("") }
-
-fn press_remove(tab: BrowserTab, nut: Int) { tab.click(in_row("{nut} mg", css(".remove"))) }
-
-pub fn remove(tab: BrowserTab, nut: Int) {
-  press_remove(tab, nut)
-  tab.click("Remove")
-}
 
 test "a kept design outlasts a reload, and choosing it is one step to undo" {
   set_time_limit(120s)
@@ -38,7 +22,7 @@ test "a kept design outlasts a reload, and choosing it is one step to undo" {
   tab.click("Nibble")
   drag_on_sheet(tab, (30.0, -5.0), (30.0, -5.0))
   earlier = figures(tab)
-  for button in ["Keep", "Kept"] { tab.click(button) }
+  click_all(tab, ["Keep", "Kept"])
   expect shelved(tab) == [120] and keep_button(tab) == "Kept" and notice(tab) == ""
   expect not tab.is_visible(purpose)
 
@@ -48,7 +32,7 @@ test "a kept design outlasts a reload, and choosing it is one step to undo" {
   expect tab.value("Nut") == "120" and figures(tab) == earlier
   expect not shows_wing_at(tab, 30.0, -5.0) and shows_wing_at(tab, 33.0, -5.0)
   tab.click("Undo")
-  expect tab.texts(css(".presets [aria-pressed=true]")) == ["Ash"] and tab.is_disabled("Undo")
+  expect chosen_preset(tab) == ["Ash"] and tab.is_disabled("Undo")
 }
 
 test "the button reads Kept just while the design is on the shelf, which edits leave alone" {
@@ -62,11 +46,13 @@ test "the button reads Kept just while the design is on the shelf, which edits l
 
 test "each design has its own picture, and the newest is first" {
   tab = open_page()
-  for button in ["Flake", "Keep", "Dart", "Keep", "Ash"] { tab.click(button) }
+  click_all(tab, ["Flake", "Keep", "Dart", "Keep", "Ash"])
   expect shelved(tab) == [240, 15]
   (dart, flake) = (css(".shelf li:nth-child(1) canvas"), css(".shelf li:nth-child(2) canvas"))
-  expect pictures_wing_at(tab, dart, 44.0, 0.0) and not pictures_wing_at(tab, dart, 20.0, 6.0)
-  expect pictures_wing_at(tab, flake, 20.0, 6.0) and not pictures_wing_at(tab, flake, 44.0, 0.0)
+  expect shows_wing_at(tab, 44.0, 0.0, picture: dart)
+    and not shows_wing_at(tab, 20.0, 6.0, picture: dart)
+  expect shows_wing_at(tab, 20.0, 6.0, picture: flake)
+    and not shows_wing_at(tab, 44.0, 0.0, picture: flake)
 }
 
 test "a design that the browser won't store isn't shown as kept" {
@@ -86,7 +72,7 @@ test "the shelf stops saying that a design wasn't stored when another is chosen"
   tab = open_page()
   tab.click("Keep")
   tab.set_storage_full(true)
-  for button in ["Lace", "Keep"] { tab.click(button) }
+  click_all(tab, ["Lace", "Keep"])
   expect notice(tab) == "This browser wouldn’t store that design."
   tab.click("Kept design 1, 95 mg")
   expect keep_button(tab) == "Kept" and notice(tab) == "" and shelved(tab) == [95]
@@ -122,9 +108,9 @@ test "the shelf stops saying that it's full when the workbench's design changes"
   full = "The shelf is full. Remove one to keep another."
   tab = open_page()
   keep_nuts(tab, [10, 30, 50, 70, 83, 95, 110, 120, 150, 180, 210, 250])
-  for button in ["Ash", "Keep"] { tab.click(button) }
+  click_all(tab, ["Ash", "Keep"])
   expect notice(tab) == full
-  for button in ["Ash", "Nibble"] { tab.click(button) }
+  click_all(tab, ["Ash", "Nibble"])
   expect notice(tab) == full
   tab.click("Kept design 8, 83 mg")
   expect keep_button(tab) == "Kept" and notice(tab) == ""
@@ -149,7 +135,7 @@ test "a slip on the remove button loses nothing" {
 
 test "keeping and removing leave the design and its steps alone" {
   tab = open_page()
-  for button in ["Ash", "Dart", "Undo", "Keep"] { tab.click(button) }
+  click_all(tab, ["Ash", "Dart", "Undo", "Keep"])
   remove(tab, 100)
   expect tab.is_visible(purpose) and tab.value("Nut") == "100"
   for (button, nut) in [("Redo", "240"), ("Undo", "100"), ("Undo", "95")] {
@@ -192,15 +178,6 @@ test "the design that was asked about is removed, though another tab has moved i
   expect shelved(first) == [80]
 }
 
-// Stores a design as another tab would, before this one has heard of it.
-pub fn keep_unheard(tab: BrowserTab, nut: NutWeight, centimeters: Int? = none) {
-  kept = Kept { id: "{nut}", number: nut, design: Design { ..Preset.maple.design(), nut } }
-  tab.store(:unsent, "shelf/{nut}", json.encode(kept), is_heard: false)
-  if centimeters is some(distance) {
-    tab.store(:unsent, "distance/{nut}", "{distance}", is_heard: false)
-  }
-}
-
 test "a tab that has missed another's designs counts them, and loses none" {
   tab = open_page()
   keep_nuts(tab, [5])
@@ -217,9 +194,9 @@ test "a tab that has missed another's designs counts them, and loses none" {
 test "a stored design that can't be read is left alone, and spoils no other" {
   tab = open_page()
   keep_nuts(tab, [40])
-  tab.store(:unsent, "shelf/torn", "\{")
+  Stored.kept.write(tab, "\{", id: "torn")
   keep_nuts(tab, [80])
-  expect shelved(tab) == [80, 40] and tab.stored(:unsent, "shelf/torn") == "\{"
+  expect shelved(tab) == [80, 40] and Stored.kept.read(tab, id: "torn") == "\{"
 }
 
 test "whatever two tabs keep and remove, both show the shelf that a plain list would give" {
@@ -244,23 +221,8 @@ test "whatever two tabs keep and remove, both show the shelf that a plain list w
   }
 }
 
-// Its shelf is full and has just refused a design, and there's a toss in the notes.
-fn crowded_page(width: Int, height: Int, has_touch_screen: Bool) -> BrowserTab {
-  tab = open_blank_tab()
-  if has_touch_screen { tab.add_touch_screen() }
-  tab.resize(width, height)
-  tab.visit("/")
-  for nut in 239..=250 { keep_unheard(tab, nut) }
-  tab.click("Keep")
-  expect shelved(tab).size == 12 and notice(tab) != ""
-
-  // The next press could otherwise be dropped, as the rest of a double click.
-  wait(1s)
-  tab
-}
-
 test "at 1366 by 800, a full shelf leaves the sheet, the nut and the newest note in view" {
-  tab = crowded_page(1366, 800, each(false, true))
+  tab = crowded_page(:trees, (1366, 800), each(false, true))
   for part in ["h1", "#sheet", "#nut", ".notes tbody tr"] {
     box = tab.bounding_box(css(part))
     expect box.y >= 0.0 and box.y + box.height <= 800.0
@@ -270,8 +232,8 @@ test "at 1366 by 800, a full shelf leaves the sheet, the nut and the newest note
 }
 
 test "at 1366 by 800, twelve distances leave the newest note in view too" {
-  tab = crowded_page(1366, 800, each(false, true))
-  for nut in 239..=250 { tab.store(:unsent, "distance/{nut}", "743") }
+  tab = crowded_page(:trees, (1366, 800), each(false, true))
+  for nut in 239..=250 { Stored.distance.write(tab, "743", id: "{nut}") }
   wait(100ms)
   expect tab.count(css(".shelf .distance")) == 12
 
@@ -282,7 +244,7 @@ test "at 1366 by 800, twelve distances leave the newest note in view too" {
 }
 
 test "a full shelf fits a phone, and a finger can keep, choose and remove" {
-  tab = crowded_page(360, 740, true)
+  tab = crowded_page(:trees, (360, 740), true)
   expect not tab.overflows_horizontally(css("html, .notebook, .shelf ul"))
   expect tab.bounding_boxes(css(".shelf li button")).all(box => min(box.width, box.height) >= 40.0)
   for button in ["Remove kept design 1, 250 mg", "Remove", "Keep", "Kept design 12, 239 mg"] {
@@ -293,7 +255,7 @@ test "a full shelf fits a phone, and a finger can keep, choose and remove" {
 }
 
 test "a double tap on the remove button doesn't answer the question that comes up beneath it" {
-  tab = crowded_page(360, 600, true)
+  tab = crowded_page(:trees, (360, 600), true)
   cross = "Remove kept design 3, 248 mg"
   tab.tap(cross)
   wait(1s)
@@ -313,8 +275,7 @@ test "a shelf of the largest designs comes back hole for hole, and a removed one
   ribs = [Rib { front: 120, back: -180 }; 4]
   largest = Design { ribs, tip: Tip { x: 580, y: 0 }, nut: 250, holes }
   tab = open_page()
-  tab.store(:session, "tab-design", json.encode(largest))
-  tab.reload()
+  reload_with(tab, largest)
   keep_nuts(tab, tens)
   remove(tab, 120)
   tab.close()

@@ -1,8 +1,8 @@
-import json
 import test_tabs { css, role, wait }
-import ./helpers { drag_on_sheet, open_page, put_back, race_to_the_end, result_rows }
-import ./results { heavy_maple }
 import ./helpers/designs { hauler }
+import ./helpers/readings { heavy_maple, result_rows }
+import ./helpers/steps { click_all, drag_on_sheet, open_page, race_to_the_end }
+import ./helpers/stored { Stored, put_back, reload_with }
 
 with test_tabs
 
@@ -11,7 +11,7 @@ test "a challenge is announced once when it's met, and is remembered" {
   tab.click("Nibble")
   drag_on_sheet(tab, (24.0, 10.0), (24.0, -20.0))
   tab.type("Nut", "60")
-  for button in ["Real time", "Toss seeds", "Toss seeds"] { tab.click(button) }
+  click_all(tab, ["Real time", "Toss seeds", "Toss seeds"])
   wait(5s)
   expect tab.count(css(".toast", showing: "Challenge met: Moth-eaten")) == 1
   tab.reload()
@@ -23,13 +23,13 @@ test "a heavy maple that beats only Dart, or loses to Maple, meets no challenge"
   set_time_limit(120s)
   tab = open_page()
   tab.type("Nut", "150")
-  for button in ["Keep", "Race", "Real time"] { tab.click(button) }
+  click_all(tab, ["Keep", "Race", "Real time"])
   race_to_the_end(tab, ["kept design 1, 150 mg", "Dart"])
   expect result_rows(tab)[0] == "1 | Kept {heavy_maple}"
 
-  for button in ["Race Dart", "Race Maple", "Start"] { tab.click(button) }
+  click_all(tab, ["Race Dart", "Race Maple", "Start"])
   wait(1s)
-  for button in ["Remove kept design 1, 150 mg", "Remove"] { tab.click(button) }
+  click_all(tab, ["Remove kept design 1, 150 mg", "Remove"])
   expect result_rows(tab).is_empty() and tab.count(css(".shelf li")) == 0
   wait(4s)
   expect result_rows(tab)[1] == "2 | Kept {heavy_maple}"
@@ -39,10 +39,9 @@ test "a heavy maple that beats only Dart, or loses to Maple, meets no challenge"
 test "Heavy hauler is met when its race ends, and is remembered with those met before" {
   set_time_limit(120s)
   tab = open_page()
-  tab.store(:local, "challenges", `["dizzy"]`)
-  tab.store(:session, "tab-design", json.encode(hauler))
-  tab.reload()
-  for button in ["Race", "Real time", "Start"] { tab.click(button) }
+  Stored.challenges.write(tab, `["dizzy"]`)
+  reload_with(tab, hauler)
+  click_all(tab, ["Race", "Real time", "Start"])
   wait(4500ms)
   expect tab.is_visible(role(:tab, "Challenges 1/7"))
   if each(false, true) { tab.click("Finish") } else { wait(1s) }
@@ -55,12 +54,12 @@ test "Heavy hauler is met when its race ends, and is remembered with those met b
 test "challenges that a crash took join those that an older page saved, and any met since" {
   set_time_limit(120s)
   crashed = open_page("crashed")
-  crashed.store(:local, "challenges", `["dizzy", "juggler"]`)
+  Stored.challenges.write(crashed, `["dizzy", "juggler"]`)
   crashed.reload()
 
   tab = open_page()
-  tab.store(:local, "challenges", `["butterfly"]`)
-  for button in ["Flake", "12 seeds", "Real time", "Toss seeds"] { tab.click(button) }
+  Stored.challenges.write(tab, `["butterfly"]`)
+  click_all(tab, ["Flake", "12 seeds", "Real time", "Toss seeds"])
   wait(5s)
   put_back(crashed, tab)
   if each(false, true) { tab.reload() }

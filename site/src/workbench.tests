@@ -1,7 +1,9 @@
 import json
 import random
 import test_tabs { BrowserTab, css, wait }
-import ./helpers { figures, open_page, point_on_sheet, put_back }
+import ./helpers/readings { chosen_preset, figures }
+import ./helpers/steps { click_all, open_page, point_on_sheet }
+import ./helpers/stored { Stored, put_back, reload_with }
 
 with test_tabs
 
@@ -21,8 +23,8 @@ test "a saved design that breaks the limits is replaced by the maple" {
   tab = open_page()
   dart = json.encode(Preset.dart.design())
   for (text, nut) in [(dart, "240"), (dart.replace("240", "0"), "95")] {
-    tab.store(:local, "design", text)
-    tab.store(:session, "tab-design", text)
+    Stored.older_edit.write(tab, text)
+    Stored.tab_design.write(tab, text)
     tab.reload()
     expect tab.value("Nut") == nut and open_page().value("Nut") == nut
   }
@@ -31,8 +33,7 @@ test "a saved design that breaks the limits is replaced by the maple" {
 test "a wing that can take no more bites says so, until some are mended" {
   tab = open_page()
   holes = List.filled(200, Spot { x: 250, y: -40 })
-  tab.store(:session, "tab-design", json.encode(Design { ..Preset.maple.design(), holes }))
-  tab.reload()
+  reload_with(tab, Design { ..Preset.maple.design(), holes })
   tab.click("Nibble")
   expect tab.texts(css(".hint")) == ["A wing can take only 200 bites. Mend some to make more."]
   tab.click("Mend")
@@ -40,8 +41,6 @@ test "a wing that can take no more bites says so, until some are mended" {
   tab.click("Nibble")
   expect tab.texts(css(".hint")) == ["Press or drag to bite. Whatever you cut loose drops off."]
 }
-
-fn chosen_preset(tab: BrowserTab) -> List<Text> { tab.texts(css(".presets [aria-pressed=true]")) }
 
 test "a tab's design outlasts an edit in another tab" {
   set_time_limit(120s)
@@ -93,7 +92,7 @@ test "each tab keeps its own design, and a new one starts with the last that was
 test "what an older page saved is found, and each tab still keeps its own" {
   set_time_limit(120s)
   first = open_page()
-  first.store(:local, "design", json.encode(Design { ..Preset.flake.design(), nut: 61 }))
+  Stored.older_edit.write(first, json.encode(Design { ..Preset.flake.design(), nut: 61 }))
   first.close()
   tab = open_page()
   wait(1s)
@@ -111,8 +110,8 @@ test "a tab that an older page had open keeps its design" {
   open_page().click("Dart")
   wait(1s)
   tab = open_page()
-  tab.store(:session, "tab-design", json.encode(Preset.lace.design()))
-  tab.store(:session, "tab", none)
+  Stored.tab_design.write(tab, json.encode(Preset.lace.design()))
+  Stored.tab.write(tab, none)
   tab.reload()
   expect chosen_preset(tab) == ["Lace"]
 }
@@ -132,7 +131,7 @@ test "a design that a crash took comes back, even past a reload, and isn't a ste
   put_back(crashed, tab)
   expect chosen_preset(tab) == ["Flake"] and tab.is_disabled("Undo")
   tab.reload()
-  for button in ["Dart", "Undo"] { tab.click(button) }
+  click_all(tab, ["Dart", "Undo"])
   expect chosen_preset(tab) == ["Flake"]
 }
 
@@ -144,7 +143,7 @@ test "a design that comes back never replaces an edit that was made since the pa
   match each(Change.all) {
     :preset => tab.click("Dart")
     :nut => tab.press_in("Nut", "right")
-    :undone => for button in ["Dart", "Undo"] { tab.click(button) }
+    :undone => click_all(tab, ["Dart", "Undo"])
     :unfinished_drag => {
       point_on_sheet(tab, 44.0, -4.2)
       tab.pointer_down()

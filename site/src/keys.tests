@@ -99,3 +99,15 @@ test "the Undo button ends a drag too, so that Redo can bring it back" {
   tab.pointer_up()
   expect tab.is_disabled("Undo") and tab.is_enabled("Redo")
 }
+
+test "Undo goes back 100 separate presses, and a reload keeps only where it got to" {
+  set_time_limit(240s)
+  tab = open_page(size: (1366, 800))
+  tab.focus("Nut")
+  for _ in 0..101 { tab.press("right") }
+  expect tab.value("Nut") == "196"
+  for _ in 0..100 { tab.click("Undo") }
+  expect tab.value("Nut") == "96" and tab.is_disabled("Undo") and tab.is_enabled("Redo")
+  tab.reload()
+  expect tab.value("Nut") == "96" and tab.is_disabled("Redo")
+}

@@ -2,7 +2,7 @@ import test_tabs { BrowserTab, css, wait }
 import ./presets { Preset }
 import ./toss
 import ./helpers/pixels { seed_pixel }
-import ./helpers/readings { noted_seconds, result_rows, toss_count }
+import ./helpers/readings { noted_seconds, race_status, result_rows, toss_count }
 import ./helpers/steps { click_all, open_page, point_in_air }
 import ./helpers/tosses { flown_for, landed }
 
@@ -81,4 +81,20 @@ test "a fan that's held while leaving the trees isn't still blowing on return" {
   tab.press("t")
   wait(6s)
   expect_drawn(landed(Preset.maple.design(), 6, 1), tab)
+}
+
+test "at two frames a second, each moves the seeds on by 0.1 s, in either scene" {
+  set_time_limit(120s)
+  tab = open_page(size: (1366, 800))
+  tab.set_frame_rate(2)
+  tab.click("Real time")
+  wait(1s)
+  tab.click("Toss seeds")
+  wait(5s)
+  expect noted_seconds(tab) == 1.0
+  click_all(tab, ["Race", "Start"])
+  wait(15s)
+  expect race_status(tab) == "A breeze of 2 m/s carries twelve seeds of each."
+  wait(10s)
+  expect race_status(tab) == "Maple wins, at 7.17 m. That’s a new champion!"
 }

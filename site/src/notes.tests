@@ -1,7 +1,7 @@
-import test_tabs { css, wait }
+import test_tabs { BrowserTab, css, wait }
 import ./presets { Preset }
 import ./helpers/readings { chosen_preset, noted, noted_seconds }
-import ./helpers/steps { drag_on_sheet, open_page }
+import ./helpers/steps { click_all, drag_on_sheet, open_page }
 import ./helpers/tosses { landed }
 
 with test_tabs
@@ -60,4 +60,40 @@ test "a toss's design can be brought back to the workbench" {
   tab.click("Toss seeds")
   tab.click("Edit a copy of toss 1")
   expect chosen_preset(tab) == ["Lace"]
+}
+
+// README.md gives this as a first experiment.
+test "the opening maples mostly whirl, and with a nut of 10 mg they mostly flutter" {
+  set_time_limit(120s)
+  tab = open_page(size: (1366, 800), has_opening_toss: true)
+  wait(13s)
+  expect noted(tab, 1) == ["5", "0", "1", "3.9 s"]
+  tab.type("Nut", "10")
+  tab.click("Toss seeds")
+  wait(13s)
+  expect noted(tab, 1) == ["1", "4", "1", "3.3 s"] and noted(tab, 2) == ["5", "0", "1", "3.9 s"]
+}
+
+// Each row's toss number, weight, counts and longest flight.
+fn three_notes(tab: BrowserTab) -> List<Text> {
+  [1, 2, 3].map(row => {
+    (
+      tab.texts(css(".notes tbody tr:nth-child({row}) .recall > :is(span, small)"))
+        + noted(tab, row)
+    ).join(" | ")
+  })
+}
+
+test "sorting by Longest moves each row with its own weight and counts" {
+  set_time_limit(120s)
+  tab = open_page(size: (1366, 800))
+  for preset in ["Maple", "Dart", "Flake"] { click_all(tab, [preset, "Toss seeds"]) }
+  tab.click("Real time")
+  wait(5s)
+  maple = "1 | 95 mg | 5 | 0 | 1 | 3.9 s"
+  dart = "2 | 240 mg | 2 | 0 | 4 | 1.6 s"
+  flake = "3 | 15 mg | 0 | 6 | 0 | 2.9 s"
+  expect three_notes(tab) == [flake, dart, maple]
+  tab.click("Longest")
+  expect three_notes(tab) == [dart, flake, maple]
 }

@@ -1,6 +1,6 @@
 import test_tabs { css, role, wait }
 import ./helpers/designs { hauler }
-import ./helpers/readings { heavy_maple, result_rows }
+import ./helpers/readings { heavy_maple, noted, result_rows }
 import ./helpers/steps { click_all, drag_on_sheet, open_page, race_to_the_end }
 import ./helpers/stored { Stored, put_back, reload_with }
 
@@ -65,4 +65,22 @@ test "challenges that a crash took join those that an older page saved, and any 
   if each(false, true) { tab.reload() }
   tab.click(role(:tab, "Challenges 4/7"))
   expect tab.texts(css(".met strong")) == ["Mixed bag", "Dizzy", "Butterfly", "Juggler"]
+}
+
+test "Butterfly takes a handful that all flutter, and one seed isn't a handful" {
+  set_time_limit(120s)
+  tab = open_page(size: (1366, 800))
+  click_all(tab, ["Flake", "1 seed", "Real time"])
+  tab.type("Nut", "60")
+  for counts in ["1 0 0", "0 1 0"] {
+    tab.click("Toss seeds")
+    wait(5s)
+    expect noted(tab, 1)[..3].join(" ") == counts and tab.is_visible(role(:tab, "Challenges 0/7"))
+  }
+
+  click_all(tab, ["6 seeds", "Toss seeds"])
+  wait(5s)
+  expect noted(tab, 1) == ["0", "6", "0", "3.0 s"]
+  tab.click(role(:tab, "Challenges 1/7"))
+  expect tab.texts(css(".met strong")) == ["Butterfly"]
 }

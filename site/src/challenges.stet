@@ -1,8 +1,8 @@
 // Things to try for. Each is judged by seeds that have landed.
 import json { Json }
+import ./design { are_alike }
 import ./flight { Flight }
 import ./hand
-import ./keeping { are_alike }
 import ./presets { Preset }
 import ./rotation { Fall }
 import ./standings { Standing }

@@ -1,12 +1,12 @@
 // The buttons below the scene.
 import icons { Icon }
-import ./entrant { meters_text }
 import ./outdoors { Pace }
 import ./picker { Picker }
 import ./pictures/runners { Tag }
 import ./racing
 import ./standings { Standing }
 import ./toss { Handful }
+import ./wording { meters_text }
 
 const handfuls: [Handful; 3] = [1, 6, 12]
 

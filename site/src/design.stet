@@ -118,3 +118,17 @@ pub fn Design.mend(edit self, at: Spot) {
 
   @holes = @holes.filter(hole => not hole.is_within(hole_radius, at))
 }
+
+// The order in which the holes were bitten makes no difference to a seed.
+pub fn are_alike(one: Design, other: Design) -> Bool {
+  claim if one == other { result }
+  claim result
+    == (Design { ..one, holes: [] } == Design { ..other, holes: [] }
+      and every hole: Spot { one.holes.has(hole) == other.holes.has(hole) })
+
+  one.nut == other.nut
+    and one.tip == other.tip
+    and one.ribs == other.ribs
+    and one.holes.all(hole => other.holes.has(hole))
+    and other.holes.all(hole => one.holes.has(hole))
+}

@@ -32,3 +32,22 @@ test "nibbling stops at the limit" {
   for i in 0..250 { seed.nibble(Spot { x: i % 25 * 20, y: i / 25 * -20 }) }
   expect seed.holes.size == 200
 }
+
+test "designs are alike whatever order their holes were bitten in" {
+  lace = Preset.lace.design()
+  expect are_alike(lace, Design { ..lace, holes: lace.holes.reversed() })
+}
+
+test "the least change to the outline, the nut or the holes makes another design" {
+  lace = Preset.lace.design()
+  var other = copy lace
+  match each(0..5) {
+    0 => other.nut += 1
+    1 => other.drag(:tip, Spot { x: 441, y: -42 })
+    2 => other.drag(:back(3), Spot { x: 0, y: -117 })
+    3 => other.nibble(Spot { x: 100, y: 0 })
+    else => other.holes[9].x += 1
+  }
+
+  expect not are_alike(lace, other) and not are_alike(other, lace)
+}

@@ -3,7 +3,8 @@
 // Each is under a key of its own, beside its design and not in it. So writing one can't change a
 // design, or put back one that another tab has just removed.
 import page
-import ./keeping { Kept, are_alike }
+import ./design { are_alike }
+import ./keeping { Kept }
 import ./standings { Standing, distance_in }
 
 // A change that alters a race's figures needs a new prefix, or the old ones would go on showing.

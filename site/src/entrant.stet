@@ -3,7 +3,6 @@ import ./body { Body }
 import ./course
 import ./design { Design }
 import ./flight { Flight, flies_a_tick, stays_as_landed, tick_seconds }
-import ./rotation { Fall }
 import ./wind { Wind }
 
 // A number for each fall, in the order of `Fall.all`.
@@ -119,5 +118,3 @@ fn percents_of(counts: ByFall) -> ByFall {
 
   percents
 }
-
-pub fn meters_text(centimeters: Int) -> Text { (F64(centimeters) / 100.0).to_fixed(2) }

@@ -1,5 +1,6 @@
 import ./design { NutWeight, Rib, Spot, Tip }
 import ./presets { Preset }
+import ./rotation { Fall }
 import ./wind { Wind }
 import ./helpers/designs { Bites, bare_nut, gnawed }
 import ./helpers/races { figures_alone }
@@ -83,5 +84,3 @@ test "percents total 100, where plain rounding would give 99 or 101" {
   expect percents_of([1, 0, 999]) == [0, 0, 100]
   expect percents_of([0, 1, 2]) == [0, 33, 67]
 }
-
-expect [700, 37, 0, -5].map(meters_text) == ["7.00", "0.37", "0.00", "-0.05"]

@@ -1,6 +1,6 @@
 // Which designs a shelf takes, and the order that they stand in.
 import json { Json }
-import ./design { Design, Spot }
+import ./design { Design, are_alike }
 
 pub const shelf_size = 12
 
@@ -10,20 +10,6 @@ pub data Kept { key id: Text, number: Int, design: Design }
 pub Kept is Json { is_saved = true }
 
 pub type Refusal = already_kept | full
-
-// The order in which the holes were bitten makes no difference to a seed.
-pub fn are_alike(one: Design, other: Design) -> Bool {
-  claim if one == other { result }
-  claim result
-    == (Design { ..one, holes: [] } == Design { ..other, holes: [] }
-      and every hole: Spot { one.holes.has(hole) == other.holes.has(hole) })
-
-  one.nut == other.nut
-    and one.tip == other.tip
-    and one.ribs == other.ribs
-    and one.holes.all(hole => other.holes.has(hole))
-    and other.holes.all(hole => one.holes.has(hole))
-}
 
 pub fn has_design(shelf: [Kept], seed: Design) -> Bool {
   shelf.any(kept => are_alike(kept.design, seed))

@@ -10,25 +10,6 @@ fn shelf_of(nuts: [design.NutWeight]) -> List<Kept> {
   shelf
 }
 
-test "designs are alike whatever order their holes were bitten in" {
-  lace = Preset.lace.design()
-  expect are_alike(lace, Design { ..lace, holes: lace.holes.reversed() })
-}
-
-test "the least change to the outline, the nut or the holes makes another design" {
-  lace = Preset.lace.design()
-  var other = copy lace
-  match each(0..5) {
-    0 => other.nut += 1
-    1 => other.drag(:tip, Spot { x: 441, y: -42 })
-    2 => other.drag(:back(3), Spot { x: 0, y: -117 })
-    3 => other.nibble(Spot { x: 100, y: 0 })
-    else => other.holes[9].x += 1
-  }
-
-  expect not are_alike(lace, other) and not are_alike(other, lace)
-}
-
 test "a full shelf refuses a new design, and still knows those that it has" {
   shelf = shelf_of([10, 20, 30, 40, 50, 60, 70, 80, 90, 95, 110, 120])
   expect admit(shelf, Preset.ash.design(), "ash") fails Refusal.full

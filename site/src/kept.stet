@@ -8,9 +8,9 @@ import storage
 import widgets/dialog
 import ./design { Design }
 import ./distances
-import ./entrant { meters_text }
 import ./keeping { Kept }
 import ./standings { Standing }
+import ./wording { meters_text }
 
 const prefix = "shelf/"
 

@@ -1,9 +1,9 @@
 // The field notes, which are a table of how each toss fell.
 import fields
 import extra/data_table { column }
+import ./count { Count }
 import ./editor
 import ./outdoors
-import ./rotation { Fall }
 import ./thumbnail { Thumbnail }
 import ./toss { Toss }
 
@@ -48,10 +48,6 @@ pub view Notes() {
       }
     }
   </data_table.Table>
-}
-
-view Count(fall: Fall, count: Int) {
-  <span class="count {fall.name}" class.zero={count == 0}>"{count}"</span>
 }
 
 // A picture of the design that was thrown, which puts a copy of it back on the workbench.

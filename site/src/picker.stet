@@ -3,12 +3,12 @@ import icons { Icon }
 import json
 import ./champion
 import ./design { Design }
-import ./entrant { meters_text }
 import ./kept
 import ./picking { Source }
 import ./presets { Preset }
 import ./racing
 import ./thumbnail { Thumbnail }
+import ./wording { meters_text }
 import ./workbench
 
 pub view Picker() {

@@ -1,6 +1,5 @@
 // Which designs are picked for the next race.
-import ./design { Design }
-import ./keeping { are_alike }
+import ./design { Design, are_alike }
 import ./presets { Preset }
 import ./race { Entry }
 

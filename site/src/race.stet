@@ -1,7 +1,6 @@
 // Two to four designs that fall together. A race is only shown them at the moment that it starts.
-import ./design { Design }
+import ./design { Design, are_alike }
 import ./entrant { Entrant }
-import ./keeping { are_alike }
 import ./standings { Finisher, Standing, is_ranked }
 
 pub data Entry { name: Text, design: Design }

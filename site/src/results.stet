@@ -1,14 +1,15 @@
 // The table of a finished race.
 import fields
 import extra/data_table { column }
+import ./count { Count }
 import ./editor
-import ./entrant { meters_text }
 import ./meadow { LaneTag }
 import ./pictures/runners { Tag }
 import ./racing
 import ./rotation { Fall }
 import ./standings { Finisher, Standing }
 import ./thumbnail { Thumbnail }
+import ./wording { meters_text }
 
 // A row is only its position, since the table neither sorts nor searches.
 data Row { index: Int }
@@ -43,8 +44,7 @@ view Cell(standing: Standing, field: Str) {
   figures = standing.finisher.figures
 
   if Fall.from_name(field) is some(fall) {
-    percent = figures.percents[Int(fall)]
-    <span class="count {fall.name}" class.zero={percent == 0}>"{percent}%"</span>
+    <Count fall={fall} count={figures.percents[Int(fall)]} unit="%"/>
   } else {
     match field {
       "place" => <strong>"{standing.place}"</strong>

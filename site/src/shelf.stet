@@ -1,7 +1,8 @@
 // The view of the shelf, and its Keep button.
 import icons { Icon }
+import ./design { are_alike }
 import ./editor
-import ./keeping { Kept, are_alike, has_design, shelf_size }
+import ./keeping { Kept, has_design, shelf_size }
 import ./kept
 import ./racing
 import ./thumbnail { Thumbnail }

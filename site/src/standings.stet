@@ -1,7 +1,6 @@
 // The order of a race's results.
-import ./design { Design }
+import ./design { Design, are_alike }
 import ./entrant { Figures }
-import ./keeping { are_alike }
 
 // The first lane is 0.
 pub data Finisher { lane: Int, name: Text, design: Design, figures: Figures }

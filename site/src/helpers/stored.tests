@@ -13,7 +13,7 @@ pub table Stored | area: TabStorageArea | prefix: Str {
   distance       | :unsent              | "distance/"
   champion       | :unsent              | "champion/"
   challenges     | :local               | "challenges"
-  backup | :unsent | "challenge/"
+  backup         | :unsent              | "challenge/"
   last_edit      | :unsent              | "last-edit"
   tab_design     | :session             | "tab-design"
   tab            | :session             | "tab"

@@ -4,7 +4,7 @@ import browser
 import random { Rng }
 import vectors { vec2 }
 import ../camera { Camera }
-import ../geometry { Flat, Vector }
+import ../geometry { Flat, Rect, Vector }
 import ../trees
 import ./pen { Pen, blend, disc, line, path, size_of, wipe }
 
@@ -19,12 +19,9 @@ const half_leaf = [
   (0.24, 0.62), (0.34, 1.16), (0.16, 1.1), (0.0, 1.45),
 ]
 
-// The edges of what's in view.
-data Frame { left: F64, right: F64, bottom: F64, top: F64 }
-
 pub fn draw(pen: Pen) {
   camera = Camera(size_of(pen))
-  frame = draw_distance(pen, camera)
+  frame = draw_backdrop(pen, camera)
   draw_canopy(pen, frame)
   draw_wood(pen, camera)
   draw_roots(pen)
@@ -38,16 +35,17 @@ pub fn draw_open(pen: Pen, ground: F64) {
   size = size_of(pen)
   scale = max(max(ground / 2.9, size.x / 9.0), 1.0)
   origin = vec2(size.x * 0.72 - sun.x * scale, ground + (horizon - 0.1) * scale)
-  frame = draw_distance(pen, Camera { size, scale, origin })
+  frame = draw_backdrop(pen, Camera { size, scale, origin })
   draw_clouds(pen, frame)
   draw_grass(pen, frame)
   draw_flowers(pen, frame)
 }
 
-// Leaves the pen drawing in meters.
-fn draw_distance(pen: Pen, camera: Camera) -> Frame {
+// Draws what both scenes have, from the sky to the ground. It leaves the pen drawing in meters, and
+// returns the edges of what's in view.
+fn draw_backdrop(pen: Pen, camera: Camera) -> Rect {
   (start, end) = (camera.place_at(vec2(0.0, 0.0)), camera.place_at(camera.size))
-  frame = Frame { left: start.x, right: end.x, bottom: end.y, top: start.y }
+  frame = Rect { left: start.x, right: end.x, bottom: end.y, top: start.y }
   wipe(pen)
   pen.transform(camera.scale, 0, 0, -camera.scale, camera.origin.x, camera.origin.y)
 
@@ -59,7 +57,7 @@ fn draw_distance(pen: Pen, camera: Camera) -> Frame {
   frame
 }
 
-fn draw_sky(pen: Pen, frame: Frame) {
+fn draw_sky(pen: Pen, frame: Rect) {
   colors = ["#ee9a5e", "#95566a", "#4a3d68", "#27305a", "#172246", "#0f1834"]
   blend(pen, pen.create_linear_gradient(0, horizon, 0, 3.6), colors)
   pen.fill_rect(frame.left, frame.bottom, frame.right - frame.left, frame.top - frame.bottom)
@@ -79,11 +77,11 @@ fn draw_sky(pen: Pen, frame: Frame) {
 }
 
 // Each is a bank of streaks that the breeze has drawn out. The lower ones catch more of the sunset.
-fn draw_clouds(pen: Pen, frame: Frame) {
+fn draw_clouds(pen: Pen, frame: Rect) {
   var rng = random.new(13)
   for bank in 0..9 {
     height = F64(bank) / 8.0
-    middle = vec2(frame.across((F64(bank) * 0.382 + 0.55) % 1.0), 0.95 + height * 1.6)
+    middle = vec2(across(frame, (F64(bank) * 0.382 + 0.55) % 1.0), 0.95 + height * 1.6)
     color = "255 {190.0 - height * 50.0} {140.0 + height * 40.0}"
     for _ in 0..22 {
       at = middle + vec2(rng.normal() * 0.26, rng.normal() * 0.03)
@@ -98,10 +96,10 @@ fn draw_clouds(pen: Pen, frame: Frame) {
 }
 
 // These stand along the meadow's far side, where none can be taken for a seed, and lean downwind.
-fn draw_flowers(pen: Pen, frame: Frame) {
+fn draw_flowers(pen: Pen, frame: Rect) {
   var rng = random.new(17)
   for _ in 0..420 {
-    root = vec2(frame.across(rng.float()), horizon - 0.1 + rng.float() * 0.07)
+    root = vec2(across(frame, rng.float()), horizon - 0.1 + rng.float() * 0.07)
     height = 0.04 + rng.float() * rng.float() * 0.16
     stalk = List.filled_by(5, i => root + vec2(F64(i * i) * 0.025, F64(i) * 0.25) * height)
     line(pen, stalk, "#262238", 0.006)
@@ -112,9 +110,9 @@ fn draw_flowers(pen: Pen, frame: Frame) {
   }
 }
 
-fn draw_hills(pen: Pen, frame: Frame, height: F64, color: Str) {
+fn draw_hills(pen: Pen, frame: Rect, height: F64, color: Str) {
   var ridge = List.filled_by(101, i => {
-    x = frame.across(F64(i) / 100.0)
+    x = across(frame, F64(i) / 100.0)
     vec2(
       x,
       height + (x * 1.3 + height * 24.0).sin() * 0.07 + (x * 3.1 + height * 9.0).sin() * 0.025,
@@ -127,27 +125,27 @@ fn draw_hills(pen: Pen, frame: Frame, height: F64, color: Str) {
   pen.fill()
 }
 
-fn draw_far_woods(pen: Pen, frame: Frame) {
+fn draw_far_woods(pen: Pen, frame: Rect) {
   var rng = random.new(5)
   pen.fill_style = "#43324c"
   for _ in 0..260 {
-    x = frame.across(rng.float())
+    x = across(frame, rng.float())
     swell = 0.5 + 0.5 * (x * 2.3 + 2.4).sin()
     disc(pen, vec2(x, horizon + rng.float() * swell * 0.09), 0.02 + rng.float() * 0.04)
   }
 }
 
-fn draw_meadow(pen: Pen, frame: Frame) {
+fn draw_meadow(pen: Pen, frame: Rect) {
   blend(pen, pen.create_linear_gradient(0, horizon, 0, frame.bottom), [
     "#3c3345", "#23263a", "#141a2b",
   ])
   pen.fill_rect(frame.left, frame.bottom, frame.right - frame.left, horizon - frame.bottom)
 }
 
-fn draw_grass(pen: Pen, frame: Frame) {
+fn draw_grass(pen: Pen, frame: Rect) {
   var rng = random.new(8)
   for _ in 0..900 {
-    root = vec2(frame.across(rng.float()), horizon - rng.float() * (horizon - frame.bottom))
+    root = vec2(across(frame, rng.float()), horizon - rng.float() * (horizon - frame.bottom))
     height = (0.5 - root.y) * 0.07 * (0.4 + rng.float())
     color = if root.y < 0.0 and rng.chance(0.7) { "#1a2032" } else { "#6b566033" }
     line(pen, [root, root + vec2(rng.normal() * 0.25, 1.0) * height], color, 0.005)
@@ -179,7 +177,7 @@ fn draw_roots(pen: Pen) {
 }
 
 // The far side of the trees' crowns, which arches over the scene in shadow.
-fn draw_canopy(pen: Pen, frame: Frame) {
+fn draw_canopy(pen: Pen, frame: Rect) {
   var rng = random.new(34)
   for color in ["#2a1c3a", "#46203c", "#6d1f35"] {
     for _ in 0..900 {
@@ -223,6 +221,6 @@ fn draw_leaf(pen: Pen, stalk: Flat, color: Str, edit rng: Rng) {
   pen.restore()
 }
 
-fn Frame.across(self, share: F64) -> F64 { @left + (@right - @left) * share }
+fn across(frame: Rect, share: F64) -> F64 { frame.left + (frame.right - frame.left) * share }
 
 fn seen(camera: Camera, point: Vector) -> Flat { camera.place_at(camera.project(point)) }

@@ -2,7 +2,7 @@
 import browser
 import math { tau }
 import vectors { vec2 }
-import ../body { Body, nut_breadth, nut_length }
+import ../body { Body, meters_per_unit, nut_breadth, nut_length }
 import ../camera { flatten }
 import ../design { Design }
 import ../geometry { Flat, Matrix }
@@ -61,8 +61,8 @@ pub fn draw_turned(
   at: Flat,
   scale: F64,
 ) {
-  along = flatten(axes.x) * scale * 1e-4
-  across = flatten(axes.y) * scale * 1e-4
+  along = flatten(axes.x) * scale * meters_per_unit
+  across = flatten(axes.y) * scale * meters_per_unit
   nut = at + flatten(axes.apply(body.nut_center)) * scale
   pen.save()
   pen.transform(along.x, along.y, across.x, across.y, nut.x, nut.y)

@@ -2,7 +2,7 @@
 import browser
 import random
 import vectors { vec2, vec3 }
-import ../body { Body }
+import ../body { Body, meters_per_unit }
 import ../camera { Camera }
 import ../geometry { Flat, Matrix, Rect }
 import ../hand
@@ -45,7 +45,7 @@ pub fn draw_handful(
   body: Body,
   sprite: HTMLCanvasElement,
 ) {
-  length = F64(body.design.tip.x) * 1e-4
+  length = F64(body.design.tip.x) * meters_per_unit
   scale = camera.scale * min(0.22 / length, 6.0)
   wrist = camera.project(vec3(at.x, at.y - 0.17, 0.0))
   for i in 0..count {

@@ -20,29 +20,62 @@ pub table Challenge | title: Str     | goal: Str {
 
 pub Challenge is Json
 
-pub fn Challenge.is_met_by(self, toss: Toss) -> Bool {
-  match self {
-    :mixed_bag => Fall.all.all(fall => any_landed(toss, flight => flight.fall() == fall))
-    :moth_eaten => toss.body.blade.share_eaten() >= 0.5 and any_landed(toss, is_whirl)
-    :dizzy => any_landed(toss, flight => is_whirl(flight) and flight.shown_spin() >= 30.0)
-    :butterfly => toss.body.design.nut >= 60 and has_whole_handful_fluttered(toss)
-    :juggler => any_landed(toss, flight => flight.has_felt_wind and flight.seconds() >= 8.0)
-    :thistledown => is_plain(toss)
-      and any_landed(toss, flight => not flight.has_felt_wind and flight.seconds() >= 4.5)
-    :heavy_hauler => false
-  }
-}
-
-pub fn Challenge.is_met_in_race(self, results: [Standing]) -> Bool {
+// `results` are those of the latest race, and are empty until it has ended.
+pub fn Challenge.is_met_by(self, tosses: [Toss], results: [Standing]) -> Bool {
   spec has_heavy_beaten_maple = any heavy in results {
     heavy.finisher.design.nut >= 150 and any beaten in results {
       heavy.place < beaten.place and are_alike(beaten.finisher.design, Preset.maple.design())
     }
   }
 
-  claim result == (self == :heavy_hauler and has_heavy_beaten_maple)
+  claim if self == :heavy_hauler { result == has_heavy_beaten_maple }
 
-  self == :heavy_hauler and results.any(maple => {
+  match self {
+    :mixed_bag => tosses.any(is_mixed_bag)
+    :moth_eaten => tosses.any(is_moth_eaten)
+    :dizzy => tosses.any(is_dizzy)
+    :butterfly => tosses.any(is_butterfly)
+    :juggler => tosses.any(is_juggled)
+    :thistledown => tosses.any(is_thistledown)
+    :heavy_hauler => has_heavy_hauler(results)
+  }
+}
+
+pub proof fn race_meets_no_other(challenge: Challenge, tosses: [Toss], results: [Standing]) {
+  claim challenge == :heavy_hauler
+    or challenge.is_met_by(tosses, results) == challenge.is_met_by(tosses, [])
+}
+
+fn is_mixed_bag(toss: Toss) -> Bool {
+  Fall.all.all(fall => any_landed(toss, flight => flight.fall() == fall))
+}
+
+fn is_moth_eaten(toss: Toss) -> Bool {
+  toss.body.blade.share_eaten() >= 0.5 and any_landed(toss, is_whirl)
+}
+
+fn is_dizzy(toss: Toss) -> Bool {
+  any_landed(toss, flight => is_whirl(flight) and flight.shown_spin() >= 30.0)
+}
+
+fn is_butterfly(toss: Toss) -> Bool {
+  toss.body.design.nut >= 60
+    and toss.flights.size > 1
+    and toss.airborne_count() == 0
+    and toss.count(:flutter) == toss.flights.size
+}
+
+fn is_juggled(toss: Toss) -> Bool {
+  any_landed(toss, flight => flight.has_felt_wind and flight.seconds() >= 8.0)
+}
+
+fn is_thistledown(toss: Toss) -> Bool {
+  is_plain = toss.throw.from == hand.home and toss.throw.velocity == hand.lob
+  is_plain and any_landed(toss, flight => not flight.has_felt_wind and flight.seconds() >= 4.5)
+}
+
+fn has_heavy_hauler(results: [Standing]) -> Bool {
+  results.any(maple => {
     are_alike(maple.finisher.design, Preset.maple.design())
       and results.any(row => row.finisher.design.nut >= 150 and row.place < maple.place)
   })
@@ -53,11 +86,3 @@ fn any_landed(toss: Toss, is_wanted: fn(Flight) -> Bool) -> Bool {
 }
 
 fn is_whirl(flight: Flight) -> Bool { flight.fall() == :whirl }
-
-fn is_plain(toss: Toss) -> Bool {
-  toss.throw.from == hand.home and toss.throw.velocity == hand.lob
-}
-
-fn has_whole_handful_fluttered(toss: Toss) -> Bool {
-  toss.flights.size > 1 and toss.airborne_count() == 0 and toss.count(:flutter) == toss.flights.size
-}

@@ -9,7 +9,7 @@ import ./helpers/tosses { landed, lob, sky_after }
 
 const stubby = Design { ..Preset.maple.design(), tip: Tip { x: 200, y: -42 }, nut: 40 }
 
-fn met_by(toss: Toss) -> List<Challenge> { Challenge.all.filter(it => it.is_met_by(toss)) }
+fn met_by(toss: Toss) -> List<Challenge> { Challenge.all.filter(it => it.is_met_by([toss], [])) }
 
 test "the page's opening toss meets no challenge" {
   expect met_by(landed(Preset.maple.design(), 6, 1)).is_empty()
@@ -26,7 +26,7 @@ test "each challenge of design can be met" {
     (Challenge.thistledown, stubby),
   )
 
-  expect [1, 2, 3, 4].any(luck => challenge.is_met_by(landed(seed, 6, luck)))
+  expect [1, 2, 3, 4].any(luck => challenge.is_met_by([landed(seed, 6, luck)], []))
 }
 
 test "a seed that's kept up by wind makes a juggler once it lands, and isn't thistledown" {
@@ -61,7 +61,7 @@ test "a whirl is dizzy just when the close-up shows 30.0 turns a second or more"
 }
 
 fn met_in_race(runs: [(Design, Int)]) -> List<Challenge> {
-  Challenge.all.filter(it => it.is_met_in_race(ranked(runs)))
+  Challenge.all.filter(it => it.is_met_by([], ranked(runs)))
 }
 
 test "a heavy hauler has a nut of 150 mg and a better place than the maple, and needn't win" {

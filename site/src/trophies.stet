@@ -20,10 +20,7 @@ live other_tabs = storage.watch(prefix, on.outside_change: refresh())
 
 live met = Challenge.all.filter(it => @saved.value.has(it) or @backed_up.has(it))
 
-live met_now = Challenge.all.filter(challenge => {
-  outdoors.sky.tosses.any(toss => challenge.is_met_by(toss))
-    or challenge.is_met_in_race(racing.results else [])
-})
+live met_now = Challenge.all.filter(it => it.is_met_by(outdoors.sky.tosses, racing.results else []))
 
 pub live count = @met.size
 

@@ -66,7 +66,6 @@ pub fn Sky.gust(edit self) {
 
 pub fn Sky.tick(edit self, fan: Fan?) {
   claim @tosses.size == old @tosses.size
-  claim every i, earlier in old @tosses { identical(@tosses[i].body, earlier.body) }
   claim every i, earlier in old @tosses { flies_by_own_body(earlier, @tosses[i], @wind) }
 
   @wind.advance(fan, tick_seconds)

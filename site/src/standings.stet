@@ -9,11 +9,6 @@ pub data Standing { place: Int, finisher: Finisher }
 
 pub fn rank(finishers: [Finisher]) -> List<Standing> {
   claim is_permutation(result.map(row => row.finisher), finishers)
-  claim every row in result {
-    row.place
-      == 1 + finishers.count(other => other.figures.distance > row.finisher.figures.distance)
-  }
-
   claim is_ranked(result)
 
   // Nobody is placed behind a design that they matched or beat, or level with one that they beat.

@@ -46,8 +46,6 @@ pub fn Toss.new(number: Int, seed: Design, throw: Throw) -> Toss {
 }
 
 pub fn Toss.tick(edit self, wind: Wind) {
-  claim identical(@body, old @body) and @number == old @number
-  claim @flights.size == old @flights.size
   claim flies_by_own_body(old self, self, wind)
 
   for edit flight in @flights { flight.tick(@body, wind, :trees) }

@@ -1,17 +1,8 @@
 // The best first row of any finished race, which all tabs share.
-//
-// Each new champion is stored under a key of its own, and the farthest that's stored is the one
-// that counts. So a tab can't save a lesser one over another's, even if both finish at the same
-// moment.
 import json { Json }
-import page
 import storage
 import ./design { Design }
-
-const prefix = "champion/"
-
-// Unlike :local, this area also outlasts a crash of the browser.
-const area: page.StorageArea = :unsent
+import ./saving { area, champion_prefix }
 
 pub data Champion { design: Design, centimeters: Int }
 pub Champion is Json { is_saved = true }
@@ -20,12 +11,9 @@ pub type Verdict = crowned | no_better | not_stored
 
 pub var reigning = farthest(read_stored())
 
-live other_tabs = storage.watch(prefix, on.outside_change: refresh())
+live other_tabs = storage.watch(champion_prefix, on.outside_change: refresh())
 
-fn read_stored() -> List<Champion> {
-  keys = Storage.keys(area).filter(key => key.starts_with(prefix))
-  keys.filter_map(key => json.try_decode<Champion>(try Storage.get(area, key)))
-}
+fn read_stored() -> List<Champion> { saving.read_all<Champion>(champion_prefix) }
 
 fn farthest(champions: [Champion]) -> Champion? {
   claim (result is none) == champions.is_empty()
@@ -66,4 +54,4 @@ fn store(champion: Champion) -> Bool { Storage.set(area, champion.key(), json.en
 // If the browser refuses, this one is left behind the farther one, where it does no harm.
 fn forget(champion: Champion) { _ = Storage.set(area, champion.key(), none) }
 
-fn Champion.key(self) -> Text { "{prefix}{@centimeters}" }
+fn Champion.key(self) -> Text { "{champion_prefix}{@centimeters}" }

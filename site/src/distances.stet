@@ -1,17 +1,8 @@
 // How the kept designs' distances are stored. They're in centimeters.
-//
-// Each is under a key of its own, beside its design and not in it. So writing one can't change a
-// design, or put back one that another tab has just removed.
-import page
 import ./design { are_alike }
 import ./keeping { Kept }
+import ./saving { area, distance_prefix }
 import ./standings { Standing, distance_in }
-
-// A change that alters a race's figures needs a new prefix, or the old ones would go on showing.
-pub const prefix = "distance/"
-
-// Unlike :local, this area also outlasts a crash of the browser.
-const area: page.StorageArea = :unsent
 
 // They're found by the kept design's id.
 pub fn read_for(shelf: [Kept]) -> Map<Text, Int> {
@@ -23,7 +14,7 @@ pub fn read_for(shelf: [Kept]) -> Map<Text, Int> {
   found
 }
 
-fn stored(id: Str) -> Int? { Storage.get(area, prefix + id)?.to_int() }
+fn stored(id: Str) -> Int? { Storage.get(area, distance_prefix + id)?.to_int() }
 
 // Returns false if the browser refused any.
 pub fn write(shelf: [Kept], results: [Standing]) -> Bool {
@@ -57,7 +48,7 @@ pub fn write(shelf: [Kept], results: [Standing]) -> Bool {
 fn store(id: Str, centimeters: Int) -> Bool {
   // It touches nothing but this design's distance, and what it writes there reads back the same.
   claim before Storage.set(_, stored_key, value) {
-    stored_key == prefix + id and if value is some(text) { text.to_int() == centimeters }
+    stored_key == distance_prefix + id and if value is some(text) { text.to_int() == centimeters }
   }
 
   claim result
@@ -65,11 +56,13 @@ fn store(id: Str, centimeters: Int) -> Bool {
       or Storage.set(_, _, some("{centimeters}")) returned true)
   claim if not result { forget(id) called }
 
-  if stored(id) == centimeters or Storage.set(area, prefix + id, "{centimeters}") { return true }
+  if stored(id) == centimeters or Storage.set(area, distance_prefix + id, "{centimeters}") {
+    return true
+  }
 
   // Whatever is there isn't this design's distance.
   forget(id)
   false
 }
 
-pub fn forget(id: Str) { _ = Storage.set(area, prefix + id, none) }
+pub fn forget(id: Str) { _ = Storage.set(area, distance_prefix + id, none) }

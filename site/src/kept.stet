@@ -1,6 +1,5 @@
 // The designs on the shelf, which all tabs share. This file knows nothing of the workbench.
 //
-// Each is stored under a key of its own and never rewritten, so one tab can't save over another's.
 // The shelf is always read back from storage, so it never shows a design that wasn't stored.
 import json
 import page
@@ -9,13 +8,9 @@ import widgets/dialog
 import ./design { Design }
 import ./distances
 import ./keeping { Kept }
+import ./saving { area, distance_prefix, kept_prefix }
 import ./standings { Standing }
 import ./wording { meters_text }
-
-const prefix = "shelf/"
-
-// Unlike :local, this area also outlasts a crash of the browser.
-const area: page.StorageArea = :unsent
 
 // One that's about the workbench's design is only true until that changes.
 pub table Trouble | is_about_workbench: Bool | message: Str {
@@ -31,13 +26,10 @@ var centimeters_by_id = distances.read_for(@all)
 // Why the last press did nothing, or not all that it should.
 pub var trouble: Trouble? = none
 
-live other_tabs = storage.watch(prefix, on.outside_change: refresh())
-live other_races = storage.watch(distances.prefix, on.outside_change: refresh_distances())
+live other_tabs = storage.watch(kept_prefix, on.outside_change: refresh())
+live other_races = storage.watch(distance_prefix, on.outside_change: refresh_distances())
 
-fn read_shelf() -> List<Kept> {
-  keys = Storage.keys(area).filter(key => key.starts_with(prefix))
-  keeping.newest_first(keys.filter_map(key => json.try_decode<Kept>(try Storage.get(area, key))))
-}
+fn read_shelf() -> List<Kept> { keeping.newest_first(saving.read_all<Kept>(kept_prefix)) }
 
 fn refresh() {
   @all = read_shelf()
@@ -83,7 +75,7 @@ pub fn keep(seed: Design, results: [Standing]) {
   // All else that it writes is that design's distance, and only once the design is safe.
   claim before Storage.set(_, stored_key, _) {
     last keeping.admit(seed: seed) returned admitted
-      and stored_key == distances.prefix + admitted.id
+      and stored_key == distance_prefix + admitted.id
       and Storage.set_if_unchanged returned true
   }
 
@@ -94,7 +86,7 @@ pub fn keep(seed: Design, results: [Standing]) {
     return
   }
 
-  if Storage.set_if_unchanged(area, prefix + kept.id, none, json.encode(kept)) {
+  if Storage.set_if_unchanged(area, kept_prefix + kept.id, none, json.encode(kept)) {
     is_complete = distances.write([kept], results)
     refresh()
     if not is_complete { @trouble = :no_distance }
@@ -118,13 +110,13 @@ pub action ask_to_remove(kept: Kept) {
 
 pub fn remove(id: Str) {
   claim before Storage.set(_, stored_key, _) {
-    stored_key == prefix + id or stored_key == distances.prefix + id
+    stored_key == kept_prefix + id or stored_key == distance_prefix + id
   }
 
   // A design that stays keeps its distance.
-  claim before distances.forget(_) { Storage.set(_, prefix + id, none) returned true }
+  claim before distances.forget(_) { Storage.set(_, kept_prefix + id, none) returned true }
 
-  if Storage.set(area, prefix + id, none) {
+  if Storage.set(area, kept_prefix + id, none) {
     distances.forget(id)
     refresh()
   } else {

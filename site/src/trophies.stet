@@ -1,24 +1,16 @@
 // Which challenges have been met in this browser, and the list that shows them.
 import icons { Icon }
-import page
 import storage
 import widgets/toasts
 import ./challenges { Challenge }
 import ./outdoors
 import ./racing
+import ./saving { area, challenge_prefix }
 
-// Each challenge that's saved is backed up under a key of its own, so that nothing that's written
-// just after a crash can replace one that has yet to come back.
-const prefix = "challenge/"
-
-// Unlike :local, this area also outlasts a crash of the browser.
-const area: page.StorageArea = :unsent
-
-live saved = storage.slot("challenges", List<Challenge>())
 var backed_up = read_backups()
-live other_tabs = storage.watch(prefix, on.outside_change: refresh())
+live other_tabs = storage.watch(challenge_prefix, on.outside_change: refresh())
 
-live met = Challenge.all.filter(it => @saved.value.has(it) or @backed_up.has(it))
+live met = Challenge.all.filter(it => saving.challenges.value.has(it) or @backed_up.has(it))
 
 live met_now = Challenge.all.filter(it => it.is_met_by(outdoors.sky.tosses, racing.results else []))
 
@@ -29,17 +21,20 @@ task award {
 
   for challenge in @met_now {
     if @met.has(challenge) { continue }
-    @saved.change(it => it.push(challenge))
+    saving.challenges.change(it => it.push(challenge))
     toasts.show("Challenge met: {challenge.title}", kind: :success)
   }
 }
 
-// One that the browser refuses is still in `saved`, and is tried again when the page next opens.
+// One that the browser refuses is still in `saving.challenges`, and is tried again when the page
+// next opens.
 task back_up {
-  restart on @saved.value
+  restart on saving.challenges.value
 
-  for challenge in @saved.value {
-    if not @backed_up.has(challenge) { _ = Storage.set(area, prefix + challenge.name, "met") }
+  for challenge in saving.challenges.value {
+    if not @backed_up.has(challenge) {
+      _ = Storage.set(area, challenge_prefix + challenge.name, "met")
+    }
   }
 
   refresh()
@@ -48,7 +43,9 @@ task back_up {
 fn refresh() { @backed_up = read_backups() }
 
 fn read_backups() -> List<Challenge> {
-  Challenge.all.filter(challenge => Storage.get(area, prefix + challenge.name) is not none)
+  Challenge.all.filter(
+    challenge => Storage.get(area, challenge_prefix + challenge.name) is not none
+  )
 }
 
 pub view Trophies() {

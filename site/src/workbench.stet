@@ -6,23 +6,17 @@ import ./body { Body }
 import ./design { Design, Handle, NutWeight, Spot }
 import ./presets { Preset }
 import ./recovery { Edit, Tab }
-
-// Each tab keeps a design of its own. A new one starts with the last that was edited in any tab.
-// Unlike :local, :unsent outlasts a crash, but it may come back only after the page has opened.
-live last_edit = storage.slot<Edit?>("last-edit", none, area: :unsent, on.outside_change: recover())
-live in_this_tab = storage.slot("tab-design", Preset.maple.design(), area: :session)
-live this_tab = storage.slot<Tab?>("tab", none, area: :session)
-
-// Older versions of the page saved their last edit here. It's only read.
-live older_edit = storage.slot("design", Preset.maple.design())
+import ./saving
 
 var visit = page.uuid()
 var opened = Clock.now()
 
-var tab_as_opened = @this_tab.value
-  else Tab { visit: @visit, since: @opened, was_edited: @in_this_tab.found is not none }
+var tab_as_opened = saving.this_tab.value
+  else Tab { visit: @visit, since: @opened, was_edited: saving.tab_design.found is not none }
 
-pub var seed = @in_this_tab.found else @last_edit.value?.design else @older_edit.value
+pub var seed =
+  saving.tab_design.found else saving.last_edit.value?.design else saving.older_edit.value
+
 pub live body = Body(@seed)
 
 // The design as it was after the last whole step. It lags behind `seed` during a drag.
@@ -37,8 +31,8 @@ live is_edited = @can_undo or @can_redo
 task keep_for_reload {
   restart on @seed
 
-  @in_this_tab.set(@seed)
-  @this_tab.set(
+  saving.tab_design.set(@seed)
+  saving.this_tab.set(
     if @is_edited {
       Tab { visit: @visit, since: Clock.now(), was_edited: true }
     } else {
@@ -47,11 +41,11 @@ task keep_for_reload {
   )
 }
 
-// Another tab may have brought the last edit back already.
-task recover_at_once { recover() }
+// This also runs at once, since another tab may have brought the last edit back already.
+task recover {
+  restart on saving.edits_heard
 
-fn recover() {
-  last = @last_edit.value else return
+  last = saving.last_edit.value else return
   if @is_edited {
     // What has come back has taken the place of a newer edit in storage.
     if last.at < @opened { save() }
@@ -62,7 +56,7 @@ fn recover() {
 }
 
 fn save() {
-  @last_edit.set(Edit { design: @seed, visit: @visit, at: Clock.now() })
+  saving.last_edit.set(Edit { design: @seed, visit: @visit, at: Clock.now() })
 }
 
 pub fn drag(handle: Handle, to: Spot) { @seed.drag(handle, to) }

@@ -9,4 +9,7 @@ limits site
   only site/src/editor may use site/src/workbench.step_back
   only site/src/editor may use site/src/workbench.step_forward
 
+  // This leaves no step to undo, so it's only for a design that was missed as the page opened.
+  only site/src/visit may use site/src/workbench.start_from
+
 ui site/

@@ -11,7 +11,7 @@ import ./helpers/designs { crooked_and_bitten }
 import ./helpers/pixels { sheet_canvas, sheet_pixel, shows_wing_at, wing_opacity }
 import ./helpers/readings { chosen_preset, figures }
 import ./helpers/steps { click_all, drag_on_sheet, open_page, point_on_sheet }
-import ./helpers/stored { last_edited, store_kept }
+import ./helpers/stored { last_edited, reload_with, store_kept }
 
 with test_tabs
 
@@ -116,6 +116,18 @@ test "a nibble makes a hole of 9 mm², and mending fills it" {
   tab.click("Mend")
   drag_on_sheet(tab, (30.5, -5.0), (30.5, -5.0))
   expect shows_wing_at(tab, 30.0, -5.0) and figures(tab)[1] == "525 mm²"
+}
+
+test "a wing that can take no more bites says so, until some are mended" {
+  tab = open_page()
+  holes = List.filled(200, Spot { x: 250, y: -40 })
+  reload_with(tab, Design { ..Preset.maple.design(), holes })
+  tab.click("Nibble")
+  expect tab.texts(css(".hint")) == ["A wing can take only 200 bites. Mend some to make more."]
+  tab.click("Mend")
+  tab.press_in("Mend here", "enter")
+  tab.click("Nibble")
+  expect tab.texts(css(".hint")) == ["Press or drag to bite. Whatever you cut loose drops off."]
 }
 
 test "a quick stroke across the wing cuts its end off, and one Undo restores it" {

@@ -30,17 +30,17 @@ pub live challenges = storage.slot("challenges", List<Challenge>(), area: :local
 // crash can then replace one that has yet to come back.
 pub const challenge_prefix = "challenge/"
 
-// workbench.stet: the last edit that was made in any tab, which a new tab starts with.
+// visit.stet: the last edit that was made in any tab, which a new tab starts with.
 pub live last_edit =
   storage.slot<Edit?>("last-edit", none, area: area, on.outside_change: @edits_heard += 1)
 
 // How often that has been changed by another tab, or has come back after a crash.
 pub var edits_heard = 0
 
-// workbench.stet: the design that this tab holds, so that each tab keeps its own through a reload.
+// visit.stet: the design that this tab holds, so that each tab keeps its own through a reload.
 pub live tab_design = storage.slot("tab-design", Preset.maple.design(), area: :session)
 
-// workbench.stet: what this tab knows of itself, to tell whether it has missed the last edit.
+// visit.stet: what this tab knows of itself, to tell whether it has missed the last edit.
 pub live this_tab = storage.slot<Tab?>("tab", none, area: :session)
 
 // The last edit that older versions of the page saved. It's only read.

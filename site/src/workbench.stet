@@ -1,22 +1,10 @@
 // The state of the design that's being edited. This file knows nothing of thrown seeds.
-import page
-import storage
 import extra/undo { History }
 import ./body { Body }
 import ./design { Design, Handle, NutWeight, Spot }
-import ./presets { Preset }
-import ./recovery { Edit, Tab }
-import ./saving
+import ./visit
 
-var visit = page.uuid()
-var opened = Clock.now()
-
-var tab_as_opened = saving.this_tab.value
-  else Tab { visit: @visit, since: @opened, was_edited: saving.tab_design.found is not none }
-
-pub var seed =
-  saving.tab_design.found else saving.last_edit.value?.design else saving.older_edit.value
-
+pub var seed = visit.first_design()
 pub live body = Body(@seed)
 
 // The design as it was after the last whole step. It lags behind `seed` during a drag.
@@ -26,38 +14,8 @@ var history = History<Design>.new(100)
 pub live can_undo = @history.can_undo() or @seed != @settled
 pub live can_redo = @history.can_redo() and @seed == @settled
 
-live is_edited = @can_undo or @can_redo
-
-task keep_for_reload {
-  restart on @seed
-
-  saving.tab_design.set(@seed)
-  saving.this_tab.set(
-    if @is_edited {
-      Tab { visit: @visit, since: Clock.now(), was_edited: true }
-    } else {
-      Tab { ..@tab_as_opened, visit: @visit }
-    }
-  )
-}
-
-// This also runs at once, since another tab may have brought the last edit back already.
-task recover {
-  restart on saving.edits_heard
-
-  last = saving.last_edit.value else return
-  if @is_edited {
-    // What has come back has taken the place of a newer edit in storage.
-    if last.at < @opened { save() }
-  } else if @tab_as_opened.has_missed(last, @opened) {
-    @seed = last.design
-    @settled = @seed
-  }
-}
-
-fn save() {
-  saving.last_edit.set(Edit { design: @seed, visit: @visit, at: Clock.now() })
-}
+// Whether anything has been done here since the page opened, even if it was undone.
+pub live has_steps = @can_undo or @can_redo
 
 pub fn drag(handle: Handle, to: Spot) { @seed.drag(handle, to) }
 
@@ -77,7 +35,7 @@ pub fn settle() {
   if @seed == @settled { return }
   @history.record(@settled)
   @settled = @seed
-  save()
+  visit.save_edit(@seed)
 }
 
 pub fn load(other: Design) {
@@ -90,12 +48,18 @@ pub fn step_back() {
   settle()
   if not @history.undo(edit @settled) { return }
   @seed = @settled
-  save()
+  visit.save_edit(@seed)
 }
 
 pub fn step_forward() {
   settle()
   if not @history.redo(edit @settled) { return }
   @seed = @settled
-  save()
+  visit.save_edit(@seed)
+}
+
+// Unlike `load`, this is no step to undo, and isn't saved as an edit.
+pub fn start_from(other: Design) {
+  @seed = other
+  @settled = other
 }

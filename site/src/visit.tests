@@ -1,9 +1,10 @@
 import json
 import random
 import test_tabs { BrowserTab, css, wait }
+import ./presets { Preset }
 import ./helpers/readings { chosen_preset, figures }
 import ./helpers/steps { click_all, open_page, point_on_sheet }
-import ./helpers/stored { Stored, put_back, reload_with }
+import ./helpers/stored { Stored, put_back }
 
 with test_tabs
 
@@ -28,18 +29,6 @@ test "a saved design that breaks the limits is replaced by the maple" {
     tab.reload()
     expect tab.value("Nut") == nut and open_page().value("Nut") == nut
   }
-}
-
-test "a wing that can take no more bites says so, until some are mended" {
-  tab = open_page()
-  holes = List.filled(200, Spot { x: 250, y: -40 })
-  reload_with(tab, Design { ..Preset.maple.design(), holes })
-  tab.click("Nibble")
-  expect tab.texts(css(".hint")) == ["A wing can take only 200 bites. Mend some to make more."]
-  tab.click("Mend")
-  tab.press_in("Mend here", "enter")
-  tab.click("Nibble")
-  expect tab.texts(css(".hint")) == ["Press or drag to bite. Whatever you cut loose drops off."]
 }
 
 test "a tab's design outlasts an edit in another tab" {

@@ -2,6 +2,8 @@ import widgets/dialog
 import widgets/tabs
 import widgets/toasts
 import widgets/tooltips
+import ./achieved
+import ./awards
 import ./challenges { Challenge }
 import ./sky { Sky }
 import ./trophies { Trophies }
@@ -32,6 +34,8 @@ claim never uses distances.write except [racing.run, kept.keep]
 
 // A kept design goes only when the person has said so.
 claim before kept.remove(_) { dialog.confirm returned true }
+
+live judge = awards.judge()
 
 view Page() {
   <main class="light" on.keydown={keys.press(event)}>
@@ -85,7 +89,7 @@ view Journal() {
       view label(chapter) {
         match chapter {
           :notes => "Field notes"
-          :challenges => "Challenges {trophies.count}/{Challenge.all.size}"
+          :challenges => "Challenges {achieved.all.size}/{Challenge.all.size}"
         }
       }
     </tabs.Tabs>

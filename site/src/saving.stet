@@ -23,10 +23,10 @@ pub const distance_prefix = "distance/"
 // can't save a lesser one over another's, even if both finish at the same moment.
 pub const champion_prefix = "champion/"
 
-// trophies.stet: the challenges that have been met. Older versions of the page saved them here too.
+// achieved.stet: the challenges that have been met. Older versions of the page saved them here too.
 pub live challenges = storage.slot("challenges", List<Challenge>(), area: :local)
 
-// trophies.stet: a backup of each of those, under its name. Nothing that's written just after a
+// achieved.stet: a backup of each of those, under its name. Nothing that's written just after a
 // crash can then replace one that has yet to come back.
 pub const challenge_prefix = "challenge/"
 

@@ -1,12 +1,10 @@
 // The buttons below the scene.
 import icons { Icon }
+import ./messages
 import ./outdoors { Pace }
 import ./picker { Picker }
-import ./pictures/runners { Tag }
 import ./racing
-import ./standings { Standing }
 import ./toss { Handful }
-import ./wording { meters_text }
 
 const handfuls: [Handful; 3] = [1, 6, 12]
 
@@ -38,7 +36,7 @@ pub view Controls() {
 pub view RaceControls() {
   <div class="controls">
     <Picker/>
-    <p role="status" class.refusal={racing.refusal is not none}>{race_status()}</p>
+    <p role="status" class.refusal={messages.meadow_trouble is not none}>{messages.below_meadow}</p>
     <div class="row">
       <button class="primary toss" on.click={start_and_watch()}>"Start"</button>
       // Unlike a disabled button, this keeps the focus when the race ends.
@@ -53,32 +51,9 @@ pub view RaceControls() {
   </div>
 }
 
-fn race_status() -> Text {
-  if racing.refusal is some(refusal) { return refusal.message }
-  if racing.is_running { return "A breeze of 2 m/s carries twelve seeds of each." }
-  rows = racing.results else return "Pick two to four designs to race."
-  distance = meters_text(rows[0].finisher.figures.distance)
-  outcome = if rows[1].place == 1 { "It’s a tie" } else { "{winner_of(rows)} wins" }
-  status = "{outcome}, at {distance} m." + match racing.verdict {
-    :crowned => " That’s a new champion!"
-    :no_better => ""
-    :not_stored => " This browser wouldn’t store it as the champion."
-  }
-
-  if not racing.was_distance_refused { return status }
-  "{status} This browser wouldn’t store a kept design’s distance."
-}
-
-fn winner_of(rows: [Standing]) -> Text {
-  winner = rows[0].finisher
-  has_namesake = rows[1..].any(row => row.finisher.name == winner.name)
-  if has_namesake { "{winner.name} ({Tag.all[winner.lane].letter})" } else { winner.name }
-}
-
 // On a phone, the meadow may have been scrolled out of sight.
 pub fn start_and_watch() {
-  racing.start()
-  if racing.refusal is none { Window.scroll_into_view("course") }
+  if racing.start() { Window.scroll_into_view("course") }
 }
 
 // The button that was pressed goes with its scene, so the focus moves to the one that leads back.

@@ -8,23 +8,13 @@ import widgets/dialog
 import ./design { Design }
 import ./distances
 import ./keeping { Kept }
+import ./messages
 import ./saving { area, distance_prefix, kept_prefix }
 import ./standings { Standing }
 import ./wording { meters_text }
 
-// One that's about the workbench's design is only true until that changes.
-pub table Trouble | is_about_workbench: Bool | message: Str {
-  full            | true                     | "The shelf is full. Remove one to keep another."
-  not_stored      | true                     | "This browser wouldn’t store that design."
-  no_distance     | true                     | "This browser wouldn’t store that design’s distance."
-  not_removed     | false                    | "This browser wouldn’t remove that design."
-}
-
 pub var all = read_shelf()
 var centimeters_by_id = distances.read_for(@all)
-
-// Why the last press did nothing, or not all that it should.
-pub var trouble: Trouble? = none
 
 live other_tabs = storage.watch(kept_prefix, on.outside_change: refresh())
 live other_races = storage.watch(distance_prefix, on.outside_change: refresh_distances())
@@ -33,13 +23,13 @@ fn read_shelf() -> List<Kept> { keeping.newest_first(saving.read_all<Kept>(kept_
 
 fn refresh() {
   @all = read_shelf()
-  @trouble = none
+  messages.clear_after(:shelf)
   refresh_distances()
 }
 
 fn refresh_distances() {
   @centimeters_by_id = distances.read_for(@all)
-  if @trouble == :no_distance { @trouble = none }
+  messages.clear_after(:distances)
 }
 
 // Such as "7.43 m", or none if the design hasn't raced.
@@ -57,10 +47,6 @@ pub fn write_distances(results: [Standing]) -> Bool {
   are_all_stored = distances.write(read_shelf(), results)
   refresh_distances()
   are_all_stored
-}
-
-pub fn forget_last_keep() {
-  if @trouble?.is_about_workbench == true { @trouble = none }
 }
 
 // If the design is in `results`, it has its distance at once.
@@ -82,16 +68,16 @@ pub fn keep(seed: Design, results: [Standing]) {
   // A tab that has been asleep may have missed another's changes.
   refresh()
   kept = keeping.admit(@all, seed, page.uuid()) catch refusal {
-    if refusal == :full { @trouble = :full }
+    if refusal == :full { messages.report(:shelf_full) }
     return
   }
 
   if Storage.set_if_unchanged(area, kept_prefix + kept.id, none, json.encode(kept)) {
     is_complete = distances.write([kept], results)
     refresh()
-    if not is_complete { @trouble = :no_distance }
+    if not is_complete { messages.report(:distance_not_stored) }
   } else {
-    @trouble = :not_stored
+    messages.report(:design_not_stored)
   }
 }
 
@@ -120,6 +106,6 @@ pub fn remove(id: Str) {
     distances.forget(id)
     refresh()
   } else {
-    @trouble = :not_removed
+    messages.report(:not_removed)
   }
 }

@@ -1,22 +1,15 @@
 // The state of the meadow: what's picked, and the latest race.
-import ./champion { Champion, Verdict }
+import ./champion { Champion }
 import ./kept
+import ./messages
 import ./outdoors
 import ./picking { Candidate, Picks, Source }
 import ./presets { Preset }
 import ./race { Race }
 import ./workbench
 
-pub table Refusal | message: Str {
-  too_many        | "A race takes four at most. Unpick one to pick another."
-  too_few         | "A race needs two different designs. Pick another, or edit yours."
-}
-
 // This is none until the meadow is first seen.
 var chosen: Picks? = none
-
-// Why the last press did nothing.
-pub var refusal: Refusal? = none
 
 pub var latest: Race? = none
 pub var races_started = 0
@@ -25,12 +18,6 @@ pub live is_running = @latest is not none and @results is none
 
 // The ribbons go on fading after a race has ended.
 live is_moving = @latest?.is_still() == false
-
-// Whether the last race to end made a new champion.
-pub var verdict = Verdict.no_better
-
-// Whether the browser wouldn't store one of that race's distances for a kept design.
-pub var was_distance_refused = false
 
 live candidates = [Candidate { source: :workbench, design: workbench.seed }]
   + Preset.all.map(preset => Candidate { source: :preset(preset), design: preset.design() })
@@ -43,34 +30,28 @@ live candidates = [Candidate { source: :workbench, design: workbench.seed }]
 
 pub live picks = picking.present(@chosen else [], @candidates)
 
-// The edit may have made the picks differ.
-task follow_workbench {
-  restart on workbench.seed
-
-  if @refusal == :too_few { @refusal = none }
-}
-
 pub fn enter() {
   if @chosen is none { @chosen = picking.first_picks(workbench.seed) }
-  @refusal = none
+  messages.clear_after(:meadow)
   outdoors.go_to(:meadow)
 }
 
 pub fn toggle(source: Source) {
-  next = picking.toggled(@picks, source)
-  @refusal = if next is none { :too_many } else { none }
-  if next is not none { @chosen = next }
+  @chosen = picking.toggled(@picks, source) else return messages.report(:too_many_picks)
+  messages.clear_after(:meadow)
 }
 
-pub fn start() {
+// Returns false if it was refused.
+pub fn start() -> Bool {
   @latest = Race(picking.entries_of(@picks, @candidates)) catch _ {
-    @refusal = :too_few
-    return
+    messages.report(:too_few_designs)
+    return false
   }
 
   @races_started += 1
-  @refusal = none
+  messages.announce_start()
   outdoors.play()
+  true
 }
 
 // Returns false if nothing is moving.
@@ -92,13 +73,11 @@ fn run(ticks: Int) {
 
   if was_running and @results is some(results) {
     winner = results[0].finisher
-
-    // An old refusal would hide the verdict.
-    @refusal = none
-    @verdict =
+    verdict =
       champion.challenge(Champion { design: winner.design, centimeters: winner.figures.distance })
 
     // The champion has had the first call on any room that's left in storage.
-    @was_distance_refused = not kept.write_distances(results)
+    are_distances_stored = kept.write_distances(results)
+    messages.announce_end(results, verdict, are_distances_stored)
   }
 }

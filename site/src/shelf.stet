@@ -4,6 +4,7 @@ import ./design { are_alike }
 import ./editor
 import ./keeping { Kept, has_design, shelf_size }
 import ./kept
+import ./messages
 import ./racing
 import ./thumbnail { Thumbnail }
 import ./workbench
@@ -11,20 +12,11 @@ import ./workbench
 pub view Shelf() {
   live is_kept = has_design(kept.all, workbench.seed)
 
-  // What Keep said was about the design that was held then.
-  task follow_workbench {
-    restart on workbench.seed
-
-    kept.forget_last_keep()
-  }
-
   // The section takes the focus from a design that's removed.
   <section class="shelf" aria-label="Shelf" tabindex="-1">
     <header>
       <h2>"Shelf " <small>"{kept.all.size}/{shelf_size}"</small></h2>
-      <p role="status">
-        if kept.trouble is some(trouble) { {trouble.message} }
-      </p>
+      <p role="status">{messages.on_shelf}</p>
       <button class="small keep" on.click={kept.keep(workbench.seed, racing.results else [])}>
         <Icon name={if @is_kept { icons.check } else { icons.bookmark }}/>
         if @is_kept { "Kept" } else { "Keep" }

@@ -2,10 +2,14 @@
 import browser
 import ./flight { Flight }
 import ./outdoors
+import ./pictures/easel { keep_drawn }
 import ./pictures/forces
-import ./pictures/pen { fit, pen_for, wipe }
-import ./pictures/seed { Sprites }
+import ./pictures/pen { Pen }
 import ./pictures/specimen
+
+// The scene moves the seed, and this picture only follows it.
+live is_flying = outdoors.sky.tosses.last()?.featured().has_landed == false
+live looks = (outdoors.sky.thrown, @is_flying)
 
 pub view CloseUp() {
   if outdoors.sky.tosses.last() is some(toss) {
@@ -17,7 +21,10 @@ pub view CloseUp() {
         </span>
         if flight.fall() is some(fall) { <strong class={fall.name}>{fall.label}</strong> }
       </header>
-      <canvas aria-hidden="true" on.mount={await animate(element)}></canvas>
+      <canvas
+        aria-hidden="true"
+        on.mount={await keep_drawn(element, draw, looks: () => @looks, pass_time: _ => @is_flying)}
+      ></canvas>
       <dl>
         for (name, reading) in readings(flight) key name {
           <div>
@@ -41,21 +48,12 @@ fn readings(flight: Flight) -> List<(Text, Text)> {
   ]
 }
 
-fn animate(canvas: HTMLCanvasElement) {
-  pen = pen_for(canvas) else return
-  var sprites = Sprites(), landed_toss_drawn: Int? = none
-  loop {
-    _ = await Window.next_frame()
-    toss = outdoors.sky.tosses.last() else continue
-    flight = toss.featured()
-    if not flight.has_landed {
-      pushes = flight.pushes(toss.body, outdoors.sky.wind)
-      wipe(pen)
-      forces.draw(pen, toss.body, sprites.of(toss.body), flight.motion, pushes)
-    } else if fit(pen) or landed_toss_drawn != toss.number {
-      wipe(pen)
-      specimen.fill_canvas(pen, toss.body)
-      landed_toss_drawn = toss.number
-    }
+fn draw(pen: Pen) {
+  toss = outdoors.sky.tosses.last() else return
+  flight = toss.featured()
+  if flight.has_landed {
+    specimen.fill_canvas(pen, toss.body)
+  } else {
+    forces.draw(pen, toss.body, flight.motion, flight.pushes(toss.body, outdoors.sky.wind))
   }
 }

@@ -2,7 +2,8 @@
 import browser
 import vectors { vec2 }
 import ./design { Design, Handle, Spot }
-import ./pictures/pen { fit, pen_for, size_of, wipe }
+import ./pictures/easel { keep_drawn }
+import ./pictures/pen { Pen, size_of }
 import ./pictures/specimen
 import ./sheet
 import ./workbench
@@ -54,7 +55,11 @@ pub view Editor() {
     on.pointerup={end_stroke(event)}
     on.pointercancel={end_stroke(event)}
   >
-    <canvas role="img" aria-label="Your seed" on.mount={await keep_drawn(element)}></canvas>
+    <canvas
+      role="img"
+      aria-label="Your seed"
+      on.mount={await keep_drawn(element, draw, looks: () => workbench.seed)}
+    ></canvas>
     <span class="ruler">"1 cm"</span>
     <Pin at={@balance.nearest_spot()}><span class="balance-mark"></span></Pin>
     if @tool == :shape { <Handles/> } else { <Punch/> }
@@ -122,19 +127,7 @@ fn name_of(handle: Handle) -> Text {
   }
 }
 
-fn keep_drawn(canvas: HTMLCanvasElement) {
-  pen = pen_for(canvas) else return
-  var drawn: Design? = none
-  loop {
-    if fit(pen) or drawn != workbench.seed {
-      wipe(pen)
-      specimen.draw(pen, workbench.body, size_of(pen).x)
-      drawn = workbench.seed
-    }
-
-    _ = await Window.next_frame()
-  }
-}
+fn draw(pen: Pen) { specimen.draw(pen, workbench.body, size_of(pen).x) }
 
 fn spot_of(event: PointerEvent) -> Spot {
   sheet.spot_at(vec2(event.x / event.width, event.y / event.height))

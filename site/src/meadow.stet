@@ -1,13 +1,12 @@
-// The view of the meadow, and the loop that keeps it moving.
+// The view of the meadow.
 import browser
 import ./overlook { Overlook }
+import ./pictures/easel { Frame, keep_drawn }
 import ./pictures/landscape
-import ./pictures/pen { Pen, fit, pen_for, size_of, wipe }
+import ./pictures/pen { Pen, size_of }
 import ./pictures/runners { Tag }
-import ./pictures/seed { Sprites }
 import ./pictures/track
 import ./racing
-import ./scene { longest_frame }
 import ./thumbnail { Thumbnail }
 
 // All that can change the picture while time stands still.
@@ -15,12 +14,12 @@ live looks = (racing.races_started, racing.is_running)
 
 pub view Meadow() {
   <div class="scene meadow">
-    <canvas aria-hidden="true" on.mount={await keep_landscape_drawn(element)}></canvas>
+    <canvas aria-hidden="true" on.mount={await keep_drawn(element, draw_landscape)}></canvas>
     <canvas
       id="course"
       role="img"
       aria-label="A meadow, with a ruler in meters"
-      on.mount={await animate(element)}
+      on.mount={await keep_drawn(element, draw, looks: () => @looks, pass_time: pass_time)}
     ></canvas>
     <Legend key={racing.races_started}/>
   </div>
@@ -46,31 +45,13 @@ pub view LaneTag(lane: Int) {
   <span class="tag" style.background-color={Tag.all[lane].color}>{Tag.all[lane].letter}</span>
 }
 
-fn keep_landscape_drawn(canvas: HTMLCanvasElement) {
-  pen = pen_for(canvas) else return
-  loop {
-    if fit(pen) { landscape.draw_open(pen, overlook.far_edge(size_of(pen))) }
-    _ = await Window.next_frame()
-  }
-}
+fn pass_time(frame: Frame) -> Bool { racing.pass_time(frame.seconds) }
 
-fn animate(canvas: HTMLCanvasElement) {
-  pen = pen_for(canvas) else return
-  var sprites = Sprites(), drawn = @looks
-  var last_frame = await Window.next_frame()
-  loop {
-    now = await Window.next_frame()
-    is_moving = racing.pass_time(min(now - last_frame, longest_frame) / 1000.0)
-    last_frame = now
-    if fit(pen) or is_moving or drawn != @looks { draw(pen, edit sprites) }
-    drawn = @looks
-  }
-}
+fn draw_landscape(pen: Pen) { landscape.draw_open(pen, overlook.far_edge(size_of(pen))) }
 
-fn draw(pen: Pen, edit sprites: Sprites) {
-  wipe(pen)
+fn draw(pen: Pen) {
   race = racing.latest else return track.draw(pen, Overlook(size_of(pen), []))
   view = Overlook(size_of(pen), race.lanes)
   track.draw(pen, view)
-  runners.draw(pen, view, race, edit sprites)
+  runners.draw(pen, view, race)
 }

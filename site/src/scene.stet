@@ -1,19 +1,16 @@
-// The view of the trees, and the loop that keeps it moving.
+// The view of the trees.
 import browser
 import ./camera { Camera }
 import ./geometry { Rect }
 import ./outdoors
+import ./pictures/easel { Frame, keep_drawn }
 import ./pictures/flights
 import ./pictures/landscape
-import ./pictures/pen { Pen, fit, pen_for, size_of, wipe }
-import ./pictures/seed { Sprites }
+import ./pictures/pen { Pen, size_of }
 import ./pictures/tools
 import ./gesture
 import ./hand
 import ./workbench
-
-// A hidden tab gets no frames, so a longer gap than this counts as this many milliseconds.
-pub const longest_frame = 100.0
 
 // All that can change the picture while time stands still.
 live looks = (
@@ -25,9 +22,12 @@ live looks = (
   gesture.fan,
 )
 
+// The fan waves by the screen's time, whatever the speed.
+var fan_time = 0.0
+
 pub view Scene() {
   <div class="scene">
-    <canvas aria-hidden="true" on.mount={await keep_landscape_drawn(element)}></canvas>
+    <canvas aria-hidden="true" on.mount={await keep_drawn(element, landscape.draw)}></canvas>
     <canvas
       id="air"
       role="img"
@@ -37,61 +37,37 @@ pub view Scene() {
       on.pointermove={gesture.move(event)}
       on.pointerup={gesture.release(event)}
       on.pointercancel={gesture.interrupt(event)}
-      on.mount={await animate(element)}
+      on.mount={await keep_drawn(element, draw, looks: () => @looks, pass_time: pass_time)}
     ></canvas>
   </div>
 }
 
-fn keep_landscape_drawn(canvas: HTMLCanvasElement) {
-  pen = pen_for(canvas) else return
-  loop {
-    if fit(pen) { landscape.draw(pen) }
-    _ = await Window.next_frame()
-  }
+fn pass_time(frame: Frame) -> Bool {
+  if gesture.fan is not none { @fan_time = frame.time }
+  gesture.pass_time(frame.seconds)
+  outdoors.pass_time(frame.seconds, gesture.fan)
 }
 
-fn animate(canvas: HTMLCanvasElement) {
-  pen = pen_for(canvas) else return
-  var sprites = Sprites(), drawn = @looks
-  var last_frame = await Window.next_frame()
-  loop {
-    now = await Window.next_frame()
-    seconds = min(now - last_frame, longest_frame) / 1000.0
-    last_frame = now
-    gesture.pass_time(seconds)
-    is_moving = outdoors.pass_time(seconds, gesture.fan)
-    if fit(pen) or is_moving or drawn != @looks { draw(pen, edit sprites, now) }
-    drawn = @looks
-  }
-}
-
-fn draw(pen: Pen, edit sprites: Sprites, time: F64) {
-  wipe(pen)
+fn draw(pen: Pen) {
   camera = Camera(size_of(pen))
   caption = tools.draw_hand_ring(pen, camera, gesture.is_over_hand)
-  draw_handful(pen, camera, sprites.of(workbench.body))
+  hand_at = gesture.carried?.at else hand.home
+  tools.draw_handful(pen, camera, hand_at, outdoors.handful, workbench.body)
   tosses = outdoors.sky.tosses
   crowd = outdoors.sky.airborne_count()
   for toss in tosses {
     for flight in toss.flights { flights.draw_ribbon(pen, camera, flight, crowd) }
   }
 
-  for toss in tosses {
-    flights.draw_seeds(pen, camera, toss.body, toss.flights, sprites.of(toss.body))
-  }
+  for toss in tosses { flights.draw_seeds(pen, camera, toss.body, toss.flights) }
 
   if tosses.last() is some(latest) {
     flights.draw_labels(pen, camera, latest, [caption] + room_of_close_up(pen))
   }
 
   tools.draw_wind(pen, camera, outdoors.sky.wind)
-  if gesture.fan is some(fan) { tools.draw_fan(pen, camera, fan, time) }
+  if gesture.fan is some(fan) { tools.draw_fan(pen, camera, fan, @fan_time) }
   flights.draw_arrowheads(pen, camera, tosses)
-}
-
-fn draw_handful(pen: Pen, camera: Camera, sprite: HTMLCanvasElement) {
-  at = gesture.carried?.at else hand.home
-  tools.draw_handful(pen, camera, at, outdoors.handful, workbench.body, sprite)
 }
 
 // On a wide screen, the close-up lies over a corner of the scene.

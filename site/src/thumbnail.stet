@@ -2,6 +2,8 @@
 import browser
 import ./body { Body }
 import ./design { Design }
+import ./pictures/easel { keep_drawn }
+import ./pictures/pen { Pen }
 import ./pictures/specimen
 import ./sheet
 
@@ -14,14 +16,8 @@ pub view Thumbnail(seed: Design) {
     width={sheet.width / shrinkage}
     height={sheet.height / shrinkage}
     aria-hidden="true"
-    on.mount={
-      draw(element, seed)
-      element.on_contextrestored(_ => draw(element, seed))
-    }
+    on.mount={await keep_drawn(element, pen => draw(pen, seed), is_fixed: true)}
   ></canvas>
 }
 
-fn draw(canvas: HTMLCanvasElement, seed: Design) {
-  pen = canvas.get_context("2d") else return
-  specimen.draw(pen, Body(seed), F64(canvas.width))
-}
+fn draw(pen: Pen, seed: Design) { specimen.draw(pen, Body(seed), F64(pen.canvas.width)) }

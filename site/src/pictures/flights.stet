@@ -52,13 +52,8 @@ pub fn draw_ribbon(pen: Pen, camera: Camera, flight: Flight, crowd: Int) {
   pen.global_alpha = 1
 }
 
-pub fn draw_seeds(
-  pen: Pen,
-  camera: Camera,
-  body: Body,
-  flights: [Flight],
-  sprite: HTMLCanvasElement,
-) {
+pub fn draw_seeds(pen: Pen, camera: Camera, body: Body, flights: [Flight]) {
+  sprite = seed.sprite_of(body)
   for flight in flights {
     at = camera.project(flight.motion.position)
     axes = if flight.has_landed { laid_flat(flight.motion.axes) } else { flight.motion.axes }

@@ -11,12 +11,12 @@ import ./seed
 
 const arrow_color = "#9ff0c8"
 
-pub fn draw(pen: Pen, body: Body, sprite: HTMLCanvasElement, motion: Motion, pushes: [Push]) {
+pub fn draw(pen: Pen, body: Body, motion: Motion, pushes: [Push]) {
   size = size_of(pen)
   center = size * vec2(0.5, 0.66)
   room = min(size.x * 0.46, size.y * 0.56)
   scale = room / max(body.far_end().length() + 0.002, 0.025)
-  seed.draw_turned(pen, body, sprite, motion.axes, center, scale)
+  seed.draw_turned(pen, body, seed.sprite_of(body), motion.axes, center, scale)
   for push in pushes {
     // An arrow's length goes by the square root of its force, so that the weak ones show too.
     length = room * 1.1 * (push.force.length() / (body.kg * gravity)).sqrt()

@@ -6,7 +6,7 @@ import vectors { vec2 }
 import ../camera { Camera }
 import ../geometry { Flat, Rect, Vector }
 import ../trees
-import ./pen { Pen, blend, disc, line, path, size_of, wipe }
+import ./pen { Pen, blend, disc, line, path, size_of }
 
 const horizon = 0.36
 const bark = "#1c1524"
@@ -46,7 +46,6 @@ pub fn draw_open(pen: Pen, ground: F64) {
 fn draw_backdrop(pen: Pen, camera: Camera) -> Rect {
   (start, end) = (camera.place_at(vec2(0.0, 0.0)), camera.place_at(camera.size))
   frame = Rect { left: start.x, right: end.x, bottom: end.y, top: start.y }
-  wipe(pen)
   pen.transform(camera.scale, 0, 0, -camera.scale, camera.origin.x, camera.origin.y)
 
   draw_sky(pen, frame)

@@ -6,24 +6,6 @@ import ../geometry { Flat }
 
 pub type Pen = CanvasRenderingContext2D
 
-// A restart of the browser's graphics wipes every canvas, and then gives each one back.
-var given_back = 0
-
-// When this changes, a picture that's kept off the page has been wiped too.
-pub fn restorations() -> Int { @given_back }
-
-// The pen of a canvas that's drawn again whenever `fit` says that it has been wiped.
-pub fn pen_for(canvas: HTMLCanvasElement) -> Pen? {
-  canvas.on_contextrestored(_ => {
-    @given_back += 1
-
-    // With no pixels, it has to be fitted again.
-    canvas.width = 0
-  })
-
-  canvas.get_context("2d")
-}
-
 // The canvas's size on the page, in CSS pixels.
 pub fn size_of(pen: Pen) -> Flat {
   vec2(F64(pen.canvas.client_width), F64(pen.canvas.client_height))

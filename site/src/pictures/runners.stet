@@ -6,7 +6,6 @@ import ../overlook { Overlook }
 import ../race { Race }
 import ./flights
 import ./pen { Pen, disc, line, path }
-import ./seed { Sprites }
 
 // There's one for each lane, in order. None has a ribbon's color.
 pub table Tag | letter: Str | color: Literal {
@@ -16,7 +15,7 @@ pub table Tag | letter: Str | color: Literal {
   d           | "D"         | "#ff8a5c"
 }
 
-pub fn draw(pen: Pen, view: Overlook, race: Race, edit sprites: Sprites) {
+pub fn draw(pen: Pen, view: Overlook, race: Race) {
   crowd = race.airborne_count()
   for i, lane in race.lanes {
     draw_tag(pen, Tag.all[i], vec2(14.0, view.camera(i).origin.y), 9.0)
@@ -39,8 +38,7 @@ pub fn draw(pen: Pen, view: Overlook, race: Race, edit sprites: Sprites) {
   }
 
   for i, lane in race.lanes {
-    body = lane.entrant.body
-    flights.draw_seeds(pen, view.camera(i), body, lane.entrant.flights, sprites.of(body))
+    flights.draw_seeds(pen, view.camera(i), lane.entrant.body, lane.entrant.flights)
   }
 }
 

@@ -8,7 +8,7 @@ import ../design { Design }
 import ../geometry { Flat, Matrix }
 import ../offcuts { Offcuts, offcuts_of }
 import ../outline
-import ./pen { Pen, blend, disc, line, path, restorations }
+import ./pen { Pen, blend, disc, line, path }
 
 // A sprite is a small picture of a wing, which covers this much in the design's units.
 const sprite_width = 600.0
@@ -21,24 +21,23 @@ const max_sprites = 80
 
 const vein_count = 46
 
-// The sprites of the designs that have been drawn lately, all since that many `restorations`.
-pub type Sprites { made: List<(Design, HTMLCanvasElement)> = [], made_after: Int = 0 }
+// The sprites of the designs that have been drawn lately, on any canvas.
+var sprites = List<(Design, HTMLCanvasElement)>()
 
-pub fn Sprites.new() -> Sprites { Sprites {} }
+pub fn forget_sprites() { @sprites = [] }
 
-pub fn Sprites.of(edit self, body: Body) -> HTMLCanvasElement {
-  if @made_after != restorations() { self = Sprites { made_after: restorations() } }
-  for (seed, sprite) in @made {
+pub fn sprite_of(body: Body) -> HTMLCanvasElement {
+  for (seed, sprite) in @sprites {
     if seed == body.design { return sprite }
   }
 
-  if @made.size == max_sprites { _ = @made.remove(0) }
-  sprite = sprite_of(body)
-  @made.push((body.design, sprite))
+  if @sprites.size == max_sprites { _ = @sprites.remove(0) }
+  sprite = new_sprite(body)
+  @sprites.push((body.design, sprite))
   sprite
 }
 
-fn sprite_of(body: Body) -> HTMLCanvasElement {
+fn new_sprite(body: Body) -> HTMLCanvasElement {
   canvas = document.create_element("canvas")
   canvas.width = (sprite_width * sprite_scale).to_int_clamped(1, 1000)
   canvas.height = (sprite_height * sprite_scale).to_int_clamped(1, 1000)

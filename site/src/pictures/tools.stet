@@ -37,14 +37,8 @@ pub fn draw_hand_ring(pen: Pen, camera: Camera, is_lit: Bool) -> Rect {
 }
 
 // The seeds are spread like a hand of cards, and sized to fit the ring.
-pub fn draw_handful(
-  pen: Pen,
-  camera: Camera,
-  at: Flat,
-  count: Int,
-  body: Body,
-  sprite: HTMLCanvasElement,
-) {
+pub fn draw_handful(pen: Pen, camera: Camera, at: Flat, count: Int, body: Body) {
+  sprite = seed.sprite_of(body)
   length = F64(body.design.tip.x) * meters_per_unit
   scale = camera.scale * min(0.22 / length, 6.0)
   wrist = camera.project(vec3(at.x, at.y - 0.17, 0.0))
